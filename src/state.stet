@@ -1,0 +1,28 @@
+// The stored data, and the rules that every change to it has to follow.
+import server/saved_state
+import server/store
+import ./budget { Target }
+import ./names { Name }
+import ./refusal { Refusal }
+
+const max_services = 1_000
+
+pub data Objective { target: Target }
+
+pub type State {
+  pub readonly objectives: store.Table<Name, Objective> = store.Table(max_rows: max_services),
+}
+
+pub State is store.Tables
+
+pub const database = saved_state.Database<State>.new()
+
+pub State is saved_state.Stored {
+  fn rules(_before: State, _after: State, edit _tx: saved_state.Tx) {}
+}
+
+// Adds a service, or changes its objective.
+pub fn State.set_objective(edit self, service: Name, objective: Objective) {
+  if not @objectives.has(service) and @objectives.size() >= max_services { fail Refusal.full }
+  @objectives.put(service, objective)
+}
