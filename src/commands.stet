@@ -5,17 +5,18 @@ import ./names { Name }
 import ./refusal { Refusal }
 import ./state { Objective, State }
 
-pub type Command = change(Change)
+pub type Command = sign_in(token: Text) | change(Change)
 
-// A command that edits the state.
+// A command that edits the state, which only an admin may send.
 pub type Change = set_objective(service: Name, objective: Objective)
 
 pub fn parse(line: [u8]) -> Command fails Refusal {
   text = line.utf8() else fail :unknown_command
   match text.words().list() {
+    ["AUTH", token] => :sign_in(token)
     ["OBJECTIVE", service, target] =>
       :change(:set_objective(parse_name(service), Objective { target: parse_target(target) }))
-    ["OBJECTIVE", ..] => fail :malformed
+    ["AUTH" | "OBJECTIVE", ..] => fail :malformed
     else => fail :unknown_command
   }
 }

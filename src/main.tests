@@ -3,14 +3,31 @@ import server/scenarios { checkpoint, send_sigterm, set_disk_fault, write_bytes 
 
 with scenarios
 
+const admin_token = "0123456789abcdef"
+
+// Starts the server, with an admin signed in on the connection "admin".
 fn with_server(scenario: fn()) {
-  scenarios.run(main, settings: ["--listen", "127.0.0.1:8090"], scenario)
+  settings: List<Str> = ["--listen", "127.0.0.1:8090", "ADMIN_TOKENS=ann:0123456789abcdef"]
+  scenarios.run(main, settings: settings, () => {
+    sign_in("admin")
+    scenario()
+  })
 }
+
+fn sign_in(connection: Str) { expect send(connection, "AUTH {admin_token}") == "OK" }
 
 // Sends a command on the named connection, which stays open. Returns the reply, which is empty if
 // there wasn't one.
 fn send(connection: Str, command: Str) -> Text {
   write_bytes(connection, "{command}\n", 10s).bytes().utf8_lossy().trim_end()
+}
+
+test "only an admin can make a change, and a wrong token closes the connection" {
+  with_server(() => {
+    expect send("stranger", "OBJECTIVE shop 1") == "ERR unauthorized"
+    reply = write_bytes("stranger", "AUTH guess\nOBJECTIVE shop 1\n", 1s)
+    expect reply.bytes() == "ERR bad_token\n" and reply.is_closed()
+  })
 }
 
 test "a malformed command is refused, and the connection stays open" {

@@ -1,6 +1,8 @@
 // Handles one TCP connection. A change gets its reply only once it's safely on disk.
 import error
 import net
+import server/auth_throttle
+import server/config
 import server/listener
 import server/rules
 import ./commands
@@ -15,14 +17,20 @@ pub const options: listener.Options = listener.Options {
   shutdown_timeout: 4s,
 }
 
-pub fn handle_connection(edit connection: listener.Connection) {
+// `admin` is the name that the client has signed in with. Tokens only change at a restart, so it
+// stays valid for as long as the connection does.
+type Session { admin: Text? = none }
+
+pub fn handle_connection(edit connection: listener.Connection, admins: config.Tokens) {
+  var session = Session {}
   loop {
     connection.mark_idle()  // A shutdown doesn't wait for a connection that is between requests.
     line = connection.read_line(max_line_size)
-    reply = respond(line) catch e {
+    reply = session.respond(connection.socket, line, admins) catch e {
       match e {
         // The client may be speaking another protocol, so its later lines mustn't run as commands.
         Refusal(:unknown_command) => return connection.send("ERR unknown_command\n")
+        Refusal(:bad_token) => return connection.send("ERR bad_token\n")
         Refusal(reason) => "ERR {reason.name}"
         error.Error(failure) => {
           Log.line("can't carry out a command: {failure}")
@@ -35,10 +43,20 @@ pub fn handle_connection(edit connection: listener.Connection) {
   }
 }
 
-fn respond(line: [u8]) -> Text {
+fn Session.respond(edit self, socket: net.Conn, line: [u8], admins: config.Tokens) -> Text {
   match commands.parse(line) {
-    :change(change) =>
-      database.change(rules.no_caller(), (state, _) => commands.apply(edit state, change))
+    :sign_in(token) => {
+      :valid(name) =
+        auth_throttle.verify_token_text(socket, token, admins) else fail Refusal.bad_token
+      @admin = name
+      "OK"
+    }
+    :change(change) => {
+      admin = @admin else fail Refusal.unauthorized
+      reply = database.change(rules.no_caller(), (state, _) => commands.apply(edit state, change))
+      Log.line("{admin} sent {line.utf8_lossy()}")
+      reply
+    }
   }
 }
 
