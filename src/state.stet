@@ -2,6 +2,7 @@
 import server/saved_state
 import server/store
 import ./budget { Target }
+import ./history { History }
 import ./names { Name }
 import ./refusal { Refusal }
 
@@ -11,6 +12,7 @@ pub data Objective { target: Target }
 
 pub type State {
   pub readonly objectives: store.Table<Name, Objective> = store.Table(max_rows: max_services),
+  pub readonly history: History = History(),
 }
 
 pub State is store.Tables
@@ -18,7 +20,11 @@ pub State is store.Tables
 pub const database = saved_state.Database<State>.new()
 
 pub State is saved_state.Stored {
-  fn rules(_before: State, _after: State, edit _tx: saved_state.Tx) {}
+  // This runs after every change, and nothing is saved if a rule is broken.
+  fn rules(before: State, after: State, edit tx: saved_state.Tx) {
+    keeps_failures = after.history.keeps_failures_of(before.history)
+    tx.guard_rule("a recorded failure is never erased", keeps_failures)
+  }
 }
 
 // Adds a service, or changes its objective.

@@ -1,0 +1,77 @@
+// The requests that each service has had, minute by minute. Counts can only be added.
+import server/store
+import ./budget { Counts }
+import ./names { Name }
+import ./timeline { hour, minute, Second }
+
+pub data Minute { start: Second, counts: Counts }
+
+// A row is an hour and not a minute, so that a service's month is 720 rows to read and to load.
+data Hour { minutes: [Counts; 60] = [Counts {}; 60] }
+
+pub type History { hours: store.Table<(Name, Second), Hour> = store.Table() }
+
+pub History is store.Tables
+
+pub fn History.new() -> History { History {} }
+
+fn hour_start(at: Second) -> Second { at / hour * hour }
+
+// What has been counted in the minute that includes `at`.
+pub spec fn History.counts_at(self, service: Name, at: Second) -> Counts {
+  row = @hours.row((service, hour_start(at))) else return Counts {}
+  row.minutes[at % hour / minute]
+}
+
+pub fn History.add(edit self, service: Name, at: Second, counts: Counts) {
+  // The counts go into one minute of one service, and nothing else changes.
+  claim @counts_at(service, at).good == (old self).counts_at(service, at).good + counts.good
+  claim @counts_at(service, at).bad == (old self).counts_at(service, at).bad + counts.bad
+  claim every other: Name, time: Second {
+    if other != service or time / minute != at / minute {
+      @counts_at(other, time) == (old self).counts_at(other, time)
+    }
+  }
+
+  key = (service, hour_start(at))
+  var row = @hours.get(key) else Hour {}
+  index = at % hour / minute
+  row.minutes[index] = row.minutes[index].plus(counts)
+  @hours.put(key, row)
+}
+
+// Returns the minutes from `start` on that had any requests, oldest first. There's no end, so that
+// setting the clock back can't hide a failure.
+pub fn History.minutes_since(self, service: Name, start: Second) -> List<Minute> {
+  var found = List<Minute>()
+  for row in @hours.all().under(service).from((service, hour_start(start))) {
+    (_, first_second) = row.key()
+    for index, counts in row.value().minutes {
+      at = first_second + index * minute
+      if at >= start and counts.total() > 0 { found.push(Minute { start: at, counts }) }
+    }
+  }
+
+  found
+}
+
+pub fn total_since(minutes: [Minute], start: Second) -> Counts {
+  claim result.good == minutes.sum(it => if it.start >= start { it.counts.good } else { 0 })
+  claim result.bad == minutes.sum(it => if it.start >= start { it.counts.bad } else { 0 })
+
+  var total = Counts {}
+  for each_minute in minutes {
+    if each_minute.start >= start { total = total.plus(each_minute.counts) }
+  }
+
+  total
+}
+
+// Whether every failure that `before` has is still here, in the same minute.
+pub fn History.keeps_failures_of(self, before: History) -> Bool {
+  @hours.all_changes(before.hours, (_, old_row, new_row) => match (old_row, new_row) {
+    (none, _) => true
+    (some(was), some(now)) => every i in 0..60 { now.minutes[i].bad >= was.minutes[i].bad }
+    (some(_), none) => false
+  })
+}

@@ -1,0 +1,22 @@
+// Time, in whole seconds since 1970.
+
+// The start of the year 10000, which RFC 3339 can't write.
+pub const end_of_time = 253_402_300_800
+
+pub type Second = Int where 0 <= it <= end_of_time
+
+pub const minute = 60
+pub const hour = 60 * minute
+pub const day = 24 * hour
+pub const month = 30 * day
+
+// Counts are kept by the minute, so a rolling window begins on a whole one. That makes it up to 59
+// seconds longer than `length`, and never shorter.
+pub fn window_start(now: Second, length: Size) -> Second {
+  claim result % minute == 0
+  claim if now >= length { length <= now - result < length + minute } else { result == 0 }
+
+  max(now - length, 0) / minute * minute
+}
+
+expect window_start(each(600..660), 5 * minute) == 300
