@@ -4,4 +4,9 @@ pub type Refusal =
   | malformed        // A word is missing, left over, misspelled or out of range.
   | bad_token        // The token isn't an admin's.
   | unauthorized     // The command needs an AUTH first.
+  | unknown_service  // The service has no objective.
+  | too_long         // The report covers too much time.
+  | future           // The report is about a time that hasn't come.
+  | too_old          // The report is about a time before the rolling month.
+  | overlap          // Some of the report's time, but not all, has been reported on already.
   | full             // It would exceed a quota.

@@ -3,8 +3,11 @@ import server/saved_state
 import server/store
 import ./budget { Target }
 import ./history { History }
+import ./logbook { Logbook }
 import ./names { Name }
 import ./refusal { Refusal }
+import ./reports { Report }
+import ./timeline { Second }
 
 const max_services = 1_000
 
@@ -13,6 +16,7 @@ pub data Objective { target: Target }
 pub type State {
   pub readonly objectives: store.Table<Name, Objective> = store.Table(max_rows: max_services),
   pub readonly history: History = History(),
+  pub readonly logbook: Logbook = Logbook(),
 }
 
 pub State is store.Tables
@@ -31,4 +35,21 @@ pub State is saved_state.Stored {
 pub fn State.set_objective(edit self, service: Name, objective: Objective) {
   if not @objectives.has(service) and @objectives.size() >= max_services { fail Refusal.full }
   @objectives.put(service, objective)
+}
+
+pub fn State.objective(self, service: Name) -> Objective {
+  @objectives.get(service) else fail Refusal.unknown_service
+}
+
+// Counts a report, unless it's a repeat.
+pub fn State.record(edit self, report: Report, now: Second) {
+  _ = @objective(report.service)
+  report.check_time(now)
+  match @logbook.add(report.service, report.server, report.span) {
+    :whole => return
+    :part => fail Refusal.overlap
+    :nothing => {}
+  }
+
+  @history.add(report.service, report.last_second(), report.counts)
 }

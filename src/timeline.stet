@@ -20,3 +20,15 @@ pub fn window_start(now: Second, length: Size) -> Second {
 }
 
 expect window_start(each(600..660), 5 * minute) == 300
+
+// The seconds from `from` up to `to`, which isn't included.
+pub data Span { from: Second, to: Second } where from < to
+
+// Returns none if the span would be empty.
+pub fn Span.between(from: Second, to: Second) -> Span? {
+  if from < to { Span { from, to } } else { none }
+}
+
+pub fn Span.has(self, at: Int) -> Bool { @from <= at < @to }
+
+pub fn Span.length(self) -> Int { @to - @from }

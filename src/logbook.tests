@@ -1,0 +1,34 @@
+type Tick = Int where 0 <= it <= 20
+type Length = Int where 1 <= it <= 4
+
+test "a logbook agrees with a plain set of seconds" (steps: List<(Bool, Tick, Length)>) {
+  var logbook = Logbook(), seen = Set<(Name, Int)>()
+  for (is_first, from, length) in steps {
+    server: Name = if is_first { "web" } else { "web-2" }
+    seconds = List.filled_by(length, i => (copy server, from + i))
+    repeats = seconds.count(second => seen.has(second))
+    expected: Heard = if repeats == 0 {
+      :nothing
+    } else if repeats < length {
+      :part
+    } else {
+      :whole
+    }
+
+    expect logbook.add("shop", server, Span { from, to: from + length }) == expected
+    if repeats == 0 { seen.extend(seconds) }
+
+    spans = logbook.spans_of("shop", server)
+    for at in 0..25 {
+      expect spans.any(span => span.has(at)) == seen.has((server, at))
+    }
+  }
+}
+
+test "a late report joins the spans on both sides of it" {
+  var logbook = Logbook()
+  for from in [0, 10, 5] { _ = logbook.add("shop", "web", Span { from, to: from + 5 }) }
+
+  expect logbook.spans_of("shop", "web") == [Span { from: 0, to: 15 }]
+  expect logbook.spans_of("shop-2", "web").is_empty()
+}

@@ -1,0 +1,39 @@
+// What a server reports: `SERVICE SERVER FROM TO GOOD BAD`.
+import ./budget { Counts }
+import ./names { Name }
+import ./refusal { Refusal }
+import ./timeline { minute, month, Second, Span }
+
+const max_count = 100_000_000
+const max_length = 5 * minute
+const max_clock_lead = 30  // How far a server's clock may be ahead of ours, in seconds.
+
+// The requests that one server finished during `span`. A report names its own span, so that a
+// repeat can be recognized and a lost one leaves a gap.
+pub data Report { service: Name, server: Name, span: Span, counts: Counts }
+
+pub fn parse(text: Str) -> Report? {
+  [service, server, from, to, good, bad] = text.words().list()[..] else return none
+  Report {
+    service: try Name.of(service),
+    server: try Name.of(server),
+    span: try Span.between(try parse_second(from), try parse_second(to)),
+    counts: Counts { good: try parse_count(good), bad: try parse_count(bad) },
+  }
+}
+
+fn parse_second(word: Str) -> Second? { Second.of(try word.parse_digits(10)) }
+
+fn parse_count(word: Str) -> Int? {
+  count = try word.parse_digits(10)
+  if count <= max_count { Int(count) } else { none }
+}
+
+pub fn Report.check_time(self, now: Second) fails Refusal {
+  if @span.length() > max_length { fail :too_long }
+  if @span.to > now + max_clock_lead { fail :future }
+  if @span.from < timeline.window_start(now, month) { fail :too_old }
+}
+
+// All of a report's requests are taken to have finished in its last second.
+pub fn Report.last_second(self) -> Second { @span.to - 1 }
