@@ -1,25 +1,36 @@
-// budget-keeper --listen HOST:PORT [--data DIR]
+// budget-keeper --listen HOST:PORT --reports HOST:PORT [--data DIR]
 //
 // Keeps each service's error budget. README.md describes the protocol.
 //
-// ADMIN_TOKENS has the `name:token` pairs of those who may make changes.
+// ADMIN_TOKENS has the `name:token` pairs of those who may make changes, and REPORT_KEY is the key
+// that servers sign their reports with.
 
 import cli
 import net
+import settings { Secret }
 import system
 import tasks
 import server/config
 import server/listener
 import server/saved_state
+import ./intake
 import ./state { database }
 import ./talk
 
+const min_key_size = 16
+
 data Options is cli.Cli {
-  listen: net.Address,  // where to take commands, over TCP
-  data: cli.File?,      // the folder that holds what's saved (data by default)
+  listen: net.Address,   // where to take commands, over TCP
+  reports: net.Address,  // where to take reports, over UDP
+  data: cli.File?,       // the folder that holds what's saved (data by default)
 }
 
-fn serve(address: net.Address, admins: config.Tokens) {
+fn read_report_key() -> Secret {
+  if settings.secret("REPORT_KEY") is some(key) and key.expose().size >= min_key_size { return key }
+  fail config.exit_error(2, "REPORT_KEY has to be at least {min_key_size} bytes long")
+}
+
+fn serve(address: net.Address, admins: config.Tokens, socket: net.Socket, key: Secret) {
   has_listened = listener.serve(
     address.host,
     address.port,
@@ -27,6 +38,7 @@ fn serve(address: net.Address, admins: config.Tokens) {
     port => Console.line("listening on {address.line_with_port(port)}"),
     connection => talk.handle_connection(edit connection, admins),
     talk.send_goodbye,
+    background: () => intake.serve(socket, key),
   )
   if not has_listened { tasks.quit(1) }
 }
@@ -37,8 +49,10 @@ fn main() {
   system.private_file_modes()  // so that this machine's other users can't read what it saves
   options = cli.read<Options>("budget-keeper")
   admins = config.tokens_from_env("ADMIN_TOKENS")
+  key = read_report_key()
   data: Path = options.data?.path() else "data"
   with saved_state.Store = database.open_in(data, saved_state.Options {}) {
-    database.upkeep().run(() => serve(options.listen, admins))
+    socket = net.listen_udp(options.reports.host, options.reports.port)
+    database.upkeep().run(() => serve(options.listen, admins, socket, key))
   }
 }

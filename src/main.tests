@@ -1,17 +1,37 @@
 // These tests run the real main on a simulated network, disk and clock.
-import server/scenarios { checkpoint, send_sigterm, set_disk_fault, write_bytes }
+import codec
+import sha256
+import server/scenarios { checkpoint, send_sigterm, set_disk_fault, udp_connect_to, write_bytes }
+import ./timeline
 
 with scenarios
 
 const admin_token = "0123456789abcdef"
+const report_key = "fedcba9876543210"
 
-// Starts the server, with an admin signed in on the connection "admin".
+// Starts the server with an objective of 99% for "shop", and an admin signed in on the connection
+// "admin".
 fn with_server(scenario: fn()) {
-  settings: List<Str> = ["--listen", "127.0.0.1:8090", "ADMIN_TOKENS=ann:0123456789abcdef"]
+  tokens = "ADMIN_TOKENS=ann:{admin_token}"
+  key = "REPORT_KEY={report_key}"
+  settings: List<Str> = ["--listen", "127.0.0.1:8090", "--reports", "127.0.0.1:8091", tokens, key]
   scenarios.run(main, settings: settings, () => {
     sign_in("admin")
+    expect send("admin", "OBJECTIVE shop 99") == "OK"
     scenario()
   })
+}
+
+fn now() -> Int { timeline.second(Clock.now()) }
+
+fn signed(text: Str, key: Str = report_key) -> Text {
+  "{text} {codec.hex(sha256.hmac(key, text).to_send())}\n"
+}
+
+// Returns the reply, which is empty if there wasn't one.
+fn send_datagram(datagram: Str, sender: Str = "server") -> Text {
+  udp_connect_to(sender, 8091)
+  write_bytes(sender, datagram, 5s).bytes().utf8_lossy().trim_end()
 }
 
 fn sign_in(connection: Str) { expect send(connection, "AUTH {admin_token}") == "OK" }
@@ -58,5 +78,43 @@ test "a shutdown doesn't wait for an idle client" {
     since = checkpoint()
     send_sigterm()
     expect since.exit_codes() == [0] and checkpoint().at - since.at < 1000
+  })
+}
+
+test "a report is acknowledged each time it's sent, and a refusal says why" {
+  with_server(() => {
+    t = now()
+    for _ in 0..2 {
+      expect send_datagram(signed("shop web {t - 5} {t} 9 1")) == "OK shop web {t - 5}"
+    }
+
+    expect send_datagram(signed("shop web {t - 1} {t + 1} 9 1")) == "ERR overlap shop web {t - 1}"
+    expect send_datagram(signed("shop web {t} {t + 99} 9 1")) == "ERR future shop web {t}"
+    expect send_datagram(signed("mail web {t} {t + 1} 9 1")) == "ERR unknown_service mail web {t}"
+    expect send_datagram(signed("shop web soon")) == "ERR malformed"
+  })
+}
+
+test "a datagram that isn't signed with the key gets no reply, and isn't recorded" {
+  with_server(() => {
+    t = now()
+    text = "shop web {t - 5} {t} 9 1"
+    tampered = signed(text).replace(" 9 1 ", " 9 0 ")
+    for datagram in [copy text, "{text} ", signed(text, key: "another key"), tampered] {
+      expect send_datagram(datagram) == ""
+    }
+
+    // This would overlap if any of those had been recorded.
+    expect send_datagram(signed("shop web {t - 9} {t} 9 1")) == "OK shop web {t - 9}"
+  })
+}
+
+test "a report that can't be saved isn't acknowledged" {
+  with_server(() => {
+    t = now()
+    set_disk_fault(:full)
+    expect send_datagram(signed("shop web {t - 5} {t} 9 1")) == "ERR down shop web {t - 5}"
+    set_disk_fault(:ok)
+    expect send_datagram(signed("shop web {t - 9} {t} 9 1")) == "OK shop web {t - 9}"
   })
 }

@@ -10,6 +10,10 @@ pub const hour = 60 * minute
 pub const day = 24 * hour
 pub const month = 30 * day
 
+pub fn second(now: Moment) -> Second {
+  Second.of(now.seconds()) else panic("the clock is set before 1970 or after 9999")
+}
+
 // Counts are kept by the minute, so a rolling window begins on a whole one. That makes it up to 59
 // seconds longer than `length`, and never shorter.
 pub fn window_start(now: Second, length: Size) -> Second {

@@ -1,0 +1,76 @@
+// Takes reports over UDP. A datagram is a report, a space, and the report's HMAC-SHA-256 in hex.
+//
+// A sender's address can be forged, so only a signed datagram gets a reply, and the reply is always
+// the shorter of the two. Replaying a datagram does no harm, since a report counts once.
+import codec
+import error
+import net
+import settings { Secret }
+import sha256
+import tasks
+import server/rules
+import ./refusal { Refusal }
+import ./reports { Report }
+import ./state { database }
+import ./timeline
+
+const max_datagram_size = 512
+const save_timeout = 3s
+
+data Datagram { sender: net.Peer, bytes: List<u8> }
+
+// Runs until it's canceled. Each datagram gets a task of its own, so that many reports can share
+// one sync of the disk.
+pub fn serve(socket: net.Socket, key: Secret) {
+  tasks.workers<Datagram>(
+    limits: tasks.request_limits,
+    () => next_datagram(socket),
+    datagram => {
+      text = signed_text(datagram.bytes, key) else return
+
+      // If the reply is lost, the server sends its report again.
+      _ = Udp.reply(socket, datagram.sender, "{respond(text)}\n")
+    },
+  )
+  if not tasks.is_canceled() { panic("the socket for reports failed") }
+}
+
+fn next_datagram(socket: net.Socket) -> tasks.Next<Datagram> {
+  var bytes = List<u8>()
+  match Udp.receive(socket, edit bytes, max_datagram_size) {
+    :ok(_, sender) => :ok(Datagram { sender, bytes })
+    :refused | :timed_out => :not_yet
+    :closed | :canceled | :malformed => :done
+  }
+}
+
+// Returns what comes before the signature, or none if that's missing or wrong.
+fn signed_text(datagram: [u8], key: Secret) -> Str? {
+  (text, signature) = datagram.trim_end().cut_last(' ')
+  mac = try codec.from_hex(try signature)
+  if sha256.hmac(key.expose().bytes, text).matches(mac) { text.utf8() } else { none }
+}
+
+// The reply names its report, since replies can be lost or reordered too.
+fn respond(text: Str) -> Text {
+  report = reports.parse(text) else return "ERR malformed"
+  subject = "{report.service} {report.server} {report.span.from}"
+  save(report) catch e {
+    return match e {
+      Refusal(reason) => "ERR {reason.name} {subject}"
+      error.Error(failure) => {
+        Log.line("can't save a report: {failure}")
+        "ERR down {subject}"
+      }
+    }
+  }
+
+  "OK {subject}"
+}
+
+// A shutdown waits for this, so that it doesn't drop a report that has arrived.
+fn save(report: Report) {
+  tasks.uncanceled(save_timeout, () => {
+    database.change(rules.no_caller(), (state, tx) => state.record(report, timeline.second(tx.now)))
+  })
+}
