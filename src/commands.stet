@@ -5,7 +5,7 @@ import ./names { Name }
 import ./refusal { Refusal }
 import ./state { Objective, State }
 
-pub type Command = sign_in(token: Text) | change(Change)
+pub type Command = sign_in(token: Text) | check(service: Name) | change(Change)
 
 // A command that edits the state, which only an admin may send.
 pub type Change = set_objective(service: Name, objective: Objective)
@@ -14,9 +14,10 @@ pub fn parse(line: [u8]) -> Command fails Refusal {
   text = line.utf8() else fail :unknown_command
   match text.words().list() {
     ["AUTH", token] => :sign_in(token)
+    ["CHECK", service] => :check(parse_name(service))
     ["OBJECTIVE", service, target] =>
       :change(:set_objective(parse_name(service), Objective { target: parse_target(target) }))
-    ["AUTH" | "OBJECTIVE", ..] => fail :malformed
+    ["AUTH" | "CHECK" | "OBJECTIVE", ..] => fail :malformed
     else => fail :unknown_command
   }
 }

@@ -25,12 +25,8 @@ pub fn serve(socket: net.Socket, key: Secret) {
   tasks.workers<Datagram>(
     limits: tasks.request_limits,
     () => next_datagram(socket),
-    datagram => {
-      text = signed_text(datagram.bytes, key) else return
-
-      // If the reply is lost, the server sends its report again.
-      _ = Udp.reply(socket, datagram.sender, "{respond(text)}\n")
-    },
+    // A shutdown waits for the reports that have been received.
+    datagram => tasks.uncanceled(save_timeout, () => handle_datagram(socket, key, datagram)),
   )
   if not tasks.is_canceled() { panic("the socket for reports failed") }
 }
@@ -42,6 +38,13 @@ fn next_datagram(socket: net.Socket) -> tasks.Next<Datagram> {
     :refused | :timed_out => :not_yet
     :closed | :canceled | :malformed => :done
   }
+}
+
+fn handle_datagram(socket: net.Socket, key: Secret, datagram: Datagram) {
+  text = signed_text(datagram.bytes, key) else return
+
+  // If the reply is lost, the server sends its report again.
+  _ = Udp.reply(socket, datagram.sender, "{respond(text)}\n")
 }
 
 // Returns what comes before the signature, or none if that's missing or wrong.
@@ -68,9 +71,6 @@ fn respond(text: Str) -> Text {
   "OK {subject}"
 }
 
-// A shutdown waits for this, so that it doesn't drop a report that has arrived.
 fn save(report: Report) {
-  tasks.uncanceled(save_timeout, () => {
-    database.change(rules.no_caller(), (state, tx) => state.record(report, timeline.second(tx.now)))
-  })
+  database.change(rules.no_caller(), (state, tx) => state.record(report, timeline.second(tx.now)))
 }

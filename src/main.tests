@@ -1,6 +1,7 @@
 // These tests run the real main on a simulated network, disk and clock.
 import codec
 import sha256
+import tasks
 import server/scenarios { checkpoint, send_sigterm, set_disk_fault, udp_connect_to, write_bytes }
 import ./timeline
 
@@ -20,6 +21,12 @@ fn with_server(scenario: fn()) {
     expect send("admin", "OBJECTIVE shop 99") == "OK"
     scenario()
   })
+}
+
+// Returns the line of the shop's CHECK that begins with a word.
+fn check(word: Str) -> Text {
+  reply = send("release", "CHECK shop")
+  Text(reply.lines().first_where(line => line.starts_with(word)) else panic("no {word}: {reply}"))
 }
 
 fn now() -> Int { timeline.second(Clock.now()) }
@@ -116,5 +123,60 @@ test "a report that can't be saved isn't acknowledged" {
     expect send_datagram(signed("shop web {t - 5} {t} 9 1")) == "ERR down shop web {t - 5}"
     set_disk_fault(:ok)
     expect send_datagram(signed("shop web {t - 9} {t} 9 1")) == "OK shop web {t - 9}"
+  })
+}
+
+test "anyone can ask about a deploy, which is denied until there's a budget" {
+  with_server(() => {
+    expect send("release", "CHECK mail") == "ERR unknown_service"
+    expect check("DENY").contains("no_requests")
+
+    t = now()
+    _ = send_datagram(signed("shop web {t - 5} {t} 999 1"))
+    expect check("ALLOW") == "ALLOW"
+    expect check("budget") == "budget allowed=10 remaining=9"
+  })
+}
+
+test "when reports and their repeats arrive at once, each counts once" {
+  with_server(() => {
+    t = now()
+    simulate(only: [], () => {
+      _ = tasks.map_index(4, i => {
+        send_datagram(signed("shop web-{i % 2} {t - 5} {t} 100 1"), sender: "sender-{i}")
+      })
+    })
+
+    expect check("requests") == "requests good=200 bad=2"
+  })
+}
+
+// This runs many times, each with a different fault inside `simulate`, such as a crash, a power
+// loss, a full disk or a failed sync.
+test "whatever fails, an acknowledged report is kept, and one that's sent again counts once" {
+  with_server(() => {
+    t = now()
+    datagram = signed("shop web {t - 5} {t} 100 1")
+    reply = simulate(() => send_datagram(datagram))
+    if reply.starts_with("OK") { expect check("requests") == "requests good=100 bad=1" }
+
+    expect send_datagram(datagram) == "OK shop web {t - 5}"
+    expect check("requests") == "requests good=100 bad=1"
+  })
+}
+
+test "a shutdown waits for a report that's being saved" {
+  with_server(() => {
+    t = now()
+    set_disk_fault(:slow(1s))
+    since = checkpoint()
+    (reply, _) = tasks.all(
+      () => send_datagram(signed("shop web {t - 5} {t} 100 1")),
+      () => {
+        scenarios.wait(100ms)
+        send_sigterm()
+      },
+    )
+    expect reply == "OK shop web {t - 5}" and since.exit_codes() == [0]
   })
 }

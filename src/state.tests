@@ -2,7 +2,7 @@ import ./budget { Counts }
 import ./timeline { Span }
 
 fn shop() -> State {
-  var state = State {}
+  var state = State()
   state.set_objective("shop", Objective { target: 99 })
   state
 }
@@ -18,7 +18,7 @@ fn State.failures(self) -> Int {
 }
 
 test "at the quota of services, a new one is refused and an old one can still be changed" {
-  var state = State {}
+  var state = State()
   for i in 0..max_services { state.set_objective("service-{i}", Objective { target: 99 }) }
 
   expect state.set_objective("one-more", Objective { target: 99 }) fails :full

@@ -1,13 +1,17 @@
-// Handles one TCP connection. A change gets its reply only once it's safely on disk.
+// Handles one TCP connection. A change gets its reply only once it's safely on disk, and a check
+// sees only what's on disk.
 import error
 import net
 import server/auth_throttle
 import server/config
 import server/listener
 import server/rules
+import server/store
+import ./assessment
 import ./commands
 import ./refusal { Refusal }
 import ./state { database }
+import ./timeline
 
 const max_line_size = 1_024
 
@@ -50,6 +54,10 @@ fn Session.respond(edit self, socket: net.Conn, line: [u8], admins: config.Token
         auth_throttle.verify_token_text(socket, token, admins) else fail Refusal.bad_token
       @admin = name
       "OK"
+    }
+    :check(service) => {
+      now = timeline.second(Clock.now())
+      store.read_state(database.state(), state => assessment.assess(state, service, now).reply())
     }
     :change(change) => {
       admin = @admin else fail Refusal.unauthorized
