@@ -30,6 +30,7 @@ test "the reply has the verdict and the budget" {
     ALLOW
     objective target=99.9%
     requests good=9996 bad=4
+    excused good=0 bad=0
     budget allowed=10 remaining=6
     END
     """
@@ -47,4 +48,16 @@ test "setting the clock back doesn't hide a failure" {
   var state = shop()
   state.hear(0, 0, 50)
   expect state.lines("requests", noon - 3_600) == ["requests good=0 bad=50"]
+}
+
+test "requests during maintenance are left out, both good and bad" {
+  var state = shop()
+  _ = state.declare_maintenance("shop", Span { from: noon + 60, to: noon + 150 }, noon)
+  state.hear(0, 1_000, 0)
+  state.hear(1, 500, 500)
+  state.hear(2, 999, 1)  // Only half of this one is in maintenance.
+  expect state.lines("requests", noon + 180) == ["requests good=1999 bad=1"]
+  expect state.lines("excused", noon + 180) == ["excused good=500 bad=500"]
+  expect state.lines("maintenance", noon + 180)
+    == ["maintenance from=2027-01-06T12:01:00Z to=2027-01-06T12:02:30Z"]
 }

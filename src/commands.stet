@@ -4,20 +4,28 @@ import ./budget { Percent, Target }
 import ./names { Name }
 import ./refusal { Refusal }
 import ./state { Objective, State }
+import ./timeline { Second, Span }
 
 pub type Command = sign_in(token: Text) | check(service: Name) | change(Change)
 
 // A command that edits the state, which only an admin may send.
-pub type Change = set_objective(service: Name, objective: Objective)
+pub type Change =
+  | set_objective(service: Name, objective: Objective)
+  | declare_maintenance(service: Name, span: Span)
+  | cancel_maintenance(service: Name, span: Span)
 
-pub fn parse(line: [u8]) -> Command fails Refusal {
+pub fn parse(line: [u8], now: Second) -> Command fails Refusal {
   text = line.utf8() else fail :unknown_command
   match text.words().list() {
     ["AUTH", token] => :sign_in(token)
     ["CHECK", service] => :check(parse_name(service))
     ["OBJECTIVE", service, target] =>
       :change(:set_objective(parse_name(service), Objective { target: parse_target(target) }))
-    ["AUTH" | "CHECK" | "OBJECTIVE", ..] => fail :malformed
+    ["MAINTENANCE", service, from, to] =>
+      :change(:declare_maintenance(parse_name(service), parse_span(from, to, now)))
+    ["CANCEL", service, from, to] =>
+      :change(:cancel_maintenance(parse_name(service), parse_span(from, to, now)))
+    ["AUTH" | "CHECK" | "OBJECTIVE" | "MAINTENANCE" | "CANCEL", ..] => fail :malformed
     else => fail :unknown_command
   }
 }
@@ -30,11 +38,23 @@ fn parse_target(word: Str) -> Target fails Refusal {
   Target.of(parse_percent(word)) else fail :malformed
 }
 
-// Returns the reply.
-pub fn apply(edit state: State, change: Change) -> Text {
-  match change {
-    :set_objective(service, objective) => state.set_objective(service, objective)
-  }
+fn parse_span(from: Str, to: Str, now: Second) -> Span fails Refusal {
+  Span.between(parse_time(from, now), parse_time(to, now)) else fail :malformed
+}
 
-  "OK"
+fn parse_time(word: Str, now: Second) -> Second fails Refusal {
+  if word == "now" { now } else { timeline.parse(word) else fail :malformed }
+}
+
+// Returns the reply.
+pub fn apply(edit state: State, change: Change, now: Second) -> Text {
+  match change {
+    :set_objective(service, objective) => {
+      state.set_objective(service, objective)
+      "OK"
+    }
+    :declare_maintenance(service, span) =>
+      "OK {state.declare_maintenance(service, span, now).show()}"
+    :cancel_maintenance(service, span) => "OK {state.cancel_maintenance(service, span, now).show()}"
+  }
 }

@@ -1,9 +1,17 @@
-expect parse("OBJECTIVE shop 99.9999")
+expect parse("OBJECTIVE shop 99.9999", 0)
   == :change(:set_objective("shop", Objective { target: 99.9999 }))
 
 test "a target is over 0, under 100, and never rounded" {
   target = each("0", "100", "-1", "99.99995", "99.9%", "nan", "99 9 9", "")
-  expect parse("OBJECTIVE shop {target}") fails :malformed
+  expect parse("OBJECTIVE shop {target}", 0) fails :malformed
 }
 
-expect parse(each("", "objective shop 99", "GET / HTTP/1.1")) fails :unknown_command
+expect parse(each("", "objective shop 99", "GET / HTTP/1.1"), 0) fails :unknown_command
+
+expect parse("MAINTENANCE shop now 1970-01-01T00:05:00Z", 7)
+  == :change(:declare_maintenance("shop", Span { from: 7, to: 300 }))
+
+test "maintenance needs two times, in order" {
+  times = each("now", "now now", "now 300", "1970-01-01T00:05:00Z now", "1969-01-01T00:00:00Z now")
+  expect parse("{each("MAINTENANCE", "CANCEL")} shop {times}", 7) fails :malformed
+}

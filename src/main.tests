@@ -180,3 +180,20 @@ test "a shutdown waits for a report that's being saved" {
     expect reply == "OK shop web {t - 5}" and since.exit_codes() == [0]
   })
 }
+
+test "maintenance that's declared after the fact erases no failure" {
+  with_server(() => {
+    t = now()
+    _ = send_datagram(signed("shop web {t - 60} {t - 55} 0 1"))
+    _ = send_datagram(signed("shop web {t + 20} {t + 25} 0 10"))  // Its clock is ahead.
+
+    hour_ago = timeline.show(t - 3_600)
+    expect send("admin", "MAINTENANCE shop {hour_ago} now") == "ERR past"
+    expect send("admin", "MAINTENANCE shop {hour_ago} {timeline.show(t + 3_600)}").starts_with("OK")
+
+    _ = send_datagram(signed("shop web {t - 55} {t - 50} 0 100"))  // It was held up on the way.
+    _ = send_datagram(signed("shop web {t + 25} {t + 30} 0 1000"))
+    expect check("requests") == "requests good=0 bad=111"
+    expect check("excused") == "excused good=0 bad=1000"
+  })
+}

@@ -9,4 +9,5 @@ pub type Refusal =
   | future           // The report is about a time that hasn't come.
   | too_old          // The report is about a time before the rolling month.
   | overlap          // Some of the report's time, but not all, has been reported on already.
+  | past             // All of the maintenance is in the past.
   | full             // It would exceed a quota.

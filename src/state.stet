@@ -4,10 +4,11 @@ import server/store
 import ./budget { Target }
 import ./history { History }
 import ./logbook { Logbook }
+import ./maintenance { Schedule }
 import ./names { Name }
 import ./refusal { Refusal }
 import ./reports { Report }
-import ./timeline { Second }
+import ./timeline { Second, Span }
 
 const max_services = 1_000
 
@@ -16,6 +17,8 @@ pub data Objective { target: Target }
 pub type State {
   pub readonly objectives: store.Table<Name, Objective> = store.Table(max_rows: max_services),
   pub readonly history: History = History(),
+  pub readonly excused: History = History(),  // The requests that were made during maintenance.
+  schedules: store.Table<Name, Schedule> = store.Table(),
   pub readonly logbook: Logbook = Logbook(),
 }
 
@@ -43,7 +46,28 @@ pub fn State.objective(self, service: Name) -> Objective {
   @objectives.get(service) else fail Refusal.unknown_service
 }
 
-// Counts a report, unless it's a repeat.
+pub fn State.schedule(self, service: Name) -> Schedule { @schedules.get(service) else Schedule() }
+
+pub fn State.declare_maintenance(edit self, service: Name, span: Span, now: Second) -> Span {
+  claim identical(@history, old @history)
+
+  _ = @objective(service)
+  var schedule = @schedule(service)
+  declared = schedule.declare(span, now)
+  @schedules.put(service, schedule)
+  declared
+}
+
+pub fn State.cancel_maintenance(edit self, service: Name, span: Span, now: Second) -> Span {
+  _ = @objective(service)
+  var schedule = @schedule(service)
+  canceled = schedule.cancel(span, now)
+  @schedules.put(service, schedule)
+  canceled
+}
+
+// Counts a report, unless it's a repeat. Whether it's excused is settled here, once, so that no
+// later maintenance can take its failures back.
 pub fn State.record(edit self, report: Report, now: Second) {
   _ = @objective(report.service)
   report.check_time(now)
@@ -53,5 +77,11 @@ pub fn State.record(edit self, report: Report, now: Second) {
     :nothing => {}
   }
 
-  @history.add(report.service, report.last_second(), report.counts)
+  edit destination = if @schedule(report.service).excuses(report.span) {
+    @excused
+  } else {
+    @history
+  }
+
+  destination.add(report.service, report.last_second(), report.counts)
 }

@@ -48,20 +48,22 @@ pub fn handle_connection(edit connection: listener.Connection, admins: config.To
 }
 
 fn Session.respond(edit self, socket: net.Conn, line: [u8], admins: config.Tokens) -> Text {
-  match commands.parse(line) {
+  now = timeline.second(Clock.now())
+  match commands.parse(line, now) {
     :sign_in(token) => {
       :valid(name) =
         auth_throttle.verify_token_text(socket, token, admins) else fail Refusal.bad_token
       @admin = name
       "OK"
     }
-    :check(service) => {
-      now = timeline.second(Clock.now())
+    :check(service) =>
       store.read_state(database.state(), state => assessment.assess(state, service, now).reply())
-    }
     :change(change) => {
       admin = @admin else fail Refusal.unauthorized
-      reply = database.change(rules.no_caller(), (state, _) => commands.apply(edit state, change))
+      reply = database.change(rules.no_caller(), (state, tx) => {
+        commands.apply(edit state, change, timeline.second(tx.now))
+      })
+
       Log.line("{admin} sent {line.utf8_lossy()}")
       reply
     }

@@ -1,5 +1,7 @@
 // Time, in whole seconds since 1970.
 
+import time
+
 // The start of the year 10000, which RFC 3339 can't write.
 pub const end_of_time = 253_402_300_800
 
@@ -13,6 +15,14 @@ pub const month = 30 * day
 pub fn second(now: Moment) -> Second {
   Second.of(now.seconds()) else panic("the clock is set before 1970 or after 9999")
 }
+
+// Reads an RFC 3339 time, and drops any fraction of a second.
+pub fn parse(text: Str) -> Second? { Second.of((try time.parse(text)).seconds()) }
+
+// Writes a time as RFC 3339, in UTC.
+pub fn show(at: Second) -> Text { time.format(Moment.from_seconds(at)).replace(".000Z", "Z") }
+
+expect parse("1970-01-01T01:01:00+01:00") == 60 and show(60) == "1970-01-01T00:01:00Z"
 
 // Counts are kept by the minute, so a rolling window begins on a whole one. That makes it up to 59
 // seconds longer than `length`, and never shorter.
@@ -36,3 +46,5 @@ pub fn Span.between(from: Second, to: Second) -> Span? {
 pub fn Span.has(self, at: Int) -> Bool { @from <= at < @to }
 
 pub fn Span.length(self) -> Int { @to - @from }
+
+pub fn Span.show(self) -> Text { "from={show(@from)} to={show(@to)}" }
