@@ -11,6 +11,8 @@ pub type Command = sign_in(token: Text) | check(service: Name) | change(Change)
 // A command that edits the state, which only an admin may send.
 pub type Change =
   | set_objective(service: Name, objective: Objective)
+  | expect_server(service: Name, server: Name)
+  | retire_server(service: Name, server: Name)
   | declare_maintenance(service: Name, span: Span)
   | cancel_maintenance(service: Name, span: Span)
 
@@ -21,11 +23,14 @@ pub fn parse(line: [u8], now: Second) -> Command fails Refusal {
     ["CHECK", service] => :check(parse_name(service))
     ["OBJECTIVE", service, target] =>
       :change(:set_objective(parse_name(service), Objective { target: parse_target(target) }))
+    ["EXPECT", service, server] => :change(:expect_server(parse_name(service), parse_name(server)))
+    ["RETIRE", service, server] => :change(:retire_server(parse_name(service), parse_name(server)))
     ["MAINTENANCE", service, from, to] =>
       :change(:declare_maintenance(parse_name(service), parse_span(from, to, now)))
     ["CANCEL", service, from, to] =>
       :change(:cancel_maintenance(parse_name(service), parse_span(from, to, now)))
-    ["AUTH" | "CHECK" | "OBJECTIVE" | "MAINTENANCE" | "CANCEL", ..] => fail :malformed
+    ["AUTH" | "CHECK" | "OBJECTIVE" | "EXPECT" | "RETIRE" | "MAINTENANCE" | "CANCEL", ..] =>
+      fail :malformed
     else => fail :unknown_command
   }
 }
@@ -51,6 +56,14 @@ pub fn apply(edit state: State, change: Change, now: Second) -> Text {
   match change {
     :set_objective(service, objective) => {
       state.set_objective(service, objective)
+      "OK"
+    }
+    :expect_server(service, server) => {
+      state.expect_server(service, server, now)
+      "OK"
+    }
+    :retire_server(service, server) => {
+      state.retire_server(service, server, now)
       "OK"
     }
     :declare_maintenance(service, span) =>

@@ -197,3 +197,13 @@ test "maintenance that's declared after the fact erases no failure" {
     expect check("excused") == "excused good=0 bad=1000"
   })
 }
+
+test "a server can be retired once it has reported or is expected" {
+  with_server(() => {
+    expect send("admin", "EXPECT mail web-1") == "ERR unknown_service"
+    expect send("admin", "RETIRE shop web-1") == "ERR unknown_server"
+    expect send("admin", "EXPECT shop web-1") == "OK"
+    _ = send_datagram(signed("shop web-2 {now() - 5} {now()} 1 0"))
+    for server in ["web-1", "web-2"] { expect send("admin", "RETIRE shop {server}") == "OK" }
+  })
+}

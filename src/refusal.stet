@@ -5,6 +5,7 @@ pub type Refusal =
   | bad_token        // The token isn't an admin's.
   | unauthorized     // The command needs an AUTH first.
   | unknown_service  // The service has no objective.
+  | unknown_server   // The service has no such server.
   | too_long         // The report covers too much time.
   | future           // The report is about a time that hasn't come.
   | too_old          // The report is about a time before the rolling month.

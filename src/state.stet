@@ -8,6 +8,7 @@ import ./maintenance { Schedule }
 import ./names { Name }
 import ./refusal { Refusal }
 import ./reports { Report }
+import ./roster { Roster }
 import ./timeline { Second, Span }
 
 const max_services = 1_000
@@ -20,6 +21,7 @@ pub type State {
   pub readonly excused: History = History(),  // The requests that were made during maintenance.
   schedules: store.Table<Name, Schedule> = store.Table(),
   pub readonly logbook: Logbook = Logbook(),
+  pub readonly roster: Roster = Roster(),
 }
 
 pub State is store.Tables
@@ -44,6 +46,17 @@ pub fn State.set_objective(edit self, service: Name, objective: Objective) {
 
 pub fn State.objective(self, service: Name) -> Objective {
   @objectives.get(service) else fail Refusal.unknown_service
+}
+
+// A report does this too, so it's only needed to notice a server that never reports at all.
+pub fn State.expect_server(edit self, service: Name, server: Name, now: Second) {
+  _ = @objective(service)
+  @roster.enlist(service, server, now)
+}
+
+pub fn State.retire_server(edit self, service: Name, server: Name, now: Second) {
+  _ = @objective(service)
+  @roster.retire(service, server, now)
 }
 
 pub fn State.schedule(self, service: Name) -> Schedule { @schedules.get(service) else Schedule() }
@@ -77,6 +90,7 @@ pub fn State.record(edit self, report: Report, now: Second) {
     :nothing => {}
   }
 
+  @roster.enlist(report.service, report.server, report.span.from)
   edit destination = if @schedule(report.service).excuses(report.span) {
     @excused
   } else {
