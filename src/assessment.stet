@@ -1,5 +1,6 @@
 // Answers a release script's CHECK.
 import ./budget { Budget, Counts, Percent }
+import ./coverage { Attendance, Coverage }
 import ./gate { Evidence }
 import ./history
 import ./names { Name }
@@ -7,35 +8,67 @@ import ./spans { Spans }
 import ./state { State }
 import ./timeline { month, Second, window_start }
 
+pub data Server { name: Name, is_on_duty: Bool, coverage: Coverage, recent_coverage: Coverage }
+
 pub data Assessment {
   evidence: Evidence,
   excused: Counts,     // The month's requests that were made during maintenance.
   maintenance: Spans,  // From the start of the month on.
+  servers: List<Server>,
 }
 
 pub fn assess(state: State, service: Name, now: Second) -> Assessment {
   objective = state.objective(service)
   month_start = window_start(now, month)
   minutes = state.history.minutes_since(service, month_start)
-  counts = history.total_since(minutes, month_start)
+  maintenance = state.schedule(service).windows.minus(Spans.between(0, month_start))
+  servers = assess_servers(state, service, maintenance, now)
   Assessment {
-    evidence: Evidence { target: objective.target, counts },
+    evidence: Evidence {
+      target: objective.target,
+      min_coverage: objective.min_coverage,
+      counts: history.total_since(minutes, month_start),
+      servers_on_duty: servers.count(server => server.is_on_duty),
+      coverage: coverage.total(servers.map(server => server.coverage)),
+      recent_coverage: coverage.total(servers.map(server => server.recent_coverage)),
+    },
     excused: history.total_since(state.excused.minutes_since(service, month_start), month_start),
-    maintenance: state.schedule(service).windows.minus(Spans.between(0, month_start)),
+    maintenance,
+    servers,
   }
+}
+
+fn assess_servers(state: State, service: Name, maintenance: Spans, now: Second) -> List<Server> {
+  month_so_far = coverage.month_so_far(now).minus(maintenance)
+  lately = coverage.lately(now).minus(maintenance)
+  state.roster.servers_of(service).map(((name, duty)) => {
+    attendance = Attendance { duty, reported: state.logbook.spans_of(service, name) }
+    Server {
+      name,
+      is_on_duty: duty.has(now),
+      coverage: attendance.coverage(month_so_far),
+      recent_coverage: attendance.coverage(lately),
+    }
+  })
 }
 
 // The verdict comes first, so that a script need only read one line.
 pub fn Assessment.reply(self) -> Text {
-  Evidence { target, counts } = @evidence
+  Evidence { target, min_coverage, counts, .. } = @evidence
   Budget { allowed, remaining } = Budget(target, counts)
   var lines: List<Text> = [
     verdict(@evidence),
-    "objective target={show_percent(target)}",
+    "objective target={show_percent(target)} min_coverage={show_percent(min_coverage)}",
     "requests good={counts.good} bad={counts.bad}",
     "excused good={@excused.good} bad={@excused.bad}",
     "budget allowed={allowed} remaining={remaining}",
+    "coverage window=30d {show_coverage(@evidence.coverage)}",
+    "coverage window=5m {show_coverage(@evidence.recent_coverage)}",
   ]
+  for server in @servers {
+    if server.coverage.missing > 0 { lines.push(server.missing_line()) }
+  }
+
   for window in @maintenance.list { lines.push("maintenance {window.show()}") }
 
   lines.push("END")
@@ -45,6 +78,14 @@ pub fn Assessment.reply(self) -> Text {
 fn verdict(evidence: Evidence) -> Text {
   objections = gate.objections(evidence)
   if objections.is_empty() { "ALLOW" } else { "DENY {objections.map(it => it.name).join(" ")}" }
+}
+
+fn Server.missing_line(self) -> Text {
+  "missing server={@name} seconds={@coverage.missing} recent={@recent_coverage.missing}"
+}
+
+fn show_coverage(seconds: Coverage) -> Text {
+  "expected={seconds.expected} missing={seconds.missing}"
 }
 
 fn show_percent(percent: Percent) -> Text { "{percent.text().without_trailing_zeros()}%" }

@@ -26,12 +26,14 @@ fn State.lines(self, word: Str, now: Second) -> List<Text> {
 test "the reply has the verdict and the budget" {
   var state = shop()
   state.hear(0, 9_996, 4)
-  expect assess(state, "shop", noon + 60).reply() == """
+  expect assess(state, "shop", noon + 120).reply() == """
     ALLOW
-    objective target=99.9%
+    objective target=99.9% min_coverage=95%
     requests good=9996 bad=4
     excused good=0 bad=0
     budget allowed=10 remaining=6
+    coverage window=30d expected=60 missing=0
+    coverage window=5m expected=60 missing=0
     END
     """
 }
@@ -60,4 +62,43 @@ test "requests during maintenance are left out, both good and bad" {
   expect state.lines("excused", noon + 180) == ["excused good=500 bad=500"]
   expect state.lines("maintenance", noon + 180)
     == ["maintenance from=2027-01-06T12:01:00Z to=2027-01-06T12:02:30Z"]
+}
+
+test "silence is missing coverage after a minute, and adds nothing to the budget" {
+  var state = shop()
+  for minutes in 0..600 { state.hear(minutes, 1_000, 0) }
+
+  last_heard = noon + 36_000
+  expect state.lines("missing", last_heard + 60) == []
+  expect state.lines("ALLOW", last_heard + 75) == ["ALLOW"]
+  expect state.lines("DENY", last_heard + 76) == ["DENY silent"]
+  expect state.lines("DENY", last_heard + 3_660) == ["DENY low_coverage silent"]
+  expect state.lines("missing", last_heard + 3_660)
+    == ["missing server=web seconds=3600 recent=300"]
+  expect state.lines("budget", last_heard + 3_660) == ["budget allowed=600 remaining=600"]
+}
+
+test "a lost report leaves a gap until it's sent again" {
+  var state = shop()
+  for minutes in [0, 2] { state.hear(minutes, 1_000, 0) }
+  expect state.lines("missing", noon + 240) == ["missing server=web seconds=60 recent=60"]
+
+  state.hear(1, 0, 0)
+  expect state.lines("missing", noon + 240) == []
+}
+
+test "an expected server that never reports is missing, and retiring it doesn't undo that" {
+  var state = shop()
+  state.expect_server("shop", "ghost", noon)
+  state.retire_server("shop", "ghost", noon + 100)
+  expect state.lines("missing", noon + 3_600) == ["missing server=ghost seconds=100 recent=0"]
+  expect state.lines("DENY", noon + 3_600) == ["DENY no_requests no_servers low_coverage"]
+}
+
+test "silence during maintenance isn't missing, but only from when that was declared" {
+  var state = shop()
+  state.expect_server("shop", "web", noon)
+  _ = state.declare_maintenance("shop", Span { from: noon, to: noon + 3_600 }, now: noon + 100)
+  expect state.lines("coverage", noon + 3_600)
+    == ["coverage window=30d expected=100 missing=100", "coverage window=5m expected=0 missing=0"]
 }

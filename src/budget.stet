@@ -6,7 +6,7 @@ pub type Percent = Decimal(4)
 pub type Target = Percent where 0 < it < 100
 
 // A Percent's units are millionths of the whole.
-const million = 1_000_000
+pub const million = 1_000_000
 
 // The quotas on reports keep a month's count well under this.
 pub type Count = Int where 0 <= it <= 4_000_000_000_000_000_000

@@ -1,6 +1,7 @@
 // The commands that clients send over TCP: how each is written, and what it does. Nothing here
 // waits.
 import ./budget { Percent, Target }
+import ./coverage { MinCoverage }
 import ./names { Name }
 import ./refusal { Refusal }
 import ./state { Objective, State }
@@ -23,6 +24,10 @@ pub fn parse(line: [u8], now: Second) -> Command fails Refusal {
     ["CHECK", service] => :check(parse_name(service))
     ["OBJECTIVE", service, target] =>
       :change(:set_objective(parse_name(service), Objective { target: parse_target(target) }))
+    ["OBJECTIVE", service, target, minimum] => {
+      objective = Objective { target: parse_target(target), min_coverage: parse_minimum(minimum) }
+      :change(:set_objective(parse_name(service), objective))
+    }
     ["EXPECT", service, server] => :change(:expect_server(parse_name(service), parse_name(server)))
     ["RETIRE", service, server] => :change(:retire_server(parse_name(service), parse_name(server)))
     ["MAINTENANCE", service, from, to] =>
@@ -41,6 +46,10 @@ fn parse_percent(word: Str) -> Percent fails Refusal { Percent.read(word) else f
 
 fn parse_target(word: Str) -> Target fails Refusal {
   Target.of(parse_percent(word)) else fail :malformed
+}
+
+fn parse_minimum(word: Str) -> MinCoverage fails Refusal {
+  MinCoverage.of(parse_percent(word)) else fail :malformed
 }
 
 fn parse_span(from: Str, to: Str, now: Second) -> Span fails Refusal {

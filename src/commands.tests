@@ -1,6 +1,11 @@
 expect parse("OBJECTIVE shop 99.9999", 0)
   == :change(:set_objective("shop", Objective { target: 99.9999 }))
 
+expect parse("OBJECTIVE shop 99 100", 0)
+  == :change(:set_objective("shop", Objective { target: 99, min_coverage: 100 }))
+
+expect parse("OBJECTIVE shop 99 100.1", 0) fails :malformed
+
 test "a target is over 0, under 100, and never rounded" {
   target = each("0", "100", "-1", "99.99995", "99.9%", "nan", "99 9 9", "")
   expect parse("OBJECTIVE shop {target}", 0) fails :malformed

@@ -1,27 +1,48 @@
 // Decides whether a service may be deployed.
 import ./budget { Budget, Counts, Target }
+import ./coverage { Coverage, MinCoverage }
 
 // What's known about a service's rolling month.
-pub data Evidence { target: Target, counts: Counts }
+pub data Evidence {
+  target: Target,
+  min_coverage: MinCoverage,
+  counts: Counts,
+  servers_on_duty: Size,
+  coverage: Coverage,
+  recent_coverage: Coverage,
+}
 
 pub type Objection =
-  | no_requests  // No request has been counted.
-  | exhausted    // The budget can't afford another failure.
+  | no_requests   // No request has been counted.
+  | exhausted     // The budget can't afford another failure.
+  | no_servers    // No server is expected to report, so nothing would notice a bad release.
+  | low_coverage  // Too much of the month is missing.
+  | silent        // Too much of the last few minutes is missing.
 
 fn Objection.applies(self, evidence: Evidence) -> Bool {
   match self {
     :no_requests => evidence.counts.total() == 0
     :exhausted =>
       evidence.counts.total() > 0 and Budget(evidence.target, evidence.counts).remaining <= 0
+    :no_servers => evidence.servers_on_duty == 0
+    :low_coverage => not evidence.coverage.meets(evidence.min_coverage)
+    :silent => not evidence.recent_coverage.meets(evidence.min_coverage)
   }
+}
+
+spec fn is_covered(seconds: Coverage, minimum: MinCoverage) -> Bool {
+  seconds.missing * 1_000_000 <= seconds.expected * (1_000_000 - minimum.units)
 }
 
 // A deploy is allowed if there are none.
 pub fn objections(evidence: Evidence) -> List<Objection> {
   spec counts = evidence.counts
   spec can_afford_a_failure = budget.keeps_promise(evidence.target, counts.good - 1, counts.bad + 1)
+  spec is_watched = evidence.servers_on_duty > 0
+    and is_covered(evidence.coverage, evidence.min_coverage)
+    and is_covered(evidence.recent_coverage, evidence.min_coverage)
 
-  claim result.is_empty() == can_afford_a_failure
+  claim result.is_empty() == (can_afford_a_failure and is_watched)
 
   Objection.all.filter(objection => objection.applies(evidence))
 }

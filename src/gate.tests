@@ -1,5 +1,12 @@
 fn with_counts(good: Int, bad: Int) -> Evidence {
-  Evidence { target: 99, counts: Counts { good, bad } }
+  Evidence {
+    target: 99,
+    min_coverage: 95,
+    counts: Counts { good, bad },
+    servers_on_duty: 1,
+    coverage: Coverage { expected: 100 },
+    recent_coverage: Coverage { expected: 100 },
+  }
 }
 
 test "a deploy needs room for one more failure" {
@@ -7,4 +14,12 @@ test "a deploy needs room for one more failure" {
   expect objections(with_counts(990, 10)) == [:exhausted]
   expect objections(with_counts(99, 0)) == [:exhausted]
   expect objections(with_counts(0, 0)) == [:no_requests]
+}
+
+test "a healthy budget isn't enough if too little is known" {
+  healthy = with_counts(1_000, 0)
+  patchy = Coverage { expected: 100, missing: 6 }
+  expect objections(Evidence { ..healthy, servers_on_duty: 0 }) == [:no_servers]
+  expect objections(Evidence { ..healthy, coverage: patchy }) == [:low_coverage]
+  expect objections(Evidence { ..healthy, recent_coverage: patchy }) == [:silent]
 }

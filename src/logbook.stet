@@ -1,6 +1,7 @@
 // The seconds that each server has reported on. It's what tells a new report from a repeat.
 import server/store
 import ./names { Name }
+import ./spans { Spans }
 import ./timeline { Second, Span }
 
 // A row's key is a service, a server and a span's start, and its value is that span's end. Spans
@@ -40,7 +41,12 @@ fn Logbook.last_starting_before(self, service: Name, server: Name, at: Second) -
   Span { from, to }
 }
 
-// Returns the spans that a server has reported on, oldest first.
-pub fn Logbook.spans_of(self, service: Name, server: Name) -> List<Span> {
-  @ends.all().under((service, server)).to_list().map((((_, _, from), to)) => Span { from, to })
+pub fn Logbook.spans_of(self, service: Name, server: Name) -> Spans {
+  var spans = Spans()
+  for row in @ends.all().under((service, server)) {
+    (_, _, from) = row.key()
+    spans.push(Span { from, to: row.value() })
+  }
+
+  spans
 }

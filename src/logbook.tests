@@ -19,9 +19,7 @@ test "a logbook agrees with a plain set of seconds" (steps: List<(Bool, Tick, Le
     if repeats == 0 { seen.extend(seconds) }
 
     spans = logbook.spans_of("shop", server)
-    for at in 0..25 {
-      expect spans.any(span => span.has(at)) == seen.has((server, at))
-    }
+    for at in 0..25 { expect spans.has(at) == seen.has((server, at)) }
   }
 }
 
@@ -29,6 +27,6 @@ test "a late report joins the spans on both sides of it" {
   var logbook = Logbook()
   for from in [0, 10, 5] { _ = logbook.add("shop", "web", Span { from, to: from + 5 }) }
 
-  expect logbook.spans_of("shop", "web") == [Span { from: 0, to: 15 }]
+  expect logbook.spans_of("shop", "web").list == [Span { from: 0, to: 15 }]
   expect logbook.spans_of("shop-2", "web").is_empty()
 }

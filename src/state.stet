@@ -2,6 +2,7 @@
 import server/saved_state
 import server/store
 import ./budget { Target }
+import ./coverage { MinCoverage }
 import ./history { History }
 import ./logbook { Logbook }
 import ./maintenance { Schedule }
@@ -13,7 +14,7 @@ import ./timeline { Second, Span }
 
 const max_services = 1_000
 
-pub data Objective { target: Target }
+pub data Objective { target: Target, min_coverage: MinCoverage = coverage.usual_minimum }
 
 pub type State {
   pub readonly objectives: store.Table<Name, Objective> = store.Table(max_rows: max_services),
