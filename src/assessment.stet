@@ -1,5 +1,6 @@
 // Answers a release script's CHECK.
 import ./budget { Budget, Counts, Percent }
+import ./burn { Alarm, Spending, Window }
 import ./coverage { Attendance, Coverage }
 import ./gate { Evidence }
 import ./history
@@ -28,6 +29,7 @@ pub fn assess(state: State, service: Name, now: Second) -> Assessment {
       target: objective.target,
       min_coverage: objective.min_coverage,
       counts: history.total_since(minutes, month_start),
+      spending: Spending(minutes, now),
       servers_on_duty: servers.count(server => server.is_on_duty),
       coverage: coverage.total(servers.map(server => server.coverage)),
       recent_coverage: coverage.total(servers.map(server => server.recent_coverage)),
@@ -62,6 +64,8 @@ pub fn Assessment.reply(self) -> Text {
     "requests good={counts.good} bad={counts.bad}",
     "excused good={@excused.good} bad={@excused.bad}",
     "budget allowed={allowed} remaining={remaining}",
+    burn_line(@evidence),
+    alarms_line(@evidence),
     "coverage window=30d {show_coverage(@evidence.coverage)}",
     "coverage window=5m {show_coverage(@evidence.recent_coverage)}",
   ]
@@ -78,6 +82,20 @@ pub fn Assessment.reply(self) -> Text {
 fn verdict(evidence: Evidence) -> Text {
   objections = gate.objections(evidence)
   if objections.is_empty() { "ALLOW" } else { "DENY {objections.map(it => it.name).join(" ")}" }
+}
+
+fn burn_line(evidence: Evidence) -> Text {
+  rates = Window.all.map(window => {
+    rate = burn.rate(evidence.target, evidence.spending.counts(window))
+    "{window.label}={rate.map(it => it.text()) else "none"}"
+  })
+
+  "burn {rates.join(" ")}"
+}
+
+fn alarms_line(evidence: Evidence) -> Text {
+  raised = Alarm.all.filter(alarm => evidence.has_alarm(alarm)).map(alarm => alarm.name)
+  if raised.is_empty() { "alarms none" } else { "alarms {raised.join(" ")}" }
 }
 
 fn Server.missing_line(self) -> Text {

@@ -32,6 +32,8 @@ test "the reply has the verdict and the budget" {
     requests good=9996 bad=4
     excused good=0 bad=0
     budget allowed=10 remaining=6
+    burn 5m=0.40 30m=0.40 1h=0.40 6h=0.40 3d=0.40
+    alarms none
     coverage window=30d expected=60 missing=0
     coverage window=5m expected=60 missing=0
     END
@@ -101,4 +103,19 @@ test "silence during maintenance isn't missing, but only from when that was decl
   _ = state.declare_maintenance("shop", Span { from: noon, to: noon + 3_600 }, now: noon + 100)
   expect state.lines("coverage", noon + 3_600)
     == ["coverage window=30d expected=100 missing=100", "coverage window=5m expected=0 missing=0"]
+}
+
+test "an outage stops deploys while there's still budget, and maintenance doesn't clear it" {
+  var state = shop()
+  for minutes in 0..1_440 { state.hear(minutes, 1_000, 0) }
+  state.hear(1_440, 0, 1_000)
+
+  now = noon + 1_441 * 60
+  expect state.lines("budget", now) == ["budget allowed=1441 remaining=441"]
+  expect state.lines("burn", now) == ["burn 5m=200.00 30m=33.33 1h=16.66 6h=2.77 3d=0.69"]
+  expect state.lines("alarms", now) == ["alarms fast"]
+
+  _ = state.declare_maintenance("shop", Span { from: noon, to: now + 3_600 }, now)
+  expect state.lines("burn", now + 600) == ["burn 5m=none 30m=50.00 1h=20.00 6h=2.85 3d=0.69"]
+  expect state.lines("DENY", now + 600) == ["DENY burning"]
 }

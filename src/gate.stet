@@ -1,5 +1,6 @@
 // Decides whether a service may be deployed.
 import ./budget { Budget, Counts, Target }
+import ./burn { Alarm, Spending }
 import ./coverage { Coverage, MinCoverage }
 
 // What's known about a service's rolling month.
@@ -7,14 +8,18 @@ pub data Evidence {
   target: Target,
   min_coverage: MinCoverage,
   counts: Counts,
+  spending: Spending,
   servers_on_duty: Size,
   coverage: Coverage,
   recent_coverage: Coverage,
 }
 
+pub fn Evidence.has_alarm(self, alarm: Alarm) -> Bool { alarm.is_raised(@target, @spending) }
+
 pub type Objection =
   | no_requests   // No request has been counted.
   | exhausted     // The budget can't afford another failure.
+  | burning       // The fast or the medium alarm is raised. The slow one is only a warning.
   | no_servers    // No server is expected to report, so nothing would notice a bad release.
   | low_coverage  // Too much of the month is missing.
   | silent        // Too much of the last few minutes is missing.
@@ -24,6 +29,7 @@ fn Objection.applies(self, evidence: Evidence) -> Bool {
     :no_requests => evidence.counts.total() == 0
     :exhausted =>
       evidence.counts.total() > 0 and Budget(evidence.target, evidence.counts).remaining <= 0
+    :burning => evidence.has_alarm(:fast) or evidence.has_alarm(:medium)
     :no_servers => evidence.servers_on_duty == 0
     :low_coverage => not evidence.coverage.meets(evidence.min_coverage)
     :silent => not evidence.recent_coverage.meets(evidence.min_coverage)
@@ -38,11 +44,12 @@ spec fn is_covered(seconds: Coverage, minimum: MinCoverage) -> Bool {
 pub fn objections(evidence: Evidence) -> List<Objection> {
   spec counts = evidence.counts
   spec can_afford_a_failure = budget.keeps_promise(evidence.target, counts.good - 1, counts.bad + 1)
+  spec is_burning = evidence.has_alarm(:fast) or evidence.has_alarm(:medium)
   spec is_watched = evidence.servers_on_duty > 0
     and is_covered(evidence.coverage, evidence.min_coverage)
     and is_covered(evidence.recent_coverage, evidence.min_coverage)
 
-  claim result.is_empty() == (can_afford_a_failure and is_watched)
+  claim result.is_empty() == (can_afford_a_failure and not is_burning and is_watched)
 
   Objection.all.filter(objection => objection.applies(evidence))
 }

@@ -1,8 +1,11 @@
+import ./history { Minute }
+
 fn with_counts(good: Int, bad: Int) -> Evidence {
   Evidence {
     target: 99,
     min_coverage: 95,
     counts: Counts { good, bad },
+    spending: Spending([], 0),
     servers_on_duty: 1,
     coverage: Coverage { expected: 100 },
     recent_coverage: Coverage { expected: 100 },
@@ -22,4 +25,15 @@ test "a healthy budget isn't enough if too little is known" {
   expect objections(Evidence { ..healthy, servers_on_duty: 0 }) == [:no_servers]
   expect objections(Evidence { ..healthy, coverage: patchy }) == [:low_coverage]
   expect objections(Evidence { ..healthy, recent_coverage: patchy }) == [:silent]
+}
+
+fn objections_after(bad_percent: Int) -> List<Objection> {
+  counts = Counts { good: 100 - bad_percent, bad: bad_percent }
+  spending = Spending([Minute { start: 0, counts }], 0)
+  objections(Evidence { ..with_counts(1_000_000, bad_percent), spending })
+}
+
+test "a fast or a medium burn stops a deploy, and a slow one doesn't" {
+  expect objections_after(each(6, 15)) == [:burning]
+  expect objections_after(5) == []
 }
