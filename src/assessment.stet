@@ -2,6 +2,7 @@
 import ./budget { Budget, Counts, Percent }
 import ./burn { Alarm, Spending, Window }
 import ./coverage { Attendance, Coverage }
+import ./episodes { Episode }
 import ./gate { Evidence }
 import ./history
 import ./names { Name }
@@ -16,6 +17,7 @@ pub data Assessment {
   excused: Counts,     // The month's requests that were made during maintenance.
   maintenance: Spans,  // From the start of the month on.
   servers: List<Server>,
+  episodes: List<Episode>,
 }
 
 pub fn assess(state: State, service: Name, now: Second) -> Assessment {
@@ -37,6 +39,7 @@ pub fn assess(state: State, service: Name, now: Second) -> Assessment {
     excused: history.total_since(state.excused.minutes_since(service, month_start), month_start),
     maintenance,
     servers,
+    episodes: episodes.costliest(objective.target, minutes),
   }
 }
 
@@ -61,14 +64,18 @@ pub fn Assessment.reply(self) -> Text {
   var lines: List<Text> = [
     verdict(@evidence),
     "objective target={show_percent(target)} min_coverage={show_percent(min_coverage)}",
-    "requests good={counts.good} bad={counts.bad}",
-    "excused good={@excused.good} bad={@excused.bad}",
+    "requests {show_counts(counts)}",
+    "excused {show_counts(@excused)}",
     "budget allowed={allowed} remaining={remaining}",
     burn_line(@evidence),
     alarms_line(@evidence),
     "coverage window=30d {show_coverage(@evidence.coverage)}",
     "coverage window=5m {show_coverage(@evidence.recent_coverage)}",
   ]
+  for episode in @episodes {
+    lines.push("episode {episode.span.show()} {show_counts(episode.counts)}")
+  }
+
   for server in @servers {
     if server.coverage.missing > 0 { lines.push(server.missing_line()) }
   }
@@ -101,6 +108,8 @@ fn alarms_line(evidence: Evidence) -> Text {
 fn Server.missing_line(self) -> Text {
   "missing server={@name} seconds={@coverage.missing} recent={@recent_coverage.missing}"
 }
+
+fn show_counts(counts: Counts) -> Text { "good={counts.good} bad={counts.bad}" }
 
 fn show_coverage(seconds: Coverage) -> Text {
   "expected={seconds.expected} missing={seconds.missing}"

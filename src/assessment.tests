@@ -114,6 +114,8 @@ test "an outage stops deploys while there's still budget, and maintenance doesn'
   expect state.lines("budget", now) == ["budget allowed=1441 remaining=441"]
   expect state.lines("burn", now) == ["burn 5m=200.00 30m=33.33 1h=16.66 6h=2.77 3d=0.69"]
   expect state.lines("alarms", now) == ["alarms fast"]
+  expect state.lines("episode", now)
+    == ["episode from=2027-01-07T12:00:00Z to=2027-01-07T12:01:00Z good=0 bad=1000"]
 
   _ = state.declare_maintenance("shop", Span { from: noon, to: now + 3_600 }, now)
   expect state.lines("burn", now + 600) == ["burn 5m=none 30m=50.00 1h=20.00 6h=2.85 3d=0.69"]
