@@ -1,4 +1,5 @@
-// The requests that each service has had, minute by minute. Counts can only be added.
+// The requests that each service has had, minute by minute. Counts can only be added, until they
+// expire.
 import server/store
 import ./budget { Counts }
 import ./names { Name }
@@ -67,11 +68,27 @@ pub fn total_since(minutes: [Minute], start: Second) -> Counts {
   total
 }
 
-// Whether every failure that `before` has is still here, in the same minute.
-pub fn History.keeps_failures_of(self, before: History) -> Bool {
-  @hours.all_changes(before.hours, (_, old_row, new_row) => match (old_row, new_row) {
-    (none, _) => true
-    (some(was), some(now)) => every i in 0..60 { now.minutes[i].bad >= was.minutes[i].bad }
-    (some(_), none) => false
-  })
+// Removes the hours that had ended by `cutoff`.
+pub fn History.forget_before(edit self, service: Name, cutoff: Second) {
+  claim every other: Name, time: Second {
+    if other != service or time >= cutoff {
+      @counts_at(other, time) == (old self).counts_at(other, time)
+    }
+  }
+
+  for key in @hours.keys_in(:between((service, 0), (service, hour_start(cutoff)))) {
+    @hours.remove(key)
+  }
+}
+
+// Whether every failure that `before` has from `start` on is still here, in the same minute.
+pub fn History.keeps_failures_of(self, before: History, start: Second) -> Bool {
+  @hours.all_changes(
+    before.hours,
+    ((_, first_second), old_row, new_row) => match (old_row, new_row) {
+      (none, _) => true
+      (some(was), some(now)) => every i in 0..60 { now.minutes[i].bad >= was.minutes[i].bad }
+      (some(_), none) => first_second + hour <= start
+    },
+  )
 }

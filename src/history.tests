@@ -29,7 +29,8 @@ test "lowering or removing a count of failures breaks the rule, and adding to on
   _ = lowered.hours.update(("shop", 3_600), row => { row.minutes[0].bad -= 1 })
   removed.hours.remove(("shop", 0))
 
-  expect added.keeps_failures_of(before)
-  expect not lowered.keeps_failures_of(before)
-  expect not removed.keeps_failures_of(before)
+  expect added.keeps_failures_of(before, 3_599)
+  expect not lowered.keeps_failures_of(before, 3_599)
+  expect not removed.keeps_failures_of(before, 3_599)
+  expect removed.keeps_failures_of(before, 3_600)
 }

@@ -50,3 +50,21 @@ pub fn Logbook.spans_of(self, service: Name, server: Name) -> Spans {
 
   spans
 }
+
+// Removes up to `limit` of the spans that had ended by `cutoff`, and returns how many.
+pub fn Logbook.forget_before(edit self, service: Name, cutoff: Second, limit: Size) -> Size {
+  var removed = 0, next = @ends.all().under(service).limit(1).keys()
+  while next.first() is some((_, server, _)) and removed < limit {
+    begun = @ends.all().under((service, server)).before((service, server, cutoff))
+    for (key, end) in begun.limit(limit - removed).to_list() {
+      if end <= cutoff {
+        @ends.remove(key)
+        removed += 1
+      }
+    }
+
+    next = @ends.all().under(service).after((service, server)).limit(1).keys()
+  }
+
+  removed
+}

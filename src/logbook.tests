@@ -30,3 +30,17 @@ test "a late report joins the spans on both sides of it" {
   expect logbook.spans_of("shop", "web").list == [Span { from: 0, to: 15 }]
   expect logbook.spans_of("shop-2", "web").is_empty()
 }
+
+test "old spans are removed in batches, but not one that goes past the cutoff" {
+  var logbook = Logbook()
+  for from in [0, 10, 20, 30] {
+    span = Span { from, to: from + 5 }
+    for server in ["a", "b"] { _ = logbook.add("shop", server, span) }
+    _ = logbook.add("shop-2", "a", span)
+  }
+
+  expect logbook.forget_before("shop", 24, limit: 3) == 3
+  expect logbook.forget_before("shop", 24, limit: 3) == 1
+  expect logbook.spans_of("shop", each("a", "b")).list.map(span => span.from) == [20, 30]
+  expect logbook.spans_of("shop-2", "a").list.size == 4
+}

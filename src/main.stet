@@ -13,6 +13,7 @@ import tasks
 import server/config
 import server/listener
 import server/saved_state
+import ./expiry
 import ./intake
 import ./state { database }
 import ./talk
@@ -38,7 +39,7 @@ fn serve(address: net.Address, admins: config.Tokens, socket: net.Socket, key: S
     port => Console.line("listening on {address.line_with_port(port)}"),
     connection => talk.handle_connection(edit connection, admins),
     talk.send_goodbye,
-    background: () => intake.serve(socket, key),
+    background: () => { _ = tasks.all(() => intake.serve(socket, key), expiry.run) },
   )
   if not has_listened { tasks.quit(1) }
 }

@@ -2,7 +2,10 @@
 import codec
 import sha256
 import tasks
-import server/scenarios { checkpoint, send_sigterm, set_disk_fault, udp_connect_to, write_bytes }
+import server/scenarios {
+  checkpoint, move_clock, stored_rows, wait, send_sigterm, set_disk_fault, udp_connect_to,
+  write_bytes,
+}
 import ./timeline
 
 with scenarios
@@ -173,7 +176,7 @@ test "a shutdown waits for a report that's being saved" {
     (reply, _) = tasks.all(
       () => send_datagram(signed("shop web {t - 5} {t} 100 1")),
       () => {
-        scenarios.wait(100ms)
+        wait(100ms)
         send_sigterm()
       },
     )
@@ -205,5 +208,20 @@ test "a server can be retired once it has reported or is expected" {
     expect send("admin", "EXPECT shop web-1") == "OK"
     _ = send_datagram(signed("shop web-2 {now() - 5} {now()} 1 0"))
     for server in ["web-1", "web-2"] { expect send("admin", "RETIRE shop {server}") == "OK" }
+  })
+}
+
+test "old counts are removed in the background, but not just because the date jumps" {
+  with_server(() => {
+    _ = send_datagram(signed("shop web {now() - 5} {now()} 100 1"))
+    move_clock(40 * scenarios.day)
+    wait(61m, jumps: 10)
+    expect stored_rows("history.hours").size == 1
+
+    _ = send_datagram(signed("shop web {now() - 5} {now()} 100 2"))
+    expect stored_rows("history.hours").size == 2
+    wait(61m, jumps: 10)
+    expect stored_rows("history.hours").size == 1
+    expect check("requests") == "requests good=100 bad=2"
   })
 }

@@ -43,6 +43,10 @@ pub fn Schedule.cancel(edit self, span: Span, now: Second) -> Span {
   ahead
 }
 
+pub fn Schedule.forget_before(edit self, cutoff: Second) {
+  @windows = @windows.without_ended(cutoff)
+}
+
 fn part_ahead(span: Span, now: Second) -> Span {
   Span.between(max(span.from, now), span.to) else fail Refusal.past
 }

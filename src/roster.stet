@@ -53,3 +53,15 @@ pub fn Roster.retire(edit self, service: Name, server: Name, now: Second) {
 pub fn Roster.servers_of(self, service: Name) -> List<(Name, Spans)> {
   @duties.all().under(service).to_list().map((((_, server), duty)) => (server, duty))
 }
+
+// Removes the stints that had ended by `cutoff`, and any server that has no others.
+pub fn Roster.forget_before(edit self, service: Name, cutoff: Second) {
+  for (server, duty) in @servers_of(service) {
+    kept = duty.without_ended(cutoff)
+    if kept.is_empty() {
+      @duties.remove((service, server))
+    } else if kept != duty {
+      @duties.put((service, server), kept)
+    }
+  }
+}

@@ -82,3 +82,13 @@ pub fn Spans.covers(self, span: Span) -> Bool {
 
   Spans.between(span.from, span.to).minus(self).is_empty()
 }
+
+// Leaves out the spans that had ended by `cutoff`. One that goes past it is kept whole, so that
+// this seldom changes anything.
+pub fn Spans.without_ended(self, cutoff: Second) -> Spans {
+  claim every at: Int {
+    if at >= cutoff { result.has(at) == @has(at) }
+  }
+
+  Spans { list: @list.filter(span => span.to > cutoff) }
+}

@@ -10,7 +10,7 @@ import ./names { Name }
 import ./refusal { Refusal }
 import ./reports { Report }
 import ./roster { Roster }
-import ./timeline { Second, Span }
+import ./timeline { day, month, Second, Span, window_start }
 
 const max_services = 1_000
 
@@ -23,6 +23,7 @@ pub type State {
   schedules: store.Table<Name, Schedule> = store.Table(),
   pub readonly logbook: Logbook = Logbook(),
   pub readonly roster: Roster = Roster(),
+  latest_report: Second = 0,  // The end of the latest span that any server has reported on.
 }
 
 pub State is store.Tables
@@ -34,8 +35,9 @@ pub fn State.new() -> State { State {} }
 pub State is saved_state.Stored {
   // This runs after every change, and nothing is saved if a rule is broken.
   fn rules(before: State, after: State, edit tx: saved_state.Tx) {
-    keeps_failures = after.history.keeps_failures_of(before.history)
-    tx.guard_rule("a recorded failure is never erased", keeps_failures)
+    month_start = window_start(timeline.second(tx.now), month)
+    keeps_failures = after.history.keeps_failures_of(before.history, month_start)
+    tx.guard_rule("a recorded failure is kept for its whole month", keeps_failures)
   }
 }
 
@@ -99,4 +101,22 @@ pub fn State.record(edit self, report: Report, now: Second) {
   }
 
   destination.add(report.service, report.last_second(), report.counts)
+  @latest_report = max(@latest_report, report.span.to)
+}
+
+// Removes what a service has from before the rolling month. Returns false if it stopped after
+// `batch_size` spans, and should be called again.
+pub fn State.expire(edit self, service: Name, now: Second, batch_size: Size) -> Bool {
+  // The servers' clocks have to agree that the time has passed, or a wrong date on this machine
+  // would erase the month. The extra day is for a clock that's set back afterward.
+  cutoff = window_start(min(now, @latest_report), month + day)
+  if @logbook.forget_before(service, cutoff, batch_size) == batch_size { return false }
+
+  @history.forget_before(service, cutoff)
+  @excused.forget_before(service, cutoff)
+  @roster.forget_before(service, cutoff)
+  var schedule = @schedule(service)
+  schedule.forget_before(cutoff)
+  if schedule != @schedule(service) { @schedules.put(service, schedule) }
+  true
 }

@@ -42,3 +42,35 @@ test "a report that partly overlaps another, or has no objective, isn't counted"
   expect state.hear("web-1", 105, 110, service: "shpo") fails :unknown_service
   expect state.failures() == 1
 }
+
+test "everything about an old day expires, once a report shows that the time has passed" {
+  var state = shop()
+  _ = state.declare_maintenance("shop", Span { from: 200, to: 300 }, now: 0)
+  for from in [100, 200] { state.hear("old", from, from + 5) }
+  state.retire_server("shop", "old", 300)
+
+  later = 32 * day
+  expect state.expire("shop", later, batch_size: 2)
+  expect state.failures() == 1
+
+  state.hear("new", later - 5, later)
+  expect not state.expire("shop", later, batch_size: 2)
+  expect state.expire("shop", later, batch_size: 2)
+  expect state.history.minutes_since("shop", 0).map(it => it.start) == [later - 60]
+  expect state.excused.minutes_since("shop", 0).is_empty()
+  expect state.schedule("shop").windows.is_empty()
+  expect state.logbook.spans_of("shop", "old").is_empty()
+  expect state.roster.servers_of("shop").map(((server, _)) => server) == ["new"]
+}
+
+test "the store refuses a change that drops a failure within its month" {
+  var before = shop()
+  before.hear("web", 3_595, 3_600)
+  var after = copy before
+  after.history = History()
+
+  (now, is_allowed) = each((month + 3_599, false), (month + 3_600, true))
+  var tx = saved_state.fake_tx("", Moment.from_seconds(now))
+  saved_state.run_rules(before, after, edit tx)
+  expect (tx.broken_rule is none) == is_allowed
+}
