@@ -1,0 +1,101 @@
+#!/usr/bin/env python3
+# Runs the built collector at its real size, over real sockets: a whole month of one service, and
+# the most servers that a service may have. Behavior, races and faults are in src/main.tests.
+import hmac
+import os
+import socket
+import subprocess
+import time
+
+PORT = int(os.environ["PORT"])
+ADDRESS = ("127.0.0.1", PORT)
+COMMAND = [os.environ["PROGRAM"], "--listen", f"127.0.0.1:{PORT}", "--reports", f"127.0.0.1:{PORT}"]
+TOKEN, KEY = os.urandom(16).hex(), os.urandom(16).hex()
+SETTINGS = {**os.environ, "ADMIN_TOKENS": f"ann:{TOKEN}", "REPORT_KEY": KEY}
+NOW = int(time.time()) // 60 * 60
+
+
+def start():
+    server = subprocess.Popen(COMMAND, env=SETTINGS, stdout=subprocess.PIPE)
+    assert server.stdout.readline().startswith(b"listening on")
+    return server
+
+
+def ask(*commands):
+    with socket.create_connection(ADDRESS, timeout=60) as connection:
+        connection.sendall("".join(f"{command}\n" for command in commands).encode())
+        connection.shutdown(socket.SHUT_WR)
+        return connection.makefile().read().splitlines()
+
+
+def report(reports):
+    """Sends each report until it's acknowledged, a hundred at a time."""
+    with socket.socket(socket.AF_INET, socket.SOCK_DGRAM) as sender:
+        sender.connect(ADDRESS)
+        sender.settimeout(1)
+        for at in range(0, len(reports), 100):
+            waiting = {" ".join(text.split()[:3]): text for text in reports[at : at + 100]}
+            deadline = time.monotonic() + 60
+            while waiting:
+                assert time.monotonic() < deadline, "no acknowledgment"
+                for text in waiting.values():
+                    signature = hmac.new(KEY.encode(), text.encode(), "sha256").hexdigest()
+                    sender.send(f"{text} {signature}".encode())
+                try:
+                    while waiting:
+                        status, subject = sender.recv(512).decode().strip().split(" ", 1)
+                        assert status == "OK", subject
+                        waiting.pop(subject, None)
+                except socket.timeout:
+                    pass
+
+
+def fill_month():
+    """Every minute has the most successes allowed, and every 1,000th has an outage."""
+    minutes = range(1, 43_190)
+    failures = {ago: ago * 1_000 if ago % 1_000 == 0 else 1 for ago in minutes}
+    report([
+        f"shop web {NOW - 60 * ago} {NOW - 60 * ago + 60} 100000000 {failures[ago]}"
+        for ago in minutes
+    ])
+    return 100_000_000 * len(minutes), sum(failures.values())
+
+
+def check_month(good, bad):
+    lines = ask("CHECK shop")
+    allowed = (good + bad) // 1_000
+    assert f"requests good={good} bad={bad}" in lines, lines
+    assert f"budget allowed={allowed} remaining={allowed - bad}" in lines, lines
+    episodes = [line.split()[-1] for line in lines if line.startswith("episode")]
+    assert episodes == [f"bad={n}000000" for n in (43, 42, 41, 40, 39)], lines
+
+
+def check_fleet():
+    """Each server has the longest name allowed, and has been silent for an hour."""
+    report([f"fleet {n:0100} {NOW - 3_600} {NOW - 3_595} 10 0" for n in range(10_000)])
+    lines = ask("CHECK fleet")
+    assert lines[0] == "DENY low_coverage silent" and lines[-1] == "END", lines[:12]
+    assert "requests good=100000 bad=0" in lines
+    assert sum(line.startswith("missing server=") for line in lines) == 10_000
+    assert ask(f"AUTH {TOKEN}", "EXPECT fleet one-more") == ["OK", "ERR full"]
+
+
+assert subprocess.run(COMMAND, env={**SETTINGS, "REPORT_KEY": "short"}, timeout=30).returncode == 2
+
+server = start()
+try:
+    assert ask(f"AUTH {TOKEN}", "OBJECTIVE shop 99.9", "OBJECTIVE fleet 99") == ["OK"] * 3
+    good, bad = fill_month()
+    check_month(good, bad)
+    check_fleet()
+
+    server.kill()
+    server.wait()
+    server = start()
+    report([f"shop web {NOW - 60} {NOW} 100000000 1"])  # This is a repeat.
+    check_month(good, bad)
+
+    server.terminate()
+    assert server.wait(timeout=30) == 0
+finally:
+    server.kill()
