@@ -7,6 +7,7 @@ import error
 import net
 import settings { Secret }
 import sha256
+import sockets { Datagrams }
 import tasks
 import server/rules
 import ./refusal { Refusal }
@@ -17,7 +18,20 @@ import ./timeline
 const max_datagram_size = 512
 const save_timeout = 3s
 
+// Servers that report by the clock all do so at once, and the usual buffer holds only a few hundred
+// datagrams.
+const receive_buffer_size = 8 << 20
+
 data Datagram { sender: net.Peer, bytes: List<u8> }
+
+pub fn listen(address: net.Address) -> net.Socket {
+  socket = net.listen_udp(address.host, address.port)
+  if Datagrams.set_option(socket, :receive_buffer, :number(receive_buffer_size)) is :failed(_) {
+    Log.line("can't enlarge the buffer for reports, so a burst of them may need to be sent again")
+  }
+
+  socket
+}
 
 // Runs until it's canceled. Each datagram gets a task of its own, so that many reports can share
 // one sync of the disk.

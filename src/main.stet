@@ -53,7 +53,7 @@ fn main() {
   key = read_report_key()
   data: Path = options.data?.path() else "data"
   with saved_state.Store = database.open_in(data, saved_state.Options {}) {
-    socket = net.listen_udp(options.reports.host, options.reports.port)
+    socket = intake.listen(options.reports)
     database.upkeep().run(() => serve(options.listen, admins, socket, key))
   }
 }
