@@ -70,14 +70,13 @@ pub fn total_since(minutes: [Minute], start: Second) -> Counts {
 
 // Removes the hours that had ended by `cutoff`.
 pub fn History.forget_before(edit self, service: Name, cutoff: Second) {
-  claim every other: Name, time: Second {
-    if other != service or time >= cutoff {
-      @counts_at(other, time) == (old self).counts_at(other, time)
-    }
+  claim every key: (Name, Second) {
+    identical(@hours.row(key), (old @hours).row(key))
+      or (@hours.row(key) is none and key.0 == service and key.1 + hour <= cutoff)
   }
 
-  for key in @hours.keys_in(:between((service, 0), (service, hour_start(cutoff)))) {
-    @hours.remove(key)
+  for key in @hours.keys_in(:under(service)) {
+    if key.1 + hour <= cutoff { @hours.remove(key) }
   }
 }
 

@@ -37,7 +37,8 @@ pub State is saved_state.Stored {
   fn rules(before: State, after: State, edit tx: saved_state.Tx) {
     month_start = window_start(timeline.second(tx.now), month)
     keeps_failures = after.history.keeps_failures_of(before.history, month_start)
-    tx.guard_rule("a recorded failure is kept for its whole month", keeps_failures)
+    kept_failures = tx.keeps_rule("a recorded failure is kept for its whole month", keeps_failures)
+    proved require kept_failures
   }
 }
 
@@ -85,6 +86,18 @@ pub fn State.cancel_maintenance(edit self, service: Name, span: Span, now: Secon
 // Counts a report, unless it's a repeat. Whether it's excused is settled here, once, so that no
 // later maintenance can take its failures back.
 pub fn State.record(edit self, report: Report, now: Second) {
+  spec was = (old @history).counts_at(report.service, report.span.to - 1)
+  spec windows = (old self).schedule(report.service).windows
+  spec is_excused = every at in report.span.from..report.span.to { windows.has(at) }
+
+  // A new report is counted in full, unless every second of it was already in maintenance.
+  claim if succeeds and Logbook.add returned :nothing and not is_excused {
+    counted = @history.counts_at(report.service, report.span.to - 1)
+    counted.good == was.good + report.counts.good and counted.bad == was.bad + report.counts.bad
+  } else {
+    identical(@history, old @history)
+  }
+
   _ = @objective(report.service)
   report.check_time(now)
   match @logbook.add(report.service, report.server, report.span) {
