@@ -86,5 +86,15 @@ fn respond(text: Str) -> Text {
 }
 
 fn save(report: Report) {
-  database.change(rules.no_caller(), (state, tx) => state.record(report, timeline.second(tx.now)))
+  database.change(rules.no_caller(), (state, tx) => {
+    state.record(report, timeline.second(tx.now))
+  }) catch Refusal(:future) {
+    // A server whose clock is ahead has every report refused. Unless it's on the roster, its
+    // failures would be left out with nothing shown as missing.
+    database.change(rules.no_caller(), (state, tx) => {
+      state.expect_server(report.service, report.server, timeline.second(tx.now))
+    })
+
+    fail Refusal.future
+  }
 }

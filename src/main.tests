@@ -225,3 +225,16 @@ test "old counts are removed in the background, but not just because the date ju
     expect check("requests") == "requests good=100 bad=2"
   })
 }
+
+test "a new server whose clock is too far ahead shows as missing" {
+  with_server(() => {
+    t = now()
+    _ = send_datagram(signed("shop web-1 {t - 5} {t + 25} 1000 0"))
+    reply = send_datagram(signed("shop web-2 {t + 600} {t + 605} 0 1000"))
+    expect reply == "ERR future shop web-2 {t + 600}"
+
+    move_clock(80s)
+    expect check("missing").starts_with("missing server=web-2 ")
+    expect check("DENY") == "DENY low_coverage silent"
+  })
+}
