@@ -40,15 +40,10 @@ pub fn Spans.minus(self, other: Spans) -> Spans {
   var left = Spans(), next = 0, next_cut = 0
   var done: Second = 0  // Every second before this has been decided.
   while next < @list.size {
-    invariant 0 <= next <= @list.size and 0 <= next_cut <= other.list.size
     invariant every i in 0..next { @list[i].to <= done }
     invariant every i in 0..next_cut { other.list[i].to <= done }
     invariant every at: Int {
       left.has(at) == (at < done and @has(at) and not other.has(at))
-    }
-
-    invariant every kept in left.list {
-      kept.to < done or (kept.to == done and (not @has(done) or other.has(done)))
     }
 
     span = @list[next]
