@@ -1,5 +1,4 @@
 // How quickly a budget is being spent. At a rate of 1, a month's budget lasts exactly the month.
-import arrays
 import ./budget { Counts, million, Target }
 import ./history { Minute }
 import ./timeline { day, hour, minute, Second }
@@ -23,11 +22,11 @@ pub table Alarm | long: Window | short: Window | threshold: Rate {
 }
 
 // The requests in each window.
-pub type Spending { by_window: [Counts; 5] }
+pub type Spending { by_window: List<Counts> } where by_window.size == Window.all.size
 
 pub fn Spending.new(minutes: [Minute], now: Second) -> Spending {
   Spending {
-    by_window: arrays.map(Window.all, window => {
+    by_window: Window.all.map(window => {
       history.total_since(minutes, timeline.window_start(now, window.length))
     }),
   }
