@@ -5,7 +5,9 @@ SPEC.md is a brief, so these were decided without the owner.
 
 - **When is a deploy allowed?** Only while at least one more failure can be afforded, the budget isn't burning fast, and enough of the servers' time is covered by reports. So a service that has never reported can't be deployed, and its first release has to skip the check.
 - **What happens to maintenance that's declared late?** It begins when it's declared. The part that has passed is ignored, so it excuses neither failures nor silence, even if their reports are still on the way.
-- **How long is a month?** Thirty days.
+- **How long is a month?** Thirty days. Like each burn window, it begins on a whole minute, so it's up to 59 seconds longer.
+- **May a service have several objectives?** It has one. For another, such as latency, report under a second name.
+- **Should changing a target be retroactive?** It applies to the whole month at once, so an admin can reopen deploys by lowering it. Each admin's changes are logged.
 
 ## Rules that must always hold
 1. The remaining budget is exact. It's worked out from whole request counts, and never says that we can afford a failure that would break the promise.
@@ -14,3 +16,13 @@ SPEC.md is a brief, so these were decided without the owner.
 4. Nothing erases a recorded failure before its month is over, and least of all maintenance that's declared afterward.
 5. A deploy is never allowed when the budget is spent, when it's burning fast, or when too little is known to tell.
 6. A stranger can't add counts, change an objective or declare maintenance.
+
+## Other rules
+- All of a report's requests are put in the minute of its last second.
+- A report about seconds that its server has already reported on is acknowledged and ignored, even if its counts differ.
+- A report that's refused as `future` makes its server expected, so that it shows as missing. No other refusal does, so only EXPECT reveals a new server with the wrong key.
+- A late report from before a server's retirement doesn't bring it back.
+- If the collector's clock is set back, counts that are now in the future stay in the month and in every burn window.
+- Data is removed, hourly, once it's 31 days older than both the clock and the latest report from any server. So a wrong date on the collector alone erases nothing.
+- A service can't be removed, and a name's case matters.
+- Of two episodes with as many failures, the later is listed first.
