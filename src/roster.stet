@@ -8,7 +8,12 @@ import ./timeline { end_of_time, Second }
 const max_servers = 10_000  // For each service, counting retired ones.
 const max_stints = 1_000    // For each server.
 
-pub type Roster { duties: store.Table<(Name, Name), Spans> = store.Table() }
+pub type Roster {
+  duties: store.Table<(Name, Name), Spans> = store.Table(),
+
+  // When each server was last retired. Its duty doesn't show that if it was off duty at the time.
+  retirements: store.Table<(Name, Name), Second> = store.Table(),
+}
 
 pub Roster is store.Tables
 
@@ -18,20 +23,40 @@ pub spec fn Roster.is_on_duty(self, service: Name, server: Name, at: Int) -> Boo
   @duties.row((service, server)) is some(duty) and duty.has(at)
 }
 
-// Puts a server on duty from `since` until it's retired. If `since` is before a stint that's
-// already known, as it is for a late report, that stint just begins earlier.
+// Puts a server on duty from now until it's retired.
+pub fn Roster.add(edit self, service: Name, server: Name, now: Second) {
+  @duties.put(
+    (service, server),
+    @duty_or_room(service, server).plus(Spans.between(now, end_of_time)),
+  )
+}
+
+// Puts a server on duty from `since`, which is where one of its reports begins. If the report is
+// late, that only lasts until the server's next stint, or else until it was retired.
 pub fn Roster.enlist(edit self, service: Name, server: Name, since: Second) {
   claim if succeeds and since < end_of_time { @is_on_duty(service, server, since) }
   claim every at: Int {
     if (old self).is_on_duty(service, server, at) { @is_on_duty(service, server, at) }
   }
 
-  known = @duties.get((service, server))
-  if known is none and @duties.count_under(service) >= max_servers { fail Refusal.full }
-  duty = known else Spans()
+  duty = @duty_or_room(service, server)
   if duty.has(since) { return }
-  until = duty.list.first_where(stint => stint.from > since)?.from else end_of_time
+  until = duty.list.first_where(stint => stint.from > since)?.from
+    else @retired_after(service, server, since)
+    else end_of_time
   @duties.put((service, server), duty.plus(Spans.between(since, until)))
+}
+
+// Returns a server's time on duty, which is empty for a new one, unless there's no room for that.
+fn Roster.duty_or_room(self, service: Name, server: Name) -> Spans {
+  if @duties.get((service, server)) is some(duty) { return duty }
+  if @duties.count_under(service) >= max_servers { fail Refusal.full }
+  Spans()
+}
+
+fn Roster.retired_after(self, service: Name, server: Name, at: Second) -> Second? {
+  retired_at = try @retirements.get((service, server))
+  if retired_at > at { retired_at } else { none }
 }
 
 pub fn Roster.retire(edit self, service: Name, server: Name, now: Second) {
@@ -47,6 +72,7 @@ pub fn Roster.retire(edit self, service: Name, server: Name, now: Second) {
   // This quota is here and not in `enlist`, where it would turn away a report's failures.
   if duty.list.size >= max_stints { fail Refusal.full }
   @duties.put((service, server), duty.minus(Spans.between(now, end_of_time)))
+  @retirements.put((service, server), now)
 }
 
 // Returns each of a service's servers with its time on duty, in the order of their names.
@@ -54,12 +80,13 @@ pub fn Roster.servers_of(self, service: Name) -> List<(Name, Spans)> {
   @duties.all().under(service).to_list().map((((_, server), duty)) => (server, duty))
 }
 
-// Removes the stints that had ended by `cutoff`, and any server that has no others.
+// Removes the stints that had ended by `cutoff`, and any server that was retired for good by then.
 pub fn Roster.forget_before(edit self, service: Name, cutoff: Second) {
   for (server, duty) in @servers_of(service) {
     kept = duty.without_ended(cutoff)
-    if kept.is_empty() {
+    if kept.is_empty() and @retired_after(service, server, cutoff) is none {
       @duties.remove((service, server))
+      @retirements.remove((service, server))
     } else if kept != duty {
       @duties.put((service, server), kept)
     }

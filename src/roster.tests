@@ -25,6 +25,7 @@ test "one service's quota of servers doesn't affect its old servers or another s
   for i in 0..max_servers { roster.enlist("shop", "web-{i}", 100) }
 
   expect roster.enlist("shop", "one-more", 100) fails :full
+  expect roster.add("shop", "one-more", 100) fails :full
   roster.enlist("shop", "web-0", 50)
   roster.enlist("shop-2", "one-more", 100)
 }
@@ -38,4 +39,40 @@ test "a server that has had its quota of stints stays on duty" {
 
   roster.enlist("shop", "web", 10 * max_stints)
   expect roster.retire("shop", "web", 10 * max_stints + 5) fails :full
+}
+
+test "a late report doesn't bring back a server that was off duty when it was retired" {
+  var roster = Roster()
+  roster.enlist("shop", "web", 100)
+  for now in [200, 400] { roster.retire("shop", "web", now) }
+  roster.enlist("shop", "web", 300)
+  expect roster.stints() == [(100, 200), (300, 400)]
+}
+
+test "a late report doesn't bring back a server that was retired before its first second" {
+  var roster = Roster()
+  roster.enlist("shop", "web", each(100, 120))  // Its clock may be ahead.
+  roster.retire("shop", "web", 100)
+  roster.forget_before("shop", 99)
+  roster.enlist("shop", "web", 95)
+  expect roster.stints() == [(95, 100)]
+}
+
+test "a server that's expected again stays on duty, even if the clock has been set back" {
+  var roster = Roster()
+  roster.add("shop", "web", 100)
+  roster.retire("shop", "web", 200)
+  roster.add("shop", "web", 150)
+  expect roster.stints() == [(100, end_of_time)]
+}
+
+test "a server is forgotten once its last retirement has expired" {
+  var roster = Roster()
+  roster.add("shop", "web", 100)
+  for now in [200, 400] { roster.retire("shop", "web", now) }
+  roster.forget_before("shop", 399)
+  expect roster.stints() == []
+
+  roster.forget_before("shop", 400)
+  expect roster.duties.size() == 0 and roster.retirements.size() == 0
 }

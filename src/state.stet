@@ -55,7 +55,7 @@ pub fn State.objective(self, service: Name) -> Objective {
 // A report does this too, so it's only needed to notice a server that never reports at all.
 pub fn State.expect_server(edit self, service: Name, server: Name, now: Second) {
   _ = @objective(service)
-  @roster.enlist(service, server, now)
+  @roster.add(service, server, now)
 }
 
 pub fn State.retire_server(edit self, service: Name, server: Name, now: Second) {
