@@ -1,126 +1,419 @@
-// Compares the collector with a slow model, written from README.md, that keeps every report and
-// looks at every second. Times here are offsets from noon.
+// Compares the collector with a slow model, written from README.md and NOTES.md, that keeps every
+// report and every order for good. The model shares no rule or constant with the code.
+import random
 import ./assessment
 import ./commands
+import ./refusal { Refusal }
 import ./reports
 import ./state { State }
-import ./timeline
+import ./timeline { show }
 
 const noon = 1_799_236_800  // 2027-01-06T12:00:00Z
+const one_day = 86_400
+const for_good = 253_402_300_800
 
-// Time moves in ticks of 20 seconds, so that spans often touch and overlap.
-const tick = 20
+// ## The model
 
-type Host = web | api
-type Offset = Int where -6 <= it <= 2
-type Length = Int where 1 <= it <= 6
-type Requests = Int where 0 <= it <= 500
+type Host = api | web
 
-type Step =
-  | wait(Length)
-  | report(Host, Offset, Length, good: Requests, bad: Requests)
-  | declare(Offset, Length)
-  | cancel(Offset, Length)
-  | retire(Host)
+data Goal { target: Int, min_coverage: Int }  // Both are whole percentages.
+data Entry { host: Host, from: Int, to: Int, good: Int, bad: Int, is_excused: Bool }
+data Tally { good: Int, bad: Int }
+
+// Turns maintenance or duty on or off for some time. A later one overrides an earlier one.
+data Switch { from: Int, to: Int, is_on: Bool }
 
 type Model {
-  now: Int = 0,
+  now: Int = noon,
+  goal: Goal = Goal { target: 99, min_coverage: 95 },
+  entries: List<Entry> = [],
+  maintenance: List<Switch> = [],
+  duty: Map<Host, List<Switch>> = Map(),
   retired_at: Map<Host, Int> = Map(),
-  maintenance: Set<Int> = Set(),
-  reported: Set<(Host, Int)> = Set(),
-  counted: List<(Int, Int)> = [],
-  excused: List<(Int, Int)> = [],
 }
 
-fn seconds(from: Int, to: Int) -> List<Int> { List.filled_by(to - from, i => from + i) }
+fn is_on(switches: [Switch], at: Int) -> Bool {
+  switches.last_where(it => it.from <= at < it.to)?.is_on else false
+}
 
-fn Model.report(edit self, host: Host, from: Int, to: Int, good: Int, bad: Int) {
-  span = seconds(from, to)
-  if to > @now + 30 or span.any(at => @reported.has((host, at))) { return }
-  @reported.extend(span.map(at => (host, at)))
-  if span.all(at => @maintenance.has(at)) {
-    @excused.push((good, bad))
+// Cuts the time from `from` to `to` at each of `cuts`. If those are all the times at which
+// something changes, then a piece's first second stands for all of it.
+fn pieces(from: Int, to: Int, cuts: [Int]) -> List<(Int, Int)> {
+  var times = (cuts.filter(at => from < at < to) + [from, to]).sorted()
+  times.dedup()
+  List.filled_by(times.size - 1, i => (times[i], times[i + 1]))
+}
+
+fn edges(switches: [Switch]) -> List<Int> { switches.flat_map(it => [it.from, it.to]) }
+
+// The stretches of time, from `start` on, that are switched on.
+fn stretches(switches: [Switch], start: Int) -> List<(Int, Int)> {
+  var found = List<(Int, Int)>()
+  for (from, to) in pieces(start, for_good, edges(switches)) {
+    if not is_on(switches, from) { continue }
+    if edit found.last() is some(last) and last.1 == from {
+      last.1 = to
+    } else {
+      found.push((from, to))
+    }
+  }
+
+  found
+}
+
+fn whole_minute(at: Int) -> Int { at - at % 60 }
+
+fn Entry.minute(self) -> Int { whole_minute(@to - 1) }
+
+fn Model.month_start(self) -> Int { whole_minute(@now - 30 * one_day) }
+
+fn Model.duty_of(self, host: Host) -> List<Switch> { @duty.get(host) else [] }
+
+fn Model.report(edit self, host: Host, from: Int, to: Int, good: Int, bad: Int) -> Text {
+  if to - from > 300 { return "ERR too_long" }
+  if to > @now + 30 { return "ERR future" }
+  if from < @month_start() { return "ERR too_old" }
+  repeated = @entries.sum(it => if it.host == host {
+    max(min(it.to, to) - max(it.from, from), 0)
   } else {
-    @counted.push((good, bad))
+    0
+  })
+
+  if repeated == to - from { return "OK" }
+  if repeated > 0 { return "ERR overlap" }
+
+  is_excused = List.filled_by(to - from, i => from + i).all(at => is_on(@maintenance, at))
+  @entries.push(Entry { host, from, to, good, bad, is_excused })
+  if not is_on(@duty_of(host), from) {
+    retired_at = @retired_at.get(host) else 0
+    until = stretches(@duty_of(host), from).first()?.0
+      else if retired_at > from { retired_at } else { for_good }
+    @switch_duty(host, Switch { from, to: until, is_on: true })
+  }
+
+  "OK"
+}
+
+fn Model.switch_duty(edit self, host: Host, switch: Switch) {
+  @duty.get_or_insert(host, []).push(switch)
+}
+
+fn Model.switch_maintenance(edit self, from: Int, to: Int, is_on: Bool) -> Text {
+  if to <= @now { return "ERR past" }
+  @maintenance.push(Switch { from: max(from, @now), to, is_on })
+  "OK from={show(max(from, @now))} to={show(to)}"
+}
+
+fn Model.retire(edit self, host: Host) -> Text {
+  if not @duty.has(host) { return "ERR unknown_server" }
+  @switch_duty(host, Switch { from: @now, to: for_good, is_on: false })
+  @retired_at[host] = @now
+  "OK"
+}
+
+// All that anyone can notice of expiry is that a server which was retired long ago is unknown.
+fn Model.expire(edit self) {
+  latest_report = @entries.map(it => it.to).max() else return
+  cutoff = whole_minute(min(@now, latest_report) - 31 * one_day)
+  for host, retired_at in @retired_at {
+    if retired_at <= cutoff and stretches(@duty_of(host), cutoff).is_empty() {
+      @duty.swap_remove(host)
+    }
   }
 }
 
-fn Model.lines(self) -> List<Text> {
-  good = @counted.sum(it => it.0)
-  bad = @counted.sum(it => it.1)
-  allowed = (good + bad) / 4
+// ## Its answer to CHECK
+
+fn Model.tally(self, from: Int, to: Int = for_good, is_excused: Bool = false) -> Tally {
+  within = @entries.filter(it => it.is_excused == is_excused and from <= it.minute() < to)
+  Tally { good: within.sum(it => it.good), bad: within.sum(it => it.bad) }
+}
+
+fn Tally.show(self) -> Text { "good={@good} bad={@bad}" }
+
+fn Model.keeps_promise(self, good: Int, bad: Int) -> Bool {
+  100 * good >= @goal.target * (good + bad)
+}
+
+// The burn rate in hundredths.
+fn Model.burn(self, minutes: Int) -> Int? {
+  Tally { good, bad } = @tally(whole_minute(@now - 60 * minutes))
+  if good + bad == 0 { none } else { 10_000 * bad / ((good + bad) * (100 - @goal.target)) }
+}
+
+fn Model.show_burn(self, minutes: Int) -> Text {
+  @burn(minutes).map(rate => "{rate / 100}.{(rate % 100).zero_pad(2)}") else "none"
+}
+
+fn Model.is_burning(self, long: Int, short: Int, threshold: Int) -> Bool {
+  (@burn(long) else 0) >= threshold and (@burn(short) else threshold) >= threshold
+}
+
+// Returns how many seconds were expected of a server, from `from` on, and how many are missing.
+fn Model.attendance(self, host: Host, from: Int) -> (Int, Int) {
+  duty = @duty_of(host)
+  reported = @entries
+    .filter(it => it.host == host)
+    .map(it => Switch { from: it.from, to: it.to, is_on: true })
   var expected = 0, missing = 0
-  for host in Host.all {
-    for at in -200..@now - 60 {
-      if @maintenance.has(at) or (@retired_at.get(host) is some(end) and at >= end) { continue }
-      expected += 1
-      if not @reported.has((host, at)) { missing += 1 }
+  for (at, to) in pieces(from, @now - 60, edges(duty + reported + @maintenance)) {
+    if not is_on(duty, at) or is_on(@maintenance, at) { continue }
+    expected += to - at
+    if not is_on(reported, at) { missing += to - at }
+  }
+
+  (expected, missing)
+}
+
+fn added_up(servers: [(Int, Int)]) -> (Int, Int) {
+  (servers.sum(it => it.0), servers.sum(it => it.1))
+}
+
+fn Model.is_covered(self, seconds: (Int, Int)) -> Bool {
+  100 * (seconds.0 - seconds.1) >= @goal.min_coverage * seconds.0
+}
+
+fn Model.episode_lines(self) -> List<Text> {
+  failed = Set.of(@entries.map(it => it.minute())).keys().sorted().filter(at => {
+    Tally { good, bad } = @tally(at, at + 60)
+    at >= @month_start() and not @keeps_promise(good, bad)
+  })
+
+  // After a lull of five minutes, the next minute begins six after the last one did.
+  firsts = failed.filter(at => not failed.any(other => at - 360 <= other < at))
+  lasts = failed.filter(at => not failed.any(other => at < other <= at + 360))
+  all = List.filled_by(
+    firsts.size,
+    i => (@tally(firsts[i], lasts[i] + 60).bad, firsts[i], lasts[i] + 60),
+  )
+  all.sorted().reversed().first_items(5).map(((_, from, to)) => {
+    "episode from={show(from)} to={show(to)} {@tally(from, to).show()}"
+  })
+}
+
+fn names_that_apply(tests: [(Str, Bool)]) -> Text {
+  tests.filter(it => it.1).map(it => it.0).join(" ")
+}
+
+fn Model.check(self) -> List<Text> {
+  Tally { good, bad } = @tally(@month_start())
+  allowed = (good + bad) * (100 - @goal.target) / 100
+  (is_fast, is_medium) = (@is_burning(60, 5, 1_440), @is_burning(360, 30, 600))
+  alarms = names_that_apply([
+    ("fast", is_fast),
+    ("medium", is_medium),
+    ("slow", @is_burning(4_320, 360, 100)),
+  ])
+  monthly = Host.all.map(host => @attendance(host, @month_start()))
+  recent = Host.all.map(host => @attendance(host, @now - 360))
+  reasons = names_that_apply([
+    ("no_requests", good + bad == 0),
+    ("exhausted", good + bad > 0 and not @keeps_promise(good - 1, bad + 1)),
+    ("burning", is_fast or is_medium),
+    ("no_servers", not Host.all.any(host => is_on(@duty_of(host), @now))),
+    ("low_coverage", not @is_covered(added_up(monthly))),
+    ("silent", not @is_covered(added_up(recent))),
+  ])
+
+  var lines: List<Text> = [
+    if reasons.is_empty() { "ALLOW" } else { "DENY {reasons}" },
+    "objective target={@goal.target}% min_coverage={@goal.min_coverage}%",
+    "requests good={good} bad={bad}",
+    "excused {@tally(@month_start(), is_excused: true).show()}",
+    "budget allowed={allowed} remaining={allowed - bad}",
+    "burn 5m={@show_burn(5)} 30m={@show_burn(30)} 1h={@show_burn(60)} "
+      + "6h={@show_burn(360)} 3d={@show_burn(4_320)}",
+    "alarms {if alarms.is_empty() { "none" } else { alarms }}",
+    "coverage window=30d expected={added_up(monthly).0} missing={added_up(monthly).1}",
+    "coverage window=5m expected={added_up(recent).0} missing={added_up(recent).1}",
+  ]
+  lines += @episode_lines()
+  for i, host in Host.all {
+    if monthly[i].1 > 0 {
+      lines.push("missing server={host.name} seconds={monthly[i].1} recent={recent[i].1}")
     }
   }
 
-  [
-    "requests good={good} bad={bad}",
-    "excused good={@excused.sum(it => it.0)} bad={@excused.sum(it => it.1)}",
-    "budget allowed={allowed} remaining={allowed - bad}",
-    "coverage window=30d expected={expected} missing={missing}",
-  ]
+  for (from, to) in stretches(@maintenance, @month_start()) {
+    lines.push("maintenance from={show(from)} to={show(to)}")
+  }
+
+  lines + ["END"]
 }
 
-// A refusal discards the change's edits, as it does in the store.
-fn State.command(edit self, line: Str, now: Int) {
-  :change(change) = commands.parse(line, noon + now) else panic("that's not a change")
-  var draft = copy self
-  _ = commands.apply(edit draft, change, noon + now) catch _ { return }
-  self = draft
+// ## Running both
+
+// Most times are whole ticks apart, so that spans often touch and overlap.
+const tick = 20
+
+// These are the lengths at which some rule changes its answer.
+table Gap    | seconds: Int {
+  no_time    | 0
+  lull       | 360
+  half_hour  | 1_800
+  hour       | 3_600
+  six_hours  | 21_600
+  day        | 86_400
+  three_days | 259_200
+  month      | 2_592_000
 }
 
-fn State.report(edit self, text: Str, now: Int) {
-  var draft = copy self
-  draft.record(reports.parse(text) else panic("that's not a report"), noon + now) catch _ { return }
-  self = draft
+type Offset = Int where -6 <= it <= 2
+type Length = Int where 1 <= it <= 16
+type Requests = Int where 0 <= it <= 500
+type Share = Int where 1 <= it <= 99
+type Minimum = Int where 0 <= it <= 100
+
+type Step =
+  | wait(Gap, Offset)
+  | wait_a_second
+  | set_clock_back(Gap)
+  | report(Host, Gap, Offset, Length, good: Requests, bad: Requests)
+  | resend(Requests, good: Requests, bad: Requests)
+  | run_steadily(minutes: Length, bad: Requests)
+  | declare(Offset, Gap, Length)
+  | cancel(Offset, Length)
+  | expect_server(Host)
+  | retire(Host)
+  | set_objective(target: Share, min_coverage: Minimum)
+  | expire
+
+type Steps = List<Step> where it.size <= 30
+
+type Trial { state: State = State(), model: Model = Model {}, latest_time: Int = noon }
+
+fn Trial.new() -> Trial {
+  var trial = Trial {}
+  _ = trial.command("OBJECTIVE shop 99")
+  trial
 }
 
-fn times(from: Int, to: Int) -> Text { "{timeline.show(noon + from)} {timeline.show(noon + to)}" }
+// Returns the reply. A refusal discards the change's edits, as it does in the store.
+fn Trial.change(edit self, edit_state: fn(edit State) -> Text fails Refusal) -> Text {
+  var draft = copy @state
+  reply = edit_state(edit draft) catch refusal { return "ERR {refusal.name}" }
+  @state = draft
+  reply
+}
 
-fn take_step(edit state: State, edit model: Model, step: Step) {
-  now = model.now
+fn Trial.command(edit self, line: Str) -> Text {
+  now = @model.now
+  :change(change) = commands.parse(line, now) else panic("that's not a change")
+  @change((edit state) => commands.apply(edit state, change, now))
+}
+
+fn Trial.report(edit self, host: Host, from: Int, to: Int, good: Int, bad: Int) {
+  now = @model.now
+  report =
+    reports.parse("shop {host.name} {from} {to} {good} {bad}") else panic("that's not a report")
+  reply = @change((edit state) => {
+    state.record(report, now)
+    "OK"
+  })
+
+  expect reply == @model.report(host, from, to, good, bad)
+}
+
+fn Trial.switch_maintenance(edit self, word: Str, offset: Offset, length: Int) {
+  from = @model.now + offset * tick
+  reply = @command("{word} shop {show(from)} {show(from + length)}")
+  expect reply == @model.switch_maintenance(from, from + length, is_on: word == "MAINTENANCE")
+}
+
+// Expiry only allows for a clock that's set back by a day, so it never goes back further here.
+fn Trial.move_clock(edit self, seconds: Int) {
+  @model.now = max(@model.now + seconds, @latest_time - one_day)
+  @latest_time = max(@latest_time, @model.now)
+}
+
+// Takes the step in both, and returns the answer to CHECK that they agree on.
+fn Trial.take_step(edit self, step: Step) -> List<Text> {
+  now = @model.now
   match step {
-    :wait(ticks) => model.now += ticks * tick
-    :report(host, offset, ticks, good, bad) => {
-      from = now + offset * tick
-      to = from + ticks * tick
-
-      // Only late reports come from a retired server here. roster.tests has one that returns.
-      if model.retired_at.get(host) is some(end) and from >= end { return }
-      state.report("shop {host.name} {noon + from} {noon + to} {good} {bad}", now)
-      model.report(host, from, to, good, bad)
+    :wait(gap, offset) => @move_clock((gap.seconds + offset * tick).abs())
+    :wait_a_second => @move_clock(1)
+    :set_clock_back(gap) => @move_clock(-gap.seconds - tick)
+    :report(host, ago, offset, ticks, good, bad) => {
+      from = now - ago.seconds + offset * tick
+      @report(host, from, from + ticks * tick, good, bad)
     }
-    :declare(offset, ticks) | :cancel(offset, ticks) => {
-      from = now + offset * tick
-      to = from + ticks * tick
-      is_declared = step is :declare(_, _)
-      state.command(
-        "{if is_declared { "MAINTENANCE" } else { "CANCEL" }} shop {times(from, to)}",
-        now,
-      )
-      for at in max(from, now)..to {
-        if is_declared { model.maintenance.add(at) } else { model.maintenance.swap_remove(at) }
-      }
+    :resend(index, good, bad) => if not @model.entries.is_empty() {
+      Entry { host, from, to, .. } = @model.entries[index % @model.entries.size]
+      @report(host, from, to, good, bad)
+    }
+    :run_steadily(minutes, bad) => for _ in 0..minutes {
+      @move_clock(60)
+      for host in Host.all { @report(host, @model.now - 60, @model.now, 500 - bad, bad) }
+    }
+    :declare(offset, gap, ticks) =>
+      @switch_maintenance("MAINTENANCE", offset, gap.seconds + ticks * tick)
+    :cancel(offset, ticks) => @switch_maintenance("CANCEL", offset, ticks * tick)
+    :expect_server(host) => {
+      expect @command("EXPECT shop {host.name}") == "OK"
+      @model.switch_duty(host, Switch { from: now, to: for_good, is_on: true })
     }
     :retire(host) => {
-      state.command("RETIRE shop {host.name}", now)
-      _ = model.retired_at.get_or_insert(host, now)
+      reply = @command("RETIRE shop {host.name}")
+      expect reply == @model.retire(host)
     }
+    :set_objective(target, min_coverage) => {
+      expect @command("OBJECTIVE shop {target} {min_coverage}") == "OK"
+      @model.goal = Goal { target, min_coverage }
+    }
+    :expire => {
+      while not @state.expire("shop", now, batch_size: 2) {}
+      @model.expire()
+    }
+  }
+
+  lines = assessment.assess(@state, "shop", @model.now).reply().lines().map(line => Text(line))
+  expect lines == @model.check()
+  lines
+}
+
+test "every reply agrees with a plain model" (steps: Steps) {
+  var trial = Trial()
+  for step in steps { _ = trial.take_step(step) }
+}
+
+// Generated lists are short, and seldom have a healthy service. These odds make for longer lives.
+fn likely_step(edit rng: random.Rng) -> Step {
+  host = Host.all[rng.below(2)]
+  gap = Gap.all[rng.below(Gap.all.size)]
+  (offset, ticks) = (rng.below(9) - 6, rng.below(16) + 1)
+  bad = [0, 0, 0, 4, 6, 40, 100, 500][rng.below(8)]
+  match rng.below(24) {
+    0..=3 => :wait(gap, offset)
+    4 => :wait_a_second
+    5 => :set_clock_back(gap)
+    6..=8 => :report(host, gap, offset, ticks, 500 - bad, bad)
+    9..=10 => :report(host, :no_time, offset, ticks % 3 + 1, 500 - bad, bad)
+    11 => :resend(rng.below(500), 1, 1)
+    12..=14 => :run_steadily(ticks % 7 + 1, bad)
+    15 => :declare(offset, if ticks > 12 { gap } else { :no_time }, ticks)
+    16 => :cancel(offset, ticks)
+    17 => :expect_server(host)
+    18..=19 => :retire(host)
+    20 => :set_objective([75, 95, 99][ticks % 3], [0, 50, 95, 100][ticks % 4])
+    else => :expire
   }
 }
 
-test "the budget and the coverage agree with a plain model" (steps: List<Step>) {
-  var state = State(), model = Model {}
-  state.command("OBJECTIVE shop 75", 0)
-  for host in Host.all { state.command("EXPECT shop {host.name}", -200) }
-  for step in steps { take_step(edit state, edit model, step) }
+test "they agree over several months, in which every kind of answer comes up" {
+  set_time_limit(120s)
+  var words = Set<Text>(), most_episodes = 0, longest_life = 0
+  for seed in 0..30 {
+    var trial = Trial(), rng = random.new(seed)
+    for _ in 0..100 {
+      lines = trial.take_step(likely_step(edit rng))
+      for line in lines { words.extend(line.words().map(word => Text(word))) }
+      most_episodes = max(most_episodes, lines.count(line => line.starts_with("episode")))
+    }
 
-  take_step(edit state, edit model, :wait(6))
-  reply = assessment.assess(state, "shop", noon + model.now).reply()
-  for line in model.lines() { expect reply.contains("\n{line}\n") }
+    longest_life = max(longest_life, trial.model.now - noon)
+  }
+
+  wanted = "ALLOW no_requests exhausted burning no_servers low_coverage silent fast medium slow missing maintenance"
+  for word in wanted.words() { expect words.has(word) }
+  expect most_episodes == 5 and longest_life > 90 * one_day
 }
