@@ -3,7 +3,7 @@
 import server/store
 import ./budget { Counts }
 import ./names { Name }
-import ./timeline { hour, minute, Second }
+import ./timeline { hour, hour_start, minute, Second }
 
 pub data Minute { start: Second, counts: Counts }
 
@@ -15,8 +15,6 @@ pub type History { hours: store.Table<(Name, Second), Hour> = store.Table() }
 pub History is store.Tables
 
 pub fn History.new() -> History { History {} }
-
-fn hour_start(at: Second) -> Second { at / hour * hour }
 
 // What has been counted in the minute that includes `at`.
 pub spec fn History.counts_at(self, service: Name, at: Second) -> Counts {

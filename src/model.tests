@@ -320,7 +320,7 @@ fn Trial.switch_maintenance(edit self, word: Str, offset: Offset, length: Int) {
   expect reply == @model.switch_maintenance(from, from + length, is_on: word == "MAINTENANCE")
 }
 
-// Expiry only allows for a clock that's set back by a day, so it never goes back further here.
+// The clock never goes back by over a day, where the model would have what has rightly expired.
 fn Trial.move_clock(edit self, seconds: Int) {
   @model.now = max(@model.now + seconds, @latest_time - one_day)
   @latest_time = max(@latest_time, @model.now)

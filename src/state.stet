@@ -10,7 +10,7 @@ import ./names { Name }
 import ./refusal { Refusal }
 import ./reports { Report }
 import ./roster { Roster }
-import ./timeline { day, month, Second, Span, window_start }
+import ./timeline { day, hour_start, month, Second, Span, window_start }
 
 const max_services = 1_000
 
@@ -123,10 +123,13 @@ pub fn State.expire(edit self, service: Name, now: Second, batch_size: Size) -> 
   // The servers' clocks have to agree that the time has passed, or a wrong date on this machine
   // would erase the month. The extra day is for a clock that's set back afterward.
   cutoff = window_start(min(now, @latest_report), month + day)
-  if @logbook.forget_before(service, cutoff, batch_size) == batch_size { return false }
-
   @history.forget_before(service, cutoff)
   @excused.forget_before(service, cutoff)
+
+  // Counts go a whole hour at a time. A report has to stay in the logbook until its counts have
+  // gone, or a repeat could add to them once the clock was set back.
+  if @logbook.forget_before(service, hour_start(cutoff), batch_size) == batch_size { return false }
+
   @roster.forget_before(service, cutoff)
   var schedule = @schedule(service)
   schedule.forget_before(cutoff)

@@ -74,3 +74,14 @@ test "the store refuses a change that drops a failure within its month" {
   saved_state.run_rules(before, after, edit tx)
   expect (tx.broken_rule is none) == is_allowed
 }
+
+test "a repeat doesn't count twice after expiry, even if the clock is then set far back" {
+  var state = shop()
+  state.hear("old", 100, 105)
+  later = 31 * day + each(180, 3_540, 3_600)
+  state.hear("new", later - 5, later)
+  _ = state.expire("shop", later, batch_size: each(1, 2))
+
+  state.hear("old", 100, 105)
+  expect state.failures() == 2
+}

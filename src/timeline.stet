@@ -24,6 +24,8 @@ pub fn show(at: Second) -> Text { time.format(Moment.from_seconds(at)).replace("
 
 expect parse("1970-01-01T01:01:00+01:00") == 60 and show(60) == "1970-01-01T00:01:00Z"
 
+pub fn hour_start(at: Second) -> Second { at / hour * hour }
+
 // Counts are kept by the minute, so a rolling window begins on a whole one. That makes it up to 59
 // seconds longer than `length`, and never shorter.
 pub fn window_start(now: Second, length: Size) -> Second {
