@@ -12,17 +12,65 @@ pub Logbook is store.Tables
 
 pub fn Logbook.new() -> Logbook { Logbook {} }
 
+// Whether a server has reported on a second.
+pub spec fn Logbook.has_heard(self, service: Name, server: Name, at: Int) -> Bool {
+  any from: Second {
+    @ends.row((service, server, from)) is some(to) and from <= at < to
+  }
+}
+
+// No span is empty, and a server's spans neither overlap nor touch.
+pub spec fn Logbook.is_valid(self) -> Bool {
+  every service: Name, server: Name, from: Second {
+    if @ends.row((service, server, from)) is some(to) {
+      from < to and every later: Second {
+        if from < later <= to { @ends.row((service, server, later)) is none }
+      }
+    }
+  }
+}
+
 // How much of a span had been reported on already.
 pub type Heard = nothing | part | whole
 
 // Adds the span, unless some of it has been heard before.
 pub fn Logbook.add(edit self, service: Name, server: Name, span: Span) -> Heard {
+  spec was = old self
+  claim if was.is_valid() { @is_valid() }
+  claim if was.is_valid() {
+    (result == :nothing)
+      == every at in span.from..span.to { not was.has_heard(service, server, at) }
+  }
+
+  claim if was.is_valid() {
+    (result == :whole) == every at in span.from..span.to { was.has_heard(service, server, at) }
+  }
+
+  claim if result != :nothing { identical(self, was) }
+  claim if was.is_valid() and result == :nothing {
+    every other_service: Name, other_server: Name, at: Int {
+      @has_heard(other_service, other_server, at)
+        == (was.has_heard(other_service, other_server, at)
+          or (other_service == service and other_server == server and span.has(at)))
+    }
+  }
+
   var from = span.from, to = span.to
 
   // Spans never overlap, so if any of them reaches into this one, the last does.
   if @last_starting_before(service, server, span.to) is some(earlier) {
     if earlier.from <= span.from and span.to <= earlier.to { return :whole }
-    if earlier.to > span.from { return :part }
+    if earlier.to > span.from {
+      // These are a second of the span that has been heard, and one that hasn't.
+      prove @has_heard(service, server, max(earlier.from, span.from))
+      spec unheard = if span.from < earlier.from { earlier.from - 1 } else { earlier.to }
+      prove if @is_valid() {
+        span.has(unheard) and not @has_heard(service, server, unheard)
+      }
+
+      return :part
+    }
+
     if earlier.to == span.from { from = earlier.from }
   }
 
@@ -36,14 +84,48 @@ pub fn Logbook.add(edit self, service: Name, server: Name, span: Span) -> Heard 
 }
 
 fn Logbook.last_starting_before(self, service: Name, server: Name, at: Second) -> Span? {
-  rows = @ends.all().under((service, server)).before((service, server, at)).reversed().limit(1)
+  claim if result is some(last) {
+    last.from < at and @ends.row((service, server, last.from)) == last.to
+  }
+
+  claim every from: Second {
+    if from < at and @ends.row((service, server, from)) is not none {
+      result is some(last) and from <= last.from
+    }
+  }
+
+  prove every from: Second {
+    bound(service, server, at).follows((service, server, from)) == (from < at)
+  } by {
+    keys_go_by_time(service, server, from, at)
+  }
+
+  rows = @ends.all().under((service, server)).before(bound(service, server, at)).reversed().limit(1)
   ((_, _, from), to) = try rows.to_list().first()
   Span { from, to }
 }
 
+fn bound(service: Name, server: Name, at: Second) -> store.Prefix<(Name, Name, Second)> {
+  (service, server, at)
+}
+
+proof fn keys_go_by_time(service: Name, server: Name, from: Second, at: Second) {
+  claim bound(service, server, at).follows((service, server, from)) == (from < at)
+}
+
 pub fn Logbook.spans_of(self, service: Name, server: Name) -> Spans {
+  claim every at: Int { result.has(at) == @has_heard(service, server, at) }
+
   var spans = Spans()
   for row in @ends.all().under((service, server)) {
+    invariant every at: Int {
+      spans.has(at) == any from: Second {
+        _rest.rows_left().get((service, server, from)) is none
+          and @ends.row((service, server, from)) is some(to)
+          and from <= at < to
+      }
+    }
+
     (_, _, from) = row.key()
     spans.push(Span { from, to: row.value() })
   }
@@ -53,10 +135,16 @@ pub fn Logbook.spans_of(self, service: Name, server: Name) -> Spans {
 
 // Removes up to `limit` of the spans that had ended by `cutoff`, and returns how many.
 pub fn Logbook.forget_before(edit self, service: Name, cutoff: Second, limit: Size) -> Size {
+  claim @lacks_only_ended(old self, service, cutoff)
+
   var removed = 0, next = @ends.all().under(service).limit(1).keys()
   while next.first() is some((_, server, _)) and removed < limit {
+    invariant @lacks_only_ended(old self, service, cutoff)
+
     begun = @ends.all().under((service, server)).before((service, server, cutoff))
     for (key, end) in begun.limit(limit - removed).to_list() {
+      invariant @lacks_only_ended(old self, service, cutoff)
+
       if end <= cutoff {
         @ends.remove(key)
         removed += 1
@@ -67,4 +155,14 @@ pub fn Logbook.forget_before(edit self, service: Name, cutoff: Second, limit: Si
   }
 
   removed
+}
+
+spec fn Logbook.lacks_only_ended(self, was: Logbook, service: Name, cutoff: Second) -> Bool {
+  every key: (Name, Name, Second) {
+    @ends.row(key) == was.ends.row(key)
+      or (@ends.row(key) is none
+        and key.0 == service
+        and was.ends.row(key) is some(end)
+        and end <= cutoff)
+  }
 }
