@@ -22,15 +22,26 @@ pub spec fn History.counts_at(self, service: Name, at: Second) -> Counts {
   row.minutes[at % hour / minute]
 }
 
-pub fn History.add(edit self, service: Name, at: Second, counts: Counts) {
-  // The counts go into one minute of one service, and nothing else changes.
-  claim @counts_at(service, at).good == (old self).counts_at(service, at).good + counts.good
-  claim @counts_at(service, at).bad == (old self).counts_at(service, at).bad + counts.bad
-  claim every other: Name, time: Second {
-    if other != service or time / minute != at / minute {
-      @counts_at(other, time) == (old self).counts_at(other, time)
+// Whether this is `was` with `counts` added to one minute of one service, and no other change.
+pub spec fn History.has_added(
+  self,
+  was: History,
+  service: Name,
+  at: Second,
+  counts: Counts,
+) -> Bool {
+  every other: Name, time: Second {
+    (before, after) = (was.counts_at(other, time), @counts_at(other, time))
+    if other == service and time / 60 == at / 60 {
+      after.good == before.good + counts.good and after.bad == before.bad + counts.bad
+    } else {
+      after == before
     }
   }
+}
+
+pub fn History.add(edit self, service: Name, at: Second, counts: Counts) {
+  claim @has_added(old self, service, at, counts)
 
   key = (service, hour_start(at))
   var row = @hours.get(key) else Hour {}

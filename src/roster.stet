@@ -23,6 +23,10 @@ pub spec fn Roster.is_on_duty(self, service: Name, server: Name, at: Int) -> Boo
   @duties.row((service, server)) is some(duty) and duty.has(at)
 }
 
+pub spec fn Roster.has_room_for(self, service: Name, server: Name) -> Bool {
+  @duties.row((service, server)) is not none or @duties.count_in(:under(service)) < 10_000
+}
+
 // Puts a server on duty from now until it's retired.
 pub fn Roster.add(edit self, service: Name, server: Name, now: Second) {
   @duties.put(
@@ -34,6 +38,7 @@ pub fn Roster.add(edit self, service: Name, server: Name, now: Second) {
 // Puts a server on duty from `since`, which is where one of its reports begins. If the report is
 // late, that only lasts until the server's next stint, or else until it was retired.
 pub fn Roster.enlist(edit self, service: Name, server: Name, since: Second) {
+  claim succeeds == (old self).has_room_for(service, server)
   claim if succeeds and since < end_of_time { @is_on_duty(service, server, since) }
   claim every at: Int {
     if (old self).is_on_duty(service, server, at) { @is_on_duty(service, server, at) }

@@ -65,6 +65,10 @@ pub fn State.retire_server(edit self, service: Name, server: Name, now: Second) 
 
 pub fn State.schedule(self, service: Name) -> Schedule { @schedules.get(service) else Schedule() }
 
+pub spec fn State.is_in_maintenance(self, service: Name, at: Int) -> Bool {
+  @schedules.row(service) is some(schedule) and schedule.windows.has(at)
+}
+
 pub fn State.declare_maintenance(edit self, service: Name, span: Span, now: Second) -> Span {
   claim identical(@history, old @history)
 
@@ -86,17 +90,47 @@ pub fn State.cancel_maintenance(edit self, service: Name, span: Span, now: Secon
 // Counts a report, unless it's a repeat. Whether it's excused is settled here, once, so that no
 // later maintenance can take its failures back.
 pub fn State.record(edit self, report: Report, now: Second) {
-  spec was = (old @history).counts_at(report.service, report.span.to - 1)
-  spec windows = (old self).schedule(report.service).windows
-  spec is_excused = every at in report.span.from..report.span.to { windows.has(at) }
-
-  // A new report is counted in full, unless every second of it was already in maintenance.
-  claim if succeeds and Logbook.add returned :nothing and not is_excused {
-    counted = @history.counts_at(report.service, report.span.to - 1)
-    counted.good == was.good + report.counts.good and counted.bad == was.bad + report.counts.bad
-  } else {
-    identical(@history, old @history)
+  spec was = old self
+  spec span = report.span
+  spec is_valid = was.logbook.is_valid()
+  spec is_new = every at in span.from..span.to {
+    not was.logbook.has_heard(report.service, report.server, at)
   }
+
+  spec is_repeat = every at in span.from..span.to {
+    was.logbook.has_heard(report.service, report.server, at)
+  }
+
+  spec is_excused = every at in span.from..span.to { was.is_in_maintenance(report.service, at) }
+
+  // **No good report is refused,** and one that's partly a repeat is.
+  claim if is_valid {
+    succeeds
+      == (was.objectives.row(report.service) is not none
+        and report.is_timely(now)
+        and (is_repeat or (is_new and was.roster.has_room_for(report.service, report.server))))
+  }
+
+  // **A new report is counted in full,** in the minute of its last second and nowhere else. It
+  // counts against the budget unless every second of it was already in maintenance.
+  claim if is_valid and succeeds and is_new {
+    if is_excused {
+      identical(@history, was.history)
+        and @excused.has_added(was.excused, report.service, span.to - 1, report.counts)
+    } else {
+      identical(@excused, was.excused)
+        and @history.has_added(was.history, report.service, span.to - 1, report.counts)
+    }
+  }
+
+  // **It counts once.** From then on its seconds have been heard, and a report on any of them
+  // changes nothing.
+  claim if is_valid and succeeds {
+    every at in span.from..span.to { @logbook.has_heard(report.service, report.server, at) }
+  }
+
+  claim if is_valid and not is_new { identical(self, was) }
+  claim if fails { identical(@history, was.history) }
 
   _ = @objective(report.service)
   report.check_time(now)

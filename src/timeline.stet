@@ -35,6 +35,10 @@ pub fn window_start(now: Second, length: Size) -> Second {
   max(now - length, 0) / minute * minute
 }
 
+// The start of the minute that was this many minutes before the present one. Claims use this, and
+// not the constants above, so that a slip in those doesn't change the claims too.
+pub spec fn minutes_ago(now: Second, minutes: Int) -> Int { max(now / 60 - minutes, 0) * 60 }
+
 expect window_start(each(600..660), 5 * minute) == 300
 
 // The seconds from `from` up to `to`, which isn't included.
