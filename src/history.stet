@@ -40,6 +40,11 @@ pub spec fn History.has_added(
   }
 }
 
+pub spec fn History.has_more_than(self, was: History, service: Name, at: Second) -> Bool {
+  (before, after) = (was.counts_at(service, at), @counts_at(service, at))
+  after.good > before.good or after.bad > before.bad
+}
+
 pub fn History.add(edit self, service: Name, at: Second, counts: Counts) {
   claim @has_added(old self, service, at, counts)
 
@@ -82,6 +87,10 @@ pub fn History.forget_before(edit self, service: Name, cutoff: Second) {
   claim every key: (Name, Second) {
     identical(@hours.row(key), (old @hours).row(key))
       or (@hours.row(key) is none and key.0 == service and key.1 + hour <= cutoff)
+  }
+
+  claim every at: Second {
+    if at < hour_start(cutoff) { @counts_at(service, at) == Counts {} }
   }
 
   for key in @hours.keys_in(:under(service)) {

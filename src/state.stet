@@ -1,7 +1,9 @@
 // The stored data, and the rules that every change to it has to follow.
+part change_rules
+
 import server/saved_state
 import server/store
-import ./budget { Target }
+import ./budget { Counts, Target }
 import ./coverage { MinCoverage }
 import ./history { History }
 import ./logbook { Logbook }
@@ -39,6 +41,13 @@ pub State is saved_state.Stored {
     keeps_failures = after.history.keeps_failures_of(before.history, month_start)
     kept_failures = tx.keeps_rule("a recorded failure is kept for its whole month", keeps_failures)
     proved require kept_failures
+
+    // These never run. They're proved of every change, including any that's added later.
+    if not tx.skips_proof {
+      proved require if before.logbook.is_valid() { after.logbook.is_valid() }
+      proved require if before.logbook.is_valid() { counts_only_new_seconds(before, after) }
+      proved require if before.logbook.is_valid() { remembers_what_it_counted(before, after) }
+    }
   }
 }
 
@@ -132,6 +141,10 @@ pub fn State.record(edit self, report: Report, now: Second) {
   claim if is_valid and not is_new { identical(self, was) }
   claim if fails { identical(@history, was.history) }
 
+  claim if is_valid { @logbook.is_valid() }
+  claim if is_valid { counts_only_new_seconds(was, self) }
+  claim if is_valid { remembers_what_it_counted(was, self) }
+
   _ = @objective(report.service)
   report.check_time(now)
   match @logbook.add(report.service, report.server, report.span) {
@@ -154,6 +167,10 @@ pub fn State.record(edit self, report: Report, now: Second) {
 // Removes what a service has from before the rolling month. Returns false if it stopped after
 // `batch_size` spans, and should be called again.
 pub fn State.expire(edit self, service: Name, now: Second, batch_size: Size) -> Bool {
+  claim if (old @logbook).is_valid() { @logbook.is_valid() }
+  claim counts_only_new_seconds(old self, self)
+  claim remembers_what_it_counted(old self, self)
+
   // The servers' clocks have to agree that the time has passed, or a wrong date on this machine
   // would erase the month. The extra day is for a clock that's set back afterward.
   cutoff = window_start(min(now, @latest_report), month + day)
