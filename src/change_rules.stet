@@ -11,9 +11,7 @@ spec fn counts_only_new_seconds(before: State, after: State) -> Bool {
     if after.history.has_more_than(before.history, service, at)
         or after.excused.has_more_than(before.excused, service, at) {
       any server: Name, second: Second {
-        second / 60 == at / 60
-          and after.logbook.has_heard(service, server, second)
-          and not before.logbook.has_heard(service, server, second)
+        second / 60 == at / 60 and is_newly_heard(before, after, service, server, second)
       }
     }
   }
@@ -28,4 +26,56 @@ spec fn remembers_what_it_counted(before: State, after: State) -> Bool {
         and after.excused.counts_at(service, at) == Counts {}
     }
   }
+}
+
+// No count of a minute from `start` on is lowered, whether it's good or bad, or excused or not.
+spec fn keeps_counts(before: State, after: State, start: Int) -> Bool {
+  every service: Name, at: Second {
+    if at >= start {
+      not before.history.has_more_than(after.history, service, at)
+        and not before.excused.has_more_than(after.excused, service, at)
+    }
+  }
+}
+
+// A second that has passed never goes into maintenance, and only comes out once its month is over.
+spec fn keeps_past_maintenance(before: State, after: State, now: Second) -> Bool {
+  every service: Name, at: Second {
+    if at < now and after.is_in_maintenance(service, at) != before.is_in_maintenance(service, at) {
+      before.is_in_maintenance(service, at) and at < timeline.minutes_ago(now, 30 * 24 * 60)
+    }
+  }
+}
+
+// A server's past time on duty is kept for its month, so that its silence can't be excused.
+spec fn keeps_past_duty(before: State, after: State, now: Second) -> Bool {
+  every service: Name, server: Name, at: Second {
+    if timeline.minutes_ago(now, 30 * 24 * 60) <= at < now
+        and before.roster.is_on_duty(service, server, at) {
+      after.roster.is_on_duty(service, server, at)
+    }
+  }
+}
+
+// It only grows when a new report shows that the server was already running by then.
+spec fn only_reports_add_past_duty(before: State, after: State, now: Second) -> Bool {
+  every service: Name, server: Name, at: Second {
+    if at < now
+        and after.roster.is_on_duty(service, server, at)
+        and not before.roster.is_on_duty(service, server, at) {
+      any second: Second {
+        second <= at and is_newly_heard(before, after, service, server, second)
+      }
+    }
+  }
+}
+
+spec fn is_newly_heard(
+  before: State,
+  after: State,
+  service: Name,
+  server: Name,
+  at: Second,
+) -> Bool {
+  after.logbook.has_heard(service, server, at) and not before.logbook.has_heard(service, server, at)
 }

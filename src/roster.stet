@@ -29,6 +29,14 @@ pub spec fn Roster.has_room_for(self, service: Name, server: Name) -> Bool {
 
 // Puts a server on duty from now until it's retired.
 pub fn Roster.add(edit self, service: Name, server: Name, now: Second) {
+  claim succeeds == (old self).has_room_for(service, server)
+  claim if succeeds {
+    every at: Second {
+      @is_on_duty(service, server, at)
+        == (now <= at < end_of_time or (old self).is_on_duty(service, server, at))
+    }
+  }
+
   @duties.put(
     (service, server),
     @duty_or_room(service, server).plus(Spans.between(now, end_of_time)),
@@ -42,6 +50,10 @@ pub fn Roster.enlist(edit self, service: Name, server: Name, since: Second) {
   claim if succeeds and since < end_of_time { @is_on_duty(service, server, since) }
   claim every at: Int {
     if (old self).is_on_duty(service, server, at) { @is_on_duty(service, server, at) }
+  }
+
+  claim every at in 0..since {
+    @is_on_duty(service, server, at) == (old self).is_on_duty(service, server, at)
   }
 
   duty = @duty_or_room(service, server)
@@ -82,18 +94,32 @@ pub fn Roster.retire(edit self, service: Name, server: Name, now: Second) {
 
 // Returns each of a service's servers with its time on duty, in the order of their names.
 pub fn Roster.servers_of(self, service: Name) -> List<(Name, Spans)> {
+  claim every (server, duty) in result { @duties.row((service, server)) == duty }
+
   @duties.all().under(service).to_list().map((((_, server), duty)) => (server, duty))
 }
 
 // Removes the stints that had ended by `cutoff`, and any server that was retired for good by then.
 pub fn Roster.forget_before(edit self, service: Name, cutoff: Second) {
+  claim @lacks_only_duty_before(old self, cutoff)
+
   for (server, duty) in @servers_of(service) {
+    invariant @lacks_only_duty_before(old self, cutoff)
+
     kept = duty.without_ended(cutoff)
     if kept.is_empty() and @retired_after(service, server, cutoff) is none {
       @duties.remove((service, server))
       @retirements.remove((service, server))
     } else if kept != duty {
       @duties.put((service, server), kept)
+    }
+  }
+}
+
+spec fn Roster.lacks_only_duty_before(self, was: Roster, cutoff: Second) -> Bool {
+  every service: Name, server: Name, at: Second {
+    if @is_on_duty(service, server, at) != was.is_on_duty(service, server, at) {
+      at < cutoff and was.is_on_duty(service, server, at)
     }
   }
 }

@@ -82,7 +82,7 @@ pub fn Spans.covers(self, span: Span) -> Bool {
 // this seldom changes anything.
 pub fn Spans.without_ended(self, cutoff: Second) -> Spans {
   claim every at: Int {
-    if at >= cutoff { result.has(at) == @has(at) }
+    if at >= cutoff or result.has(at) { result.has(at) == @has(at) }
   }
 
   Spans { list: @list.filter(span => span.to > cutoff) }

@@ -37,7 +37,8 @@ pub fn State.new() -> State { State {} }
 pub State is saved_state.Stored {
   // This runs after every change, and nothing is saved if a rule is broken.
   fn rules(before: State, after: State, edit tx: saved_state.Tx) {
-    month_start = window_start(timeline.second(tx.now), month)
+    now = timeline.second(tx.now)
+    month_start = window_start(now, month)
     keeps_failures = after.history.keeps_failures_of(before.history, month_start)
     kept_failures = tx.keeps_rule("a recorded failure is kept for its whole month", keeps_failures)
     proved require kept_failures
@@ -47,6 +48,10 @@ pub State is saved_state.Stored {
       proved require if before.logbook.is_valid() { after.logbook.is_valid() }
       proved require if before.logbook.is_valid() { counts_only_new_seconds(before, after) }
       proved require if before.logbook.is_valid() { remembers_what_it_counted(before, after) }
+      proved require keeps_counts(before, after, timeline.minutes_ago(now, 30 * 24 * 60))
+      proved require keeps_past_maintenance(before, after, now)
+      proved require keeps_past_duty(before, after, now)
+      proved require if before.logbook.is_valid() { only_reports_add_past_duty(before, after, now) }
     }
   }
 }
@@ -144,6 +149,7 @@ pub fn State.record(edit self, report: Report, now: Second) {
   claim if is_valid { @logbook.is_valid() }
   claim if is_valid { counts_only_new_seconds(was, self) }
   claim if is_valid { remembers_what_it_counted(was, self) }
+  claim if is_valid { only_reports_add_past_duty(was, self, now) }
 
   _ = @objective(report.service)
   report.check_time(now)
@@ -170,6 +176,16 @@ pub fn State.expire(edit self, service: Name, now: Second, batch_size: Size) -> 
   claim if (old @logbook).is_valid() { @logbook.is_valid() }
   claim counts_only_new_seconds(old self, self)
   claim remembers_what_it_counted(old self, self)
+  claim keeps_past_maintenance(old self, self, now)
+  claim keeps_past_duty(old self, self, now)
+  claim only_reports_add_past_duty(old self, self, now)
+
+  // A wrong date on this machine alone erases no count.
+  claim keeps_counts(
+    old self,
+    self,
+    timeline.minutes_ago(min(now, old @latest_report), 31 * 24 * 60),
+  )
 
   // The servers' clocks have to agree that the time has passed, or a wrong date on this machine
   // would erase the month. The extra day is for a clock that's set back afterward.
