@@ -7,7 +7,7 @@ import ./gate { Evidence }
 import ./history
 import ./names { Name }
 import ./spans { Spans }
-import ./state { State }
+import ./state { Objective, State }
 import ./timeline { month, Second, window_start }
 
 pub data Server { name: Name, is_on_duty: Bool, coverage: Coverage, recent_coverage: Coverage }
@@ -21,9 +21,29 @@ pub data Assessment {
 }
 
 pub fn assess(state: State, service: Name, now: Second) -> Assessment {
+  spec first_second = timeline.minutes_ago(now, 30 * 24 * 60)
+  claim succeeds == (state.objectives.row(service) is not none)
+  claim if succeeds {
+    state.objectives.row(service)
+      == Objective { target: result.evidence.target, min_coverage: result.evidence.min_coverage }
+  }
+
+  // **Counts.** The month's, and each burn window's, are the sums of the stored minutes.
+  claim if succeeds {
+    state.history.has_total(result.evidence.counts, service, first_second)
+      and state.excused.has_total(result.excused, service, first_second)
+      and every window: Window {
+        state.history.has_total(result.evidence.spending.counts(window), service, window.start(now))
+      }
+  }
+
   objective = state.objective(service)
   month_start = window_start(now, month)
   minutes = state.history.minutes_since(service, month_start)
+  excused = state.excused.minutes_since(service, month_start)
+  proof history.list_adds_up(state.history, minutes, service, month_start)
+  proof history.list_adds_up(state.excused, excused, service, month_start)
+
   maintenance = state.schedule(service).windows.minus(Spans.between(0, month_start))
   servers = assess_servers(state, service, maintenance, now)
   Assessment {
@@ -36,7 +56,7 @@ pub fn assess(state: State, service: Name, now: Second) -> Assessment {
       coverage: coverage.total(servers.map(server => server.coverage)),
       recent_coverage: coverage.total(servers.map(server => server.recent_coverage)),
     },
-    excused: history.total_since(state.excused.minutes_since(service, month_start), month_start),
+    excused: history.total_since(excused, month_start),
     maintenance,
     servers,
     episodes: episodes.costliest(objective.target, minutes),

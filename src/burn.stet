@@ -13,6 +13,17 @@ pub table Window | length: Size | label: Str {
   three_days     | 3 * day      | "3d"
 }
 
+// Where README.md says that a window begins. It's apart from the table so that it checks the table.
+pub spec fn Window.start(self, now: Second) -> Int {
+  timeline.minutes_ago(now, match self {
+    :five_minutes => 5
+    :half_hour => 30
+    :one_hour => 60
+    :six_hours => 360
+    :three_days => 4_320
+  })
+}
+
 // An alarm's long window shows that the spending is large, and its short one that it hasn't
 // stopped. At these rates, the long windows spend 2%, 5% and 10% of a month's budget.
 pub table Alarm | long: Window | short: Window | threshold: Rate {
@@ -25,6 +36,10 @@ pub table Alarm | long: Window | short: Window | threshold: Rate {
 pub type Spending { by_window: List<Counts> } where by_window.size == Window.all.size
 
 pub fn Spending.new(minutes: [Minute], now: Second) -> Spending {
+  claim every window: Window {
+    history.is_sum(result.counts(window), minutes, window.start(now), timeline.end_of_time + 60)
+  }
+
   Spending {
     by_window: Window.all.map(window => {
       history.total_since(minutes, timeline.window_start(now, window.length))

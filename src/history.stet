@@ -1,9 +1,11 @@
 // The requests that each service has had, minute by minute. Counts can only be added, until they
 // expire.
+part proofs/history
+
 import server/store
 import ./budget { Counts }
 import ./names { Name }
-import ./timeline { hour, hour_start, minute, Second }
+import ./timeline { end_of_time, hour, hour_start, minute, Second }
 
 pub data Minute { start: Second, counts: Counts }
 
@@ -55,24 +57,127 @@ pub fn History.add(edit self, service: Name, at: Second, counts: Counts) {
   @hours.put(key, row)
 }
 
-// Returns the minutes from `start` on that had any requests, oldest first. There's no end, so that
-// setting the clock back can't hide a failure.
+// Whether `total` is the sum of what's stored for each minute from `from` up to `to`.
+pub spec fn History.adds_up_to(self, total: Counts, service: Name, from: Int, to: Int) -> Bool {
+  total.good == range_list(from / 60, to / 60).sum(n => @counts_in_minute(service, n).good)
+    and total.bad == range_list(from / 60, to / 60).sum(n => @counts_in_minute(service, n).bad)
+}
+
+// The same, for every minute from `start` on.
+pub spec fn History.has_total(self, total: Counts, service: Name, start: Int) -> Bool {
+  @adds_up_to(total, service, start, end_of_time + 60)
+}
+
+spec fn History.counts_in_minute(self, service: Name, number: Int) -> Counts {
+  if 0 <= number * 60 <= end_of_time { @counts_at(service, number * 60) } else { Counts {} }
+}
+
+// Whether these are the stored minutes from `start` on that had any requests, oldest first.
+pub spec fn History.is_listed_by(self, minutes: [Minute], service: Name, start: Second) -> Bool {
+  is_in_order(minutes)
+    and every it in minutes {
+      it.start >= start and it.counts == @counts_at(service, it.start)
+    }
+    and every at: Second {
+      if at >= start and at % 60 == 0 and @counts_at(service, at) != Counts {} {
+        any it in minutes { it.start == at }
+      }
+    }
+}
+
+pub spec fn is_in_order(minutes: [Minute]) -> Bool {
+  every it in minutes { it.start % 60 == 0 } and every j in 0..minutes.size {
+    every i in 0..j { minutes[i].start < minutes[j].start }
+  }
+}
+
+// There's no end, so that setting the clock back can't hide a failure.
 pub fn History.minutes_since(self, service: Name, start: Second) -> List<Minute> {
+  claim @is_listed_by(result, service, start)
+
   var found = List<Minute>()
   for row in @hours.all().under(service).from((service, hour_start(start))) {
-    (_, first_second) = row.key()
-    for index, counts in row.value().minutes {
-      at = first_second + index * minute
-      if at >= start and counts.total() > 0 { found.push(Minute { start: at, counts }) }
+    invariant is_in_order(found)
+    invariant every it in found {
+      it.start >= start and it.counts == @counts_at(service, it.start)
     }
+
+    invariant every it in found {
+      every first: Second {
+        if _rest.rows_left().get((service, first)) is not none { hour_start(it.start) < first }
+      }
+    }
+
+    invariant every at: Second {
+      if at >= start
+          and at % 60 == 0
+          and @counts_at(service, at) != Counts {}
+          and _rest.rows_left().get((service, hour_start(at))) is none {
+        any it in found { it.start == at }
+      }
+    }
+
+    (_, first_second) = row.key()
+    if first_second % hour != 0 { panic("a stored hour doesn't begin on the hour") }
+    row.value().list_minutes(first_second, start, edit found)
   }
 
   found
 }
 
+fn Hour.list_minutes(self, first_second: Second, start: Second, edit found: List<Minute>) {
+  proved require first_second % hour == 0 and is_in_order(found)
+  proved require every it in found { it.start < first_second }
+  claim @is_listed_up_to(60, first_second, start, old found, found)
+
+  for index, counts in @minutes {
+    invariant @is_listed_up_to(index, first_second, start, old found, found)
+
+    at = first_second + index * minute
+    if at >= start and counts.total() > 0 { found.push(Minute { start: at, counts }) }
+  }
+}
+
+spec fn Hour.is_listed_up_to(
+  self,
+  size: Int,
+  first_second: Second,
+  start: Second,
+  was: [Minute],
+  found: [Minute],
+) -> Bool {
+  0 <= size <= 60
+    and was.is_prefix_of(found)
+    and is_in_order(found)
+    and every i in was.size..found.size {
+      it = found[i]
+      max(start, first_second) <= it.start < first_second + size * 60
+        and it.counts == @minutes[it.start % 3600 / 60]
+    }
+    and every at: Second {
+      if max(start, first_second) <= at < first_second + size * 60
+          and at % 60 == 0
+          and @minutes[at % 3600 / 60] != Counts {} {
+        any it in found { it.start == at }
+      }
+    }
+}
+
+// Whether `total` is the sum of those of the minutes that begin from `from` up to `to`.
+pub spec fn is_sum(total: Counts, minutes: [Minute], from: Int, to: Int) -> Bool {
+  total.good == good_between(minutes, from, to) and total.bad == bad_between(minutes, from, to)
+}
+
+pub spec fn good_between(minutes: [Minute], from: Int, to: Int) -> Int {
+  minutes.sum(it => if from <= it.start < to { it.counts.good } else { 0 })
+}
+
+pub spec fn bad_between(minutes: [Minute], from: Int, to: Int) -> Int {
+  minutes.sum(it => if from <= it.start < to { it.counts.bad } else { 0 })
+}
+
 pub fn total_since(minutes: [Minute], start: Second) -> Counts {
-  claim result.good == minutes.sum(it => if it.start >= start { it.counts.good } else { 0 })
-  claim result.bad == minutes.sum(it => if it.start >= start { it.counts.bad } else { 0 })
+  claim is_sum(result, minutes, start, end_of_time + 60)
 
   var total = Counts {}
   for each_minute in minutes {
