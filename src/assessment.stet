@@ -1,4 +1,6 @@
 // Answers a release script's CHECK.
+part assessment_terms
+
 import ./budget { Budget, Counts, Percent }
 import ./burn { Alarm, Spending, Window }
 import ./coverage { Attendance, Coverage }
@@ -37,6 +39,17 @@ pub fn assess(state: State, service: Name, now: Second) -> Assessment {
       }
   }
 
+  // **Coverage.** Each server is listed once, and the totals are the sums of theirs.
+  claim if succeeds { are_attended(result.servers, state, service, now) }
+  claim if succeeds {
+    coverage.is_sum(result.evidence.coverage, result.servers.map(it => it.coverage))
+      and coverage.is_sum(
+        result.evidence.recent_coverage,
+        result.servers.map(it => it.recent_coverage),
+      )
+      and result.evidence.servers_on_duty == result.servers.count(it => it.is_on_duty)
+  }
+
   objective = state.objective(service)
   month_start = window_start(now, month)
   minutes = state.history.minutes_since(service, month_start)
@@ -64,10 +77,28 @@ pub fn assess(state: State, service: Name, now: Second) -> Assessment {
 }
 
 fn assess_servers(state: State, service: Name, maintenance: Spans, now: Second) -> List<Server> {
+  proved require every at: Int {
+    if at >= timeline.minutes_ago(now, 30 * 24 * 60) {
+      maintenance.has(at) == state.is_in_maintenance(service, at)
+    }
+  }
+
+  claim are_attended(result, state, service, now)
+
   month_so_far = coverage.month_so_far(now).minus(maintenance)
   lately = coverage.lately(now).minus(maintenance)
   state.roster.servers_of(service).map(((name, duty)) => {
     attendance = Attendance { duty, reported: state.logbook.spans_of(service, name) }
+    proof coverage_agrees(
+      attendance,
+      month_so_far,
+      state,
+      service,
+      name,
+      timeline.minutes_ago(now, 30 * 24 * 60),
+      now,
+    )
+    proof coverage_agrees(attendance, lately, state, service, name, now - 60 - 300, now)
     Server {
       name,
       is_on_duty: duty.has(now),

@@ -1,7 +1,7 @@
 // How much of the servers' time is covered by their reports.
 import ./budget { Percent }
 import ./spans { Spans }
-import ./timeline { minute, Second }
+import ./timeline { end_of_time, minute, Second }
 
 // A second isn't missing until its report has had this long to arrive.
 const grace = minute
@@ -17,7 +17,14 @@ pub const usual_minimum: MinCoverage = 95
 // Both are in seconds, added up over the servers.
 pub data Coverage { expected: Int = 0, missing: Int = 0 }
 
+pub spec fn is_sum(whole: Coverage, parts: [Coverage]) -> Bool {
+  whole.expected == parts.sum(part => part.expected)
+    and whole.missing == parts.sum(part => part.missing)
+}
+
 pub fn total(parts: [Coverage]) -> Coverage {
+  claim is_sum(result, parts)
+
   Coverage { expected: parts.sum(part => part.expected), missing: parts.sum(part => part.missing) }
 }
 
@@ -38,8 +45,17 @@ pub fn lately(now: Second) -> Spans {
 // What's known about one server.
 pub data Attendance { duty: Spans, reported: Spans }
 
+pub spec fn Attendance.is_counted_by(self, seconds: Coverage, judged: Spans) -> Bool {
+  all_time = range_list(0, end_of_time)
+  seconds.expected == all_time.count(at => judged.has(at) and @duty.has(at))
+    and seconds.missing
+      == all_time.count(at => judged.has(at) and @duty.has(at) and not @reported.has(at))
+}
+
 // `judged` is the time to look at, with maintenance already taken out.
 pub fn Attendance.coverage(self, judged: Spans) -> Coverage {
+  claim @is_counted_by(result, judged)
+
   Coverage { expected: @expected(judged).seconds(), missing: @silence(judged).seconds() }
 }
 

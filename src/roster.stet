@@ -92,9 +92,17 @@ pub fn Roster.retire(edit self, service: Name, server: Name, now: Second) {
   @retirements.put((service, server), now)
 }
 
+// Whether these are a service's servers, each of them once.
+pub spec fn Roster.is_listed_by(self, servers: [Name], service: Name) -> Bool {
+  servers.all_distinct(server => server) and every server: Name {
+    servers.has(server) == (@duties.row((service, server)) is not none)
+  }
+}
+
 // Returns each of a service's servers with its time on duty, in the order of their names.
 pub fn Roster.servers_of(self, service: Name) -> List<(Name, Spans)> {
   claim every (server, duty) in result { @duties.row((service, server)) == duty }
+  claim @is_listed_by(result.map(it => it.0), service)
 
   @duties.all().under(service).to_list().map((((_, server), duty)) => (server, duty))
 }

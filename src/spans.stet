@@ -1,4 +1,6 @@
 // A set of seconds, kept as spans.
+part proofs/spans
+
 import server/store
 import ./timeline { end_of_time, Second, Span }
 
@@ -24,7 +26,12 @@ pub fn Spans.has(self, at: Int) -> Bool { @list.any(span => span.has(at)) }
 
 pub fn Spans.is_empty(self) -> Bool { @list.is_empty() }
 
-pub fn Spans.seconds(self) -> Int { @list.sum(span => span.length()) }
+pub fn Spans.seconds(self) -> Int {
+  claim result == range_list(0, end_of_time).count(at => @has(at))
+
+  proof lengths_count_seconds(self)
+  @list.sum(span => span.length())
+}
 
 pub fn Spans.push(edit self, span: Span) {
   require @list.is_empty() or @list[@list.size - 1].to < span.from
