@@ -6,7 +6,7 @@ import ./burn { Alarm, Spending, Window }
 import ./coverage { Attendance, Coverage }
 import ./episodes { Episode }
 import ./gate { Evidence }
-import ./history
+import ./history { Minute }
 import ./names { Name }
 import ./spans { Spans }
 import ./state { Objective, State }
@@ -48,6 +48,14 @@ pub fn assess(state: State, service: Name, now: Second) -> Assessment {
         result.servers.map(it => it.recent_coverage),
       )
       and result.evidence.servers_on_duty == result.servers.count(it => it.is_on_duty)
+  }
+
+  // **Episodes.** They're the costliest among the month's stored minutes.
+  claim if succeeds {
+    any minutes: List<Minute> {
+      state.history.is_listed_by(minutes, service, first_second)
+        and episodes.are_costliest(result.episodes, result.evidence.target, minutes)
+    }
   }
 
   objective = state.objective(service)
