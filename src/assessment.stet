@@ -50,6 +50,8 @@ pub fn assess(state: State, service: Name, now: Second) -> Assessment {
       and result.evidence.servers_on_duty == result.servers.count(it => it.is_on_duty)
   }
 
+  claim if succeeds { notices_all_silence(result.servers, state, service, now) }
+
   // **Episodes.** They're the costliest among the month's stored minutes.
   claim if succeeds {
     any minutes: List<Minute> {
@@ -67,6 +69,7 @@ pub fn assess(state: State, service: Name, now: Second) -> Assessment {
 
   maintenance = state.schedule(service).windows.minus(Spans.between(0, month_start))
   servers = assess_servers(state, service, maintenance, now)
+  proof silence_is_noticed(servers, state, service, now)
   Assessment {
     evidence: Evidence {
       target: objective.target,
@@ -118,10 +121,37 @@ fn assess_servers(state: State, service: Name, maintenance: Spans, now: Second) 
 
 // The verdict comes first, so that a script need only read one line.
 pub fn Assessment.reply(self) -> Text {
+  claim result.starts_with(if @evidence.allows_deploy() { "ALLOW\n" } else { "DENY " })
+
+  "{verdict(@evidence)}\n{@details().join("\n")}\nEND"
+}
+
+fn Assessment.details(self) -> List<Text> {
+  spec evidence = @evidence
+  claim result.size >= 8 + @episodes.size
+
+  // Each number is printed under its own label.
+  claim result[1] == "requests good={evidence.counts.good} bad={evidence.counts.bad}"
+  claim result[2] == "excused good={@excused.good} bad={@excused.bad}"
+  claim if Budget(evidence.target, evidence.counts) returns left {
+    result[3] == "budget allowed={left.allowed} remaining={left.remaining}"
+  }
+
+  claim result[6]
+    == "coverage window=30d expected={evidence.coverage.expected} missing={evidence.coverage.missing}"
+  claim result[7]
+    == "coverage window=5m expected={evidence.recent_coverage.expected} missing={evidence.recent_coverage.missing}"
+
+  claim every i, episode in @episodes { result[8 + i] == episode_line(episode) }
+
+  // Every server with a gap is named.
+  claim every server in @servers {
+    if server.coverage.missing > 0 { result.has(server.missing_line()) }
+  }
+
   Evidence { target, min_coverage, counts, .. } = @evidence
   Budget { allowed, remaining } = Budget(target, counts)
   var lines: List<Text> = [
-    verdict(@evidence),
     "objective target={show_percent(target)} min_coverage={show_percent(min_coverage)}",
     "requests {show_counts(counts)}",
     "excused {show_counts(@excused)}",
@@ -131,9 +161,7 @@ pub fn Assessment.reply(self) -> Text {
     "coverage window=30d {show_coverage(@evidence.coverage)}",
     "coverage window=5m {show_coverage(@evidence.recent_coverage)}",
   ]
-  for episode in @episodes {
-    lines.push("episode {episode.span.show()} {show_counts(episode.counts)}")
-  }
+  for episode in @episodes { lines.push(episode_line(episode)) }
 
   for server in @servers {
     if server.coverage.missing > 0 { lines.push(server.missing_line()) }
@@ -141,11 +169,12 @@ pub fn Assessment.reply(self) -> Text {
 
   for window in @maintenance.list { lines.push("maintenance {window.show()}") }
 
-  lines.push("END")
-  lines.join("\n")
+  lines
 }
 
 fn verdict(evidence: Evidence) -> Text {
+  claim if evidence.allows_deploy() { result == "ALLOW" } else { result.starts_with("DENY ") }
+
   objections = gate.objections(evidence)
   if objections.is_empty() { "ALLOW" } else { "DENY {objections.map(it => it.name).join(" ")}" }
 }
@@ -164,7 +193,14 @@ fn alarms_line(evidence: Evidence) -> Text {
   if raised.is_empty() { "alarms none" } else { "alarms {raised.join(" ")}" }
 }
 
+fn episode_line(episode: Episode) -> Text {
+  "episode {episode.span.show()} {show_counts(episode.counts)}"
+}
+
 fn Server.missing_line(self) -> Text {
+  claim result
+    == "missing server={@name} seconds={@coverage.missing} recent={@recent_coverage.missing}"
+
   "missing server={@name} seconds={@coverage.missing} recent={@recent_coverage.missing}"
 }
 

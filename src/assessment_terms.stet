@@ -52,6 +52,51 @@ spec fn Server.is_as_stored(self, state: State, service: Name, now: Second) -> B
     and is_coverage_of(@recent_coverage, state, service, @name, now - 60 - 300, now)
 }
 
+// Not one second of the month's silence goes unnoticed.
+spec fn notices_all_silence(servers: [Server], state: State, service: Name, now: Second) -> Bool {
+  every name: Name, at: Second {
+    if is_expected(state, service, name, timeline.minutes_ago(now, 30 * 24 * 60), now, at)
+        and not state.logbook.has_heard(service, name, at) {
+      any server in servers { server.name == name and server.coverage.missing > 0 }
+    }
+  }
+}
+
+proof fn one_silent_second(
+  seconds: Coverage,
+  state: State,
+  service: Name,
+  server: Name,
+  start: Int,
+  now: Second,
+  at: Second,
+) {
+  require is_coverage_of(seconds, state, service, server, start, now)
+  require is_expected(state, service, server, start, now, at),
+    not state.logbook.has_heard(service, server, at)
+  claim seconds.missing > 0
+
+  prove range_list(0, timeline.end_of_time)[at] == at
+}
+
+proof fn silence_is_noticed(servers: [Server], state: State, service: Name, now: Second) {
+  require are_attended(servers, state, service, now)
+  claim notices_all_silence(servers, state, service, now)
+
+  start = timeline.minutes_ago(now, 30 * 24 * 60)
+  prove every name: Name, at: Second {
+    if is_expected(state, service, name, start, now, at)
+        and not state.logbook.has_heard(service, name, at) {
+      any server in servers { server.name == name and server.coverage.missing > 0 }
+    }
+  } by {
+    prove servers.map(it => it.name).has(name)
+    if servers.first_where(it => it.name == name) is some(server) {
+      one_silent_second(server.coverage, state, service, name, start, now, at)
+    }
+  }
+}
+
 proof fn coverage_agrees(
   attendance: Attendance,
   judged: Spans,

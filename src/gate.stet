@@ -40,16 +40,18 @@ spec fn is_covered(seconds: Coverage, minimum: MinCoverage) -> Bool {
   seconds.missing * 1_000_000 <= seconds.expected * (1_000_000 - minimum.units)
 }
 
+pub spec fn Evidence.allows_deploy(self) -> Bool {
+  can_afford_a_failure = budget.keeps_promise(@target, @counts.good - 1, @counts.bad + 1)
+  is_burning = @has_alarm(:fast) or @has_alarm(:medium)
+  is_watched = @servers_on_duty > 0
+    and is_covered(@coverage, @min_coverage)
+    and is_covered(@recent_coverage, @min_coverage)
+  can_afford_a_failure and not is_burning and is_watched
+}
+
 // A deploy is allowed if there are none.
 pub fn objections(evidence: Evidence) -> List<Objection> {
-  spec counts = evidence.counts
-  spec can_afford_a_failure = budget.keeps_promise(evidence.target, counts.good - 1, counts.bad + 1)
-  spec is_burning = evidence.has_alarm(:fast) or evidence.has_alarm(:medium)
-  spec is_watched = evidence.servers_on_duty > 0
-    and is_covered(evidence.coverage, evidence.min_coverage)
-    and is_covered(evidence.recent_coverage, evidence.min_coverage)
-
-  claim result.is_empty() == (can_afford_a_failure and not is_burning and is_watched)
+  claim result.is_empty() == evidence.allows_deploy()
 
   Objection.all.filter(objection => objection.applies(evidence))
 }
