@@ -10,9 +10,10 @@ import sha256
 import sockets { Datagrams }
 import tasks
 import server/rules
+import server/saved_state
 import ./refusal { Refusal }
 import ./reports { Report }
-import ./state { database }
+import ./state { database, State }
 import ./timeline
 
 const max_datagram_size = 512
@@ -55,6 +56,15 @@ fn next_datagram(socket: net.Socket) -> tasks.Next<Datagram> {
 }
 
 fn handle_datagram(socket: net.Socket, key: Secret, datagram: Datagram) {
+  // Without the right signature, a datagram changes nothing and gets no reply.
+  claim before saved_state.Database.change(_, _, _) { signed_text(datagram.bytes, key) is not none }
+  claim before Udp.reply(_, _, _) { signed_text(datagram.bytes, key) is not none }
+
+  // The report that's recorded is the one that was signed.
+  claim before State.record(_, report, _) {
+    signed_text(datagram.bytes, key) is some(signed) and reports.parse(signed) == report
+  }
+
   text = signed_text(datagram.bytes, key) else return
 
   // If the reply is lost, the server sends its report again.
@@ -63,6 +73,14 @@ fn handle_datagram(socket: net.Socket, key: Secret, datagram: Datagram) {
 
 // Returns what comes before the signature, or none if that's missing or wrong.
 fn signed_text(datagram: [u8], key: Secret) -> Str? {
+  spec parts = datagram.trim_end().cut_last(' ')
+  claim (result is not none)
+    == (parts.1 is some(hex)
+      and codec.from_hex(hex) is some(given)
+      and given == sha256.hmac_of(key.expose().bytes, parts.0)
+      and parts.0.utf8() is not none)
+  claim if result is some(signed) { signed.bytes == parts.0 }
+
   (text, signature) = datagram.trim_end().cut_last(' ')
   mac = try codec.from_hex(try signature)
   if sha256.hmac(key.expose().bytes, text).matches(mac) { text.utf8() } else { none }
@@ -70,6 +88,10 @@ fn signed_text(datagram: [u8], key: Secret) -> Str? {
 
 // The reply names its report, since replies can be lost or reordered too.
 fn respond(text: Str) -> Text {
+  claim if result.starts_with("OK") {
+    reports.parse(text) is some(parsed) and save(parsed) returned _
+  }
+
   report = reports.parse(text) else return "ERR malformed"
   subject = "{report.service} {report.server} {report.span.from}"
   save(report) catch e {
@@ -86,6 +108,10 @@ fn respond(text: Str) -> Text {
 }
 
 fn save(report: Report) {
+  // It only succeeds once the store has said that the change which recorded the report is on disk.
+  claim if succeeds { last saved_state.Database.change(_, _, _) returned _ }
+  claim if succeeds { State.record(report: report) returned _ }
+
   database.change(rules.no_caller(), (state, tx) => {
     state.record(report, timeline.second(tx.now))
   }) catch Refusal(:future) {

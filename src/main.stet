@@ -14,9 +14,31 @@ import server/config
 import server/listener
 import server/saved_state
 import ./expiry
+import ./history
 import ./intake
+import ./maintenance
+import ./roster
 import ./state { database }
 import ./talk
+
+// **Strangers.** There are three ways to change the state. The first checks a signature and the
+// second a token, as their own claims say, and the third only removes old data.
+claim never uses saved_state.Database.change except [
+  intake.handle_datagram,
+  talk.handle_connection,
+  expiry.run,
+]
+
+// Only a signed report adds counts, and only an admin gives orders.
+claim never uses history.History.add except [intake.handle_datagram]
+claim never uses state.State.set_objective except [talk.handle_connection]
+claim never uses maintenance.Schedule.declare except [talk.handle_connection]
+claim never uses maintenance.Schedule.cancel except [talk.handle_connection]
+claim never uses roster.Roster.retire except [talk.handle_connection]
+claim never uses roster.Roster.add except [intake.handle_datagram, talk.handle_connection]
+
+// After the start, a secret is only read to check a signature.
+claim never uses Secret.expose except [config.tokens_from_env, read_report_key, intake.signed_text]
 
 const min_key_size = 16
 

@@ -6,6 +6,7 @@ import server/auth_throttle
 import server/config
 import server/listener
 import server/rules
+import server/saved_state
 import server/store
 import ./assessment
 import ./commands
@@ -25,9 +26,20 @@ pub const options: listener.Options = listener.Options {
 // stays valid for as long as the connection does.
 type Session { admin: Text? = none }
 
+spec fn has_signed_in(admins: config.Tokens) -> Bool {
+  any auth_throttle.verify_token_text(_, _, tokens) returned outcome {
+    identical(tokens, admins) and outcome is :valid(_)
+  }
+}
+
 pub fn handle_connection(edit connection: listener.Connection, admins: config.Tokens) {
+  // Nothing is changed until this connection has sent an admin's token.
+  claim before saved_state.Database.change(_, _, _) { has_signed_in(admins) }
+
   var session = Session {}
   loop {
+    invariant if session.admin is not none { has_signed_in(admins) }
+
     connection.mark_idle()  // A shutdown doesn't wait for a connection that is between requests.
     line = connection.read_line(max_line_size)
     reply = session.respond(connection.socket, line, admins) catch e {
