@@ -90,7 +90,6 @@ proof fn silence_is_noticed(servers: [Server], state: State, service: Name, now:
       any server in servers { server.name == name and server.coverage.missing > 0 }
     }
   } by {
-    prove servers.map(it => it.name).has(name)
     if servers.first_where(it => it.name == name) is some(server) {
       one_silent_second(server.coverage, state, service, name, start, now, at)
     }

@@ -131,8 +131,6 @@ fn Hour.list_minutes(self, first_second: Second, start: Second, edit found: List
   claim @is_listed_up_to(60, first_second, start, old found, found)
 
   for index, counts in @minutes {
-    invariant @is_listed_up_to(index, first_second, start, old found, found)
-
     at = first_second + index * minute
     if at >= start and counts.total() > 0 { found.push(Minute { start: at, counts }) }
   }

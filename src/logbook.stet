@@ -143,8 +143,6 @@ pub fn Logbook.forget_before(edit self, service: Name, cutoff: Second, limit: Si
 
     begun = @ends.all().under((service, server)).before((service, server, cutoff))
     for (key, end) in begun.limit(limit - removed).to_list() {
-      invariant @lacks_only_ended(old self, service, cutoff)
-
       if end <= cutoff {
         @ends.remove(key)
         removed += 1

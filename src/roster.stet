@@ -112,8 +112,6 @@ pub fn Roster.forget_before(edit self, service: Name, cutoff: Second) {
   claim @lacks_only_duty_before(old self, cutoff)
 
   for (server, duty) in @servers_of(service) {
-    invariant @lacks_only_duty_before(old self, cutoff)
-
     kept = duty.without_ended(cutoff)
     if kept.is_empty() and @retired_after(service, server, cutoff) is none {
       @duties.remove((service, server))

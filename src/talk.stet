@@ -38,6 +38,7 @@ pub fn handle_connection(edit connection: listener.Connection, admins: config.To
 
   var session = Session {}
   loop {
+    // A session only has an admin's name once a token has been accepted.
     invariant if session.admin is not none { has_signed_in(admins) }
 
     connection.mark_idle()  // A shutdown doesn't wait for a connection that is between requests.

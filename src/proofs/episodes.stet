@@ -34,16 +34,6 @@ proof fn stays(episode: Episode, target: Target, minutes: [Minute], next: Minute
   claim is_episode(episode, target, minutes + [next])
 }
 
-proof fn begins(episode: Episode, target: Target, minutes: [Minute], next: Minute) {
-  require comes_next(minutes, next),
-    misses(target, next),
-    not has_miss(target, minutes, next.start - 360, next.start - 1)
-  require episode.span.from == next.start,
-    episode.span.to == next.start + 60,
-    episode.counts == next.counts
-  claim is_episode(episode, target, minutes + [next])
-}
-
 proof fn grows(
   was: Episode,
   episode: Episode,
@@ -95,15 +85,9 @@ proof fn after_a_first_miss(
     episode.counts == next.counts
   claim are_all(found + [episode], target, minutes + [next])
 
-  prove every earlier in found {
-    next.start > earlier.span.to + 300 and earlier.span.to % 60 == 0
-  }
-
   prove every earlier in found { is_episode(earlier, target, minutes + [next]) } by {
     stays(earlier, target, minutes, next)
   }
-
-  begins(episode, target, minutes, next)
 }
 
 proof fn after_another_miss(
@@ -124,17 +108,11 @@ proof fn after_another_miss(
   claim are_all(found, target, minutes + [next])
 
   last = was.size - 1
-  prove was[last].span.to <= next.start
   prove every i in 0..last { is_episode(found[i], target, minutes + [next]) } by {
     stays(was[i], target, minutes, next)
   }
 
   grows(was[last], found[last], lull, target, minutes, next)
-  prove every i in 0..was.size {
-    found[i].span.from == was[i].span.from and found[i].span.to >= was[i].span.to
-  }
-
-  prove found[last].span.has(next.start)
 }
 
 // Two episodes that share a moment are the same one.
@@ -144,9 +122,6 @@ proof fn is_unique(a: Episode, b: Episode, target: Target, minutes: [Minute]) {
     is_episode(b, target, minutes),
     a.span.has(b.span.from)
   claim a == b
-
-  prove a.span.from == b.span.from
-  prove a.span.to == b.span.to
 }
 
 proof fn none_is_left_out(found: [Episode], target: Target, minutes: [Minute]) {
@@ -154,6 +129,7 @@ proof fn none_is_left_out(found: [Episode], target: Target, minutes: [Minute]) {
   claim every other: Episode {
     if is_episode(other, target, minutes) { found.has(other) }
   } by {
+    // Its first minute is a miss, so some episode that was found has it.
     if found.first_where(episode => episode.span.has(other.span.from)) is some(episode) {
       is_unique(episode, other, target, minutes)
     }

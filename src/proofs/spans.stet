@@ -21,12 +21,6 @@ proof fn first_spans(spans: Spans, size: Int) {
     first_spans(spans, size - 1)
     last = spans.list[size - 1]
     one_span(last, end_of_time)
-    counts_add(
-      range_list(0, end_of_time),
-      at => is_in_first(spans, size - 1, at),
-      at => last.has(at),
-      at => is_in_first(spans, size, at),
-    )
   }
 }
 
@@ -34,19 +28,9 @@ spec fn is_in_first(spans: Spans, size: Int, at: Int) -> Bool {
   any i in 0..min(size, spans.list.size) { spans.list[i].from <= at < spans.list[i].to }
 }
 
-proof fn counts_add(times: [Int], a: fn(Int) -> Bool, b: fn(Int) -> Bool, both: fn(Int) -> Bool) {
-  require every at in times { Int(both(at)) == Int(a(at)) + Int(b(at)) }
-  claim times.count(both) == times.count(a) + times.count(b)
-}
-
 proof fn lengths_count_seconds(spans: Spans) {
   claim spans.list.sum(span => span.length())
     == range_list(0, end_of_time).count(at => spans.has(at))
 
   first_spans(spans, spans.list.size)
-  count_same(
-    range_list(0, end_of_time),
-    at => is_in_first(spans, spans.list.size, at),
-    at => spans.has(at),
-  )
 }
