@@ -23,6 +23,12 @@ pub spec fn Roster.is_on_duty(self, service: Name, server: Name, at: Int) -> Boo
   @duties.row((service, server)) is some(duty) and duty.has(at)
 }
 
+spec fn Roster.is_gone_from(self, service: Name, server: Name, start: Second) -> Bool {
+  every at: Second {
+    if at >= start { not @is_on_duty(service, server, at) }
+  }
+}
+
 pub spec fn Roster.has_room_for(self, service: Name, server: Name) -> Bool {
   @duties.row((service, server)) is not none or @duties.count_in(:under(service)) < 10_000
 }
@@ -37,10 +43,11 @@ pub fn Roster.add(edit self, service: Name, server: Name, now: Second) {
     }
   }
 
-  @duties.put(
-    (service, server),
-    @duty_or_room(service, server).plus(Spans.between(now, end_of_time)),
-  )
+  duty = @duty_or_room(service, server)
+  extended = duty.plus(Spans.between(now, end_of_time))
+
+  // A server whose clock is ahead comes here with every report, which shouldn't cost a write.
+  if extended != duty { @duties.put((service, server), extended) }
 }
 
 // Puts a server on duty from `since`, which is where one of its reports begins. If the report is
@@ -54,6 +61,13 @@ pub fn Roster.enlist(edit self, service: Name, server: Name, since: Second) {
 
   claim every at in 0..since {
     @is_on_duty(service, server, at) == (old self).is_on_duty(service, server, at)
+  }
+
+  // A report from before a server's retirement doesn't bring it back.
+  claim if @retirements.row((service, server)) is some(retired_at)
+      and since < retired_at
+      and (old self).is_gone_from(service, server, retired_at) {
+    @is_gone_from(service, server, retired_at)
   }
 
   duty = @duty_or_room(service, server)
@@ -83,6 +97,8 @@ pub fn Roster.retire(edit self, service: Name, server: Name, now: Second) {
       @is_on_duty(service, server, at) == (at < now and (old self).is_on_duty(service, server, at))
     }
   }
+
+  claim if succeeds { @retirements.row((service, server)) == now }
 
   duty = @duties.get((service, server)) else fail Refusal.unknown_server
 
