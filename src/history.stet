@@ -91,7 +91,8 @@ pub spec fn is_in_order(minutes: [Minute]) -> Bool {
   }
 }
 
-// There's no end, so that setting the clock back can't hide a failure.
+// Returns the minutes from `start` on that had any requests, oldest first. There's no end, so that
+// setting the clock back can't hide a failure.
 pub fn History.minutes_since(self, service: Name, start: Second) -> List<Minute> {
   claim @is_listed_by(result, service, start)
 
@@ -128,37 +129,12 @@ pub fn History.minutes_since(self, service: Name, start: Second) -> List<Minute>
 fn Hour.list_minutes(self, first_second: Second, start: Second, edit found: List<Minute>) {
   proved require first_second % hour == 0 and is_in_order(found)
   proved require every it in found { it.start < first_second }
-  claim @is_listed_up_to(60, first_second, start, old found, found)
+  claim @is_listed_after(first_second, start, old found, found)
 
   for index, counts in @minutes {
     at = first_second + index * minute
     if at >= start and counts.total() > 0 { found.push(Minute { start: at, counts }) }
   }
-}
-
-spec fn Hour.is_listed_up_to(
-  self,
-  size: Int,
-  first_second: Second,
-  start: Second,
-  was: [Minute],
-  found: [Minute],
-) -> Bool {
-  0 <= size <= 60
-    and was.is_prefix_of(found)
-    and is_in_order(found)
-    and every i in was.size..found.size {
-      it = found[i]
-      max(start, first_second) <= it.start < first_second + size * 60
-        and it.counts == @minutes[it.start % 3600 / 60]
-    }
-    and every at: Second {
-      if max(start, first_second) <= at < first_second + size * 60
-          and at % 60 == 0
-          and @minutes[at % 3600 / 60] != Counts {} {
-        any it in found { it.start == at }
-      }
-    }
 }
 
 // Whether `total` is the sum of those of the minutes that begin from `from` up to `to`.

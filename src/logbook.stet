@@ -105,6 +105,8 @@ fn Logbook.last_starting_before(self, service: Name, server: Name, at: Second) -
   Span { from, to }
 }
 
+// The prover only sees how a key of three parts is ordered if a lemma tells it, and the lemma needs
+// this to name the same bound as the code.
 fn bound(service: Name, server: Name, at: Second) -> store.Prefix<(Name, Name, Second)> {
   (service, server, at)
 }
@@ -155,6 +157,7 @@ pub fn Logbook.forget_before(edit self, service: Name, cutoff: Second, limit: Si
   removed
 }
 
+// Whether this is `was`, but for some of a service's spans that had ended by `cutoff`.
 spec fn Logbook.lacks_only_ended(self, was: Logbook, service: Name, cutoff: Second) -> Bool {
   every key: (Name, Name, Second) {
     @ends.row(key) == was.ends.row(key)

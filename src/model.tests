@@ -413,7 +413,8 @@ test "they agree over several months, in which every kind of answer comes up" {
     longest_life = max(longest_life, trial.model.now - noon)
   }
 
-  wanted = "ALLOW no_requests exhausted burning no_servers low_coverage silent fast medium slow missing maintenance"
+  wanted = "ALLOW no_requests exhausted burning no_servers low_coverage silent"
+    + " fast medium slow missing maintenance"
   for word in wanted.words() { expect words.has(word) }
   expect most_episodes == 5 and longest_life > 90 * one_day
 }

@@ -146,6 +146,7 @@ pub fn State.record(edit self, report: Report, now: Second) {
   claim if is_valid and not is_new { identical(self, was) }
   claim if fails { identical(@history, was.history) }
 
+  // These are its part in the rules that every change has to keep.
   claim if is_valid { @logbook.is_valid() }
   claim if is_valid { counts_only_new_seconds(was, self) }
   claim if is_valid { remembers_what_it_counted(was, self) }

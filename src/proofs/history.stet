@@ -1,6 +1,30 @@
 // Why adding up a list of minutes gives the sum of what's stored.
 part of history
 
+// Whether `found` is `was`, followed by this hour's minutes from `start` on that had any requests.
+spec fn Hour.is_listed_after(
+  self,
+  first_second: Second,
+  start: Second,
+  was: [Minute],
+  found: [Minute],
+) -> Bool {
+  was.is_prefix_of(found)
+    and is_in_order(found)
+    and every i in was.size..found.size {
+      it = found[i]
+      max(start, first_second) <= it.start < first_second + 3600
+        and it.counts == @minutes[it.start % 3600 / 60]
+    }
+    and every at: Second {
+      if max(start, first_second) <= at < first_second + 3600
+          and at % 60 == 0
+          and @minutes[at % 3600 / 60] != Counts {} {
+        any it in found { it.start == at }
+      }
+    }
+}
+
 // A minute is listed once at most.
 proof fn one_minute(minutes: [Minute], at: Int, counts: Counts) {
   require is_in_order(minutes), at % 60 == 0

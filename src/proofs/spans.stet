@@ -19,8 +19,7 @@ proof fn first_spans(spans: Spans, size: Int) {
 
   if size > 0 {
     first_spans(spans, size - 1)
-    last = spans.list[size - 1]
-    one_span(last, end_of_time)
+    one_span(spans.list[size - 1], end_of_time)
   }
 }
 
