@@ -5,6 +5,7 @@ SPEC.md is a brief, so these were decided without the owner.
 
 - **When is a deploy allowed?** Only while at least one more failure can be afforded, the budget isn't burning fast, and enough of the servers' time is covered by reports. So a service that has never reported can't be deployed, and its first release has to skip the check.
 - **What happens to maintenance that's declared late?** It begins when it's declared. The part that has passed is ignored, so it excuses neither failures nor silence, even if their reports are still on the way.
+- **May a report change a server's past time on duty?** It can add to it, since a late report shows that its server was running, and any silence after it is then missing. Nothing else changes that time within its month.
 - **How long is a month?** Thirty days. Like each burn window, it begins on a whole minute, so it's up to 59 seconds longer.
 - **May a service have several objectives?** It has one. For another, such as latency, report under a second name.
 - **Should changing a target be retroactive?** It applies to the whole month at once, so an admin can reopen deploys by lowering it. Each admin's changes are logged.
@@ -16,6 +17,7 @@ SPEC.md is a brief, so these were decided without the owner.
 4. Nothing erases a recorded failure before its month is over, and least of all maintenance that's declared afterward.
 5. A deploy is never allowed when the budget is spent, when it's burning fast, or when too little is known to tell.
 6. A stranger can't add counts, change an objective or declare maintenance.
+7. No change alters past maintenance, or shortens a server's past time on duty, within its month.
 
 ## Other rules
 - All of a report's requests are put in the minute of its last second.

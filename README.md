@@ -94,13 +94,35 @@ The first line is `ALLOW`, or `DENY` with one or more reasons:
 A name has 1 to 100 letters, digits, dots, dashes or underscores. A report covers at most five minutes, ends at most 30 seconds ahead of the collector's clock, and has counts of at most 100,000,000. There may be 1,000 services, each with 10,000 servers and 1,000 maintenance windows. A server may be retired 999 times. Retired servers and old windows count toward these until they expire.
 
 ## What's proved, and what's only tested
-Proved:
-- Given the month's counts, the remaining budget is exact: that many more of the requests could have failed with the promise kept, and one more couldn't. With no successes, there's no budget.
-- A report that's found to be new is added in full to its minute, unless all of it was already in maintenance. Any other report leaves the counts alone. Telling a new report from a repeat is only tested.
-- No change lowers or removes a failure that counts against the budget within its month, by the collector's clock. The store also checks this on every change.
-- Declaring or canceling maintenance doesn't alter the schedule for any second that has passed, and retiring a server doesn't alter when it was expected before.
-- Given when a server was expected and what it reported on, the seconds found missing are exactly the expected ones with no report. Adding them up, and taking out maintenance and the last minute, are only tested.
-- Given each window's counts, burn rates and alarms are exact.
-- Given the counts, the alarms and the coverage, a deploy is allowed exactly when one more failure can be afforded, neither the fast nor the medium alarm is raised, a server is expected, and both coverages meet the minimum.
+The proofs take the word of Stet's libraries for the store, HMAC and the checking of tokens. They're about calls that don't panic, and "past" and "month" go by the collector's clock.
 
-The rest is only tested. That includes reading the stored minutes into windows, episodes, parsing, the text of replies, signatures and sign-in, and that acknowledged reports survive crashes and disk faults. The budget and the coverage are also compared with a plain model, and test/run.py runs the built program on a whole month and on 10,000 servers.
+**The answer to CHECK.** These are proved from what's stored:
+- The counts for the month, for excused requests and for each burn window are the sums of the service's stored minutes from that window's start on.
+- The remaining budget is exact: that many more of the requests could have failed with the promise kept, and one more couldn't. With no successes, there's no budget.
+- Burn rates are exact, and an alarm is raised exactly when its windows reach its threshold. That each alarm has the windows and the threshold given above is only tested.
+- In both windows of coverage, `expected` counts each second, for each server, that's due, on duty and not in maintenance. `missing` counts those with no report. A server with even one missing second gets a `missing` line.
+- The episodes are the month's five with the most failures, or all if there are fewer, in order and with their exact counts.
+- The reply begins with `ALLOW` exactly when one more failure can be afforded, neither the fast nor the medium alarm is raised, a server is on duty, and both coverages meet the minimum. Otherwise it begins with `DENY`.
+- The requests, excused, budget, coverage and missing lines have those numbers under the right labels. The text of the other lines, the reasons after `DENY`, and joining the lines and sending them are only tested.
+
+**A report,** once it has been parsed:
+- It's accepted exactly when its service has an objective, its times are within the limits, and it's either a whole repeat, or wholly new and from a server that there's room for.
+- A new one is added in full to the minute of its last second, and to no other. It's excused only if all of it was already in maintenance. A report on any second that has been heard changes nothing.
+- The reply is only `OK` once the store has said that it's saved. That it then survives crashes and disk faults is only tested.
+- One from before a server's last retirement doesn't bring it back. That a retirement is remembered for long enough is only tested.
+
+**Every change,** including expiry and any that's added later:
+- A minute's counts only go up when a server reports on one of its seconds for the first time. That second is then remembered for as long as the minute has any counts, whatever the clock does. So a report counts once, and silence adds nothing.
+- No count is lowered within its month. For failures that count against the budget, the store also checks this at run time, on every change.
+- A second that has passed never goes into maintenance, and doesn't come out within its month.
+- A server's past time on duty never shrinks within its month. It only grows when a new report shows that the server was running by then.
+
+What's said of new reports and repeats relies on each server's stored spans being in order and apart. That's proved of an empty store and of every change, but isn't checked of the data that's found at a start.
+
+**Strangers:**
+- A datagram changes nothing, and gets no reply, unless it has the right signature. The report that's recorded is the one that was signed.
+- A TCP connection changes nothing until it has sent an admin's token.
+- The compiler checks that expiry is the only other way to change the state. It also checks that only a datagram adds counts, that only a TCP connection sets an objective, edits maintenance or retires a server, and that after the start the key is only read to check a signature.
+- Only tested: that the key and the tokens come from their settings, that an admin is let in, and that neither a stranger's replies nor the log reveal a secret. How long a reply takes isn't tested.
+
+**The rest is only tested.** That includes parsing, which reason a refusal gives, the quotas on services, maintenance and retirements, that each command does what it asks, and that old data does get removed. src/model.tests compares every reply, with the whole answer to CHECK, against a plain model, over months and across expiry. test/run.py runs the built program on a whole month and on 10,000 servers.
