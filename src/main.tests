@@ -373,3 +373,21 @@ test "the log names an admin's change, and never the token or the key" {
     expect not since.was_logged(admin_token) and not since.was_logged(report_key)
   })
 }
+
+// ## The log of admins' changes
+
+test "an admin can't hide a change from the log by padding it" {
+  with_server(() => {
+    since = checkpoint()
+    expect send("admin", "{" ".repeat(1_000)}OBJECTIVE shop 1 0") == "OK"
+    expect since.was_logged("OBJECTIVE shop 1 0")
+  })
+}
+
+test "a change is in the log even if it's interrupted while it's being saved" {
+  with_server(() => {
+    since = checkpoint()
+    _ = simulate(() => send("admin", "OBJECTIVE shop 1 0"))
+    if check("objective").contains("target=1%") { expect since.was_logged("OBJECTIVE shop 1 0") }
+  })
+}
