@@ -391,3 +391,34 @@ test "a change is in the log even if it's interrupted while it's being saved" {
     if check("objective").contains("target=1%") { expect since.was_logged("OBJECTIVE shop 1 0") }
   })
 }
+
+// Makes a line as long as it may be, without changing what it means.
+fn padded(line: Str, word_number: Int, filler: Str) -> Text {
+  var words = line.words().map(word => Text(word))
+  edit word = words[word_number % words.size]
+  room = 1_020 - line.size
+  word = if filler == "0" and word.to_int() is not none {
+    "{"0".repeat(room)}{word}"
+  } else {
+    "{(if filler == "0" { " " } else { filler }).repeat(room)}{word}"
+  }
+
+  words.join(" ")
+}
+
+test "however an order is written, the log has all of it" {
+  with_server(() => {
+    expect send("admin", "EXPECT shop web") == "OK"
+    t = now()
+    for order in Order.all {
+      plain = order.line(t).replace("now", timeline.show(t + 600))
+      for word_number in 0..4 {
+        for filler in [" ", "\t", "0"] {
+          since = checkpoint()
+          expect send("admin", padded(plain, word_number, filler)).starts_with("OK")
+          expect since.was_logged("\"ann\" sent \"{plain}\"")
+        }
+      }
+    }
+  })
+}

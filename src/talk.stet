@@ -61,6 +61,9 @@ pub fn handle_connection(edit connection: listener.Connection, admins: config.To
 }
 
 fn Session.respond(edit self, socket: net.Conn, line: [u8], admins: config.Tokens) -> Text {
+  // A change may be saved even if this is stopped partway, so it has to be in the log by then.
+  claim before saved_state.Database.change(_, _, _) { Log.line called }
+
   now = timeline.second(Clock.now())
   match commands.parse(line, now) {
     :sign_in(token) => {
