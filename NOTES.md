@@ -26,5 +26,6 @@ SPEC.md is a brief, so these were decided without the owner.
 - A late report from before a server's retirement doesn't bring it back. If the server was off duty when that report began, it counts as on duty from there until its next stint, or else until it was last retired.
 - If the collector's clock is set back, counts that are now in the future stay in the month and in every burn window.
 - Data is removed, hourly, once it's 31 days older than both the clock and the latest report from any server. So a wrong date on the collector alone erases nothing.
+- Each order from an admin is logged before it's carried out, in its plainest spelling. If it's refused, a second line says why. A stranger's orders aren't logged.
 - A service can't be removed, and a name's case matters.
 - Of two episodes with as many failures, the later is listed first.

@@ -1,7 +1,7 @@
 // Answers a release script's CHECK.
 part assessment_terms
 
-import ./budget { Budget, Counts, Percent }
+import ./budget { Budget, Counts, show_percent }
 import ./burn { Alarm, Spending, Window }
 import ./coverage { Attendance, Coverage }
 import ./episodes { Episode }
@@ -152,7 +152,7 @@ fn Assessment.details(self) -> List<Text> {
   Evidence { target, min_coverage, counts, .. } = @evidence
   Budget { allowed, remaining } = Budget(target, counts)
   var lines: List<Text> = [
-    "objective target={show_percent(target)} min_coverage={show_percent(min_coverage)}",
+    "objective target={show_percent(target)}% min_coverage={show_percent(min_coverage)}%",
     "requests {show_counts(counts)}",
     "excused {show_counts(@excused)}",
     "budget allowed={allowed} remaining={remaining}",
@@ -209,5 +209,3 @@ fn show_counts(counts: Counts) -> Text { "good={counts.good} bad={counts.bad}" }
 fn show_coverage(seconds: Coverage) -> Text {
   "expected={seconds.expected} missing={seconds.missing}"
 }
-
-fn show_percent(percent: Percent) -> Text { "{percent.text().without_trailing_zeros()}%" }

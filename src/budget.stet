@@ -2,6 +2,8 @@
 
 pub type Percent = Decimal(4)
 
+pub fn show_percent(percent: Percent) -> Text { percent.text().without_trailing_zeros() }
+
 // The share of requests that are promised to succeed. A promise of 100% would have no budget.
 pub type Target = Percent where 0 < it < 100
 

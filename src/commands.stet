@@ -1,6 +1,6 @@
 // The commands that clients send over TCP: how each is written, and what it does. Nothing here
 // waits.
-import ./budget { Percent, Target }
+import ./budget { Percent, show_percent, Target }
 import ./coverage { MinCoverage }
 import ./names { Name }
 import ./refusal { Refusal }
@@ -59,6 +59,20 @@ fn parse_span(from: Str, to: Str, now: Second) -> Span fails Refusal {
 fn parse_time(word: Str, now: Second) -> Second fails Refusal {
   if word == "now" { now } else { timeline.parse(word) else fail :malformed }
 }
+
+// The command that asks for this change, in its plainest spelling.
+pub fn Change.show(self) -> Text {
+  match self {
+    :set_objective(service, Objective { target, min_coverage }) =>
+      "OBJECTIVE {service} {show_percent(target)} {show_percent(min_coverage)}"
+    :expect_server(service, server) => "EXPECT {service} {server}"
+    :retire_server(service, server) => "RETIRE {service} {server}"
+    :declare_maintenance(service, span) => "MAINTENANCE {service} {show_times(span)}"
+    :cancel_maintenance(service, span) => "CANCEL {service} {show_times(span)}"
+  }
+}
+
+fn show_times(span: Span) -> Text { "{timeline.show(span.from)} {timeline.show(span.to)}" }
 
 // Returns the reply.
 pub fn apply(edit state: State, change: Change, now: Second) -> Text {

@@ -20,3 +20,18 @@ test "maintenance needs two times, in order" {
   times = each("now", "now now", "now 300", "1970-01-01T00:05:00Z now", "1969-01-01T00:00:00Z now")
   expect parse("{each("MAINTENANCE", "CANCEL")} shop {times}", 7) fails :malformed
 }
+
+test "a change is shown as a command that asks for the same change" (change: Change) {
+  // RFC 3339 can't write the year 10000, so no command asks for that.
+  if change is :declare_maintenance(_, span) | :cancel_maintenance(_, span)
+      and span.to == timeline.end_of_time {
+    return
+  }
+
+  expect parse(change.show(), 0) == :change(change)
+}
+
+expect parse(
+  "CANCEL shop now {each("10000-01-01T00:00:00Z", "9999-12-31T23:00:00-01:00")}",
+  0,
+) fails :malformed

@@ -422,3 +422,14 @@ test "however an order is written, the log has all of it" {
     }
   })
 }
+
+test "the log tells an order that was refused from one that wasn't" {
+  with_server(() => {
+    since = checkpoint()
+    expect send("admin", "EXPECT shop web") == "OK"
+    expect not since.was_logged("refused")
+
+    expect send("admin", "RETIRE shop ghost") == "ERR unknown_server"
+    expect since.was_logged("\"ann\" was refused \"RETIRE shop ghost\": unknown_server")
+  })
+}

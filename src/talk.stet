@@ -76,12 +76,16 @@ fn Session.respond(edit self, socket: net.Conn, line: [u8], admins: config.Token
       store.read_state(database.state(), state => assessment.assess(state, service, now).reply())
     :change(change) => {
       admin = @admin else fail Refusal.unauthorized
-      reply = database.change(rules.no_caller(), (state, tx) => {
-        commands.apply(edit state, change, timeline.second(tx.now))
-      })
 
-      Log.line("{admin} sent {line.utf8_lossy()}")
-      reply
+      // The line itself won't do, since it can be padded past the length at which the log cuts it.
+      order = change.show()
+      Log.line("{admin} sent {order}")
+      database.change(rules.no_caller(), (state, tx) => {
+        commands.apply(edit state, change, timeline.second(tx.now))
+      }) catch Refusal(reason) {
+        Log.line("{admin} was refused {order}: {reason.name}")
+        fail reason
+      }
     }
   }
 }
