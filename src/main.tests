@@ -433,3 +433,17 @@ test "the log tells an order that was refused from one that wasn't" {
     expect since.was_logged("\"ann\" was refused \"RETIRE shop ghost\": unknown_server")
   })
 }
+
+// ## Reports that are refused for their times
+
+test "a refused report from before a retirement doesn't bring its server back" {
+  with_server(() => {
+    t = now()
+    expect send_datagram(signed("shop web {t - 80} {t - 20} 1000 0")).starts_with("OK")
+    expect send("admin", "RETIRE shop web") == "OK"
+
+    // Its clock was 40 seconds ahead, and its last report was still on the way.
+    expect send_datagram(signed("shop web {t - 20} {t + 40} 1000 0")).starts_with("ERR future")
+    expect check("DENY") == "DENY no_servers"
+  })
+}
