@@ -35,7 +35,9 @@ claim never uses state.State.set_objective except [talk.handle_connection]
 claim never uses maintenance.Schedule.declare except [talk.handle_connection]
 claim never uses maintenance.Schedule.cancel except [talk.handle_connection]
 claim never uses roster.Roster.retire except [talk.handle_connection]
-claim never uses roster.Roster.add except [intake.handle_datagram, talk.handle_connection]
+
+// Only an admin can put a server on duty without regard to when it was retired.
+claim never uses roster.Roster.add except [talk.handle_connection]
 
 // After the start, a secret is only read to check a signature.
 claim never uses Secret.expose except [config.tokens_from_env, read_report_key, intake.signed_text]

@@ -447,3 +447,17 @@ test "a refused report from before a retirement doesn't bring its server back" {
     expect check("DENY") == "DENY no_servers"
   })
 }
+
+fn has_servers() -> Bool { not send("release", "CHECK shop").contains("no_servers") }
+
+test "whatever its reply, a report only brings a server back if it began after the retirement" {
+  with_server(() => {
+    expect send("admin", "EXPECT shop web") == "OK"
+    retired_at = now()
+    expect send("admin", "RETIRE shop web") == "OK" and now() == retired_at
+
+    from = retired_at + each(-40 * timeline.day, -600, -1, 0, 600)
+    _ = send_datagram(signed("shop web {from} {from + each(5, 300)} 1000 0"))
+    expect has_servers() == (from >= retired_at)
+  })
+}
