@@ -1,7 +1,7 @@
 // Takes reports over UDP. A datagram is a report, a space, and the report's HMAC-SHA-256 in hex.
 //
 // A sender's address can be forged, so only a signed datagram gets a reply, and the reply is always
-// the shorter of the two. Replaying a datagram does no harm, since a report counts once.
+// the shorter of the two. Replaying a datagram adds no counts, since a report counts once.
 import codec
 import error
 import net
@@ -118,7 +118,7 @@ fn save(report: Report) {
     // A server whose clock is ahead has every report refused. Unless it's on the roster, its
     // failures would be left out with nothing shown as missing.
     database.change(rules.no_caller(), (state, tx) => {
-      state.expect_server(report.service, report.server, timeline.second(tx.now))
+      state.notice(report, timeline.second(tx.now))
     })
 
     fail Refusal.future

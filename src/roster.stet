@@ -44,14 +44,11 @@ pub fn Roster.add(edit self, service: Name, server: Name, now: Second) {
   }
 
   duty = @duty_or_room(service, server)
-  extended = duty.plus(Spans.between(now, end_of_time))
-
-  // A server whose clock is ahead comes here with every report, which shouldn't cost a write.
-  if extended != duty { @duties.put((service, server), extended) }
+  @duties.put((service, server), duty.plus(Spans.between(now, end_of_time)))
 }
 
-// Puts a server on duty from `since`, which is where one of its reports begins. If the report is
-// late, that only lasts until the server's next stint, or else until it was retired.
+// Puts a server on duty from `since`, when one of its reports shows that it was running. If the
+// report is late, that only lasts until the server's next stint, or else until it was retired.
 pub fn Roster.enlist(edit self, service: Name, server: Name, since: Second) {
   claim succeeds == (old self).has_room_for(service, server)
   claim if succeeds and since < end_of_time { @is_on_duty(service, server, since) }
@@ -83,6 +80,12 @@ fn Roster.duty_or_room(self, service: Name, server: Name) -> Spans {
   if @duties.get((service, server)) is some(duty) { return duty }
   if @duties.count_under(service) >= max_servers { fail Refusal.full }
   Spans()
+}
+
+pub fn Roster.was_retired_after(self, service: Name, server: Name, at: Second) -> Bool {
+  claim result == (@retirements.row((service, server)) is some(retired_at) and at < retired_at)
+
+  @retired_after(service, server, at) is not none
 }
 
 fn Roster.retired_after(self, service: Name, server: Name, at: Second) -> Second? {

@@ -171,6 +171,18 @@ pub fn State.record(edit self, report: Report, now: Second) {
   @latest_report = max(@latest_report, report.span.to)
 }
 
+// Expects the server of a report that was refused, so that it shows as missing.
+pub fn State.notice(edit self, report: Report, now: Second) {
+  // A report from before a server's retirement doesn't bring it back.
+  claim if (old @roster).was_retired_after(report.service, report.server, report.span.from) {
+    identical(self, old self)
+  }
+
+  _ = @objective(report.service)
+  if @roster.was_retired_after(report.service, report.server, report.span.from) { return }
+  @roster.enlist(report.service, report.server, now)
+}
+
 // Removes what a service has from before the rolling month. Returns false if it stopped after
 // `batch_size` spans, and should be called again.
 pub fn State.expire(edit self, service: Name, now: Second, batch_size: Size) -> Bool {
