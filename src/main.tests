@@ -461,3 +461,17 @@ test "whatever its reply, a report only brings a server back if it began after t
     expect has_servers() == (from >= retired_at)
   })
 }
+
+test "a wrong date on the collector leaves no silence behind once it's put right" {
+  with_server(() => {
+    t = now()
+    expect send_datagram(signed("shop web {t - 300} {t} 1000 0")).starts_with("OK")
+    datagram = signed("shop web {t} {t + 5} 10 0")
+    move_clock(-24h)
+    expect send_datagram(datagram).starts_with("ERR future")
+
+    move_clock(24h)
+    expect send_datagram(datagram).starts_with("OK")
+    expect check("coverage window=30d").ends_with(" missing=0")
+  })
+}
