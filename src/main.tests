@@ -475,3 +475,18 @@ test "a wrong date on the collector leaves no silence behind once it's put right
     expect check("coverage window=30d").ends_with(" missing=0")
   })
 }
+
+// Half a minute is how far the collector trusts a server's clock.
+test "however wrong the collector's date was, no server is expected from before it was running" {
+  with_server(() => {
+    t = now()
+    expect send_datagram(signed("shop web {t - 20} {t} 1000 0")).starts_with("OK")
+    error = each(-1_000h, -24h, -10m, -45s, 10m, 1_000h)
+    move_clock(error)
+    _ = send_datagram(signed("shop {each("web", "new")} {t} {t + each(5, 300)} 10 0"))
+
+    move_clock(-error)
+    move_clock(30s)  // Now the seconds up to half a minute before `t` are due.
+    expect check("coverage window=30d") == "coverage window=30d expected=0 missing=0"
+  })
+}
