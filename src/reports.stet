@@ -6,7 +6,7 @@ import ./timeline { minute, month, Second, Span }
 
 const max_count = 100_000_000
 const max_length = 5 * minute
-const max_clock_lead = 30  // How far a server's clock may be ahead of ours, in seconds.
+pub const max_clock_lead = 30  // How far a server's clock may be ahead of ours, in seconds.
 
 // The requests that one server finished during `span`. A report names its own span, so that a
 // repeat can be recognized and a lost one leaves a gap.

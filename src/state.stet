@@ -180,7 +180,11 @@ pub fn State.notice(edit self, report: Report, now: Second) {
 
   _ = @objective(report.service)
   if @roster.was_retired_after(report.service, report.server, report.span.from) { return }
-  @roster.enlist(report.service, report.server, now)
+
+  // It may be our clock that's wrong. If this report and an accepted one both show that it's later
+  // than `now`, starting from `now` would leave silence from before the server was running.
+  shown_time = min(report.span.from, @latest_report - reports.max_clock_lead)
+  @roster.enlist(report.service, report.server, max(now, shown_time))
 }
 
 // Removes what a service has from before the rolling month. Returns false if it stopped after
