@@ -490,3 +490,16 @@ test "however wrong the collector's date was, no server is expected from before 
     expect check("coverage window=30d") == "coverage window=30d expected=0 missing=0"
   })
 }
+
+test "a new server whose reports are all too long shows as missing" {
+  with_server(() => {
+    t = now()
+    _ = send_datagram(signed("shop web-1 {t - 5} {t + 25} 1000 0"))
+    reply = send_datagram(signed("shop web-2 {t - 600} {t} 0 1000"))
+    expect reply == "ERR too_long shop web-2 {t - 600}"
+
+    move_clock(80s)
+    expect send("release", "CHECK shop").starts_with("DENY low_coverage silent\n")
+    expect check("missing").starts_with("missing server=web-2 ")
+  })
+}
