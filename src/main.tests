@@ -503,3 +503,13 @@ test "a new server whose reports are all too long shows as missing" {
     expect check("missing").starts_with("missing server=web-2 ")
   })
 }
+
+// An older one may be a stranger's replay, from a server whose retirement has been forgotten.
+test "whatever its reply, a report that began within the month makes a new server expected" {
+  with_server(() => {
+    age = each(-timeline.month, -600, 0, 600, timeline.month - 60, timeline.month + 60)
+    from = now() - age
+    _ = send_datagram(signed("shop web {from} {from + each(5, 300, 301, 2 * timeline.month)} 0 9"))
+    expect has_servers() == (age < timeline.month)
+  })
+}
