@@ -22,7 +22,7 @@ SPEC.md is a brief, so these were decided without the owner.
 ## Other rules
 - All of a report's requests are put in the minute of its last second.
 - A report about seconds that its server has already reported on is acknowledged and ignored, even if its counts differ.
-- A report that's refused as `future` makes its server expected, so that it shows as missing. No other refusal does, so only EXPECT reveals a new server with the wrong key.
+- A report that's refused as `future` or `too_long` makes its server expected, so that it shows as missing, unless it began before the month.
 - A late report from before a server's retirement doesn't bring it back, whether it's accepted or refused. If the server was off duty when an accepted one began, it counts as on duty from there until its next stint, or else until it was last retired.
 - If the collector's clock is set back, counts that are now in the future stay in the month and in every burn window. A refused report then makes its server expected from half a minute before the end of the latest accepted report, or from its own start if that's earlier, and not from the wrong date.
 - Data is removed, hourly, once it's 31 days older than both the clock and the latest report from any server. So a wrong date on the collector alone erases nothing.

@@ -114,13 +114,15 @@ fn save(report: Report) {
 
   database.change(rules.no_caller(), (state, tx) => {
     state.record(report, timeline.second(tx.now))
-  }) catch Refusal(:future) {
-    // A server whose clock is ahead has every report refused. Unless it's on the roster, its
-    // failures would be left out with nothing shown as missing.
-    database.change(rules.no_caller(), (state, tx) => {
-      state.notice(report, timeline.second(tx.now))
-    })
+  }) catch Refusal(reason) {
+    // A server whose clock is ahead, or that reports too seldom, has every report refused. Unless
+    // it's on the roster, its failures would be left out with nothing shown as missing.
+    if reason is :future | :too_long {
+      database.change(rules.no_caller(), (state, tx) => {
+        state.notice(report, timeline.second(tx.now))
+      })
+    }
 
-    fail Refusal.future
+    fail reason
   }
 }

@@ -179,6 +179,9 @@ pub fn State.notice(edit self, report: Report, now: Second) {
   }
 
   _ = @objective(report.service)
+
+  // An older report may be a replay, from a server whose retirement has been forgotten.
+  if report.span.from < window_start(now, month) { return }
   if @roster.was_retired_after(report.service, report.server, report.span.from) { return }
 
   // It may be our clock that's wrong. If this report and an accepted one both show that it's later
