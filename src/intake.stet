@@ -60,6 +60,12 @@ fn handle_datagram(socket: net.Socket, key: Secret, datagram: Datagram) {
   claim before saved_state.Database.change(_, _, _) { signed_text(datagram.bytes, key) is not none }
   claim before Udp.reply(_, _, _) { signed_text(datagram.bytes, key) is not none }
 
+  // The only reply is the one that `respond` gave to the signed text.
+  claim before Udp.reply(_, _, sent) {
+    signed_text(datagram.bytes, key) is some(signed)
+      and any respond(given) returned reply { given == signed and sent == "{reply}\n".bytes }
+  }
+
   // The report that's recorded is the one that was signed.
   claim before State.record(_, report, _) {
     signed_text(datagram.bytes, key) is some(signed) and reports.parse(signed) == report

@@ -29,6 +29,21 @@ spec fn Roster.is_gone_from(self, service: Name, server: Name, start: Second) ->
   }
 }
 
+// Whether a server is still gone, if `was` had it retired for good at some time after `at`.
+pub spec fn Roster.keeps_retired(
+  self,
+  was: Roster,
+  service: Name,
+  server: Name,
+  at: Second,
+) -> Bool {
+  if was.retirements.row((service, server)) is some(retired_at)
+      and at < retired_at
+      and was.is_gone_from(service, server, retired_at) {
+    @is_gone_from(service, server, retired_at)
+  }
+}
+
 pub spec fn Roster.has_room_for(self, service: Name, server: Name) -> Bool {
   @duties.row((service, server)) is not none or @duties.count_in(:under(service)) < 10_000
 }
@@ -61,11 +76,7 @@ pub fn Roster.enlist(edit self, service: Name, server: Name, since: Second) {
   }
 
   // A report from before a server's retirement doesn't bring it back.
-  claim if @retirements.row((service, server)) is some(retired_at)
-      and since < retired_at
-      and (old self).is_gone_from(service, server, retired_at) {
-    @is_gone_from(service, server, retired_at)
-  }
+  claim @keeps_retired(old self, service, server, since)
 
   duty = @duty_or_room(service, server)
   if duty.has(since) { return }

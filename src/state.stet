@@ -146,6 +146,14 @@ pub fn State.record(edit self, report: Report, now: Second) {
   claim if is_valid and not is_new { identical(self, was) }
   claim if fails { identical(@history, was.history) }
 
+  // **Its server is on duty** from its first second, so that any later silence is missing. But a
+  // report from before a retirement doesn't bring the server back.
+  claim if is_valid and succeeds and is_new {
+    @roster.is_on_duty(report.service, report.server, span.from)
+  }
+
+  claim @roster.keeps_retired(was.roster, report.service, report.server, span.from)
+
   // These are its part in the rules that every change has to keep.
   claim if is_valid { @logbook.is_valid() }
   claim if is_valid { counts_only_new_seconds(was, self) }
