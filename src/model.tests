@@ -70,8 +70,14 @@ fn Model.month_start(self) -> Int { whole_minute(@now - 30 * one_day) }
 fn Model.duty_of(self, host: Host) -> List<Switch> { @duty.get(host) else [] }
 
 fn Model.report(edit self, host: Host, from: Int, to: Int, good: Int, bad: Int) -> Text {
-  if to - from > 300 { return "ERR too_long" }
-  if to > @now + 30 { return "ERR future" }
+  if to - from > 300 or to > @now + 30 {
+    if from >= max(@month_start(), @retired_at.get(host) else 0) {
+      @enlist(host, max(@now, min(from, (@latest_report() else 0) - 30)))
+    }
+
+    return if to - from > 300 { "ERR too_long" } else { "ERR future" }
+  }
+
   if from < @month_start() { return "ERR too_old" }
   repeated = @entries.sum(it => if it.host == host {
     max(min(it.to, to) - max(it.from, from), 0)
@@ -84,14 +90,18 @@ fn Model.report(edit self, host: Host, from: Int, to: Int, good: Int, bad: Int) 
 
   is_excused = List.filled_by(to - from, i => from + i).all(at => is_on(@maintenance, at))
   @entries.push(Entry { host, from, to, good, bad, is_excused })
-  if not is_on(@duty_of(host), from) {
-    retired_at = @retired_at.get(host) else 0
-    until = stretches(@duty_of(host), from).first()?.0
-      else if retired_at > from { retired_at } else { for_good }
-    @switch_duty(host, Switch { from, to: until, is_on: true })
-  }
-
+  @enlist(host, from)
   "OK"
+}
+
+fn Model.latest_report(self) -> Int? { @entries.map(it => it.to).max() }
+
+fn Model.enlist(edit self, host: Host, from: Int) {
+  if is_on(@duty_of(host), from) { return }
+  retired_at = @retired_at.get(host) else 0
+  until = stretches(@duty_of(host), from).first()?.0
+    else if retired_at > from { retired_at } else { for_good }
+  @switch_duty(host, Switch { from, to: until, is_on: true })
 }
 
 fn Model.switch_duty(edit self, host: Host, switch: Switch) {
@@ -113,7 +123,7 @@ fn Model.retire(edit self, host: Host) -> Text {
 
 // All that anyone can notice of expiry is that a server which was retired long ago is unknown.
 fn Model.expire(edit self) {
-  latest_report = @entries.map(it => it.to).max() else return
+  latest_report = @latest_report() else return
   cutoff = whole_minute(min(@now, latest_report) - 31 * one_day)
   for host, retired_at in @retired_at {
     if retired_at <= cutoff and stretches(@duty_of(host), cutoff).is_empty() {
@@ -310,6 +320,9 @@ fn Trial.report(edit self, host: Host, from: Int, to: Int, good: Int, bad: Int) 
     state.record(report, now)
     "OK"
   })
+
+  // In the server, this second change is made by `intake.save`.
+  if reply == "ERR future" or reply == "ERR too_long" { @state.notice(report, now) }
 
   expect reply == @model.report(host, from, to, good, bad)
 }
