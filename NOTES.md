@@ -10,6 +10,19 @@ SPEC.md is a brief, so these were decided without the owner.
 - **May a service have several objectives?** It has one. For another, such as latency, report under a second name.
 - **Should changing a target be retroactive?** It applies to the whole month at once, so an admin can reopen deploys by lowering it. Each admin's changes are logged.
 
+In these cases CHECK can say `ALLOW` while failures go unseen, which falls short of rule 5. Each cure has a cost, so the owner should choose.
+
+- **Should a full roster deny deploys?** Once a service has had 10,000 server names in 31 days, a new server's reports are refused as `full`, and CHECK shows nothing of it. With a name for each process, about 325 starts a day get there. Denying would block deploys until old names expire, and a higher limit would make CHECK slower.
+- **Should a clock that's been set back deny deploys?** While the collector's clock is behind, new reports are refused as `future`, and CHECK judges the earlier time, whose coverage is whole. It could deny while an accepted report is over 30 seconds ahead of the clock. But then one report that was accepted under a date far in the future would block every deploy until that date.
+- **Should a deploy need a recent report?** When no second is due, coverage counts as met. So servers that died during maintenance pass until a minute after it ends, and so does a lone server for a minute after EXPECT. Requiring a report would block a deploy to a service that was stopped for its maintenance.
+- **Should every signed report reveal its server?** Only EXPECT reveals a new server with the wrong key, with malformed reports, or with a clock that's over a month behind. Trusting old reports would let a stranger replay them, and bring back servers that are long gone.
+- **Should a repeat with other counts be refused?** It's acknowledged and ignored, so two processes that share a name can lose failures unnoticed. Telling them apart means keeping every report, and not just each minute's sum.
+
+These are about misuse.
+
+- **Can the network be trusted?** Someone who overhears a report that was refused as `future` can replay it, and bring its server back after any retirement that's before the report's start. Replies aren't signed, so a forged `OK` can stop a retry, which shows as missing. Any server with the key can report for any service.
+- **Should gaps have a quota?** Each gap between a server's reports is kept for a month, and CHECK reads them all. 300,000 gaps take about 20 MB, and 0.2 seconds for each CHECK. A server that leaves a second between reports adds one with each. A quota would have to refuse reports, and their failures with them.
+
 ## Rules that must always hold
 1. The remaining budget is exact. It's worked out from whole request counts, and never says that we can afford a failure that would break the promise.
 2. A report counts once, however often and in whatever order it arrives, and one that was acknowledged survives a crash.
@@ -18,6 +31,7 @@ SPEC.md is a brief, so these were decided without the owner.
 5. A deploy is never allowed when the budget is spent, when it's burning fast, or when too little is known to tell.
 6. A stranger can't add counts, change an objective or declare maintenance.
 7. No change alters past maintenance, or shortens a server's past time on duty, within its month.
+8. An admin's order is logged, whole, before it can take effect.
 
 ## Other rules
 - All of a report's requests are put in the minute of its last second.
@@ -25,7 +39,7 @@ SPEC.md is a brief, so these were decided without the owner.
 - A report that's refused as `future` or `too_long` makes its server expected, so that it shows as missing, unless it began before the month.
 - A late report from before a server's retirement doesn't bring it back, whether it's accepted or refused. If the server was off duty when an accepted one began, it counts as on duty from there until its next stint, or else until it was last retired.
 - If the collector's clock is set back, counts that are now in the future stay in the month and in every burn window. A refused report then makes its server expected from half a minute before the end of the latest accepted report, or from its own start if that's earlier, and not from the wrong date.
-- Data is removed, hourly, once it's 31 days older than both the clock and the latest report from any server. So a wrong date on the collector alone erases nothing.
-- Each order from an admin is logged before it's carried out, in its plainest spelling. If it's refused, a second line says why. A stranger's orders aren't logged.
+- Data is removed, hourly, once it's 31 days older than both the clock and the latest report from any server. So a wrong date on the collector erases nothing, unless a report has ever been accepted with a date as far ahead.
+- The log has an admin's order in its plainest spelling. If it's refused, a second line says why. A stranger's orders aren't logged.
 - A service can't be removed, and a name's case matters.
 - Of two episodes with as many failures, the later is listed first.

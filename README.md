@@ -103,13 +103,14 @@ The proofs take the word of Stet's libraries for the store, HMAC and the checkin
 - In both windows of coverage, `expected` counts each second, for each server, that's due, on duty and not in maintenance. `missing` counts those with no report. A server with even one missing second gets a `missing` line.
 - The episodes are the month's five with the most failures, or all if there are fewer, in order and with their exact counts.
 - The reply begins with `ALLOW` exactly when one more failure can be afforded, neither the fast nor the medium alarm is raised, a server is on duty, and both coverages meet the minimum. Otherwise it begins with `DENY`.
-- The requests, excused, budget, coverage and missing lines have those numbers under the right labels. The text of the other lines, the reasons after `DENY`, and joining the lines and sending them are only tested.
+- The requests, excused, budget, coverage and missing lines have those numbers under the right labels. The text of the other lines, the reasons after `DENY`, and joining the lines and sending them are only tested. So is that the answer is for the service that was named, at the present time.
 
 **A report,** once it has been parsed:
 - It's accepted exactly when its service has an objective, its times are within the limits, and it's either a whole repeat, or wholly new and from a server that there's room for.
 - A new one is added in full to the minute of its last second, and to no other. It's excused only if all of it was already in maintenance. A report on any second that has been heard changes nothing.
-- The reply is only `OK` once the store has said that it's saved. That it then survives crashes and disk faults is only tested.
-- One from before a server's last retirement doesn't bring it back. That a retirement is remembered for long enough is only tested.
+- The datagram only gets an `OK` once the store has said that the report is saved. That it then survives crashes and disk faults is only tested.
+- A new one puts its server on duty at its first second. That the server then stays on duty, and that a report which is refused as `future` or `too_long` makes it expected, are only tested.
+- One from before a server's last retirement doesn't bring it back, whether it's accepted or refused. That a retirement is remembered for long enough is only tested.
 
 **Every change,** including expiry and any that's added later:
 - A minute's counts only go up when a server reports on one of its seconds for the first time. That second is then remembered for as long as the minute has any counts, whatever the clock does. So a report counts once, and silence adds nothing.
@@ -121,7 +122,7 @@ What's said of new reports and repeats relies on each server's stored spans bein
 
 **Strangers:**
 - A datagram changes nothing, and gets no reply, unless it has the right signature. The report that's recorded is the one that was signed.
-- A TCP connection changes nothing until it has sent an admin's token.
+- A TCP connection changes nothing until it has sent an admin's token, and it logs a line before each change. That the line has the admin's name and the whole order is only tested. Lines can be lost if whatever reads the log falls behind.
 - The compiler checks that expiry is the only other way to change the state. It also checks that only a datagram adds counts, that only a TCP connection sets an objective, edits maintenance or retires a server, and that after the start the key is only read to check a signature.
 - Only tested: that the key and the tokens come from their settings, that an admin is let in, and that neither a stranger's replies nor the log reveal a secret. How long a reply takes isn't tested.
 
