@@ -118,17 +118,9 @@ fn save(report: Report) {
   claim if succeeds { last saved_state.Database.change(_, _, _) returned _ }
   claim if succeeds { State.record(report: report) returned _ }
 
-  database.change(rules.no_caller(), (state, tx) => {
-    state.record(report, timeline.second(tx.now))
-  }) catch Refusal(reason) {
-    // A server whose clock is ahead, or that reports too seldom, has every report refused. Unless
-    // it's on the roster, its failures would be left out with nothing shown as missing.
-    if reason is :future | :too_long {
-      database.change(rules.no_caller(), (state, tx) => {
-        state.notice(report, timeline.second(tx.now))
-      })
-    }
+  refusal = database.change(rules.no_caller(), (state, tx) => {
+    state.receive(report, timeline.second(tx.now))
+  })
 
-    fail reason
-  }
+  if refusal is some(reason) { fail reason }
 }

@@ -1,6 +1,7 @@
 // The seconds that each server has reported on. It's what tells a new report from a repeat.
 import server/store
 import ./names { Name }
+import ./reports { Report }
 import ./spans { Spans }
 import ./timeline { Second, Span }
 
@@ -30,48 +31,54 @@ pub spec fn Logbook.is_valid(self) -> Bool {
   }
 }
 
-// How much of a span had been reported on already.
-pub type Heard = nothing | part | whole
+pub spec fn Logbook.has_heard_all(self, report: Report) -> Bool {
+  every at in report.span.from..report.span.to { @has_heard(report.service, report.server, at) }
+}
 
-// Adds the span, unless some of it has been heard before.
-pub fn Logbook.add(edit self, service: Name, server: Name, span: Span) -> Heard {
+pub spec fn Logbook.is_new(self, report: Report) -> Bool {
+  every at in report.span.from..report.span.to { not @has_heard(report.service, report.server, at) }
+}
+
+// How a report compares with what its server has reported already.
+pub type Comparison = new | repeat | overlap
+
+pub fn Logbook.compare(self, report: Report) -> Comparison {
+  claim if @is_valid() { (result == :new) == @is_new(report) }
+  claim if @is_valid() { (result == :repeat) == @has_heard_all(report) }
+
+  Report { service, server, span, .. } = report
+
+  // Spans never overlap, so if any of them reaches into this one, the last does.
+  earlier = @last_starting_before(service, server, span.to) else return :new
+  if earlier.to <= span.from { return :new }
+  if earlier.from <= span.from and span.to <= earlier.to { return :repeat }
+
+  // These are a second of the span that has been heard, and one that hasn't.
+  prove @has_heard(service, server, max(earlier.from, span.from))
+  spec unheard = if span.from < earlier.from { earlier.from - 1 } else { earlier.to }
+  prove if @is_valid() {
+    span.has(unheard) and not @has_heard(service, server, unheard)
+  }
+
+  :overlap
+}
+
+pub fn Logbook.add(edit self, report: Report) {
+  proved require if @is_valid() { @is_new(report) }
   spec was = old self
   claim if was.is_valid() { @is_valid() }
   claim if was.is_valid() {
-    (result == :nothing)
-      == every at in span.from..span.to { not was.has_heard(service, server, at) }
-  }
-
-  claim if was.is_valid() {
-    (result == :whole) == every at in span.from..span.to { was.has_heard(service, server, at) }
-  }
-
-  claim if result != :nothing { identical(self, was) }
-  claim if was.is_valid() and result == :nothing {
-    every other_service: Name, other_server: Name, at: Int {
-      @has_heard(other_service, other_server, at)
-        == (was.has_heard(other_service, other_server, at)
-          or (other_service == service and other_server == server and span.has(at)))
+    every service: Name, server: Name, at: Int {
+      @has_heard(service, server, at)
+        == (was.has_heard(service, server, at)
+          or (service == report.service and server == report.server and report.span.has(at)))
     }
   }
 
+  Report { service, server, span, .. } = report
   var from = span.from, to = span.to
-
-  // Spans never overlap, so if any of them reaches into this one, the last does.
-  if @last_starting_before(service, server, span.to) is some(earlier) {
-    if earlier.from <= span.from and span.to <= earlier.to { return :whole }
-    if earlier.to > span.from {
-      // These are a second of the span that has been heard, and one that hasn't.
-      prove @has_heard(service, server, max(earlier.from, span.from))
-      spec unheard = if span.from < earlier.from { earlier.from - 1 } else { earlier.to }
-      prove if @is_valid() {
-        span.has(unheard) and not @has_heard(service, server, unheard)
-      }
-
-      return :part
-    }
-
-    if earlier.to == span.from { from = earlier.from }
+  if @last_starting_before(service, server, span.to) is some(earlier) and earlier.to == span.from {
+    from = earlier.from
   }
 
   if @ends.get((service, server, span.to)) is some(later_end) {
@@ -80,7 +87,6 @@ pub fn Logbook.add(edit self, service: Name, server: Name, span: Span) -> Heard 
   }
 
   @ends.put((service, server, from), to)
-  :nothing
 }
 
 fn Logbook.last_starting_before(self, service: Name, server: Name, at: Second) -> Span? {

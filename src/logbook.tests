@@ -1,5 +1,11 @@
+import ./budget { Counts }
+
 type Tick = Int where 0 <= it <= 20
 type Length = Int where 1 <= it <= 4
+
+fn report_on(server: Name, from: Second, to: Second, service: Name = "shop") -> Report {
+  Report { service, server, span: Span { from, to }, counts: Counts {} }
+}
 
 test "a logbook agrees with a plain set of seconds" (steps: List<(Bool, Tick, Length)>) {
   var logbook = Logbook(), seen = Set<(Name, Int)>()
@@ -7,16 +13,20 @@ test "a logbook agrees with a plain set of seconds" (steps: List<(Bool, Tick, Le
     server: Name = if is_first { "web" } else { "web-2" }
     seconds = List.filled_by(length, i => (copy server, from + i))
     repeats = seconds.count(second => seen.has(second))
-    expected: Heard = if repeats == 0 {
-      :nothing
+    expected: Comparison = if repeats == 0 {
+      :new
     } else if repeats < length {
-      :part
+      :overlap
     } else {
-      :whole
+      :repeat
     }
 
-    expect logbook.add("shop", server, Span { from, to: from + length }) == expected
-    if repeats == 0 { seen.extend(seconds) }
+    report = report_on(server, from, from + length)
+    expect logbook.compare(report) == expected
+    if repeats == 0 {
+      logbook.add(report)
+      seen.extend(seconds)
+    }
 
     spans = logbook.spans_of("shop", server)
     for at in 0..25 { expect spans.has(at) == seen.has((server, at)) }
@@ -25,7 +35,7 @@ test "a logbook agrees with a plain set of seconds" (steps: List<(Bool, Tick, Le
 
 test "a late report joins the spans on both sides of it" {
   var logbook = Logbook()
-  for from in [0, 10, 5] { _ = logbook.add("shop", "web", Span { from, to: from + 5 }) }
+  for from in [0, 10, 5] { logbook.add(report_on("web", from, from + 5)) }
 
   expect logbook.spans_of("shop", "web").list == [Span { from: 0, to: 15 }]
   expect logbook.spans_of("shop-2", "web").is_empty()
@@ -34,9 +44,8 @@ test "a late report joins the spans on both sides of it" {
 test "old spans are removed in batches, but not one that goes past the cutoff" {
   var logbook = Logbook()
   for from in [0, 10, 20, 30] {
-    span = Span { from, to: from + 5 }
-    for server in ["a", "b"] { _ = logbook.add("shop", server, span) }
-    _ = logbook.add("shop-2", "a", span)
+    for server in ["a", "b"] { logbook.add(report_on(server, from, from + 5)) }
+    logbook.add(report_on("a", from, from + 5, service: "shop-2"))
   }
 
   expect logbook.forget_before("shop", 24, limit: 3) == 3

@@ -316,14 +316,7 @@ fn Trial.report(edit self, host: Host, from: Int, to: Int, good: Int, bad: Int) 
   now = @model.now
   report =
     reports.parse("shop {host.name} {from} {to} {good} {bad}") else panic("that's not a report")
-  reply = @change((edit state) => {
-    state.record(report, now)
-    "OK"
-  })
-
-  // In the server, this second change is made by `intake.save`.
-  if reply == "ERR future" or reply == "ERR too_long" { @state.notice(report, now) }
-
+  reply = @state.receive(report, now).map(refusal => "ERR {refusal.name}") else "OK"
   expect reply == @model.report(host, from, to, good, bad)
 }
 

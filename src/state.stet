@@ -101,20 +101,32 @@ pub fn State.cancel_maintenance(edit self, service: Name, span: Span, now: Secon
   canceled
 }
 
+// Records a report, or returns why it's refused. That isn't a failure, since the store would then
+// discard what a refused report leaves behind.
+pub fn State.receive(edit self, report: Report, now: Second) -> Refusal? {
+  claim if result is none { State.record(report: report) returned _ }
+
+  @record_or_notice(report, now) catch refusal { return refusal }
+  none
+}
+
+fn State.record_or_notice(edit self, report: Report, now: Second) {
+  @record(report, now) catch refusal {
+    // A server whose clock is ahead, or that reports too seldom, has every report refused. Unless
+    // it's on the roster, its failures would be left out with nothing shown as missing.
+    if refusal is :future | :too_long { @notice(report, now) }
+    fail refusal
+  }
+}
+
 // Counts a report, unless it's a repeat. Whether it's excused is settled here, once, so that no
 // later maintenance can take its failures back.
 pub fn State.record(edit self, report: Report, now: Second) {
   spec was = old self
   spec span = report.span
   spec is_valid = was.logbook.is_valid()
-  spec is_new = every at in span.from..span.to {
-    not was.logbook.has_heard(report.service, report.server, at)
-  }
-
-  spec is_repeat = every at in span.from..span.to {
-    was.logbook.has_heard(report.service, report.server, at)
-  }
-
+  spec is_new = was.logbook.is_new(report)
+  spec is_repeat = was.logbook.has_heard_all(report)
   spec is_excused = every at in span.from..span.to { was.is_in_maintenance(report.service, at) }
 
   // **No good report is refused,** and one that's partly a repeat is.
@@ -144,7 +156,7 @@ pub fn State.record(edit self, report: Report, now: Second) {
   }
 
   claim if is_valid and not is_new { identical(self, was) }
-  claim if fails { identical(@history, was.history) }
+  claim if fails { identical(self, was) }
 
   // **Its server is on duty** from its first second, so that any later silence is missing. But a
   // report from before a retirement doesn't bring the server back.
@@ -162,13 +174,15 @@ pub fn State.record(edit self, report: Report, now: Second) {
 
   _ = @objective(report.service)
   report.check_time(now)
-  match @logbook.add(report.service, report.server, report.span) {
-    :whole => return
-    :part => fail Refusal.overlap
-    :nothing => {}
+  match @logbook.compare(report) {
+    :repeat => return
+    :overlap => fail Refusal.overlap
+    :new => {}
   }
 
+  // This can refuse the report, so it comes before any other edit.
   @roster.enlist(report.service, report.server, report.span.from)
+  @logbook.add(report)
   edit destination = if @schedule(report.service).excuses(report.span) {
     @excused
   } else {
@@ -180,7 +194,7 @@ pub fn State.record(edit self, report: Report, now: Second) {
 }
 
 // Expects the server of a report that was refused, so that it shows as missing.
-pub fn State.notice(edit self, report: Report, now: Second) {
+fn State.notice(edit self, report: Report, now: Second) {
   // A report from before a server's retirement doesn't bring it back.
   claim if (old @roster).was_retired_after(report.service, report.server, report.span.from) {
     identical(self, old self)
