@@ -28,6 +28,18 @@ def ask(*commands):
         return connection.makefile().read().splitlines()
 
 
+def signed(text):
+    signature = hmac.new(KEY.encode(), text.encode(), "sha256").hexdigest()
+    return f"{text} {signature}".encode()
+
+
+def reply_to(text):
+    with socket.socket(socket.AF_INET, socket.SOCK_DGRAM) as sender:
+        sender.settimeout(60)
+        sender.sendto(signed(text), ADDRESS)
+        return sender.recv(512).decode().strip()
+
+
 def report(reports):
     """Sends each report until it's acknowledged, a hundred at a time."""
     with socket.socket(socket.AF_INET, socket.SOCK_DGRAM) as sender:
@@ -39,8 +51,7 @@ def report(reports):
             while waiting:
                 assert time.monotonic() < deadline, "no acknowledgment"
                 for text in waiting.values():
-                    signature = hmac.new(KEY.encode(), text.encode(), "sha256").hexdigest()
-                    sender.send(f"{text} {signature}".encode())
+                    sender.send(signed(text))
                 try:
                     while waiting:
                         status, subject = sender.recv(512).decode().strip().split(" ", 1)
@@ -80,6 +91,21 @@ def check_fleet():
     assert ask(f"AUTH {TOKEN}", "EXPECT fleet one-more") == ["OK", "ERR full"]
 
 
+def overfill_roster():
+    """The one server that there's no room for is the one that fails. Returns when it did."""
+    t = int(time.time())
+    report([f"crowd web-{n} {t - 5} {t} 100 0" for n in range(10_000)])
+    assert reply_to(f"crowd extra {t - 5} {t} 0 100000") == f"ERR full crowd extra {t - 5}"
+    return time.strftime("%Y-%m-%dT%H:%M:%SZ", time.gmtime(t))
+
+
+def check_loss(lost_at):
+    lines = ask("CHECK crowd")
+    assert lines[0] == "DENY lost_reports", lines[:12]
+    assert "requests good=1000000 bad=0" in lines
+    assert lines[-2:] == [f"lost reason=full server=extra at={lost_at}", "END"], lines[-3:]
+
+
 assert subprocess.run(COMMAND, env={**SETTINGS, "REPORT_KEY": "short"}, timeout=30).returncode == 2
 
 server = start()
@@ -88,10 +114,14 @@ try:
     good, bad = fill_month()
     check_month(good, bad)
     check_fleet()
+    assert ask(f"AUTH {TOKEN}", "OBJECTIVE crowd 99.9") == ["OK"] * 2
+    lost_at = overfill_roster()
+    check_loss(lost_at)
 
     server.kill()
     server.wait()
     server = start()
+    check_loss(lost_at)
     report([f"shop web {NOW - 60} {NOW} 100000000 1"])  # This is a repeat.
     check_month(good, bad)
 
