@@ -121,3 +121,33 @@ test "an outage stops deploys while there's still budget, and maintenance doesn'
   expect state.lines("burn", now + 600) == ["burn 5m=none 30m=50.00 1h=20.00 6h=2.85 3d=0.69"]
   expect state.lines("DENY", now + 600) == ["DENY burning"]
 }
+
+// ## Reports that are thrown away
+
+// Returns the start of the reply. The times are in seconds after noon.
+fn State.send(edit self, server: Name, from: Int, to: Int, counts: Counts, now: Int = 0) -> Text {
+  span = Span { from: noon + from, to: noon + to }
+  refusal = @receive(Report { service: "shop", server, span, counts }, noon + now) else return "OK"
+  "ERR {refusal.name}"
+}
+
+fn State.verdict_at(self, now: Int) -> Text { verdict(assess(self, "shop", noon + now).evidence) }
+
+const healthy = Counts { good: 50_000 }
+const outage = Counts { bad: 9_000 }
+
+// A report that's too long or too early has no room on the roster either.
+test "whatever its times, an outage on a server that there's no room for stops deploys" {
+  set_time_limit(120s)
+  var full = shop()
+  for n in 0..10_000 { expect full.send("web-{n}", -5, 0, healthy) == "OK" }
+  expect full.verdict_at(0) == "ALLOW"
+
+  for to in [-599, 0, 30, 31, month] {
+    for length in [5, 301] {
+      var state = copy full
+      expect state.send("extra", to - length, to, outage) == "ERR full"
+      expect state.verdict_at(0) == "DENY lost_reports"
+    }
+  }
+}
