@@ -12,7 +12,6 @@ SPEC.md is a brief, so these were decided without the owner.
 
 In these cases CHECK can say `ALLOW` while failures go unseen, which falls short of rule 5. Each cure has a cost, so the owner should choose.
 
-- **Should a full roster deny deploys?** Once a service has had 10,000 server names in 31 days, a new server's reports are refused as `full`, and CHECK shows nothing of it. With a name for each process, about 325 starts a day get there. Denying would block deploys until old names expire, and a higher limit would make CHECK slower.
 - **Should a clock that's been set back deny deploys?** While the collector's clock is behind, new reports are refused as `future`, and CHECK judges the earlier time, whose coverage is whole. It could deny while an accepted report is over 30 seconds ahead of the clock. But then one report that was accepted under a date far in the future would block every deploy until that date.
 - **Should a deploy need a recent report?** When no second is due, coverage counts as met. So servers that died during maintenance pass until a minute after it ends, and so does a lone server for a minute after EXPECT. Requiring a report would block a deploy to a service that was stopped for its maintenance.
 - **Should every signed report reveal its server?** Only EXPECT reveals a new server with the wrong key, with malformed reports, or with a clock that's over a month behind. Trusting old reports would let a stranger replay them, and bring back servers that are long gone.
@@ -32,11 +31,14 @@ These are about misuse.
 6. A stranger can't add counts, change an objective or declare maintenance.
 7. No change alters past maintenance, or shortens a server's past time on duty, within its month.
 8. An admin's order is logged, whole, before it can take effect.
+9. No deploy is allowed while `lost_reports` applies, and it doesn't affect another service.
+10. No command clears a loss, and it survives a crash once its refusal has been sent.
 
 ## Other rules
 - All of a report's requests are put in the minute of its last second.
 - A report about seconds that its server has already reported on is acknowledged and ignored, even if its counts differ.
-- A report that's refused as `future` or `too_long` makes its server expected, so that it shows as missing, unless it began before the month.
+- A report that's refused as `future` or `too_long` makes its server expected, so that it shows as missing, unless it began before the month. If there's no room for the server, it's refused as `full` instead, which makes it a loss.
+- A loss that's dated over 30 seconds ahead of the clock neither shows nor denies, and the next loss for its reason replaces it.
 - A late report from before a server's retirement doesn't bring it back, whether it's accepted or refused. If the server was off duty when an accepted one began, it counts as on duty from there until its next stint, or else until it was last retired.
 - If the collector's clock is set back, counts that are now in the future stay in the month and in every burn window. A refused report then makes its server expected from half a minute before the end of the latest accepted report, or from its own start if that's earlier, and not from the wrong date.
 - Data is removed, hourly, once it's 31 days older than both the clock and the latest report from any server. So a wrong date on the collector erases nothing, unless a report has ever been accepted with a date as far ahead.

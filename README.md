@@ -80,6 +80,7 @@ The first line is `ALLOW`, or `DENY` with one or more reasons:
 | `no_servers` | No server is expected to report. |
 | `low_coverage` | Reports cover less than `min_coverage` of the month. |
 | `silent` | They cover less than that of the last five minutes that are due. |
+| `lost_reports` | A loss is less than 600 seconds old. |
 
 - **requests** are the month's, and **excused** are those left out because all of their report was in maintenance.
 - **budget**: `allowed` is the share of `requests` that may fail, rounded down. `remaining` is that minus `bad`, and can be negative.
@@ -88,6 +89,7 @@ The first line is `ALLOW`, or `DENY` with one or more reasons:
 - **coverage** is in seconds, added up over the servers, without maintenance. A second is due a minute after it has passed.
 - **episode** lines, as in `episode from=… to=… good=0 bad=1000`, are the five with the most failures. An episode is a run of minutes that missed the target, with lulls of up to five minutes.
 - **missing** lines, as in `missing server=web-2 seconds=3600 recent=300`, name each server with a gap.
+- **lost** lines, as in `lost reason=full server=web at=2027-01-06T12:00:05Z`, give this month's latest loss. A loss is a report that was refused as `full`, unless all of it was in maintenance when it arrived. It's dated at its TO, or at the collector's time if that's earlier, and on a tie the first to arrive is kept. It changes no counts, coverage or time on duty.
 - **maintenance** lines give this month's windows, and those to come.
 
 ## Limits

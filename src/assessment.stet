@@ -7,6 +7,7 @@ import ./coverage { Attendance, Coverage }
 import ./episodes { Episode }
 import ./gate { Evidence }
 import ./history { Minute }
+import ./losses { Loss, Reason }
 import ./names { Name }
 import ./spans { Spans }
 import ./state { Objective, State }
@@ -20,6 +21,7 @@ pub data Assessment {
   maintenance: Spans,  // From the start of the month on.
   servers: List<Server>,
   episodes: List<Episode>,
+  lost: List<(Reason, Loss)>,
 }
 
 pub fn assess(state: State, service: Name, now: Second) -> Assessment {
@@ -60,6 +62,12 @@ pub fn assess(state: State, service: Name, now: Second) -> Assessment {
     }
   }
 
+  // **Losses.** The month's are listed, and a recent one is evidence against a deploy.
+  claim if succeeds { state.losses.is_listed_by(result.lost, service, now) }
+  claim if succeeds {
+    result.evidence.has_recent_loss == has_recent_loss(state, service, now)
+  }
+
   objective = state.objective(service)
   month_start = window_start(now, month)
   minutes = state.history.minutes_since(service, month_start)
@@ -70,6 +78,7 @@ pub fn assess(state: State, service: Name, now: Second) -> Assessment {
   maintenance = state.schedule(service).windows.minus(Spans.between(0, month_start))
   servers = assess_servers(state, service, maintenance, now)
   proof silence_is_noticed(servers, state, service, now)
+  lost = state.losses.this_month(service, now)
   Assessment {
     evidence: Evidence {
       target: objective.target,
@@ -79,11 +88,13 @@ pub fn assess(state: State, service: Name, now: Second) -> Assessment {
       servers_on_duty: servers.count(server => server.is_on_duty),
       coverage: coverage.total(servers.map(server => server.coverage)),
       recent_coverage: coverage.total(servers.map(server => server.recent_coverage)),
+      has_recent_loss: lost.any(((_, loss)) => loss.is_recent(now)),
     },
     excused: history.total_since(excused, month_start),
     maintenance,
     servers,
     episodes: episodes.costliest(objective.target, minutes),
+    lost,
   }
 }
 
@@ -149,6 +160,8 @@ fn Assessment.details(self) -> List<Text> {
     if server.coverage.missing > 0 { result.has(server.missing_line()) }
   }
 
+  claim every (reason, loss) in @lost { result.has(lost_line(reason, loss)) }
+
   Evidence { target, min_coverage, counts, .. } = @evidence
   Budget { allowed, remaining } = Budget(target, counts)
   var lines: List<Text> = [
@@ -166,6 +179,8 @@ fn Assessment.details(self) -> List<Text> {
   for server in @servers {
     if server.coverage.missing > 0 { lines.push(server.missing_line()) }
   }
+
+  for (reason, loss) in @lost { lines.push(lost_line(reason, loss)) }
 
   for window in @maintenance.list { lines.push("maintenance {window.show()}") }
 
@@ -202,6 +217,10 @@ fn Server.missing_line(self) -> Text {
     == "missing server={@name} seconds={@coverage.missing} recent={@recent_coverage.missing}"
 
   "missing server={@name} seconds={@coverage.missing} recent={@recent_coverage.missing}"
+}
+
+fn lost_line(reason: Reason, loss: Loss) -> Text {
+  "lost reason={reason.name} server={loss.server} at={timeline.show(loss.at)}"
 }
 
 fn show_counts(counts: Counts) -> Text { "good={counts.good} bad={counts.bad}" }

@@ -151,3 +151,16 @@ test "whatever its times, an outage on a server that there's no room for stops d
     }
   }
 }
+
+test "a counted report that's sent again isn't a loss, even once there's no room for its server" {
+  set_time_limit(120s)
+  var state = shop()
+  (later, wrong_date) = (2 * month, 12 * month)
+  expect state.send("gone", wrong_date - 5, wrong_date, healthy, now: wrong_date) == "OK"
+  state.retire_server("shop", "gone", noon)
+  expect state.expire("shop", noon + later, batch_size: 10)
+  for n in 0..10_000 { state.expect_server("shop", "web-{n}", noon + later) }
+
+  expect state.send("gone", wrong_date - 5, wrong_date, healthy, now: later) == "ERR full"
+  expect state.lines("lost", noon + later) == []
+}

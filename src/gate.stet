@@ -12,6 +12,7 @@ pub data Evidence {
   servers_on_duty: Size,
   coverage: Coverage,
   recent_coverage: Coverage,
+  has_recent_loss: Bool,
 }
 
 pub fn Evidence.has_alarm(self, alarm: Alarm) -> Bool { alarm.is_raised(@target, @spending) }
@@ -23,6 +24,7 @@ pub type Objection =
   | no_servers    // No server is expected to report, so nothing would notice a bad release.
   | low_coverage  // Too much of the month is missing.
   | silent        // Too much of the last few minutes is missing.
+  | lost_reports  // A report on the last few minutes was thrown away.
 
 fn Objection.applies(self, evidence: Evidence) -> Bool {
   match self {
@@ -33,6 +35,7 @@ fn Objection.applies(self, evidence: Evidence) -> Bool {
     :no_servers => evidence.servers_on_duty == 0
     :low_coverage => not evidence.coverage.meets(evidence.min_coverage)
     :silent => not evidence.recent_coverage.meets(evidence.min_coverage)
+    :lost_reports => evidence.has_recent_loss
   }
 }
 
@@ -46,7 +49,7 @@ pub spec fn Evidence.allows_deploy(self) -> Bool {
   is_watched = @servers_on_duty > 0
     and is_covered(@coverage, @min_coverage)
     and is_covered(@recent_coverage, @min_coverage)
-  can_afford_a_failure and not is_burning and is_watched
+  can_afford_a_failure and not is_burning and is_watched and not @has_recent_loss
 }
 
 // A deploy is allowed if there are none.

@@ -9,6 +9,7 @@ fn with_counts(good: Int, bad: Int) -> Evidence {
     servers_on_duty: 1,
     coverage: Coverage { expected: 100 },
     recent_coverage: Coverage { expected: 100 },
+    has_recent_loss: false,
   }
 }
 

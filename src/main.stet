@@ -16,6 +16,7 @@ import server/saved_state
 import ./expiry
 import ./history
 import ./intake
+import ./losses
 import ./maintenance
 import ./roster
 import ./state { database }
@@ -29,8 +30,9 @@ claim never uses saved_state.Database.change except [
   expiry.run,
 ]
 
-// Only a signed report adds counts, and only an admin gives orders.
+// Only a signed report adds counts or a loss, and only an admin gives orders.
 claim never uses history.History.add except [intake.handle_datagram]
+claim never uses losses.Losses.add except [intake.handle_datagram]
 claim never uses state.State.set_objective except [talk.handle_connection]
 claim never uses maintenance.Schedule.declare except [talk.handle_connection]
 claim never uses maintenance.Schedule.cancel except [talk.handle_connection]

@@ -29,6 +29,8 @@ fn parse_count(word: Str) -> Int? {
   if count <= max_count { Int(count) } else { none }
 }
 
+pub fn is_too_far_ahead(at: Second, now: Second) -> Bool { at > now + max_clock_lead }
+
 // README.md's limits: at most five minutes long, 30 seconds early and 30 days late.
 pub spec fn Report.is_timely(self, now: Second) -> Bool {
   @span.to - @span.from <= 300
@@ -40,7 +42,7 @@ pub fn Report.check_time(self, now: Second) fails Refusal {
   claim succeeds == @is_timely(now)
 
   if @span.length() > max_length { fail :too_long }
-  if @span.to > now + max_clock_lead { fail :future }
+  if is_too_far_ahead(@span.to, now) { fail :future }
   if @span.from < timeline.window_start(now, month) { fail :too_old }
 }
 

@@ -7,6 +7,7 @@ import ./budget { Counts, Target }
 import ./coverage { MinCoverage }
 import ./history { History }
 import ./logbook { Logbook }
+import ./losses { Losses }
 import ./maintenance { Schedule }
 import ./names { Name }
 import ./refusal { Refusal }
@@ -25,6 +26,7 @@ pub type State {
   schedules: store.Table<Name, Schedule> = store.Table(),
   pub readonly logbook: Logbook = Logbook(),
   pub readonly roster: Roster = Roster(),
+  pub readonly losses: Losses = Losses(),
   latest_report: Second = 0,  // The end of the latest span that any server has reported on.
 }
 
@@ -106,8 +108,20 @@ pub fn State.cancel_maintenance(edit self, service: Name, span: Span, now: Secon
 pub fn State.receive(edit self, report: Report, now: Second) -> Refusal? {
   claim if result is none { State.record(report: report) returned _ }
 
-  @record_or_notice(report, now) catch refusal { return refusal }
+  @record_or_notice(report, now) catch refusal {
+    if losses.reason_for(refusal) is some(reason) and @is_worth_counting(report) {
+      @losses.add(report, reason, now)
+    }
+
+    return refusal
+  }
+
   none
+}
+
+// Nothing is lost by refusing a report that would be excused, or one that has been counted.
+fn State.is_worth_counting(self, report: Report) -> Bool {
+  not @schedule(report.service).excuses(report.span) and @logbook.compare(report) != :repeat
 }
 
 fn State.record_or_notice(edit self, report: Report, now: Second) {
