@@ -513,3 +513,95 @@ test "whatever its reply, a report that began within the month makes a new serve
     expect has_servers() == (age < timeline.month)
   })
 }
+
+// ## Two processes with one name
+
+// Gives the shop another objective, and passes on the time at the start.
+fn with_objective(objective: Str, scenario: fn(Int)) {
+  with_server(() => {
+    expect send("admin", "OBJECTIVE shop {objective}") == "OK"
+    t = now() + 1
+    set_clock(t)
+    scenario(t)
+  })
+}
+
+fn set_clock(at: Int) { move_clock(Moment.from_seconds(at) - Clock.now()) }
+
+fn report(from: Int, to: Int, good: Int, bad: Int, sender: Str = "server") -> Text {
+  send_datagram(signed("shop web {from} {to} {good} {bad}"), sender)
+}
+
+fn verdict(service: Str = "shop") -> Text { Text(send("release", "CHECK {service}").lines()[0]) }
+
+fn lost_lines() -> List<Text> {
+  reply = send("release", "CHECK shop")
+  reply.lines().filter(line => line.starts_with("lost ")).map(line => Text(line))
+}
+
+fn crash() {
+  scenarios.power_loss()
+  start([])
+  for connection in ["admin", "release"] { close(connection) }
+}
+
+test "a repeat that differs from the last report is a conflict, even after a crash" {
+  with_objective("99.9", t => {
+    for _ in 0..2 {
+      expect report(t - 10, t - 5, 50_000, 0) == "OK shop web {t - 10}"
+    }
+
+    expect verdict() == "ALLOW"
+
+    crash()
+    expect report(t - 10, t - 5, 0, 9_000) == "ERR conflict shop web {t - 10}"
+    expect report(t - 8, t - 5, 50_000, 0) == "ERR conflict shop web {t - 8}"
+    expect report(t - 10, t - 5, 50_000, 0) == "OK shop web {t - 10}"
+    expect verdict() == "DENY lost_reports"
+    expect check("requests") == "requests good=50000 bad=0"
+    expect lost_lines() == ["lost reason=conflict server=web at={timeline.show(t - 5)}"]
+  })
+}
+
+test "a repeat of an earlier report isn't compared, whichever of them arrived first" {
+  with_objective("99.9", t => {
+    for from in each([t - 10, t - 5], [t - 5, t - 10]) {
+      expect report(from, from + 5, 50_000, 0) == "OK shop web {from}"
+    }
+
+    expect report(t - 10, t - 5, 0, 9_000) == "OK shop web {t - 10}"
+    expect verdict() == "ALLOW" and lost_lines() == []
+    expect check("requests") == "requests good=100000 bad=0"
+  })
+}
+
+test "an overlap stops deploys for 600 seconds from its end, however often it's sent" {
+  with_objective("99.9 0", t => {
+    expect report(t - 10, t - 5, 50_000, 0) == "OK shop web {t - 10}"
+    for at in [t, t + 300] {
+      set_clock(at)
+      expect report(t - 8, t - 3, 0, 9_000) == "ERR overlap shop web {t - 8}"
+    }
+
+    for (at, expected) in [(t + 596, "DENY lost_reports"), (t + 597, "ALLOW")] {
+      set_clock(at)
+      expect verdict() == expected
+      expect lost_lines() == ["lost reason=overlap server=web at={timeline.show(t - 3)}"]
+    }
+
+    set_clock(t + 31 * timeline.day)
+    expect lost_lines() == []
+  })
+}
+
+test "a conflict during maintenance is refused, but isn't a loss" {
+  with_objective("99.9", t => {
+    expect send("admin", "MAINTENANCE shop {timeline.show(t)} {timeline.show(t + 600)}")
+      .starts_with("OK")
+    set_clock(t + 20)
+    expect report(t, t + 10, 0, 500) == "OK shop web {t}"
+    expect report(t, t + 10, 0, 700) == "ERR conflict shop web {t}"
+    expect verdict() == "DENY no_requests" and lost_lines() == []
+    expect check("excused") == "excused good=0 bad=500"
+  })
+}
