@@ -19,6 +19,7 @@ type Host = api | web
 data Goal { target: Int, min_coverage: Int }  // Both are whole percentages.
 data Entry { host: Host, from: Int, to: Int, good: Int, bad: Int, is_excused: Bool }
 data Tally { good: Int, bad: Int }
+data Lost { host: Host, at: Int }
 
 // Turns maintenance or duty on or off for some time. A later one overrides an earlier one.
 data Switch { from: Int, to: Int, is_on: Bool }
@@ -30,6 +31,7 @@ type Model {
   maintenance: List<Switch> = [],
   duty: Map<Host, List<Switch>> = Map(),
   retired_at: Map<Host, Int> = Map(),
+  lost: Map<Text, Lost> = Map(),  // By reason.
 }
 
 fn is_on(switches: [Switch], at: Int) -> Bool {
@@ -85,13 +87,25 @@ fn Model.report(edit self, host: Host, from: Int, to: Int, good: Int, bad: Int) 
     0
   })
 
-  if repeated == to - from { return "OK" }
-  if repeated > 0 { return "ERR overlap" }
-
   is_excused = List.filled_by(to - from, i => from + i).all(at => is_on(@maintenance, at))
+  if repeated > 0 {
+    last = @entries.filter(it => it.host == host).max_by(it => it.to) else panic("no report")
+    is_conflict = last.to == to and (last.from, last.good, last.bad) != (from, good, bad)
+    if repeated == to - from and not is_conflict { return "OK" }
+
+    reason = if repeated == to - from { "conflict" } else { "overlap" }
+    if not is_excused { @lose(reason, Lost { host, at: min(to, @now) }) }
+    return "ERR {reason}"
+  }
+
   @entries.push(Entry { host, from, to, good, bad, is_excused })
   @enlist(host, from)
   "OK"
+}
+
+fn Model.lose(edit self, reason: Str, loss: Lost) {
+  if @lost.get(reason) is some(kept) and loss.at <= kept.at <= @now + 30 { return }
+  @lost[reason] = loss
 }
 
 fn Model.latest_report(self) -> Int? { @entries.map(it => it.to).max() }
@@ -201,6 +215,14 @@ fn Model.episode_lines(self) -> List<Text> {
   })
 }
 
+fn Model.lost_lines(self) -> List<Text> {
+  ["conflict", "overlap"].filter_map(reason => {
+    Lost { host, at } = try @lost.get(reason)
+    if not (@month_start() <= at <= @now + 30) { return none }
+    "lost reason={reason} server={host.name} at={show(at)}"
+  })
+}
+
 fn names_that_apply(tests: [(Str, Bool)]) -> Text {
   tests.filter(it => it.1).map(it => it.0).join(" ")
 }
@@ -223,6 +245,7 @@ fn Model.check(self) -> List<Text> {
     ("no_servers", not Host.all.any(host => is_on(@duty_of(host), @now))),
     ("low_coverage", not @is_covered(added_up(monthly))),
     ("silent", not @is_covered(added_up(recent))),
+    ("lost_reports", @lost.any((_, loss) => -30 <= @now - loss.at < 600)),
   ])
 
   var lines: List<Text> = [
@@ -244,6 +267,7 @@ fn Model.check(self) -> List<Text> {
     }
   }
 
+  lines += @lost_lines()
   for (from, to) in stretches(@maintenance, @month_start()) {
     lines.push("maintenance from={show(from)} to={show(to)}")
   }
@@ -280,6 +304,8 @@ type Step =
   | set_clock_back(Gap)
   | report(Host, Gap, Offset, Length, good: Requests, bad: Requests)
   | resend(Requests, good: Requests, bad: Requests)
+  | resend_unchanged(Requests)
+  | share_a_name(Host, Length, good: Requests, bad: Requests)  // It ends when the last one did.
   | run_steadily(minutes: Length, bad: Requests)
   | declare(Offset, Gap, Length)
   | cancel(Offset, Length)
@@ -347,6 +373,16 @@ fn Trial.take_step(edit self, step: Step) -> List<Text> {
       Entry { host, from, to, .. } = @model.entries[index % @model.entries.size]
       @report(host, from, to, good, bad)
     }
+    :resend_unchanged(index) => if not @model.entries.is_empty() {
+      Entry { host, from, to, good, bad, .. } = @model.entries[index % @model.entries.size]
+      lost = copy @model.lost
+      @report(host, from, to, good, bad)
+      expect @model.lost == lost
+    }
+    :share_a_name(host, ticks, good, bad) => {
+      to = @model.entries.filter(it => it.host == host).map(it => it.to).max() else now
+      @report(host, to - ticks * tick, to, good, bad)
+    }
     :run_steadily(minutes, bad) => for _ in 0..minutes {
       @move_clock(60)
       for host in Host.all { @report(host, @model.now - 60, @model.now, 500 - bad, bad) }
@@ -388,7 +424,7 @@ fn likely_step(edit rng: random.Rng) -> Step {
   gap = Gap.all[rng.below(Gap.all.size)]
   (offset, ticks) = (rng.below(9) - 6, rng.below(16) + 1)
   bad = [0, 0, 0, 4, 6, 40, 100, 500][rng.below(8)]
-  match rng.below(24) {
+  match rng.below(26) {
     0..=3 => :wait(gap, offset)
     4 => :wait_a_second
     5 => :set_clock_back(gap)
@@ -401,6 +437,8 @@ fn likely_step(edit rng: random.Rng) -> Step {
     17 => :expect_server(host)
     18..=19 => :retire(host)
     20 => :set_objective([75, 95, 99][ticks % 3], [0, 50, 95, 100][ticks % 4])
+    21 => :resend_unchanged(rng.below(500))
+    22 => :share_a_name(host, ticks % 4 + 1, 500 - bad, bad)
     else => :expire
   }
 }
@@ -420,7 +458,7 @@ test "they agree over several months, in which every kind of answer comes up" {
   }
 
   wanted = "ALLOW no_requests exhausted burning no_servers low_coverage silent"
-    + " fast medium slow missing maintenance"
+    + " lost_reports fast medium slow missing reason=conflict reason=overlap maintenance"
   for word in wanted.words() { expect words.has(word) }
   expect most_episodes == 5 and longest_life > 90 * one_day
 }
