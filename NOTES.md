@@ -15,7 +15,6 @@ In these cases CHECK can say `ALLOW` while failures go unseen, which falls short
 - **Should a clock that's been set back deny deploys?** While the collector's clock is behind, new reports are refused as `future`, and CHECK judges the earlier time, whose coverage is whole. It could deny while an accepted report is over 30 seconds ahead of the clock. But then one report that was accepted under a date far in the future would block every deploy until that date.
 - **Should a deploy need a recent report?** When no second is due, coverage counts as met. So servers that died during maintenance pass until a minute after it ends, and so does a lone server for a minute after EXPECT. Requiring a report would block a deploy to a service that was stopped for its maintenance.
 - **Should every signed report reveal its server?** Only EXPECT reveals a new server with the wrong key, with malformed reports, or with a clock that's over a month behind. Trusting old reports would let a stranger replay them, and bring back servers that are long gone.
-- **Should a repeat with other counts be refused?** It's acknowledged and ignored, so two processes that share a name can lose failures unnoticed. Telling them apart means keeping every report, and not just each minute's sum.
 
 These are about misuse.
 
@@ -33,10 +32,11 @@ These are about misuse.
 8. An admin's order is logged, whole, before it can take effect.
 9. No deploy is allowed while `lost_reports` applies, and it doesn't affect another service.
 10. No command clears a loss, and it survives a crash once its refusal has been sent.
+11. Sending a counted or excused report again, unchanged, is never a conflict or a loss, in any order or after a crash.
 
 ## Other rules
 - All of a report's requests are put in the minute of its last second.
-- A report about seconds that its server has already reported on is acknowledged and ignored, even if its counts differ.
+- A report's times are checked first, so a repeat can be refused as `too_long`, `future` or `too_old`. Those refusals aren't losses.
 - A report that's refused as `future` or `too_long` makes its server expected, so that it shows as missing, unless it began before the month. If there's no room for the server, it's refused as `full` instead, which makes it a loss.
 - A loss that's dated over 30 seconds ahead of the clock neither shows nor denies, and the next loss for its reason replaces it.
 - A late report from before a server's retirement doesn't bring it back, whether it's accepted or refused. If the server was off duty when an accepted one began, it counts as on duty from there until its next stint, or else until it was last retired.

@@ -56,6 +56,8 @@ These are the requests that finished from FROM up to, but not including, TO. Bot
 
 Give each process a SERVER name of its own. Begin each report where the last ended, and send one even if there were no requests. The reply is `OK SERVICE SERVER FROM` once the report is on disk. Until then, send the same report again: it counts once, and may come in any order and up to 30 days late. A refusal is `ERR reason SERVICE SERVER FROM`, or just `ERR malformed`. After `down` or `future`, try again later.
 
+A report is a repeat if its server has already reported on all of its seconds, and is refused as `overlap` if on only some. A repeat is refused as `conflict` if it has the same TO as its server's counted or excused report that ends last, but another FROM or other counts. Every other repeat is acknowledged and ignored.
+
 ## Commands, over TCP
 | Command | What it does |
 |-|-|
@@ -89,7 +91,7 @@ The first line is `ALLOW`, or `DENY` with one or more reasons:
 - **coverage** is in seconds, added up over the servers, without maintenance. A second is due a minute after it has passed.
 - **episode** lines, as in `episode from=… to=… good=0 bad=1000`, are the five with the most failures. An episode is a run of minutes that missed the target, with lulls of up to five minutes.
 - **missing** lines, as in `missing server=web-2 seconds=3600 recent=300`, name each server with a gap.
-- **lost** lines, as in `lost reason=full server=web at=2027-01-06T12:00:05Z`, give this month's latest loss. A loss is a report that was refused as `full`, unless all of it was in maintenance when it arrived. It's dated at its TO, or at the collector's time if that's earlier, and on a tie the first to arrive is kept. It changes no counts, coverage or time on duty.
+- **lost** lines, as in `lost reason=conflict server=web at=2027-01-06T12:00:05Z`, give this month's latest loss for each reason. A loss is a report that was refused as `conflict`, `full` or `overlap`, unless all of it was in maintenance when it arrived. It's dated at its TO, or at the collector's time if that's earlier, and on a tie the first to arrive is kept. It changes no counts, coverage or time on duty.
 - **maintenance** lines give this month's windows, and those to come.
 
 ## Limits

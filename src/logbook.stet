@@ -1,13 +1,22 @@
-// The seconds that each server has reported on. It's what tells a new report from a repeat.
+// The seconds that each server has reported on, and its report that ends last. It's what tells a
+// new report from a repeat, and a repeat from the report of another process with the same name.
 import server/store
+import ./budget { Counts }
 import ./names { Name }
 import ./reports { Report }
 import ./spans { Spans }
-import ./timeline { Second, Span }
+import ./timeline { end_of_time, Second, Span }
 
-// A row's key is a service, a server and a span's start, and its value is that span's end. Spans
-// that touch are joined, so a server whose reports all arrive takes one row.
-pub type Logbook { ends: store.Table<(Name, Name, Second), Second> = store.Table() }
+data Entry { span: Span, counts: Counts }
+
+pub type Logbook {
+  // A row's key is a service, a server and a span's start, and its value is that span's end. Spans
+  // that touch are joined, so a server whose reports all arrive takes one row.
+  ends: store.Table<(Name, Name, Second), Second> = store.Table(),
+
+  // A server has no row here if its last report was saved by a version without this table.
+  last_reports: store.Table<(Name, Name), Entry> = store.Table(),
+}
 
 pub Logbook is store.Tables
 
@@ -20,8 +29,10 @@ pub spec fn Logbook.has_heard(self, service: Name, server: Name, at: Int) -> Boo
   }
 }
 
+pub spec fn Logbook.is_valid(self) -> Bool { @are_spans_apart() and @do_last_reports_end_last() }
+
 // No span is empty, and a server's spans neither overlap nor touch.
-pub spec fn Logbook.is_valid(self) -> Bool {
+spec fn Logbook.are_spans_apart(self) -> Bool {
   every service: Name, server: Name, from: Second {
     if @ends.row((service, server, from)) is some(to) {
       from < to and every later: Second {
@@ -31,7 +42,39 @@ pub spec fn Logbook.is_valid(self) -> Bool {
   }
 }
 
-pub spec fn Logbook.has_heard_all(self, report: Report) -> Bool {
+spec fn Logbook.do_last_reports_end_last(self) -> Bool {
+  every service: Name, server: Name {
+    if @last_reports.row((service, server)) is some(last) {
+      @has_heard(service, server, last.span.to - 1) and @ends_by(service, server, last.span.to)
+    }
+  }
+}
+
+// Whether a server has reported on no second from `end` on.
+pub spec fn Logbook.ends_by(self, service: Name, server: Name, end: Second) -> Bool {
+  every at: Int {
+    if at >= end { not @has_heard(service, server, at) }
+  }
+}
+
+// Whether this is the report that its server's repeats are compared with.
+pub spec fn Logbook.has_as_last(self, report: Report) -> Bool {
+  @last_reports.row((report.service, report.server))
+    == Entry { span: report.span, counts: report.counts }
+}
+
+pub spec fn Logbook.is_conflict(self, report: Report) -> Bool {
+  @has_heard_all(report)
+    and @last_reports.row((report.service, report.server)) is some(last)
+    and last.span.to == report.span.to
+    and (last.span.from != report.span.from or last.counts != report.counts)
+}
+
+pub spec fn Logbook.is_repeat(self, report: Report) -> Bool {
+  @has_heard_all(report) and not @is_conflict(report)
+}
+
+spec fn Logbook.has_heard_all(self, report: Report) -> Bool {
   every at in report.span.from..report.span.to { @has_heard(report.service, report.server, at) }
 }
 
@@ -40,18 +83,23 @@ pub spec fn Logbook.is_new(self, report: Report) -> Bool {
 }
 
 // How a report compares with what its server has reported already.
-pub type Comparison = new | repeat | overlap
+pub type Comparison = new | repeat | conflict | overlap
 
 pub fn Logbook.compare(self, report: Report) -> Comparison {
   claim if @is_valid() { (result == :new) == @is_new(report) }
-  claim if @is_valid() { (result == :repeat) == @has_heard_all(report) }
+  claim if @is_valid() { (result == :repeat) == @is_repeat(report) }
+  claim if @is_valid() { (result == :conflict) == @is_conflict(report) }
 
-  Report { service, server, span, .. } = report
+  Report { service, server, span, counts } = report
 
   // Spans never overlap, so if any of them reaches into this one, the last does.
   earlier = @last_starting_before(service, server, span.to) else return :new
   if earlier.to <= span.from { return :new }
-  if earlier.from <= span.from and span.to <= earlier.to { return :repeat }
+  if earlier.from <= span.from and span.to <= earlier.to {
+    last = @last_reports.get((service, server)) else return :repeat
+    is_conflict = last.span.to == span.to and last != Entry { span, counts }
+    return if is_conflict { :conflict } else { :repeat }
+  }
 
   // These are a second of the span that has been heard, and one that hasn't.
   prove @has_heard(service, server, max(earlier.from, span.from))
@@ -75,7 +123,23 @@ pub fn Logbook.add(edit self, report: Report) {
     }
   }
 
-  Report { service, server, span, .. } = report
+  // It becomes its server's last report if none ends later. No other last report changes.
+  claim if was.is_valid() {
+    every service: Name, server: Name {
+      if service == report.service
+          and server == report.server
+          and was.ends_by(service, server, report.span.to) {
+        @has_as_last(report)
+      } else {
+        @last_reports.row((service, server)) == was.last_reports.row((service, server))
+      }
+    }
+  }
+
+  Report { service, server, span, counts } = report
+  is_late = @last_starting_before(service, server, end_of_time) is some(last) and last.to > span.to
+  if not is_late { @last_reports.put((service, server), Entry { span, counts }) }
+
   var from = span.from, to = span.to
   if @last_starting_before(service, server, span.to) is some(earlier) and earlier.to == span.from {
     from = earlier.from
@@ -141,9 +205,11 @@ pub fn Logbook.spans_of(self, service: Name, server: Name) -> Spans {
   spans
 }
 
-// Removes up to `limit` of the spans that had ended by `cutoff`, and returns how many.
+// Removes up to `limit` of the spans that had ended by `cutoff`, and returns how many. A server's
+// last report goes with its last span.
 pub fn Logbook.forget_before(edit self, service: Name, cutoff: Second, limit: Size) -> Size {
   claim @lacks_only_ended(old self, service, cutoff)
+  claim if (old self).is_valid() { @is_valid() }
 
   var removed = 0, next = @ends.all().under(service).limit(1).keys()
   while next.first() is some((_, server, _)) and removed < limit {
@@ -153,6 +219,10 @@ pub fn Logbook.forget_before(edit self, service: Name, cutoff: Second, limit: Si
     for (key, end) in begun.limit(limit - removed).to_list() {
       if end <= cutoff {
         @ends.remove(key)
+        if @last_reports.get((service, server))?.span.to == end {
+          @last_reports.remove((service, server))
+        }
+
         removed += 1
       }
     }

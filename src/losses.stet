@@ -7,11 +7,13 @@ import ./timeline { minute, month, Second, window_start }
 
 const denial_time = 10 * minute  // How long a loss stops deploys.
 
-pub type Reason = | full
+pub type Reason = conflict | full | overlap
 
 pub table reason_for(refusal: Refusal) -> Reason? {
-  :full => :full
-  else  => none
+  :conflict => :conflict
+  :full     => :full
+  :overlap  => :overlap
+  else      => none
 }
 
 pub data Loss { server: Name, at: Second }

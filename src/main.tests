@@ -605,3 +605,52 @@ test "a conflict during maintenance is refused, but isn't a loss" {
     expect check("excused") == "excused good=0 bad=500"
   })
 }
+
+test "when two processes with one name report at once, one is counted and the other is a loss" {
+  with_objective("99.9", t => {
+    (first, second) = simulate(
+      only: [],
+      () => tasks.all(
+        () => report(t - 5, t, 50_000, 0, sender: "first"),
+        () => report(t - 5, t, 60_000, 0, sender: "second"),
+      ),
+    )
+
+    expect [first, second].sorted() == ["ERR conflict shop web {t - 5}", "OK shop web {t - 5}"]
+    counted = if first.starts_with("OK") { 50_000 } else { 60_000 }
+    expect check("requests") == "requests good={counted} bad=0"
+    expect verdict() == "DENY lost_reports"
+  })
+}
+
+test "whatever fails, a loss is kept once its refusal has been sent" {
+  with_objective("99.9 0", t => {
+    expect report(t - 5, t, 50_000, 0) == "OK shop web {t - 5}" and verdict() == "ALLOW"
+    reply = simulate(() => report(t - 5, t, 0, 9_000))
+    expect not reply.starts_with("OK")
+
+    crash()
+    if reply.starts_with("ERR conflict") {
+      expect lost_lines() == ["lost reason=conflict server=web at={timeline.show(t)}"]
+    }
+
+    expect report(t - 5, t, 50_000, 0) == "OK shop web {t - 5}"
+  })
+}
+
+test "no command clears a loss, and it doesn't affect another service" {
+  with_objective("99.9", t => {
+    expect send("admin", "OBJECTIVE mail 99.9") == "OK"
+    expect report(t - 5, t, 50_000, 0).starts_with("OK")
+    expect send_datagram(signed("mail web {t - 5} {t} 60000 0")).starts_with("OK")
+    expect report(t - 6, t - 1, 0, 9_000).starts_with("ERR overlap")
+    expect report(t - 5, t, 0, 9_000).starts_with("ERR conflict")
+
+    for order in Order.all { expect send("admin", order.line(t)).starts_with("OK") }
+    expect verdict() == "DENY lost_reports" and verdict("mail") == "ALLOW"
+    expect lost_lines() == [
+      "lost reason=conflict server=web at={timeline.show(t)}",
+      "lost reason=overlap server=web at={timeline.show(t - 1)}",
+    ]
+  })
+}

@@ -9,6 +9,7 @@ pub type Refusal =
   | too_long         // The report covers too much time.
   | future           // The report is about a time that hasn't come.
   | too_old          // The report is about a time before the rolling month.
+  | conflict         // The repeat ends with its server's last report, but differs from it.
   | overlap          // Some of the report's time, but not all, has been reported on already.
   | past             // All of the maintenance is in the past.
   | full             // It would exceed a quota.

@@ -140,10 +140,10 @@ pub fn State.record(edit self, report: Report, now: Second) {
   spec span = report.span
   spec is_valid = was.logbook.is_valid()
   spec is_new = was.logbook.is_new(report)
-  spec is_repeat = was.logbook.has_heard_all(report)
+  spec is_repeat = was.logbook.is_repeat(report)
   spec is_excused = every at in span.from..span.to { was.is_in_maintenance(report.service, at) }
 
-  // **No good report is refused,** and one that's partly a repeat is.
+  // **No good report is refused,** and a conflict or an overlap is.
   claim if is_valid {
     succeeds
       == (was.objectives.row(report.service) is not none
@@ -190,6 +190,7 @@ pub fn State.record(edit self, report: Report, now: Second) {
   report.check_time(now)
   match @logbook.compare(report) {
     :repeat => return
+    :conflict => fail Refusal.conflict
     :overlap => fail Refusal.overlap
     :new => {}
   }
