@@ -654,3 +654,38 @@ test "no command clears a loss, and it doesn't affect another service" {
     ]
   })
 }
+
+// ## A clock that's set back
+
+test "deploys stop while the clock is over 30 seconds behind the report that was counted last" {
+  with_objective("99.9", t => {
+    for from in t - 7_200..t by 300 { expect report(from, from + 300, 30_000, 0).starts_with("OK") }
+
+    set_clock(t - 3_600)
+    expect report(t, t + 5, 0, 100_000) == "ERR future shop web {t}"
+    expect verdict() == "DENY clock_behind" and lost_lines() == []
+
+    crash()
+    expect verdict() == "DENY clock_behind"
+    expect report(t - 7_200, t - 6_900, 30_000, 0) == "OK shop web {t - 7_200}"
+    expect verdict() == "DENY clock_behind"
+
+    set_clock(t - 31)
+    expect verdict() == "DENY clock_behind"
+    set_clock(t - 30)
+    expect verdict() == "ALLOW"
+  })
+}
+
+test "after a date far in the future is put right, the next counted report reopens deploys" {
+  with_objective("99.9 0", t => {
+    wrong_date = t + 365 * timeline.day
+    set_clock(wrong_date)
+    expect report(wrong_date - 5, wrong_date, 50_000, 0).starts_with("OK")
+
+    set_clock(t)
+    expect verdict().words().has("clock_behind")
+    expect report(t - 5, t, 50_000, 0) == "OK shop web {t - 5}"
+    expect verdict() == "ALLOW"
+  })
+}
