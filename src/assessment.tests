@@ -164,3 +164,16 @@ test "a counted report that's sent again isn't a loss, even once there's no room
   expect state.send("gone", wrong_date - 5, wrong_date, healthy, now: later) == "ERR full"
   expect state.lines("lost", noon + later) == []
 }
+
+// Up to 25 seconds back, this report is counted. From 26 to 30, it's refused while the clock is
+// still within its allowance, so only sending it again reveals the outage.
+test "however far the clock is set back, an outage that's reported next stops deploys" {
+  var state = shop()
+  state.set_objective("shop", Objective { target: 99.9, min_coverage: 0 })
+  state.expect_server("shop", "web", noon - 24 * month)
+  expect state.send("web", -5, 0, healthy) == "OK"
+
+  now = -each(0, 25, 31, 300, 3_600, month, 12 * month)
+  _ = state.send("web", 0, 5, outage, now)
+  expect state.verdict_at(now).starts_with("DENY")
+}

@@ -246,6 +246,7 @@ fn Model.check(self) -> List<Text> {
     ("low_coverage", not @is_covered(added_up(monthly))),
     ("silent", not @is_covered(added_up(recent))),
     ("lost_reports", @lost.any((_, loss) => -30 <= @now - loss.at < 600)),
+    ("clock_behind", @entries.last() is some(last) and last.to > @now + 30),
   ])
 
   var lines: List<Text> = [
@@ -458,7 +459,8 @@ test "they agree over several months, in which every kind of answer comes up" {
   }
 
   wanted = "ALLOW no_requests exhausted burning no_servers low_coverage silent"
-    + " lost_reports fast medium slow missing reason=conflict reason=overlap maintenance"
+    + " lost_reports clock_behind fast medium slow"
+    + " missing reason=conflict reason=overlap maintenance"
   for word in wanted.words() { expect words.has(word) }
   expect most_episodes == 5 and longest_life > 90 * one_day
 }
