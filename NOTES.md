@@ -12,7 +12,6 @@ SPEC.md is a brief, so these were decided without the owner.
 
 In these cases CHECK can say `ALLOW` while failures go unseen, which falls short of rule 5. Each cure has a cost, so the owner should choose.
 
-- **Should a clock that's been set back deny deploys?** While the collector's clock is behind, new reports are refused as `future`, and CHECK judges the earlier time, whose coverage is whole. It could deny while an accepted report is over 30 seconds ahead of the clock. But then one report that was accepted under a date far in the future would block every deploy until that date.
 - **Should a deploy need a recent report?** When no second is due, coverage counts as met. So servers that died during maintenance pass until a minute after it ends, and so does a lone server for a minute after EXPECT. Requiring a report would block a deploy to a service that was stopped for its maintenance.
 - **Should every signed report reveal its server?** Only EXPECT reveals a new server with the wrong key, with malformed reports, or with a clock that's over a month behind. Trusting old reports would let a stranger replay them, and bring back servers that are long gone.
 
@@ -27,10 +26,10 @@ These are about misuse.
 3. A server's silence shows as missing coverage, and never adds to the budget.
 4. Nothing erases a recorded failure before its month is over, and least of all maintenance that's declared afterward.
 5. A deploy is never allowed when the budget is spent, when it's burning fast, or when too little is known to tell.
-6. A stranger can't add counts, change an objective or declare maintenance.
+6. A stranger can't add counts, change an objective or declare maintenance. A datagram without the right signature can't cause or lift a denial.
 7. No change alters past maintenance, or shortens a server's past time on duty, within its month.
 8. An admin's order is logged, whole, before it can take effect.
-9. No deploy is allowed while `lost_reports` applies, and it doesn't affect another service.
+9. No deploy is allowed while `lost_reports` or `clock_behind` applies, and neither affects another service.
 10. No command clears a loss, and it survives a crash once its refusal has been sent.
 11. Sending a counted or excused report again, unchanged, is never a conflict or a loss, in any order or after a crash.
 

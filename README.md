@@ -83,6 +83,7 @@ The first line is `ALLOW`, or `DENY` with one or more reasons:
 | `low_coverage` | Reports cover less than `min_coverage` of the month. |
 | `silent` | They cover less than that of the last five minutes that are due. |
 | `lost_reports` | A loss is less than 600 seconds old. |
+| `clock_behind` | The report that the service counted or excused most recently, in order of arrival, ends over 30 seconds ahead of the collector's clock. |
 
 - **requests** are the month's, and **excused** are those left out because all of their report was in maintenance.
 - **budget**: `allowed` is the share of `requests` that may fail, rounded down. `remaining` is that minus `bad`, and can be negative.

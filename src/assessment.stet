@@ -68,6 +68,12 @@ pub fn assess(state: State, service: Name, now: Second) -> Assessment {
     result.evidence.has_recent_loss == has_recent_loss(state, service, now)
   }
 
+  // **The clock** is behind if the report that was counted most recently ends too far ahead.
+  claim if succeeds {
+    result.evidence.is_clock_behind
+      == (state.newest_ends.row(service) is some(end) and end > now + 30)
+  }
+
   objective = state.objective(service)
   month_start = window_start(now, month)
   minutes = state.history.minutes_since(service, month_start)
@@ -89,6 +95,7 @@ pub fn assess(state: State, service: Name, now: Second) -> Assessment {
       coverage: coverage.total(servers.map(server => server.coverage)),
       recent_coverage: coverage.total(servers.map(server => server.recent_coverage)),
       has_recent_loss: lost.any(((_, loss)) => loss.is_recent(now)),
+      is_clock_behind: state.is_clock_behind(service, now),
     },
     excused: history.total_since(excused, month_start),
     maintenance,

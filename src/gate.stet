@@ -13,6 +13,7 @@ pub data Evidence {
   coverage: Coverage,
   recent_coverage: Coverage,
   has_recent_loss: Bool,
+  is_clock_behind: Bool,
 }
 
 pub fn Evidence.has_alarm(self, alarm: Alarm) -> Bool { alarm.is_raised(@target, @spending) }
@@ -25,6 +26,7 @@ pub type Objection =
   | low_coverage  // Too much of the month is missing.
   | silent        // Too much of the last few minutes is missing.
   | lost_reports  // A report on the last few minutes was thrown away.
+  | clock_behind  // The clock has gone back, so new reports are probably being refused.
 
 fn Objection.applies(self, evidence: Evidence) -> Bool {
   match self {
@@ -36,6 +38,7 @@ fn Objection.applies(self, evidence: Evidence) -> Bool {
     :low_coverage => not evidence.coverage.meets(evidence.min_coverage)
     :silent => not evidence.recent_coverage.meets(evidence.min_coverage)
     :lost_reports => evidence.has_recent_loss
+    :clock_behind => evidence.is_clock_behind
   }
 }
 
@@ -49,7 +52,8 @@ pub spec fn Evidence.allows_deploy(self) -> Bool {
   is_watched = @servers_on_duty > 0
     and is_covered(@coverage, @min_coverage)
     and is_covered(@recent_coverage, @min_coverage)
-  can_afford_a_failure and not is_burning and is_watched and not @has_recent_loss
+  is_losing_reports = @has_recent_loss or @is_clock_behind
+  can_afford_a_failure and not is_burning and is_watched and not is_losing_reports
 }
 
 // A deploy is allowed if there are none.

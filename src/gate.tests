@@ -10,6 +10,7 @@ fn with_counts(good: Int, bad: Int) -> Evidence {
     coverage: Coverage { expected: 100 },
     recent_coverage: Coverage { expected: 100 },
     has_recent_loss: false,
+    is_clock_behind: false,
   }
 }
 
@@ -26,6 +27,17 @@ test "a healthy budget isn't enough if too little is known" {
   expect objections(Evidence { ..healthy, servers_on_duty: 0 }) == [:no_servers]
   expect objections(Evidence { ..healthy, coverage: patchy }) == [:low_coverage]
   expect objections(Evidence { ..healthy, recent_coverage: patchy }) == [:silent]
+}
+
+test "lost reports and a clock that's behind come after silence, in that order" {
+  evidence = Evidence {
+    ..with_counts(1_000, 0),
+    recent_coverage: Coverage { expected: 100, missing: 6 },
+    has_recent_loss: true,
+    is_clock_behind: true,
+  }
+
+  expect objections(evidence) == [:silent, :lost_reports, :clock_behind]
 }
 
 fn objections_after(bad_percent: Int) -> List<Objection> {

@@ -689,3 +689,32 @@ test "after a date far in the future is put right, the next counted report reope
     expect verdict() == "ALLOW"
   })
 }
+
+test "another service's reports neither cause nor lift a denial for the clock" {
+  with_objective("99.9 0", t => {
+    expect send("admin", "OBJECTIVE mail 99.9 0") == "OK"
+    expect send_datagram(signed("mail web {t - 300} {t - 200} 50000 0")).starts_with("OK")
+    expect report(t - 300, t, 50_000, 0).starts_with("OK")
+
+    set_clock(t - 100)
+    expect verdict("mail") == "ALLOW"
+    expect send_datagram(signed("mail web {t - 200} {t - 100} 50000 0")).starts_with("OK")
+    expect verdict() == "DENY clock_behind"
+  })
+}
+
+test "a datagram that isn't signed with the key neither causes nor lifts a denial" {
+  with_objective("99.9 0", t => {
+    expect report(t - 300, t - 200, 50_000, 0).starts_with("OK")
+    expect report(t - 5, t, 50_000, 0).starts_with("OK")
+    set_clock(t - 100)
+
+    (from, if_signed) = each((t - 200, "ALLOW"), (t - 201, "DENY lost_reports clock_behind"))
+    text = "shop web {from} {t - 100} 1 0"
+    expect send_datagram(signed(text, key: "another key")) == ""
+    expect verdict() == "DENY clock_behind"
+
+    _ = send_datagram(signed(text))
+    expect verdict() == if_signed
+  })
+}

@@ -28,6 +28,10 @@ pub type State {
   pub readonly roster: Roster = Roster(),
   pub readonly losses: Losses = Losses(),
   latest_report: Second = 0,  // The end of the latest span that any server has reported on.
+
+  // The end of each service's newest counted or excused report, in order of arrival. The latest end
+  // won't do, since one report under a date far in the future would stop deploys until then.
+  pub readonly newest_ends: store.Table<Name, Second> = store.Table(),
 }
 
 pub State is store.Tables
@@ -206,6 +210,11 @@ pub fn State.record(edit self, report: Report, now: Second) {
 
   destination.add(report.service, report.last_second(), report.counts)
   @latest_report = max(@latest_report, report.span.to)
+  @newest_ends.put(report.service, report.span.to)
+}
+
+pub fn State.is_clock_behind(self, service: Name, now: Second) -> Bool {
+  @newest_ends.get(service) is some(end) and reports.is_too_far_ahead(end, now)
 }
 
 // Expects the server of a report that was refused, so that it shows as missing.
