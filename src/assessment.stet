@@ -65,7 +65,7 @@ pub fn assess(state: State, service: Name, now: Second) -> Assessment {
   // **Losses.** The month's are listed, and a recent one is evidence against a deploy.
   claim if succeeds { state.losses.is_listed_by(result.lost, service, now) }
   claim if succeeds {
-    result.evidence.has_recent_loss == has_recent_loss(state, service, now)
+    result.evidence.has_recent_loss == state.losses.has_recent(service, now)
   }
 
   // **The clock** is behind if the report that was counted most recently ends too far ahead.

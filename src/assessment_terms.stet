@@ -62,13 +62,6 @@ spec fn notices_all_silence(servers: [Server], state: State, service: Name, now:
   }
 }
 
-// Whether a kept loss is less than 600 seconds old, and dated at most 30 seconds ahead.
-spec fn has_recent_loss(state: State, service: Name, now: Second) -> Bool {
-  any reason: Reason {
-    state.losses.kept(service, reason) is some(loss) and now - 600 < loss.at <= now + 30
-  }
-}
-
 proof fn one_silent_second(
   seconds: Coverage,
   state: State,

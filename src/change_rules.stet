@@ -70,6 +70,51 @@ spec fn only_reports_add_past_duty(before: State, after: State, now: Second) -> 
   }
 }
 
+// A repeat stays one for its month, so sending a counted report again is never a conflict or a
+// loss.
+spec fn keeps_repeats(before: State, after: State, now: Second) -> Bool {
+  every report: Report {
+    if before.logbook.is_repeat(report)
+        and report.span.from >= timeline.minutes_ago(now, 30 * 24 * 60) {
+      after.logbook.is_repeat(report)
+    }
+  }
+}
+
+// A server's last report is kept for its month, or until there's one that ends later.
+spec fn keeps_last_reports(before: State, after: State, now: Second) -> Bool {
+  every report: Report {
+    if before.logbook.has_as_last(report)
+        and report.span.from >= timeline.minutes_ago(now, 30 * 24 * 60)
+        and after.logbook.ends_by(report.service, report.server, report.span.to) {
+      after.logbook.has_as_last(report)
+    }
+  }
+}
+
+// Only a service's own new report changes what its clock is judged by.
+spec fn only_reports_move_newest_end(before: State, after: State) -> Bool {
+  every service: Name {
+    if after.newest_ends.row(service) != before.newest_ends.row(service) {
+      any server: Name, second: Second {
+        after.newest_ends.row(service) is some(end)
+          and end == second + 1
+          and is_newly_heard(before, after, service, server, second)
+      }
+    }
+  }
+}
+
+// Nothing clears a loss. Only a later one replaces it, unless it's dated over 30 seconds ahead.
+spec fn keeps_losses(before: State, after: State, now: Second) -> Bool {
+  every service: Name, reason: Reason {
+    if before.losses.kept(service, reason) is some(was) {
+      after.losses.kept(service, reason) is some(loss)
+        and (loss == was or loss.at > was.at or was.at > now + 30)
+    }
+  }
+}
+
 spec fn is_newly_heard(
   before: State,
   after: State,

@@ -66,7 +66,11 @@ fn handle_datagram(socket: net.Socket, key: Secret, datagram: Datagram) {
       and any respond(given) returned reply { given == signed and sent == "{reply}\n".bytes }
   }
 
-  // The report that's recorded is the one that was signed.
+  // The report that's recorded or lost is the one that was signed.
+  claim before State.receive(_, report, _) {
+    signed_text(datagram.bytes, key) is some(signed) and reports.parse(signed) == report
+  }
+
   claim before State.record(_, report, _) {
     signed_text(datagram.bytes, key) is some(signed) and reports.parse(signed) == report
   }

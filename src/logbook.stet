@@ -115,13 +115,7 @@ pub fn Logbook.add(edit self, report: Report) {
   proved require if @is_valid() { @is_new(report) }
   spec was = old self
   claim if was.is_valid() { @is_valid() }
-  claim if was.is_valid() {
-    every service: Name, server: Name, at: Int {
-      @has_heard(service, server, at)
-        == (was.has_heard(service, server, at)
-          or (service == report.service and server == report.server and report.span.has(at)))
-    }
-  }
+  claim if was.is_valid() { @has_added(was, report) }
 
   // It becomes its server's last report if none ends later. No other last report changes.
   claim if was.is_valid() {
@@ -137,12 +131,43 @@ pub fn Logbook.add(edit self, report: Report) {
   }
 
   Report { service, server, span, counts } = report
-  is_late = @last_starting_before(service, server, end_of_time) is some(last) and last.to > span.to
-  if not is_late { @last_reports.put((service, server), Entry { span, counts }) }
+  if not @has_heard_after(service, server, span.to) {
+    @last_reports.put((service, server), Entry { span, counts })
+  }
 
+  @add_span(report)
+}
+
+// Whether the seconds that have been heard are those of `was` and those of the report.
+spec fn Logbook.has_added(self, was: Logbook, report: Report) -> Bool {
+  every service: Name, server: Name, at: Int {
+    @has_heard(service, server, at)
+      == (was.has_heard(service, server, at)
+        or (service == report.service and server == report.server and report.span.has(at)))
+  }
+}
+
+fn Logbook.has_heard_after(self, service: Name, server: Name, end: Second) -> Bool {
+  claim if @are_spans_apart() { result != @ends_by(service, server, end) }
+
+  last = @last_starting_before(service, server, end_of_time) else return false
+  prove @has_heard(service, server, last.to - 1)
+  last.to > end
+}
+
+fn Logbook.add_span(edit self, report: Report) {
+  spec was = old self
+  claim identical(@last_reports, was.last_reports)
+  claim if was.are_spans_apart() and was.is_new(report) { @are_spans_apart() }
+  claim if was.are_spans_apart() and was.is_new(report) { @has_added(was, report) }
+
+  Report { service, server, span, .. } = report
   var from = span.from, to = span.to
-  if @last_starting_before(service, server, span.to) is some(earlier) and earlier.to == span.from {
-    from = earlier.from
+  if @last_starting_before(service, server, span.to) is some(earlier) {
+    // If it reached into the new span, this second would be in both.
+    prove if earlier.to > span.from { @has_heard(service, server, max(earlier.from, span.from)) }
+    prove if was.is_new(report) { earlier.to <= span.from }
+    if earlier.to == span.from { from = earlier.from }
   }
 
   if @ends.get((service, server, span.to)) is some(later_end) {
@@ -205,8 +230,7 @@ pub fn Logbook.spans_of(self, service: Name, server: Name) -> Spans {
   spans
 }
 
-// Removes up to `limit` of the spans that had ended by `cutoff`, and returns how many. A server's
-// last report goes with its last span.
+// Removes up to `limit` of the spans that had ended by `cutoff`, and returns how many.
 pub fn Logbook.forget_before(edit self, service: Name, cutoff: Second, limit: Size) -> Size {
   claim @lacks_only_ended(old self, service, cutoff)
   claim if (old self).is_valid() { @is_valid() }
@@ -214,15 +238,12 @@ pub fn Logbook.forget_before(edit self, service: Name, cutoff: Second, limit: Si
   var removed = 0, next = @ends.all().under(service).limit(1).keys()
   while next.first() is some((_, server, _)) and removed < limit {
     invariant @lacks_only_ended(old self, service, cutoff)
+    invariant if (old self).is_valid() { @is_valid() }
 
     begun = @ends.all().under((service, server)).before((service, server, cutoff))
     for (key, end) in begun.limit(limit - removed).to_list() {
       if end <= cutoff {
-        @ends.remove(key)
-        if @last_reports.get((service, server))?.span.to == end {
-          @last_reports.remove((service, server))
-        }
-
+        @remove_span(key)
         removed += 1
       }
     }
@@ -233,7 +254,33 @@ pub fn Logbook.forget_before(edit self, service: Name, cutoff: Second, limit: Si
   removed
 }
 
-// Whether this is `was`, but for some of a service's spans that had ended by `cutoff`.
+// A server's last report goes with its last span.
+fn Logbook.remove_span(edit self, key: (Name, Name, Second)) {
+  spec was = old self
+  claim if was.is_valid() { @is_valid() }
+
+  (service, server, _) = key
+  if @last_reports.get((service, server)) is some(last) and @ends.get(key) == last.span.to {
+    @last_reports.remove((service, server))
+  }
+
+  @ends.remove(key)
+  prove every other_service: Name, other_server: Name, at: Int {
+    if was.has_heard(other_service, other_server, at) {
+      @has_heard(other_service, other_server, at)
+        or (other_service == service
+          and other_server == server
+          and was.ends.row(key) is some(end)
+          and key.2 <= at < end)
+    }
+  }
+
+  prove if was.is_valid() and was.ends.row(key) is some(end) {
+    was.has_heard(service, server, end - 1)
+  }
+}
+
+// Whether this is `was`, but for some spans and last reports that had ended by `cutoff`.
 spec fn Logbook.lacks_only_ended(self, was: Logbook, service: Name, cutoff: Second) -> Bool {
   every key: (Name, Name, Second) {
     @ends.row(key) == was.ends.row(key)
@@ -242,4 +289,10 @@ spec fn Logbook.lacks_only_ended(self, was: Logbook, service: Name, cutoff: Seco
         and was.ends.row(key) is some(end)
         and end <= cutoff)
   }
+    and every key: (Name, Name) {
+      @last_reports.row(key) == was.last_reports.row(key)
+        or (@last_reports.row(key) is none
+          and was.last_reports.row(key) is some(last)
+          and last.span.to <= cutoff)
+    }
 }

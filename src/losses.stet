@@ -87,6 +87,13 @@ pub spec fn Losses.is_listed_by(
     }
 }
 
+// Whether a kept loss is less than 600 seconds old, and dated at most 30 seconds ahead.
+pub spec fn Losses.has_recent(self, service: Name, now: Second) -> Bool {
+  any reason: Reason {
+    @kept(service, reason) is some(loss) and now - 600 < loss.at <= now + 30
+  }
+}
+
 // A loss that was saved under a date far in the future would otherwise stop deploys until then.
 fn Losses.unless_ahead(self, service: Name, reason: Reason, now: Second) -> Loss? {
   loss = try @latest.get((service, reason.name))

@@ -7,7 +7,7 @@ import ./budget { Counts, Target }
 import ./coverage { MinCoverage }
 import ./history { History }
 import ./logbook { Logbook }
-import ./losses { Losses }
+import ./losses { Losses, Reason }
 import ./maintenance { Schedule }
 import ./names { Name }
 import ./refusal { Refusal }
@@ -58,6 +58,10 @@ pub State is saved_state.Stored {
       proved require keeps_past_maintenance(before, after, now)
       proved require keeps_past_duty(before, after, now)
       proved require if before.logbook.is_valid() { only_reports_add_past_duty(before, after, now) }
+      proved require if before.logbook.is_valid() { keeps_repeats(before, after, now) }
+      proved require if before.logbook.is_valid() { keeps_last_reports(before, after, now) }
+      proved require if before.logbook.is_valid() { only_reports_move_newest_end(before, after) }
+      proved require keeps_losses(before, after, now)
     }
   }
 }
@@ -89,6 +93,10 @@ pub spec fn State.is_in_maintenance(self, service: Name, at: Int) -> Bool {
   @schedules.row(service) is some(schedule) and schedule.windows.has(at)
 }
 
+spec fn State.excuses(self, report: Report) -> Bool {
+  every at in report.span.from..report.span.to { @is_in_maintenance(report.service, at) }
+}
+
 pub fn State.declare_maintenance(edit self, service: Name, span: Span, now: Second) -> Span {
   claim identical(@history, old @history)
 
@@ -110,7 +118,32 @@ pub fn State.cancel_maintenance(edit self, service: Name, span: Span, now: Secon
 // Records a report, or returns why it's refused. That isn't a failure, since the store would then
 // discard what a refused report leaves behind.
 pub fn State.receive(edit self, report: Report, now: Second) -> Refusal? {
+  spec was = old self
+  spec is_valid = was.logbook.is_valid()
+  spec is_thrown_away = result is some(:conflict | :full | :overlap)
+  spec is_loss = is_thrown_away and not was.excuses(report) and not was.logbook.is_repeat(report)
   claim if result is none { State.record(report: report) returned _ }
+  claim if is_valid {
+    (result == :conflict)
+      == (was.objectives.row(report.service) is not none
+        and report.is_timely(now)
+        and was.logbook.is_conflict(report))
+  }
+
+  // **A loss is kept** under the reason that the reply gives, and changes nothing else.
+  claim if is_valid and is_loss {
+    every reason: Reason {
+      if result?.name == reason.name { @losses.has_added(was.losses, report, reason, now) }
+    }
+  }
+
+  claim if is_valid and not is_loss { identical(@losses, was.losses) }
+  claim if is_thrown_away { identical(self, State { ..was, losses: @losses }) }
+
+  // **No recent loss goes unseen,** whatever was kept before it, and under whatever date.
+  claim if is_valid and is_loss and report.span.to > now - 600 {
+    @losses.has_recent(report.service, now)
+  }
 
   @record_or_notice(report, now) catch refusal {
     if losses.reason_for(refusal) is some(reason) and @is_worth_counting(report) {
@@ -145,7 +178,7 @@ pub fn State.record(edit self, report: Report, now: Second) {
   spec is_valid = was.logbook.is_valid()
   spec is_new = was.logbook.is_new(report)
   spec is_repeat = was.logbook.is_repeat(report)
-  spec is_excused = every at in span.from..span.to { was.is_in_maintenance(report.service, at) }
+  spec is_excused = was.excuses(report)
 
   // **No good report is refused,** and a conflict or an overlap is.
   claim if is_valid {
@@ -167,14 +200,18 @@ pub fn State.record(edit self, report: Report, now: Second) {
     }
   }
 
-  // **It counts once.** From then on its seconds have been heard, and a report on any of them
-  // changes nothing.
-  claim if is_valid and succeeds {
-    every at in span.from..span.to { @logbook.has_heard(report.service, report.server, at) }
-  }
-
+  // **It counts once.** From then on it's a repeat, and a report on any of its seconds changes
+  // nothing.
+  claim if is_valid and succeeds { @logbook.is_repeat(report) }
   claim if is_valid and not is_new { identical(self, was) }
   claim if fails { identical(self, was) }
+
+  // **It's remembered,** to judge the clock by, and to compare repeats with if it ends last.
+  claim if is_valid and succeeds and is_new {
+    @newest_ends.row(report.service) == span.to
+      and @logbook.has_as_last(report)
+        == was.logbook.ends_by(report.service, report.server, span.to)
+  }
 
   // **Its server is on duty** from its first second, so that any later silence is missing. But a
   // report from before a retirement doesn't bring the server back.
@@ -189,6 +226,9 @@ pub fn State.record(edit self, report: Report, now: Second) {
   claim if is_valid { counts_only_new_seconds(was, self) }
   claim if is_valid { remembers_what_it_counted(was, self) }
   claim if is_valid { only_reports_add_past_duty(was, self, now) }
+  claim if is_valid { keeps_repeats(was, self, now) }
+  claim if is_valid { keeps_last_reports(was, self, now) }
+  claim if is_valid { only_reports_move_newest_end(was, self) }
 
   _ = @objective(report.service)
   report.check_time(now)
@@ -245,6 +285,8 @@ pub fn State.expire(edit self, service: Name, now: Second, batch_size: Size) -> 
   claim keeps_past_maintenance(old self, self, now)
   claim keeps_past_duty(old self, self, now)
   claim only_reports_add_past_duty(old self, self, now)
+  claim keeps_repeats(old self, self, now)
+  claim keeps_last_reports(old self, self, now)
 
   // A wrong date on this machine alone erases no count.
   claim keeps_counts(
