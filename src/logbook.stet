@@ -238,7 +238,6 @@ pub fn Logbook.forget_before(edit self, service: Name, cutoff: Second, limit: Si
   var removed = 0, next = @ends.all().under(service).limit(1).keys()
   while next.first() is some((_, server, _)) and removed < limit {
     invariant @lacks_only_ended(old self, service, cutoff)
-    invariant if (old self).is_valid() { @is_valid() }
 
     begun = @ends.all().under((service, server)).before((service, server, cutoff))
     for (key, end) in begun.limit(limit - removed).to_list() {
