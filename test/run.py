@@ -28,6 +28,10 @@ def ask(*commands):
         return connection.makefile().read().splitlines()
 
 
+def show(second):
+    return time.strftime("%Y-%m-%dT%H:%M:%SZ", time.gmtime(second))
+
+
 def signed(text):
     signature = hmac.new(KEY.encode(), text.encode(), "sha256").hexdigest()
     return f"{text} {signature}".encode()
@@ -90,13 +94,23 @@ def check_fleet():
     assert sum(line.startswith("missing server=") for line in lines) == 10_000
     assert ask(f"AUTH {TOKEN}", "EXPECT fleet one-more") == ["OK", "ERR full"]
 
+    # These are an hour old, so they're shown but don't deny.
+    losses = [("conflict", 0, 3_595), ("full", 10_000, 3_595), ("overlap", 1, 3_594)]
+    for reason, n, ago in reversed(losses):
+        assert reply_to(f"fleet {n:0100} {NOW - 3_600} {NOW - ago} 0 9").startswith(f"ERR {reason}")
+    lines = ask("CHECK fleet")
+    assert lines[0] == "DENY low_coverage silent", lines[:12]
+    assert lines[-4:-1] == [
+        f"lost reason={reason} server={n:0100} at={show(NOW - ago)}" for reason, n, ago in losses
+    ], lines[-5:]
+
 
 def overfill_roster():
     """The one server that there's no room for is the one that fails. Returns when it did."""
     t = int(time.time())
     report([f"crowd web-{n} {t - 5} {t} 100 0" for n in range(10_000)])
     assert reply_to(f"crowd extra {t - 5} {t} 0 100000") == f"ERR full crowd extra {t - 5}"
-    return time.strftime("%Y-%m-%dT%H:%M:%SZ", time.gmtime(t))
+    return show(t)
 
 
 def check_loss(lost_at):
