@@ -46,7 +46,9 @@ The answer is:
     coverage window=5m expected=0 missing=0
     END
 
-`ADMIN_TOKENS` holds `name:token` pairs, separated by commas. `REPORT_KEY` is at least 16 bytes. Nothing is encrypted and anyone who can connect may CHECK, so listen on a private network.
+`ADMIN_TOKENS` holds `name:token` pairs, separated by commas. `REPORT_KEY` is at least 16 bytes.
+
+**Listen only on a private network that you trust.** Nothing is encrypted, and anyone who can connect may CHECK. There's one key, so any server can report for any service. Replies aren't signed, so a forged `OK` can stop a retry. A report that's overheard can be replayed, and is treated as if its server had sent it again.
 
 ## Reports, over UDP
 
@@ -95,8 +97,27 @@ The first line is `ALLOW`, or `DENY` with one or more reasons:
 - **lost** lines, as in `lost reason=conflict server=web at=2027-01-06T12:00:05Z`, give this month's latest loss for each reason. A loss is a report that was refused as `conflict`, `full` or `overlap`, unless all of it was in maintenance when it arrived. It's dated at its TO, or at the collector's time if that's earlier, and on a tie the first to arrive is kept. It changes no counts, coverage or time on duty.
 - **maintenance** lines give this month's windows, and those to come.
 
+### After `lost_reports`
+Some requests weren't counted, and may have failed, so look at the server in each `lost` line before you trust the budget. Only the latest loss for each reason is shown, so look in the other servers' logs for refusals too.
+- **`conflict` or `overlap`:** two processes probably share that name, so give each its own. Otherwise, the server changed a report before sending it again, or didn't begin one where the last ended.
+- **`full`:** the service has 10,000 server names. Give the new process the name of one that has stopped, and RETIRE those that are gone. Their places are free 31 days later.
+
+No command clears a loss. The denial ends once the latest is 600 seconds old, and its line stays for the month.
+
+### After `clock_behind`
+Check the collector's clock. If it's behind, put it right, which lifts the denial. Then wait for the servers to resend what was refused as `future`, since CHECK hasn't seen those failures. If the clock is right, it was ahead earlier, and the service's next counted or excused report lifts the denial. A repeat doesn't.
+
+### What `ALLOW` can miss
+- Only a repeat with the same TO as its server's last report is compared. If two processes share a name, and one's reports stay within seconds that the other has already passed, its failures are acknowledged and ignored.
+- A late report can lift or prevent `clock_behind` while the clock is still wrong, since the rule goes by the report that arrived last. A clock that lags without going back can escape it too.
+- A deploy needs no recent report while no second is due. So servers that died during maintenance pass until a minute after it ends, and so does a lone server for a minute after EXPECT.
+- Only EXPECT reveals a new server with a wrong key, malformed reports or a clock that's over a month behind. So send EXPECT for each server that you start.
+
+## Upgrading
+Data from before `lost_reports` and `clock_behind` still opens. A server's repeats are compared once it has sent a report that ends later than its others, and a service's clock is judged from its next counted report on. The earlier build can't open the data after that upgrade.
+
 ## Limits
-A name has 1 to 100 letters, digits, dots, dashes or underscores. A report covers at most five minutes, ends at most 30 seconds ahead of the collector's clock, and has counts of at most 100,000,000. There may be 1,000 services, each with 10,000 servers and 1,000 maintenance windows. A server may be retired 999 times. Retired servers and old windows count toward these until they expire.
+A name has 1 to 100 letters, digits, dots, dashes or underscores. A report covers at most five minutes, ends at most 30 seconds ahead of the collector's clock, and has counts of at most 100,000,000. There may be 1,000 services, each with 10,000 servers and 1,000 maintenance windows. A server may be retired 999 times. Retired servers and old windows count toward these until they expire. Gaps between a server's reports have no quota, and CHECK reads them all: 300,000 take about 20 MB, and 0.2 seconds.
 
 ## What's proved, and what's only tested
 The proofs take the word of Stet's libraries for the store, HMAC and the checking of tokens. They're about calls that don't panic, and "past" and "month" go by the collector's clock.
@@ -107,12 +128,15 @@ The proofs take the word of Stet's libraries for the store, HMAC and the checkin
 - Burn rates are exact, and an alarm is raised exactly when its windows reach its threshold. That each alarm has the windows and the threshold given above is only tested.
 - In both windows of coverage, `expected` counts each second, for each server, that's due, on duty and not in maintenance. `missing` counts those with no report. A server with even one missing second gets a `missing` line.
 - The episodes are the month's five with the most failures, or all if there are fewer, in order and with their exact counts.
-- The reply begins with `ALLOW` exactly when one more failure can be afforded, neither the fast nor the medium alarm is raised, a server is on duty, and both coverages meet the minimum. Otherwise it begins with `DENY`.
+- Each kept loss that's dated from the month's start to 30 seconds ahead gets a `lost` line. That no other does, and their order, are only tested.
+- The reply begins with `ALLOW` exactly when one more failure can be afforded, neither the fast nor the medium alarm is raised, a server is on duty, both coverages meet the minimum, and neither `lost_reports` nor `clock_behind` applies. Those two go by that service's own losses and reports. Otherwise it begins with `DENY`.
 - The requests, excused, budget, coverage and missing lines have those numbers under the right labels. The text of the other lines, the reasons after `DENY`, and joining the lines and sending them are only tested. So is that the answer is for the service that was named, at the present time.
 
 **A report,** once it has been parsed:
-- It's accepted exactly when its service has an objective, its times are within the limits, and it's either a whole repeat, or wholly new and from a server that there's room for.
-- A new one is added in full to the minute of its last second, and to no other. It's excused only if all of it was already in maintenance. A report on any second that has been heard changes nothing.
+- It's accepted exactly when its service has an objective, its times are within the limits, and it's either a repeat that's no conflict, or wholly new and from a server that there's room for. With that objective and those times, it's refused as `conflict` exactly when it's a repeat that has the TO of its server's stored last report, and differs from it.
+- A new one is added in full to the minute of its last second, and to no other. It's excused only if all of it was already in maintenance. A report on any second that has been heard adds no counts.
+- A new one becomes its server's last report exactly when none ends later. Either way, its service's clock is judged by its end.
+- One that's refused as `conflict`, `full` or `overlap` is a loss, unless it's all in maintenance or is a repeat that's no conflict. No other report is. It's dated and kept as described above, and changes nothing else. If it ended less than 600 seconds ago, `lost_reports` then applies. That a loss is on disk before its refusal is sent is only tested.
 - The datagram only gets an `OK` once the store has said that the report is saved. That it then survives crashes and disk faults is only tested.
 - A new one puts its server on duty at its first second. That the server then stays on duty, and that a report which is refused as `future` or `too_long` makes it expected, are only tested.
 - One from before a server's last retirement doesn't bring it back, whether it's accepted or refused. That a retirement is remembered for long enough is only tested.
@@ -122,13 +146,16 @@ The proofs take the word of Stet's libraries for the store, HMAC and the checkin
 - No count is lowered within its month. For failures that count against the budget, the store also checks this at run time, on every change.
 - A second that has passed never goes into maintenance, and doesn't come out within its month.
 - A server's past time on duty never shrinks within its month. It only grows when a new report shows that the server was running by then.
+- An accepted report stays a repeat for as long as it's within the month, so sending it again unchanged is neither a conflict nor a loss. A server's last report is kept for as long, or until one ends later.
+- A loss is never cleared. Only a later one replaces it, unless it's dated over 30 seconds ahead.
+- Only a service's own new report changes the time that its clock is judged by.
 
-What's said of new reports and repeats relies on each server's stored spans being in order and apart. That's proved of an empty store and of every change, but isn't checked of the data that's found at a start.
+What's said of new reports and repeats relies on each server's stored spans being in order and apart, and on its stored last report ending where they do. That's proved of an empty store and of every change, but isn't checked of the data that's found at a start.
 
 **Strangers:**
-- A datagram changes nothing, and gets no reply, unless it has the right signature. The report that's recorded is the one that was signed.
+- A datagram changes nothing, and gets no reply, unless it has the right signature. The report that's recorded or lost is the one that was signed.
 - A TCP connection changes nothing until it has sent an admin's token, and it logs a line before each change. That the line has the admin's name and the whole order is only tested. Lines can be lost if whatever reads the log falls behind.
-- The compiler checks that expiry is the only other way to change the state. It also checks that only a datagram adds counts, that only a TCP connection sets an objective, edits maintenance or retires a server, and that after the start the key is only read to check a signature.
+- The compiler checks that expiry is the only other way to change the state. It also checks that only a datagram adds counts or a loss, that only a TCP connection sets an objective, edits maintenance or retires a server, and that after the start the key is only read to check a signature.
 - Only tested: that the key and the tokens come from their settings, that an admin is let in, and that neither a stranger's replies nor the log reveal a secret. How long a reply takes isn't tested.
 
-**The rest is only tested.** That includes parsing, which reason a refusal gives, the quotas on services, maintenance and retirements, that each command does what it asks, and that old data does get removed. src/model.tests compares every reply, with the whole answer to CHECK, against a plain model, over months and across expiry. test/run.py runs the built program on a whole month and on 10,000 servers.
+**The rest is only tested.** That includes parsing, which reason a refusal gives if it isn't `conflict`, the quotas on services, maintenance and retirements, that each command does what it asks, and that old data does get removed. src/model.tests compares every reply, with the whole answer to CHECK, against a plain model, over months and across expiry. test/run.py runs the built program on a whole month and on 10,000 servers.
