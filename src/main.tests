@@ -155,12 +155,13 @@ test "when reports and their repeats arrive at once, each counts once" {
 }
 
 // This runs many times, each with a different fault inside `simulate`, such as a crash, a power
-// loss, a full disk or a failed sync.
+// loss, a full disk or a failed sync. A datagram that's duplicated gets two replies, so that one
+// has its own socket, or the second would be read as the reply to the next report.
 test "whatever fails, an acknowledged report is kept, and one that's sent again counts once" {
   with_server(() => {
     t = now()
     datagram = signed("shop web {t - 5} {t} 100 1")
-    reply = simulate(() => send_datagram(datagram))
+    reply = simulate(() => send_datagram(datagram, sender: "unlucky"))
     if reply.starts_with("OK") { expect check("requests") == "requests good=100 bad=1" }
 
     expect send_datagram(datagram) == "OK shop web {t - 5}"
@@ -626,7 +627,7 @@ test "when two processes with one name report at once, one is counted and the ot
 test "whatever fails, a loss is kept once its refusal has been sent" {
   with_objective("99.9 0", t => {
     expect report(t - 5, t, 50_000, 0) == "OK shop web {t - 5}" and verdict() == "ALLOW"
-    reply = simulate(() => report(t - 5, t, 0, 9_000))
+    reply = simulate(() => report(t - 5, t, 0, 9_000, sender: "unlucky"))
     expect not reply.starts_with("OK")
 
     crash()
