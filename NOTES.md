@@ -1,7 +1,8 @@
 # Notes
 
 ## Open questions
-- **Should a report that's dated far ahead still be the one that repeats are compared with?** It is, since it ends last. So once a server has had a report accepted under a date a year ahead, a second process with its name causes no `conflict` for that year, though an `overlap` still shows. Giving the server a new name cures it. The alternative is to pass over a last report that's over 30 seconds ahead, as is done with a loss.
+- **Should two versions of an earlier report be a conflict if only one has `bye`?** They aren't, since only the report that ends last is compared. The first to arrive is counted, and the other is acknowledged and ignored, as when their counts differ. So rule 12 holds only if reports that share a second are exact copies. The alternative is to keep every report.
+- **Does a later RETIRE stop a refusal from winning over a sign-off?** It doesn't: "any retirement" is taken to mean one from before the refusal. Otherwise, retiring a server would let a late sign-off excuse its earlier silence.
 
 ## Rules that must always hold
 1. The remaining budget is exact. It's worked out from whole request counts, and never says that we can afford a failure that would break the promise.
@@ -10,11 +11,15 @@
 4. Nothing erases a recorded failure before its month is over, and least of all maintenance that's declared afterward.
 5. A deploy is never allowed when the budget is spent, when it's burning fast, or when too little is known to tell.
 6. A stranger can't add counts, change an objective or declare maintenance. A datagram without the right signature can't cause or lift a denial.
-7. No change alters past maintenance, or shortens a server's past time on duty, within its month.
+7. Within the month, no change alters past maintenance. Only a server's own signed sign-off shortens its past time on duty, and never at a second that's before its TO or has been reported on.
 8. An admin's order is logged, whole, before it can take effect.
 9. No deploy is allowed while `lost_reports` or `clock_behind` applies, and neither affects another service.
 10. No command clears a loss, and it survives a crash once its refusal has been sent.
 11. Sending a counted or excused report again, unchanged, is never a conflict or a loss, in any order or after a crash.
+12. Where a service has had no refusal, and no order but OBJECTIVE, the same reports and sign-offs give the same counts and coverage, however often and in whatever order they arrive, and across crashes.
+13. A sign-off acts once, when it's counted or excused. It ends its server's duty at its TO, unless there's newer word of the server, and no earlier report brings the server back.
+14. Sign-offs have no quota, and use up no retirements.
+15. SERVERS changes nothing, and agrees with CHECK.
 
 ## Other rules
 - The month is thirty days. Like each burn window, it begins on a whole minute, so it's up to 59 seconds longer.
@@ -25,11 +30,14 @@
 - A late report can add to its server's past time on duty, and any silence after it is then missing.
 - All of a report's requests are put in the minute of its last second.
 - A report's times are checked first, so a repeat can be refused as `too_long`, `future` or `too_old`.
-- A report that's refused as `future` or `too_long` makes its server expected, so that it shows as missing, unless it began before the month. If there's no room for the server, it's refused as `full` instead, which is a loss unless it's a repeat or all in maintenance.
+- A report that's refused as `future` or `too_long` makes its server expected, so that it shows as missing, unless it began before the month, or before the retirement or sign-off that ended the server's duty. If there's no room for the server, it's refused as `full` instead, which is a loss unless it's a repeat or all in maintenance.
 - A loss that's dated over 30 seconds ahead of the clock neither shows nor denies, and the next loss for its reason replaces it.
 - A late report from before a server's retirement doesn't bring it back, whether it's accepted or refused. If the server was off duty when an accepted one began, it counts as on duty from there until its next stint, or else until it was last retired.
+- A late report from after a sign-off puts its server on duty in the same way.
+- If a counted sign-off's TO is still ahead, then EXPECT, or a refusal as `future` or `too_long` of a report that begins at or after that TO, keeps the server on duty with no break.
+- A refused report that began before the month only wins over a sign-off if its server already held a place. That takes a clock that's set back.
 - If the collector's clock is set back, counts that are now in the future stay in the month and in every burn window. A refused report then makes its server expected from half a minute before the end of the latest accepted report, or from its own start if that's earlier, and not from the wrong date.
-- Data is removed, hourly, once it's 31 days older than both the clock and the latest report from any server. So a wrong date on the collector erases nothing, unless a report has ever been accepted with a date as far ahead. A report that has been removed is new if it's accepted again. Losses are only ever replaced.
+- Data is removed, hourly, once it's 31 days older than both the clock and the latest report from any server. So a wrong date on the collector erases nothing, unless a report has ever been accepted with a date as far ahead. A report that has been removed is new if it's accepted again. Losses are only ever replaced. Whether a server's last report had `bye`, and when there was last word of it, are kept for as long as its place.
 - The log has an admin's order in its plainest spelling. If it's refused, a second line says why. A stranger's orders aren't logged.
 - A service can't be removed, and a name's case matters.
 - Of two episodes with as many failures, the later is listed first.
