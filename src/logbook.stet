@@ -7,7 +7,11 @@ import ./reports { Report }
 import ./spans { Spans }
 import ./timeline { end_of_time, Second, Span }
 
-data Entry { span: Span, counts: Counts }
+data Entry { span: Span, counts: Counts, is_sign_off: Bool = false }
+
+fn entry_for(report: Report) -> Entry {
+  Entry { span: report.span, counts: report.counts, is_sign_off: report.is_sign_off }
+}
 
 pub type Logbook {
   // A row's key is a service, a server and a span's start, and its value is that span's end. Spans
@@ -59,15 +63,16 @@ pub spec fn Logbook.ends_by(self, service: Name, server: Name, end: Second) -> B
 
 // Whether this is the report that its server's repeats are compared with.
 pub spec fn Logbook.has_as_last(self, report: Report) -> Bool {
-  @last_reports.row((report.service, report.server))
-    == Entry { span: report.span, counts: report.counts }
+  @last_reports.row((report.service, report.server)) == entry_for(report)
 }
 
 pub spec fn Logbook.is_conflict(self, report: Report) -> Bool {
   @has_heard_all(report)
     and @last_reports.row((report.service, report.server)) is some(last)
     and last.span.to == report.span.to
-    and (last.span.from != report.span.from or last.counts != report.counts)
+    and (last.span.from != report.span.from
+      or last.counts != report.counts
+      or last.is_sign_off != report.is_sign_off)
 }
 
 pub spec fn Logbook.is_repeat(self, report: Report) -> Bool {
@@ -90,14 +95,14 @@ pub fn Logbook.compare(self, report: Report) -> Comparison {
   claim if @is_valid() { (result == :repeat) == @is_repeat(report) }
   claim if @is_valid() { (result == :conflict) == @is_conflict(report) }
 
-  Report { service, server, span, counts } = report
+  Report { service, server, span, .. } = report
 
   // Spans never overlap, so if any of them reaches into this one, the last does.
   earlier = @last_starting_before(service, server, span.to) else return :new
   if earlier.to <= span.from { return :new }
   if earlier.from <= span.from and span.to <= earlier.to {
     last = @last_reports.get((service, server)) else return :repeat
-    is_conflict = last.span.to == span.to and last != Entry { span, counts }
+    is_conflict = last.span.to == span.to and last != entry_for(report)
     return if is_conflict { :conflict } else { :repeat }
   }
 
@@ -130,9 +135,9 @@ pub fn Logbook.add(edit self, report: Report) {
     }
   }
 
-  Report { service, server, span, counts } = report
+  Report { service, server, span, .. } = report
   if not @has_heard_after(service, server, span.to) {
-    @last_reports.put((service, server), Entry { span, counts })
+    @last_reports.put((service, server), entry_for(report))
   }
 
   @add_span(report)

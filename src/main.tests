@@ -719,3 +719,28 @@ test "a datagram that isn't signed with the key neither causes nor lifts a denia
     expect verdict() == if_signed
   })
 }
+
+// ## Signing off
+
+// Sends a report that's written as `SERVER FROM TO GOOD BAD`, with its times in seconds after `t`.
+// Returns the reply, without the words that name the report.
+fn tell(t: Int, line: Str, sender: Str = "server") -> Text {
+  words = line.words().list()
+  [from, to] = words[1..3].map(word => t + (word.to_int() else panic("that's not a time")))[..]
+    else panic("a report has two times")
+  reply = send_datagram(signed("shop {words[0]} {from} {to} {words[3..].join(" ")}"), sender)
+  reply.trim_suffix(" shop {words[0]} {from}")
+}
+
+test "a repeat of the last report is a conflict if only one of them has `bye`" {
+  with_objective("99.9", t => {
+    (first, second) = each((" bye", ""), ("", " bye"))
+    expect tell(t, "web -200 -100 50000 0{first}") == "OK" and lost_lines() == []
+
+    crash()
+    expect tell(t, "web -200 -100 50000 0{first}") == "OK" and lost_lines() == []
+    expect tell(t, "web -200 -100 50000 0{second}") == "ERR conflict"
+    expect lost_lines() == ["lost reason=conflict server=web at={timeline.show(t - 100)}"]
+    expect check("requests") == "requests good=50000 bad=0"
+  })
+}

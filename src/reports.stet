@@ -1,4 +1,4 @@
-// What a server reports: `SERVICE SERVER FROM TO GOOD BAD`.
+// What a server reports: `SERVICE SERVER FROM TO GOOD BAD`, and then `bye` if it's signing off.
 import ./budget { Counts }
 import ./names { Name }
 import ./refusal { Refusal }
@@ -10,15 +10,29 @@ pub const max_clock_lead = 30  // How far a server's clock may be ahead of ours,
 
 // The requests that one server finished during `span`. A report names its own span, so that a
 // repeat can be recognized and a lost one leaves a gap.
-pub data Report { service: Name, server: Name, span: Span, counts: Counts }
+pub data Report {
+  service: Name,
+  server: Name,
+  span: Span,
+  counts: Counts,
+  is_sign_off: Bool = false,  // The server stopped at the end of the span.
+}
 
 pub fn parse(text: Str) -> Report? {
-  [service, server, from, to, good, bad] = text.words().list()[..] else return none
+  words = text.words().list()
+  [service, server, from, to, good, bad, ..] = words[..] else return none
+  is_sign_off = match words[6..] {
+    [] => false
+    ["bye"] => true
+    else => return none
+  }
+
   Report {
     service: try Name.of(service),
     server: try Name.of(server),
     span: try Span.between(try parse_second(from), try parse_second(to)),
     counts: Counts { good: try parse_count(good), bad: try parse_count(bad) },
+    is_sign_off,
   }
 }
 

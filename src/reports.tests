@@ -21,6 +21,13 @@ test "a report needs two names, a span that isn't empty, and two whole counts" {
   expect parse(text) is none
 }
 
+test "only `bye` may follow the counts, and it marks a sign-off" {
+  expect parse("shop web 100 105 7 1 bye")?.is_sign_off == true
+  expect parse("shop bye 100 105 7 1")?.is_sign_off == false
+  expect parse("shop web 100 105 7 {each("bye", "1 BYE", "1 byes", "1 bye bye", "1 1 bye")}")
+    is none
+}
+
 fn check_span(from: Second, to: Second, now: Second) {
   Report { service: "shop", server: "web", span: Span { from, to }, counts: Counts {} }.check_time(
     now
