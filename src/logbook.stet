@@ -4,6 +4,7 @@ import server/store
 import ./budget { Counts }
 import ./names { Name }
 import ./reports { Report }
+import ./span_rows
 import ./spans { Spans }
 import ./timeline { end_of_time, Second, Span }
 
@@ -14,9 +15,8 @@ fn entry_for(report: Report) -> Entry {
 }
 
 pub type Logbook {
-  // A row's key is a service, a server and a span's start, and its value is that span's end. Spans
-  // that touch are joined, so a server whose reports all arrive takes one row.
-  ends: store.Table<(Name, Name, Second), Second> = store.Table(),
+  // Spans that touch are joined, so a server whose reports all arrive takes one row.
+  ends: span_rows.Rows = store.Table(),
 
   // A server has no row here if its last report was saved by a version without this table.
   last_reports: store.Table<(Name, Name), Entry> = store.Table(),
@@ -28,23 +28,12 @@ pub fn Logbook.new() -> Logbook { Logbook {} }
 
 // Whether a server has reported on a second.
 pub spec fn Logbook.has_heard(self, service: Name, server: Name, at: Int) -> Bool {
-  any from: Second {
-    @ends.row((service, server, from)) is some(to) and from <= at < to
-  }
+  span_rows.has(@ends, service, server, at)
 }
 
 pub spec fn Logbook.is_valid(self) -> Bool { @are_spans_apart() and @do_last_reports_end_last() }
 
-// No span is empty, and a server's spans neither overlap nor touch.
-spec fn Logbook.are_spans_apart(self) -> Bool {
-  every service: Name, server: Name, from: Second {
-    if @ends.row((service, server, from)) is some(to) {
-      from < to and every later: Second {
-        if from < later <= to { @ends.row((service, server, later)) is none }
-      }
-    }
-  }
-}
+spec fn Logbook.are_spans_apart(self) -> Bool { span_rows.are_apart(@ends) }
 
 spec fn Logbook.do_last_reports_end_last(self) -> Bool {
   every service: Name, server: Name {
@@ -98,7 +87,7 @@ pub fn Logbook.compare(self, report: Report) -> Comparison {
   Report { service, server, span, .. } = report
 
   // Spans never overlap, so if any of them reaches into this one, the last does.
-  earlier = @last_starting_before(service, server, span.to) else return :new
+  earlier = span_rows.last_starting_before(@ends, service, server, span.to) else return :new
   if earlier.to <= span.from { return :new }
   if earlier.from <= span.from and span.to <= earlier.to {
     last = @last_reports.get((service, server)) else return :repeat
@@ -155,7 +144,7 @@ spec fn Logbook.has_added(self, was: Logbook, report: Report) -> Bool {
 fn Logbook.has_heard_after(self, service: Name, server: Name, end: Second) -> Bool {
   claim if @are_spans_apart() { result != @ends_by(service, server, end) }
 
-  last = @last_starting_before(service, server, end_of_time) else return false
+  last = span_rows.last_starting_before(@ends, service, server, end_of_time) else return false
   prove @has_heard(service, server, last.to - 1)
   last.to > end
 }
@@ -168,7 +157,7 @@ fn Logbook.add_span(edit self, report: Report) {
 
   Report { service, server, span, .. } = report
   var from = span.from, to = span.to
-  if @last_starting_before(service, server, span.to) is some(earlier) {
+  if span_rows.last_starting_before(@ends, service, server, span.to) is some(earlier) {
     // If it reached into the new span, this second would be in both.
     prove if earlier.to > span.from { @has_heard(service, server, max(earlier.from, span.from)) }
     prove if was.is_new(report) { earlier.to <= span.from }
@@ -183,56 +172,10 @@ fn Logbook.add_span(edit self, report: Report) {
   @ends.put((service, server, from), to)
 }
 
-fn Logbook.last_starting_before(self, service: Name, server: Name, at: Second) -> Span? {
-  claim if result is some(last) {
-    last.from < at and @ends.row((service, server, last.from)) == last.to
-  }
-
-  claim every from: Second {
-    if from < at and @ends.row((service, server, from)) is not none {
-      result is some(last) and from <= last.from
-    }
-  }
-
-  prove every from: Second {
-    bound(service, server, at).follows((service, server, from)) == (from < at)
-  } by {
-    keys_go_by_time(service, server, from, at)
-  }
-
-  rows = @ends.all().under((service, server)).before(bound(service, server, at)).reversed().limit(1)
-  ((_, _, from), to) = try rows.to_list().first()
-  Span { from, to }
-}
-
-// The prover only sees how a key of three parts is ordered if a lemma tells it, and the lemma needs
-// this to name the same bound as the code.
-fn bound(service: Name, server: Name, at: Second) -> store.Prefix<(Name, Name, Second)> {
-  (service, server, at)
-}
-
-proof fn keys_go_by_time(service: Name, server: Name, from: Second, at: Second) {
-  claim bound(service, server, at).follows((service, server, from)) == (from < at)
-}
-
 pub fn Logbook.spans_of(self, service: Name, server: Name) -> Spans {
   claim every at: Int { result.has(at) == @has_heard(service, server, at) }
 
-  var spans = Spans()
-  for row in @ends.all().under((service, server)) {
-    invariant every at: Int {
-      spans.has(at) == any from: Second {
-        _rest.rows_left().get((service, server, from)) is none
-          and @ends.row((service, server, from)) is some(to)
-          and from <= at < to
-      }
-    }
-
-    (_, _, from) = row.key()
-    spans.push(Span { from, to: row.value() })
-  }
-
-  spans
+  span_rows.spans_of(@ends, service, server)
 }
 
 // Removes up to `limit` of the spans that had ended by `cutoff`, and returns how many.

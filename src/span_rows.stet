@@ -1,0 +1,78 @@
+// A set of seconds for each server, with a row for each span. Unlike a stored `Spans`, it needs no
+// quota, since a change only touches a few rows.
+import server/store
+import ./names { Name }
+import ./spans { Spans }
+import ./timeline { Second, Span }
+
+// A row's key is a service, a server and a span's start, and its value is that span's end.
+pub type Rows = store.Table<(Name, Name, Second), Second>
+
+pub spec fn has(rows: Rows, service: Name, server: Name, at: Int) -> Bool {
+  any from: Second {
+    rows.row((service, server, from)) is some(to) and from <= at < to
+  }
+}
+
+// No span is empty, and a server's spans neither overlap nor touch.
+pub spec fn are_apart(rows: Rows) -> Bool {
+  every service: Name, server: Name, from: Second {
+    if rows.row((service, server, from)) is some(to) {
+      from < to and every later: Second {
+        if from < later <= to { rows.row((service, server, later)) is none }
+      }
+    }
+  }
+}
+
+pub fn last_starting_before(rows: Rows, service: Name, server: Name, at: Second) -> Span? {
+  claim if result is some(last) {
+    last.from < at and rows.row((service, server, last.from)) == last.to
+  }
+
+  claim every from: Second {
+    if from < at and rows.row((service, server, from)) is not none {
+      result is some(last) and from <= last.from
+    }
+  }
+
+  prove every from: Second {
+    bound(service, server, at).follows((service, server, from)) == (from < at)
+  } by {
+    keys_go_by_time(service, server, from, at)
+  }
+
+  found = rows.all().under((service, server)).before(bound(service, server, at)).reversed().limit(1)
+  ((_, _, from), to) = try found.to_list().first()
+  Span { from, to }
+}
+
+// The prover only sees how a key of three parts is ordered if a lemma tells it, and the lemma needs
+// this to name the same bound as the code.
+fn bound(service: Name, server: Name, at: Second) -> store.Prefix<(Name, Name, Second)> {
+  (service, server, at)
+}
+
+proof fn keys_go_by_time(service: Name, server: Name, from: Second, at: Second) {
+  claim bound(service, server, at).follows((service, server, from)) == (from < at)
+}
+
+pub fn spans_of(rows: Rows, service: Name, server: Name) -> Spans {
+  claim every at: Int { result.has(at) == has(rows, service, server, at) }
+
+  var spans = Spans()
+  for row in rows.all().under((service, server)) {
+    invariant every at: Int {
+      spans.has(at) == any from: Second {
+        _rest.rows_left().get((service, server, from)) is none
+          and rows.row((service, server, from)) is some(to)
+          and from <= at < to
+      }
+    }
+
+    (_, _, from) = row.key()
+    spans.push(Span { from, to: row.value() })
+  }
+
+  spans
+}
