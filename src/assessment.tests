@@ -177,3 +177,21 @@ test "however far the clock is set back, an outage that's reported next stops de
   _ = state.send("web", 0, 5, outage, now)
   expect state.verdict_at(now).starts_with("DENY")
 }
+
+// ## Signing off
+
+fn State.sign_off(edit self, server: Name, from: Int, to: Int) {
+  span = Span { from: noon + from, to: noon + to }
+  counts = Counts { good: 100 }
+  @record(Report { service: "shop", server, span, counts, is_sign_off: true }, noon)
+}
+
+test "a job may sign off thousands of times, and still be retired" {
+  var state = shop()
+  for run in 1..=2_000 { state.sign_off("job", -300 * run, -300 * run + 10) }
+
+  expect state.lines("requests", noon) == ["requests good=200000 bad=0"]
+  expect state.lines("coverage", noon)[0] == "coverage window=30d expected=20000 missing=0"
+  state.expect_server("shop", "job", noon)
+  state.retire_server("shop", "job", noon)
+}

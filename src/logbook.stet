@@ -149,6 +149,12 @@ fn Logbook.has_heard_after(self, service: Name, server: Name, end: Second) -> Bo
   last.to > end
 }
 
+// Returns the first second from `start` on that a server has reported on.
+pub fn Logbook.next_heard(self, service: Name, server: Name, start: Second) -> Second? {
+  if span_rows.span_at(@ends, service, server, start) is not none { return start }
+  span_rows.first_start_from(@ends, service, server, start)
+}
+
 fn Logbook.add_span(edit self, report: Report) {
   spec was = old self
   claim identical(@last_reports, was.last_reports)

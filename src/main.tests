@@ -744,3 +744,60 @@ test "a repeat of the last report is a conflict if only one of them has `bye`" {
     expect check("requests") == "requests good=50000 bad=0"
   })
 }
+
+fn monthly_coverage() -> Text {
+  check("coverage window=30d").trim_prefix("coverage window=30d ")
+}
+
+test "a server that signs off and is replaced leaves nothing missing, even after a crash" {
+  with_objective("99.9", t => {
+    for line in ["old -600 -300 50000 0 bye", "new -300 0 50000 0"] { expect tell(t, line) == "OK" }
+
+    expect verdict() == "ALLOW" and check("requests") == "requests good=100000 bad=0"
+    expect monthly_coverage() == "expected=540 missing=0"
+    expect check("coverage window=5m") == "coverage window=5m expected=300 missing=0"
+
+    answer = send("release", "CHECK shop")
+    crash()
+    set_clock(t)
+    expect send("release", "CHECK shop") == answer
+  })
+}
+
+test "a late sign-off clears the silence after it, but not a gap before it" {
+  with_objective("99.9", t => {
+    expect tell(t, "web -900 -800 50000 0") == "OK"
+    expect check("missing") == "missing server=web seconds=740 recent=300"
+
+    expect tell(t, "web -700 -600 50000 0 bye") == "OK"
+    expect verdict() == "DENY no_servers low_coverage"
+    expect monthly_coverage() == "expected=300 missing=100"
+    expect check("missing") == "missing server=web seconds=100 recent=0"
+
+    expect tell(t, "web -800 -700 50000 0") == "OK"
+    expect verdict() == "DENY no_servers" and monthly_coverage() == "expected=300 missing=0"
+  })
+}
+
+test "a name comes back after each sign-off, in whatever order and however often they arrive" {
+  with_objective("99.9", t => {
+    lines = ["web -900 -800 50000 0 bye", "web -600 -500 50000 0 bye", "web -300 -200 50000 0"]
+    order = each([0, 1, 2], [0, 2, 1], [1, 0, 2], [1, 2, 0], [2, 0, 1], [2, 1, 0])
+    for i in 0..6 { expect tell(t, lines[order[i % 3]]) == "OK" }
+
+    expect check("requests") == "requests good=150000 bad=0"
+    expect monthly_coverage() == "expected=440 missing=140"
+  })
+}
+
+test "a refused report only brings a server back if it begins at or after the sign-off's end" {
+  with_objective("99.9", t => {
+    end = each(-100, 0, 20)  // The server's clock may be ahead.
+    expect tell(t, "web {end - 10} {end} 50000 0 bye") == "OK"
+
+    from = end + each(-1, 0, 600)
+    expect tell(t, "web {from} {from + 301} 1 0") == "ERR too_long"
+    set_clock(t + 20)
+    expect has_servers() == (from >= end)
+  })
+}

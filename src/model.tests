@@ -17,12 +17,15 @@ const for_good = 253_402_300_800
 type Host = api | web
 
 data Goal { target: Int, min_coverage: Int }  // Both are whole percentages.
-data Entry { host: Host, from: Int, to: Int, good: Int, bad: Int, is_excused: Bool }
+data Entry { host: Host, from: Int, to: Int, good: Int, bad: Int, has_bye: Bool, is_excused: Bool }
 data Tally { good: Int, bad: Int }
 data Lost { host: Host, at: Int }
 
 // Turns maintenance or duty on or off for some time. A later one overrides an earlier one.
 data Switch { from: Int, to: Int, is_on: Bool }
+
+// A sign-off that ended a duty. `back_at` is when an EXPECT or a refusal brought the server back.
+data SignOff { host: Host, at: Int, back_at: Int = for_good }
 
 type Model {
   now: Int = noon,
@@ -31,6 +34,7 @@ type Model {
   maintenance: List<Switch> = [],
   duty: Map<Host, List<Switch>> = Map(),
   retired_at: Map<Host, Int> = Map(),
+  sign_offs: List<SignOff> = [],
   lost: Map<Text, Lost> = Map(),  // By reason.
 }
 
@@ -69,12 +73,26 @@ fn Entry.minute(self) -> Int { whole_minute(@to - 1) }
 
 fn Model.month_start(self) -> Int { whole_minute(@now - 30 * one_day) }
 
-fn Model.duty_of(self, host: Host) -> List<Switch> { @duty.get(host) else [] }
+fn Model.duty_of(self, host: Host) -> List<Switch> {
+  (@duty.get(host) else []) + @sign_offs.filter(it => it.host == host).map(sign_off => {
+    later = @entries.filter(it => it.host == host and it.from >= sign_off.at)
+    to = min(later.map(it => it.from).min() else for_good, sign_off.back_at)
+    Switch { from: sign_off.at, to, is_on: false }
+  })
+}
 
-fn Model.report(edit self, host: Host, from: Int, to: Int, good: Int, bad: Int) -> Text {
+fn Model.report(
+  edit self,
+  host: Host,
+  from: Int,
+  to: Int,
+  good: Int,
+  bad: Int,
+  has_bye: Bool,
+) -> Text {
   if to - from > 300 or to > @now + 30 {
     if from >= max(@month_start(), @retired_at.get(host) else 0) {
-      @enlist(host, max(@now, min(from, (@latest_report() else 0) - 30)))
+      @notice(host, from, max(@now, min(from, (@latest_report() else 0) - 30)))
     }
 
     return if to - from > 300 { "ERR too_long" } else { "ERR future" }
@@ -90,7 +108,8 @@ fn Model.report(edit self, host: Host, from: Int, to: Int, good: Int, bad: Int) 
   is_excused = List.filled_by(to - from, i => from + i).all(at => is_on(@maintenance, at))
   if repeated > 0 {
     last = @entries.filter(it => it.host == host).max_by(it => it.to) else panic("no report")
-    is_conflict = last.to == to and (last.from, last.good, last.bad) != (from, good, bad)
+    is_conflict =
+      last.to == to and (last.from, last.good, last.bad, last.has_bye) != (from, good, bad, has_bye)
     if repeated == to - from and not is_conflict { return "OK" }
 
     reason = if repeated == to - from { "conflict" } else { "overlap" }
@@ -98,8 +117,9 @@ fn Model.report(edit self, host: Host, from: Int, to: Int, good: Int, bad: Int) 
     return "ERR {reason}"
   }
 
-  @entries.push(Entry { host, from, to, good, bad, is_excused })
   @enlist(host, from)
+  @entries.push(Entry { host, from, to, good, bad, has_bye, is_excused })
+  if has_bye { @sign_offs.push(SignOff { host, at: to }) }
   "OK"
 }
 
@@ -116,6 +136,31 @@ fn Model.enlist(edit self, host: Host, from: Int) {
   until = stretches(@duty_of(host), from).first()?.0
     else if retired_at > from { retired_at } else { for_good }
   @switch_duty(host, Switch { from, to: until, is_on: true })
+}
+
+fn Model.notice(edit self, host: Host, from: Int, since: Int) {
+  is_still_away = @sign_offs.any(it => {
+    it.host == host
+      and from < it.at <= since < it.back_at
+      and not @entries.any(entry => entry.host == host and it.at <= entry.from <= since)
+  })
+
+  if is_still_away { return }
+  @enlist(host, since)
+  @bring_back(host, since, signed_off_by: from)
+}
+
+fn Model.bring_back(edit self, host: Host, at: Int, signed_off_by: Int) {
+  for edit sign_off in @sign_offs {
+    if sign_off.host == host and sign_off.at <= signed_off_by {
+      sign_off.back_at = min(sign_off.back_at, at)
+    }
+  }
+}
+
+fn Model.expect_server(edit self, host: Host) {
+  @switch_duty(host, Switch { from: @now, to: for_good, is_on: true })
+  @bring_back(host, @now, signed_off_by: for_good)
 }
 
 fn Model.switch_duty(edit self, host: Host, switch: Switch) {
@@ -304,6 +349,8 @@ type Step =
   | wait_a_second
   | set_clock_back(Gap)
   | report(Host, Gap, Offset, Length, good: Requests, bad: Requests)
+  | sign_off(Host, Gap, Offset, Length)
+  | resend_with_other_mark(Requests)
   | resend(Requests, good: Requests, bad: Requests)
   | resend_unchanged(Requests)
   | share_a_name(Host, Length, good: Requests, bad: Requests)  // It ends when the last one did.
@@ -339,12 +386,20 @@ fn Trial.command(edit self, line: Str) -> Text {
   @change((edit state) => commands.apply(edit state, change, now))
 }
 
-fn Trial.report(edit self, host: Host, from: Int, to: Int, good: Int, bad: Int) {
+fn Trial.report(
+  edit self,
+  host: Host,
+  from: Int,
+  to: Int,
+  good: Int,
+  bad: Int,
+  has_bye: Bool = false,
+) {
   now = @model.now
-  report =
-    reports.parse("shop {host.name} {from} {to} {good} {bad}") else panic("that's not a report")
+  text = "shop {host.name} {from} {to} {good} {bad}{if has_bye { " bye" } else { "" }}"
+  report = reports.parse(text) else panic("that's not a report")
   reply = @state.receive(report, now).map(refusal => "ERR {refusal.name}") else "OK"
-  expect reply == @model.report(host, from, to, good, bad)
+  expect reply == @model.report(host, from, to, good, bad, has_bye)
 }
 
 fn Trial.switch_maintenance(edit self, word: Str, offset: Offset, length: Int) {
@@ -370,14 +425,23 @@ fn Trial.take_step(edit self, step: Step) -> List<Text> {
       from = now - ago.seconds + offset * tick
       @report(host, from, from + ticks * tick, good, bad)
     }
+    :sign_off(host, ago, offset, ticks) => {
+      to = now - ago.seconds + offset * tick
+      @report(host, to - ticks * tick, to, 500, 0, has_bye: true)
+    }
+    :resend_with_other_mark(index) => if not @model.entries.is_empty() {
+      Entry { host, from, to, good, bad, has_bye, .. } =
+        @model.entries.reversed()[index % @model.entries.size]
+      @report(host, from, to, good, bad, not has_bye)
+    }
     :resend(index, good, bad) => if not @model.entries.is_empty() {
       Entry { host, from, to, .. } = @model.entries[index % @model.entries.size]
       @report(host, from, to, good, bad)
     }
     :resend_unchanged(index) => if not @model.entries.is_empty() {
-      Entry { host, from, to, good, bad, .. } = @model.entries[index % @model.entries.size]
+      Entry { host, from, to, good, bad, has_bye, .. } = @model.entries[index % @model.entries.size]
       lost = copy @model.lost
-      @report(host, from, to, good, bad)
+      @report(host, from, to, good, bad, has_bye)
       expect @model.lost == lost
     }
     :share_a_name(host, ticks, good, bad) => {
@@ -393,7 +457,7 @@ fn Trial.take_step(edit self, step: Step) -> List<Text> {
     :cancel(offset, ticks) => @switch_maintenance("CANCEL", offset, ticks * tick)
     :expect_server(host) => {
       expect @command("EXPECT shop {host.name}") == "OK"
-      @model.switch_duty(host, Switch { from: now, to: for_good, is_on: true })
+      @model.expect_server(host)
     }
     :retire(host) => {
       reply = @command("RETIRE shop {host.name}")
@@ -463,4 +527,30 @@ test "they agree over several months, in which every kind of answer comes up" {
     + " missing reason=conflict reason=overlap maintenance"
   for word in wanted.words() { expect words.has(word) }
   expect most_episodes == 5 and longest_life > 90 * one_day
+}
+
+// One server comes and goes. Its reports are short, so that most of them are counted.
+fn restless_step(edit rng: random.Rng) -> Step {
+  gap: Gap = if rng.below(5) == 0 { Gap.all[rng.below(Gap.all.size)] } else { :no_time }
+  offset = rng.below(9) - 6
+  match rng.below(22) {
+    0..=4 => :wait(gap, offset)
+    5 => :wait_a_second
+    6 => :set_clock_back(gap)
+    7..=9 => :report(:web, gap, offset, 1, 500, 0)
+    10 => :report(:web, gap, offset, 16, 500, 0)
+    11..=15 => :sign_off(:web, gap, offset, 1)
+    16 => :resend_unchanged(rng.below(500))
+    17 => :resend_with_other_mark(rng.below(3))
+    18 => :expect_server(:web)
+    else => :retire(:web)
+  }
+}
+
+test "they agree about a server that keeps signing off" {
+  set_time_limit(120s)
+  for seed in 0..200 {
+    var trial = Trial(), rng = random.new(seed)
+    for _ in 0..50 { _ = trial.take_step(restless_step(edit rng)) }
+  }
 }

@@ -2,17 +2,23 @@
 import server/store
 import ./names { Name }
 import ./refusal { Refusal }
+import ./span_rows
 import ./spans { Spans }
-import ./timeline { end_of_time, Second }
+import ./timeline { end_of_time, Second, Span }
 
-const max_servers = 10_000  // For each service, counting retired ones.
-const max_stints = 1_000    // For each server.
+const max_servers = 10_000  // For each service, counting those that are off duty.
+const max_stints = 1_000    // For each server. Only a retirement ends one.
 
 pub type Roster {
+  // A server is on duty for these stints, except during its absences.
   duties: store.Table<(Name, Name), Spans> = store.Table(),
 
   // When each server was last retired. Its duty doesn't show that if it was off duty at the time.
   retirements: store.Table<(Name, Name), Second> = store.Table(),
+
+  // Each runs from a sign-off's end until its server came back. They're apart from the stints
+  // because they have no quota.
+  absences: span_rows.Rows = store.Table(),
 }
 
 pub Roster is store.Tables
@@ -20,7 +26,13 @@ pub Roster is store.Tables
 pub fn Roster.new() -> Roster { Roster {} }
 
 pub spec fn Roster.is_on_duty(self, service: Name, server: Name, at: Int) -> Bool {
-  @duties.row((service, server)) is some(duty) and duty.has(at)
+  @duties.row((service, server)) is some(duty)
+    and duty.has(at)
+    and not @is_absent(service, server, at)
+}
+
+pub spec fn Roster.is_absent(self, service: Name, server: Name, at: Int) -> Bool {
+  span_rows.has(@absences, service, server, at)
 }
 
 spec fn Roster.is_gone_from(self, service: Name, server: Name, start: Second) -> Bool {
@@ -48,7 +60,7 @@ pub spec fn Roster.has_room_for(self, service: Name, server: Name) -> Bool {
   @duties.row((service, server)) is not none or @duties.count_in(:under(service)) < 10_000
 }
 
-// Puts a server on duty from now until it's retired.
+// Puts a server on duty from now until it's retired or signs off.
 pub fn Roster.add(edit self, service: Name, server: Name, now: Second) {
   claim succeeds == (old self).has_room_for(service, server)
   claim if succeeds {
@@ -60,10 +72,12 @@ pub fn Roster.add(edit self, service: Name, server: Name, now: Second) {
 
   duty = @duty_or_room(service, server)
   @duties.put((service, server), duty.plus(Spans.between(now, end_of_time)))
+  span_rows.cut_short(edit @absences, service, server, now, latest_start: end_of_time)
 }
 
 // Puts a server on duty from `since`, when one of its reports shows that it was running. If the
 // report is late, that only lasts until the server's next stint, or else until it was retired.
+// A sign-off that ends after `since` still holds.
 pub fn Roster.enlist(edit self, service: Name, server: Name, since: Second) {
   claim succeeds == (old self).has_room_for(service, server)
   claim if succeeds and since < end_of_time { @is_on_duty(service, server, since) }
@@ -78,7 +92,13 @@ pub fn Roster.enlist(edit self, service: Name, server: Name, since: Second) {
   // A report from before a server's retirement doesn't bring it back.
   claim @keeps_retired(old self, service, server, since)
 
-  duty = @duty_or_room(service, server)
+  var duty = @duty_or_room(service, server)
+  if span_rows.span_at(@absences, service, server, since) is some(absence) {
+    // It comes back just as it would from a retirement.
+    duty = duty.minus(Spans.between(since, absence.to))
+    span_rows.cut_short(edit @absences, service, server, since, latest_start: since)
+  }
+
   if duty.has(since) { return }
   until = duty.list.first_where(stint => stint.from > since)?.from
     else @retired_after(service, server, since)
@@ -86,7 +106,26 @@ pub fn Roster.enlist(edit self, service: Name, server: Name, since: Second) {
   @duties.put((service, server), duty.plus(Spans.between(since, until)))
 }
 
-// Returns a server's time on duty, which is empty for a new one, unless there's no room for that.
+// Puts a server on duty from `since`, for a refused report that begins at `from`. That only brings
+// it back from the sign-offs that had ended by then.
+pub fn Roster.notice(edit self, service: Name, server: Name, since: Second, from: Second) {
+  if span_rows.span_at(@absences, service, server, since) is some(absence) and from < absence.from {
+    return
+  }
+
+  @enlist(service, server, since)
+
+  // If its clock is ahead, it may have signed off at a time that hasn't come yet.
+  span_rows.cut_short(edit @absences, service, server, since, latest_start: from)
+}
+
+// Takes a server off duty from `at` until the next second that it has reported on, if there is one.
+pub fn Roster.sign_off(edit self, service: Name, server: Name, at: Second, next_heard: Second?) {
+  absence = Span.between(at, next_heard else end_of_time) else return
+  span_rows.add(edit @absences, service, server, absence)
+}
+
+// Returns a server's stints. A new server has none, and is refused if there's no room for it.
 fn Roster.duty_or_room(self, service: Name, server: Name) -> Spans {
   if @duties.get((service, server)) is some(duty) { return duty }
   if @duties.count_under(service) >= max_servers { fail Refusal.full }
@@ -131,17 +170,22 @@ pub spec fn Roster.is_listed_by(self, servers: [Name], service: Name) -> Bool {
 
 // Returns each of a service's servers with its time on duty, in the order of their names.
 pub fn Roster.servers_of(self, service: Name) -> List<(Name, Spans)> {
-  claim every (server, duty) in result { @duties.row((service, server)) == duty }
+  claim every (server, duty) in result {
+    every at: Int { duty.has(at) == @is_on_duty(service, server, at) }
+  }
+
   claim @is_listed_by(result.map(it => it.0), service)
 
-  @duties.all().under(service).to_list().map((((_, server), duty)) => (server, duty))
+  @duties.all().under(service).to_list().map((((_, server), duty)) => {
+    (server, duty.minus(span_rows.spans_of(@absences, service, server)))
+  })
 }
 
 // Removes the stints that had ended by `cutoff`, and any server that was retired for good by then.
 pub fn Roster.forget_before(edit self, service: Name, cutoff: Second) {
   claim @lacks_only_duty_before(old self, cutoff)
 
-  for (server, duty) in @servers_of(service) {
+  for ((_, server), duty) in @duties.all().under(service).to_list() {
     kept = duty.without_ended(cutoff)
     if kept.is_empty() and @retired_after(service, server, cutoff) is none {
       @duties.remove((service, server))

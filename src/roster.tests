@@ -76,3 +76,16 @@ test "a server is forgotten once its last retirement has expired" {
   roster.forget_before("shop", 400)
   expect roster.duties.size() == 0 and roster.retirements.size() == 0
 }
+
+test "a server that signs off between its retirements still has all 999 of them" {
+  var roster = Roster()
+  for i in 1..=999 {
+    roster.enlist("shop", "web", 10 * i)
+    roster.sign_off("shop", "web", 10 * i + 1, none)
+    roster.enlist("shop", "web", 10 * i + 2)
+    roster.retire("shop", "web", 10 * i + 5)
+  }
+
+  roster.enlist("shop", "web", 10_000)
+  expect roster.retire("shop", "web", 10_005) fails :full
+}

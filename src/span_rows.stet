@@ -3,7 +3,7 @@
 import server/store
 import ./names { Name }
 import ./spans { Spans }
-import ./timeline { Second, Span }
+import ./timeline { end_of_time, Second, Span }
 
 // A row's key is a service, a server and a span's start, and its value is that span's end.
 pub type Rows = store.Table<(Name, Name, Second), Second>
@@ -47,6 +47,12 @@ pub fn last_starting_before(rows: Rows, service: Name, server: Name, at: Second)
   Span { from, to }
 }
 
+pub fn first_start_from(rows: Rows, service: Name, server: Name, at: Second) -> Second? {
+  found = rows.all().under((service, server)).from(bound(service, server, at)).limit(1)
+  ((_, _, from), _) = try found.to_list().first()
+  from
+}
+
 // The prover only sees how a key of three parts is ordered if a lemma tells it, and the lemma needs
 // this to name the same bound as the code.
 fn bound(service: Name, server: Name, at: Second) -> store.Prefix<(Name, Name, Second)> {
@@ -55,6 +61,16 @@ fn bound(service: Name, server: Name, at: Second) -> store.Prefix<(Name, Name, S
 
 proof fn keys_go_by_time(service: Name, server: Name, from: Second, at: Second) {
   claim bound(service, server, at).follows((service, server, from)) == (from < at)
+}
+
+pub fn last_starting_by(rows: Rows, service: Name, server: Name, at: Second) -> Span? {
+  // No span starts at the end of time.
+  last_starting_before(rows, service, server, min(at + 1, end_of_time))
+}
+
+pub fn span_at(rows: Rows, service: Name, server: Name, at: Second) -> Span? {
+  span = try last_starting_by(rows, service, server, at)
+  if at < span.to { span } else { none }
 }
 
 pub fn spans_of(rows: Rows, service: Name, server: Name) -> Spans {
@@ -75,4 +91,27 @@ pub fn spans_of(rows: Rows, service: Name, server: Name) -> Spans {
   }
 
   spans
+}
+
+// Adds a span, and joins it with any that it overlaps or touches.
+pub fn add(edit rows: Rows, service: Name, server: Name, span: Span) {
+  var joined = span
+  while last_starting_by(rows, service, server, joined.to) is some(other)
+      and other.to >= joined.from {
+    rows.remove((service, server, other.from))
+    joined = Span { from: min(joined.from, other.from), to: max(joined.to, other.to) }
+  }
+
+  rows.put((service, server, joined.from), joined.to)
+}
+
+// Removes the seconds from `end` on, from those of a server's spans that start by `latest_start`.
+pub fn cut_short(edit rows: Rows, service: Name, server: Name, end: Second, latest_start: Second) {
+  while last_starting_by(rows, service, server, latest_start) is some(span) and span.to > end {
+    if span.from < end {
+      rows.put((service, server, span.from), end)
+    } else {
+      rows.remove((service, server, span.from))
+    }
+  }
 }

@@ -242,6 +242,11 @@ pub fn State.record(edit self, report: Report, now: Second) {
   // This can refuse the report, so it comes before any other edit.
   @roster.enlist(report.service, report.server, report.span.from)
   @logbook.add(report)
+  if report.is_sign_off {
+    next_heard = @logbook.next_heard(report.service, report.server, report.span.to)
+    @roster.sign_off(report.service, report.server, report.span.to, next_heard)
+  }
+
   edit destination = if @schedule(report.service).excuses(report.span) {
     @excused
   } else {
@@ -273,7 +278,7 @@ fn State.notice(edit self, report: Report, now: Second) {
   // It may be our clock that's wrong. If this report and an accepted one both show that it's later
   // than `now`, starting from `now` would leave silence from before the server was running.
   shown_time = min(report.span.from, @latest_report - reports.max_clock_lead)
-  @roster.enlist(report.service, report.server, max(now, shown_time))
+  @roster.notice(report.service, report.server, max(now, shown_time), report.span.from)
 }
 
 // Removes what a service has from before the rolling month. Returns false if it stopped after
