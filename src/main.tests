@@ -527,7 +527,8 @@ fn with_objective(objective: Str, scenario: fn(Int)) {
   })
 }
 
-fn set_clock(at: Int) { move_clock(Moment.from_seconds(at) - Clock.now()) }
+// The clock moves by whole milliseconds, so it takes one more to be sure of reaching that second.
+fn set_clock(at: Int) { move_clock(Moment.from_seconds(at) - Clock.now() + 1ms) }
 
 fn report(from: Int, to: Int, good: Int, bad: Int, sender: Str = "server") -> Text {
   send_datagram(signed("shop web {from} {to} {good} {bad}"), sender)
@@ -799,5 +800,55 @@ test "a refused report only brings a server back if it begins at or after the si
     expect tell(t, "web {from} {from + 301} 1 0") == "ERR too_long"
     set_clock(t + 20)
     expect has_servers() == (from >= end)
+  })
+}
+
+test "an EXPECT at a sign-off's end wins over it, even after a crash" {
+  with_objective("99.9", t => {
+    expect send("admin", "EXPECT shop web") == "OK" and has_servers()
+    crash()
+    set_clock(t + 120)
+    expect tell(t, "web -10 0 50000 0 bye") == "OK"
+    expect monthly_coverage() == "expected=70 missing=60"
+  })
+}
+
+test "a sign-off wins over an earlier EXPECT, but its repeat signs nobody off" {
+  with_objective("99.9", t => {
+    expect send("admin", "EXPECT shop web") == "OK"
+    set_clock(t + 120)
+    expect tell(t, "web -10 1 50000 0 bye") == "OK"
+    expect monthly_coverage() == "expected=11 missing=0"
+
+    expect send("admin", "EXPECT shop web") == "OK"
+    expect tell(t, "web -10 1 50000 0 bye") == "OK"
+    set_clock(t + 240)
+    expect monthly_coverage() == "expected=71 missing=60"
+  })
+}
+
+test "a refusal wins over a sign-off if it both came and began at or after that one's end" {
+  with_objective("99.9", t => {
+    from = each(-1, 0, 600)
+    expect tell(t, "web {from} {from + 301} 1 0") == "ERR too_long"
+
+    end = each(-1, 0, 1)
+    set_clock(t + 20)
+    expect tell(t, "web -10 {end} 50000 0 bye") == "OK"
+    expect has_servers() == (end <= 0 and end <= from)
+  })
+}
+
+test "a refusal doesn't win if its report began before a retirement that had already happened" {
+  with_objective("99.9", t => {
+    expect tell(t, "web -900 -800 50000 0") == "OK"
+    is_retired_first = each(true, false)
+    if is_retired_first { expect send("admin", "RETIRE shop web") == "OK" }
+    expect tell(t, "web -600 -200 1 0") == "ERR too_long"
+    expect send("admin", "RETIRE shop web") == "OK"
+
+    expect tell(t, "web -800 -700 50000 0 bye") == "OK"
+    expect monthly_coverage()
+      == if is_retired_first { "expected=200 missing=0" } else { "expected=840 missing=640" }
   })
 }

@@ -27,6 +27,9 @@ data Switch { from: Int, to: Int, is_on: Bool }
 // A sign-off that ended a duty. `back_at` is when an EXPECT or a refusal brought the server back.
 data SignOff { host: Host, at: Int, back_at: Int = for_good }
 
+// An EXPECT, or a refusal as `future` or `too_long` of a report that begins at `from`.
+data Word { host: Host, at: Int, from: Int = for_good }
+
 type Model {
   now: Int = noon,
   goal: Goal = Goal { target: 99, min_coverage: 95 },
@@ -35,6 +38,7 @@ type Model {
   duty: Map<Host, List<Switch>> = Map(),
   retired_at: Map<Host, Int> = Map(),
   sign_offs: List<SignOff> = [],
+  words: List<Word> = [],
   lost: Map<Text, Lost> = Map(),  // By reason.
 }
 
@@ -95,6 +99,10 @@ fn Model.report(
       @notice(host, from, max(@now, min(from, (@latest_report() else 0) - 30)))
     }
 
+    if @duty.has(host) and from >= (@retired_at.get(host) else 0) {
+      @words.push(Word { host, at: @now, from })
+    }
+
     return if to - from > 300 { "ERR too_long" } else { "ERR future" }
   }
 
@@ -119,7 +127,8 @@ fn Model.report(
 
   @enlist(host, from)
   @entries.push(Entry { host, from, to, good, bad, has_bye, is_excused })
-  if has_bye { @sign_offs.push(SignOff { host, at: to }) }
+  has_newer_word = @words.any(it => it.host == host and it.at >= to and it.from >= to)
+  if has_bye and not has_newer_word { @sign_offs.push(SignOff { host, at: to }) }
   "OK"
 }
 
@@ -161,6 +170,7 @@ fn Model.bring_back(edit self, host: Host, at: Int, signed_off_by: Int) {
 fn Model.expect_server(edit self, host: Host) {
   @switch_duty(host, Switch { from: @now, to: for_good, is_on: true })
   @bring_back(host, @now, signed_off_by: for_good)
+  @words.push(Word { host, at: @now })
 }
 
 fn Model.switch_duty(edit self, host: Host, switch: Switch) {

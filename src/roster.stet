@@ -19,6 +19,9 @@ pub type Roster {
   // Each runs from a sign-off's end until its server came back. They're apart from the stints
   // because they have no quota.
   absences: span_rows.Rows = store.Table(),
+
+  // The latest time at which an EXPECT or a refused report said that each server was running.
+  sightings: store.Table<(Name, Name), Second> = store.Table(),
 }
 
 pub Roster is store.Tables
@@ -73,6 +76,7 @@ pub fn Roster.add(edit self, service: Name, server: Name, now: Second) {
   duty = @duty_or_room(service, server)
   @duties.put((service, server), duty.plus(Spans.between(now, end_of_time)))
   span_rows.cut_short(edit @absences, service, server, now, latest_start: end_of_time)
+  @add_sighting(service, server, now)
 }
 
 // Puts a server on duty from `since`, when one of its reports shows that it was running. If the
@@ -119,8 +123,20 @@ pub fn Roster.notice(edit self, service: Name, server: Name, since: Second, from
   span_rows.cut_short(edit @absences, service, server, since, latest_start: from)
 }
 
+// Only a server with a place is remembered, so that the quota covers sightings too.
+pub fn Roster.add_sighting(edit self, service: Name, server: Name, at: Second) {
+  if @duties.has((service, server)) and not @was_seen_since(service, server, at) {
+    @sightings.put((service, server), at)
+  }
+}
+
+fn Roster.was_seen_since(self, service: Name, server: Name, at: Second) -> Bool {
+  @sightings.get((service, server)) is some(seen_at) and seen_at >= at
+}
+
 // Takes a server off duty from `at` until the next second that it has reported on, if there is one.
 pub fn Roster.sign_off(edit self, service: Name, server: Name, at: Second, next_heard: Second?) {
+  if @was_seen_since(service, server, at) { return }  // Newer word wins.
   absence = Span.between(at, next_heard else end_of_time) else return
   span_rows.add(edit @absences, service, server, absence)
 }

@@ -269,16 +269,20 @@ fn State.notice(edit self, report: Report, now: Second) {
     identical(self, old self)
   }
 
-  _ = @objective(report.service)
+  Report { service, server, span, .. } = report
+  _ = @objective(service)
+  if @roster.was_retired_after(service, server, span.from) { return }
 
   // An older report may be a replay, from a server whose retirement has been forgotten.
-  if report.span.from < window_start(now, month) { return }
-  if @roster.was_retired_after(report.service, report.server, report.span.from) { return }
+  if span.from >= window_start(now, month) {
+    // It may be our clock that's wrong. If this report and an accepted one both show that it's
+    // later than `now`, starting from `now` would leave silence from before the server was running.
+    shown_time = min(span.from, @latest_report - reports.max_clock_lead)
+    @roster.notice(service, server, max(now, shown_time), span.from)
+  }
 
-  // It may be our clock that's wrong. If this report and an accepted one both show that it's later
-  // than `now`, starting from `now` would leave silence from before the server was running.
-  shown_time = min(report.span.from, @latest_report - reports.max_clock_lead)
-  @roster.notice(report.service, report.server, max(now, shown_time), report.span.from)
+  // It's only newer than a sign-off if both clocks say so.
+  @roster.add_sighting(service, server, min(now, span.from))
 }
 
 // Removes what a service has from before the rolling month. Returns false if it stopped after
