@@ -189,22 +189,10 @@ pub fn Logbook.forget_before(edit self, service: Name, cutoff: Second, limit: Si
   claim @lacks_only_ended(old self, service, cutoff)
   claim if (old self).is_valid() { @is_valid() }
 
-  var removed = 0, next = @ends.all().under(service).limit(1).keys()
-  while next.first() is some((_, server, _)) and removed < limit {
-    invariant @lacks_only_ended(old self, service, cutoff)
+  ended = span_rows.ended_by(@ends, service, cutoff, limit)
+  for key in ended { @remove_span(key) }
 
-    begun = @ends.all().under((service, server)).before((service, server, cutoff))
-    for (key, end) in begun.limit(limit - removed).to_list() {
-      if end <= cutoff {
-        @remove_span(key)
-        removed += 1
-      }
-    }
-
-    next = @ends.all().under(service).after((service, server)).limit(1).keys()
-  }
-
-  removed
+  ended.size
 }
 
 // A server's last report goes with its last span.

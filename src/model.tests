@@ -190,13 +190,17 @@ fn Model.retire(edit self, host: Host) -> Text {
   "OK"
 }
 
-// All that anyone can notice of expiry is that a server which was retired long ago is unknown.
+// All that anyone can notice of expiry is that a server which left long ago is unknown.
 fn Model.expire(edit self) {
   latest_report = @latest_report() else return
   cutoff = whole_minute(min(@now, latest_report) - 31 * one_day)
-  for host, retired_at in @retired_at {
-    if retired_at <= cutoff and stretches(@duty_of(host), cutoff).is_empty() {
+  for host in Host.all {
+    has_signed_off_since = @sign_offs.any(it => it.host == host and cutoff < it.at < it.back_at)
+    if (@retired_at.get(host) else 0) > cutoff or has_signed_off_since { continue }
+    if stretches(@duty_of(host), cutoff).is_empty() {
       @duty.swap_remove(host)
+      @sign_offs.retain(it => it.host != host)
+      @words.retain(it => it.host != host)
     }
   }
 }
@@ -499,7 +503,7 @@ fn likely_step(edit rng: random.Rng) -> Step {
   gap = Gap.all[rng.below(Gap.all.size)]
   (offset, ticks) = (rng.below(9) - 6, rng.below(16) + 1)
   bad = [0, 0, 0, 4, 6, 40, 100, 500][rng.below(8)]
-  match rng.below(26) {
+  match rng.below(28) {
     0..=3 => :wait(gap, offset)
     4 => :wait_a_second
     5 => :set_clock_back(gap)
@@ -514,6 +518,7 @@ fn likely_step(edit rng: random.Rng) -> Step {
     20 => :set_objective([75, 95, 99][ticks % 3], [0, 50, 95, 100][ticks % 4])
     21 => :resend_unchanged(rng.below(500))
     22 => :share_a_name(host, ticks % 4 + 1, 500 - bad, bad)
+    23..=24 => :sign_off(host, if ticks > 8 { gap } else { :no_time }, offset, ticks % 3 + 1)
     else => :expire
   }
 }
@@ -543,7 +548,7 @@ test "they agree over several months, in which every kind of answer comes up" {
 fn restless_step(edit rng: random.Rng) -> Step {
   gap: Gap = if rng.below(5) == 0 { Gap.all[rng.below(Gap.all.size)] } else { :no_time }
   offset = rng.below(9) - 6
-  match rng.below(22) {
+  match rng.below(24) {
     0..=4 => :wait(gap, offset)
     5 => :wait_a_second
     6 => :set_clock_back(gap)
@@ -553,7 +558,8 @@ fn restless_step(edit rng: random.Rng) -> Step {
     16 => :resend_unchanged(rng.below(500))
     17 => :resend_with_other_mark(rng.below(3))
     18 => :expect_server(:web)
-    else => :retire(:web)
+    19..=21 => :retire(:web)
+    else => :expire
   }
 }
 

@@ -197,18 +197,46 @@ pub fn Roster.servers_of(self, service: Name) -> List<(Name, Spans)> {
   })
 }
 
-// Removes the stints that had ended by `cutoff`, and any server that was retired for good by then.
+// Removes up to `limit` of the absences that had ended by `cutoff`, and returns how many.
+pub fn Roster.forget_absences(edit self, service: Name, cutoff: Second, limit: Size) -> Size {
+  claim @lacks_only_duty_before(old self, cutoff)
+
+  ended = span_rows.ended_by(@absences, service, cutoff, limit)
+  for (_, server, from) in ended {
+    // The stint that it interrupted mustn't take its place.
+    if @duties.get((service, server)) is some(duty)
+        and duty.list.any(stint => stint.from < cutoff) {
+      @duties.put((service, server), duty.minus(Spans.between(0, cutoff)))
+    }
+
+    @absences.remove((service, server, from))
+  }
+
+  ended.size
+}
+
+// Removes the stints that had ended by `cutoff`, and any server that had left for good by then.
 pub fn Roster.forget_before(edit self, service: Name, cutoff: Second) {
   claim @lacks_only_duty_before(old self, cutoff)
 
-  for ((_, server), duty) in @duties.all().under(service).to_list() {
-    kept = duty.without_ended(cutoff)
-    if kept.is_empty() and @retired_after(service, server, cutoff) is none {
-      @duties.remove((service, server))
-      @retirements.remove((service, server))
-    } else if kept != duty {
-      @duties.put((service, server), kept)
-    }
+  for (_, server) in @duties.keys_in(:under(service)) { @forget_stints(service, server, cutoff) }
+}
+
+fn Roster.forget_stints(edit self, service: Name, server: Name, cutoff: Second) {
+  duty = @duties.get((service, server)) else return
+  kept = duty.without_ended(cutoff)
+  has_left = match span_rows.last_starting_by(@absences, service, server, end_of_time) {
+    some(last) => last.from <= cutoff and kept.minus(Spans.between(0, last.to)).is_empty()
+    none => kept.is_empty()
+  }
+
+  if has_left and @retired_after(service, server, cutoff) is none {
+    @duties.remove((service, server))
+    @retirements.remove((service, server))
+    @sightings.remove((service, server))
+    span_rows.cut_short(edit @absences, service, server, 0, latest_start: end_of_time)
+  } else if kept != duty {
+    @duties.put((service, server), kept)
   }
 }
 

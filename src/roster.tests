@@ -89,3 +89,32 @@ test "a server that signs off between its retirements still has all 999 of them"
   roster.enlist("shop", "web", 10_000)
   expect roster.retire("shop", "web", 10_005) fails :full
 }
+
+test "a server that has signed off keeps its place for as long as one that was retired then" {
+  var roster = Roster()
+  for server in ["retired", "signed-off"] { roster.add("shop", server, 100) }
+  roster.retire("shop", "retired", 200)
+  roster.sign_off("shop", "signed-off", 200, none)
+  if each(false, true) { roster.retire("shop", "signed-off", 190) }
+
+  roster.forget_before("shop", 199)
+  expect roster.duties.size() == 2
+  roster.forget_before("shop", 200)
+  expect roster.duties.size() == 0 and roster.absences.size() == 0 and roster.sightings.size() == 0
+}
+
+test "old absences are removed in batches, and none turns into time on duty" {
+  var roster = Roster()
+  for from in 100..=500 by 100 {
+    roster.enlist("shop", "job", from)
+    roster.sign_off("shop", "job", from + 10, none)
+  }
+
+  for removed in [2, 1] {
+    expect roster.forget_absences("shop", 450, limit: 2) == removed
+    expect roster.stints() == [(500, 510)]
+  }
+
+  roster.forget_before("shop", 450)
+  expect roster.stints() == [(500, 510)] and roster.absences.size() == 2
+}

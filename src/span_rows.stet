@@ -93,6 +93,26 @@ pub fn spans_of(rows: Rows, service: Name, server: Name) -> Spans {
   spans
 }
 
+// Returns the keys of up to `limit` of a service's spans that had ended by `cutoff`.
+pub fn ended_by(
+  rows: Rows,
+  service: Name,
+  cutoff: Second,
+  limit: Size,
+) -> List<(Name, Name, Second)> {
+  var ended = List<(Name, Name, Second)>(), next = rows.all().under(service).limit(1).keys()
+  while next.first() is some((_, server, _)) and ended.size < limit {
+    begun = rows.all().under((service, server)).before((service, server, cutoff))
+    for (key, end) in begun.limit(limit - ended.size).to_list() {
+      if end <= cutoff { ended.push(key) }
+    }
+
+    next = rows.all().under(service).after((service, server)).limit(1).keys()
+  }
+
+  ended
+}
+
 // Adds a span, and joins it with any that it overlaps or touches.
 pub fn add(edit rows: Rows, service: Name, server: Name, span: Span) {
   var joined = span

@@ -313,6 +313,7 @@ pub fn State.expire(edit self, service: Name, now: Second, batch_size: Size) -> 
   // Counts go a whole hour at a time. A report has to stay in the logbook until its counts have
   // gone, or a repeat could add to them once the clock was set back.
   if @logbook.forget_before(service, hour_start(cutoff), batch_size) == batch_size { return false }
+  if @roster.forget_absences(service, cutoff, batch_size) == batch_size { return false }
 
   @roster.forget_before(service, cutoff)
   var schedule = @schedule(service)
