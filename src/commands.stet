@@ -7,7 +7,11 @@ import ./refusal { Refusal }
 import ./state { Objective, State }
 import ./timeline { Second, Span }
 
-pub type Command = sign_in(token: Text) | check(service: Name) | change(Change)
+pub type Command =
+  | sign_in(token: Text)
+  | check(service: Name)
+  | list_servers(service: Name)
+  | change(Change)
 
 // A command that edits the state, which only an admin may send.
 pub type Change =
@@ -22,6 +26,7 @@ pub fn parse(line: [u8], now: Second) -> Command fails Refusal {
   match text.words().list() {
     ["AUTH", token] => :sign_in(token)
     ["CHECK", service] => :check(parse_name(service))
+    ["SERVERS", service] => :list_servers(parse_name(service))
     ["OBJECTIVE", service, target] =>
       :change(:set_objective(parse_name(service), Objective { target: parse_target(target) }))
     ["OBJECTIVE", service, target, minimum] => {
@@ -34,8 +39,10 @@ pub fn parse(line: [u8], now: Second) -> Command fails Refusal {
       :change(:declare_maintenance(parse_name(service), parse_span(from, to, now)))
     ["CANCEL", service, from, to] =>
       :change(:cancel_maintenance(parse_name(service), parse_span(from, to, now)))
-    ["AUTH" | "CHECK" | "OBJECTIVE" | "EXPECT" | "RETIRE" | "MAINTENANCE" | "CANCEL", ..] =>
-      fail :malformed
+    [
+      "AUTH" | "CHECK" | "SERVERS" | "OBJECTIVE" | "EXPECT" | "RETIRE" | "MAINTENANCE" | "CANCEL",
+      ..,
+    ] => fail :malformed
     else => fail :unknown_command
   }
 }

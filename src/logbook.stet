@@ -144,9 +144,15 @@ spec fn Logbook.has_added(self, was: Logbook, report: Report) -> Bool {
 fn Logbook.has_heard_after(self, service: Name, server: Name, end: Second) -> Bool {
   claim if @are_spans_apart() { result != @ends_by(service, server, end) }
 
-  last = span_rows.last_starting_before(@ends, service, server, end_of_time) else return false
-  prove @has_heard(service, server, last.to - 1)
-  last.to > end
+  @last_end(service, server) is some(last_end) and last_end > end
+}
+
+// Returns the end of a server's report that ends last.
+pub fn Logbook.last_end(self, service: Name, server: Name) -> Second? {
+  claim if @are_spans_apart() { @ends_by(service, server, result else 0) }
+  claim if result is some(end) { @has_heard(service, server, end - 1) }
+
+  span_rows.last_starting_before(@ends, service, server, end_of_time)?.to
 }
 
 // Returns the first second from `start` on that a server has reported on.

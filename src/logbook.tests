@@ -70,6 +70,7 @@ test "in data from before last reports were kept, a late report isn't taken for 
   var logbook = Logbook()
   logbook.ends.put(("shop", "web", 10), 15)
   logbook.add(report_on("web", 0, 5))
+  expect logbook.last_end("shop", "web") == 15
   expect logbook.compare(report_on("web", 1, 5)) == :repeat
   expect logbook.compare(report_on("web", 11, 15)) == :repeat
 

@@ -750,6 +750,14 @@ fn monthly_coverage() -> Text {
   check("coverage window=30d").trim_prefix("coverage window=30d ")
 }
 
+fn servers() -> List<Text> {
+  send("release", "SERVERS shop").lines().map(line => Text(line))
+}
+
+fn server_line(name: Str, state: Str, last: Int, missing: Int) -> Text {
+  "server name={name} state={state} last={timeline.show(last)} missing={missing}"
+}
+
 test "a server that signs off and is replaced leaves nothing missing, even after a crash" {
   with_objective("99.9", t => {
     for line in ["old -600 -300 50000 0 bye", "new -300 0 50000 0"] { expect tell(t, line) == "OK" }
@@ -757,11 +765,17 @@ test "a server that signs off and is replaced leaves nothing missing, even after
     expect verdict() == "ALLOW" and check("requests") == "requests good=100000 bad=0"
     expect monthly_coverage() == "expected=540 missing=0"
     expect check("coverage window=5m") == "coverage window=5m expected=300 missing=0"
+    expect servers() == [
+      "servers known=2 on_duty=1",
+      server_line("new", "on_duty", last: t, missing: 0),
+      server_line("old", "signed_off", last: t - 300, missing: 0),
+      "END",
+    ]
 
-    answer = send("release", "CHECK shop")
+    answers = (send("release", "CHECK shop"), servers())
     crash()
     set_clock(t)
-    expect send("release", "CHECK shop") == answer
+    expect (send("release", "CHECK shop"), servers()) == answers
   })
 }
 
@@ -788,6 +802,7 @@ test "a name comes back after each sign-off, in whatever order and however often
 
     expect check("requests") == "requests good=150000 bad=0"
     expect monthly_coverage() == "expected=440 missing=140"
+    expect servers()[1] == server_line("web", "on_duty", last: t - 200, missing: 140)
   })
 }
 
@@ -850,5 +865,66 @@ test "a refusal doesn't win if its report began before a retirement that had alr
     expect tell(t, "web -800 -700 50000 0 bye") == "OK"
     expect monthly_coverage()
       == if is_retired_first { "expected=200 missing=0" } else { "expected=840 missing=640" }
+  })
+}
+
+// ## Listing
+
+test "a refused sign-off signs nobody off, and brings its server back if it's the newer" {
+  with_objective("99.9", t => {
+    expect tell(t, "web -200 -100 50000 0 bye") == "OK"
+    expect tell(t, "web -200 -100 50000 0") == "ERR conflict"
+    expect tell(t, "web -600 -200 1 0") == "ERR too_long"
+    expect tell(t, "web -100 0 1 0 BYE") == "ERR malformed"
+    expect servers()[1] == server_line("web", "signed_off", last: t - 100, missing: 0)
+
+    expect tell(t, "web 100 105 1 0 bye") == "ERR future"
+    expect servers()[1] == server_line("web", "on_duty", last: t - 100, missing: 0)
+  })
+}
+
+test "a server stays on duty if its sign-off arrives after a newer refusal" {
+  with_objective("99.9", t => {
+    expect tell(t, "web 100 105 1 0 bye") == "ERR future"
+    expect tell(t, "web -200 -100 50000 0 bye") == "OK"
+    expect servers()[1] == server_line("web", "on_duty", last: t - 100, missing: 40)
+  })
+}
+
+test "the signature covers `bye`, and a sign-off that's excused still ends the duty at its end" {
+  with_objective("99.9", t => {
+    expect send("admin", "MAINTENANCE shop {timeline.show(t)} {timeline.show(t + 600)}")
+      .starts_with("OK")
+    text = "shop web {t} {t + 20} 0 500"
+    expect send_datagram(signed(text).replace(text, "{text} bye")) == ""
+    expect send_datagram(signed("{text} bye").replace(" bye", "")) == ""
+
+    set_clock(t)
+    expect send_datagram(signed("{text} bye")) == "OK shop web {t}"
+    expect check("excused") == "excused good=0 bad=500"
+    for (at, state) in [(t + 19, "on_duty"), (t + 20, "signed_off")] {
+      set_clock(at)
+      expect servers()[1] == server_line("web", state, last: t + 20, missing: 0)
+    }
+  })
+}
+
+test "anyone can list a service's servers, in the order of their names, and it changes nothing" {
+  with_server(() => {
+    expect send("release", "SERVERS nope") == "ERR unknown_service"
+    expect servers() == ["servers known=0 on_duty=0", "END"]
+
+    for order in ["EXPECT shop b", "EXPECT shop a", "RETIRE shop b"] {
+      expect send("admin", order) == "OK"
+    }
+
+    rows = stored_rows()
+    expect servers() == [
+      "servers known=2 on_duty=1",
+      "server name=a state=on_duty last=none missing=0",
+      "server name=b state=off_duty last=none missing=0",
+      "END",
+    ]
+    expect stored_rows() == rows
   })
 }

@@ -3,6 +3,7 @@
 import random
 import ./assessment
 import ./commands
+import ./listing
 import ./refusal { Refusal }
 import ./reports
 import ./state { State }
@@ -39,7 +40,8 @@ type Model {
   retired_at: Map<Host, Int> = Map(),
   sign_offs: List<SignOff> = [],
   words: List<Word> = [],
-  lost: Map<Text, Lost> = Map(),  // By reason.
+  forgotten_until: Map<Host, Int> = Map(),  // For a server that has lost its place.
+  lost: Map<Text, Lost> = Map(),            // By reason.
 }
 
 fn is_on(switches: [Switch], at: Int) -> Bool {
@@ -197,7 +199,8 @@ fn Model.expire(edit self) {
   for host in Host.all {
     has_signed_off_since = @sign_offs.any(it => it.host == host and cutoff < it.at < it.back_at)
     if (@retired_at.get(host) else 0) > cutoff or has_signed_off_since { continue }
-    if stretches(@duty_of(host), cutoff).is_empty() {
+    if @duty.has(host) and stretches(@duty_of(host), cutoff).is_empty() {
+      @forgotten_until[host] = cutoff
       @duty.swap_remove(host)
       @sign_offs.retain(it => it.host != host)
       @words.retain(it => it.host != host)
@@ -333,6 +336,31 @@ fn Model.check(self) -> List<Text> {
   }
 
   lines + ["END"]
+}
+
+// ## Its answer to SERVERS
+
+fn Model.server_line(self, host: Host) -> Text {
+  remembered =
+    @entries.filter(it => it.host == host and it.to > (@forgotten_until.get(host) else 0))
+  last = remembered.max_by(it => it.to)
+  state = if is_on(@duty_of(host), @now) {
+    "on_duty"
+  } else if last?.has_bye == true {
+    "signed_off"
+  } else {
+    "off_duty"
+  }
+
+  end = if last is some(entry) and entry.to > @month_start() { show(entry.to) } else { "none" }
+  "server name={host.name} state={state} last={end} missing={@attendance(host, @month_start()).1}"
+}
+
+fn Model.servers(self) -> Text {
+  known = Host.all.filter(host => @duty.has(host))
+  on_duty = known.count(host => is_on(@duty_of(host), @now))
+  lines = known.map(host => "{@server_line(host)}\n")
+  "servers known={known.size} on_duty={on_duty}\n{lines.join("")}END"
 }
 
 // ## Running both
@@ -489,6 +517,7 @@ fn Trial.take_step(edit self, step: Step) -> List<Text> {
 
   lines = assessment.assess(@state, "shop", @model.now).reply().lines().map(line => Text(line))
   expect lines == @model.check()
+  expect listing.reply(@state, "shop", @model.now) == @model.servers()
   lines
 }
 
@@ -569,4 +598,27 @@ test "they agree about a server that keeps signing off" {
     var trial = Trial(), rng = random.new(seed)
     for _ in 0..50 { _ = trial.take_step(restless_step(edit rng)) }
   }
+}
+
+test "a server that's retired weeks after its sign-off is still signed off once that has expired" {
+  var trial = Trial()
+  trial.report(:web, noon - 10, noon, 500, 0, has_bye: true)
+  trial.move_clock(20 * one_day)
+  _ = trial.take_step(:retire(:web))
+  trial.move_clock(20 * one_day)
+  for step in [Step.sign_off(:api, :no_time, 0, 1), :expire] { _ = trial.take_step(step) }
+
+  expect trial.state.logbook.last_end("shop", "web") is none
+  expect trial.model.server_line(:web) == "server name=web state=signed_off last=none missing=0"
+}
+
+test "a server's sign-off is forgotten with its place" {
+  var trial = Trial()
+  trial.report(:web, noon - 10, noon, 500, 0, has_bye: true)
+  trial.move_clock(31 * one_day)
+  for step in [Step.sign_off(:api, :no_time, 0, 1), :expire, :expect_server(:web), :retire(:web)] {
+    _ = trial.take_step(step)
+  }
+
+  expect trial.model.server_line(:web) == "server name=web state=off_duty last=none missing=0"
 }

@@ -22,6 +22,10 @@ pub type Roster {
 
   // The latest time at which an EXPECT or a refused report said that each server was running.
   sightings: store.Table<(Name, Name), Second> = store.Table(),
+
+  // The end of each server's last report, if that's a sign-off. The logbook won't do, since a
+  // server can keep its place after its reports have expired.
+  final_sign_offs: store.Table<(Name, Name), Second> = store.Table(),
 }
 
 pub Roster is store.Tables
@@ -136,9 +140,21 @@ fn Roster.was_seen_since(self, service: Name, server: Name, at: Second) -> Bool 
 
 // Takes a server off duty from `at` until the next second that it has reported on, if there is one.
 pub fn Roster.sign_off(edit self, service: Name, server: Name, at: Second, next_heard: Second?) {
+  if next_heard is none { @final_sign_offs.put((service, server), at) }
   if @was_seen_since(service, server, at) { return }  // Newer word wins.
   absence = Span.between(at, next_heard else end_of_time) else return
   span_rows.add(edit @absences, service, server, absence)
+}
+
+// Notes that a server was still running at `end`, the end of a report that isn't a sign-off.
+pub fn Roster.carry_on(edit self, service: Name, server: Name, end: Second) {
+  if @final_sign_offs.get((service, server)) is some(signed_off_at) and signed_off_at < end {
+    @final_sign_offs.remove((service, server))
+  }
+}
+
+pub fn Roster.has_final_sign_off(self, service: Name, server: Name) -> Bool {
+  @final_sign_offs.has((service, server))
 }
 
 // Returns a server's stints. A new server has none, and is refused if there's no room for it.
@@ -234,6 +250,7 @@ fn Roster.forget_stints(edit self, service: Name, server: Name, cutoff: Second) 
     @duties.remove((service, server))
     @retirements.remove((service, server))
     @sightings.remove((service, server))
+    @final_sign_offs.remove((service, server))
     span_rows.cut_short(edit @absences, service, server, 0, latest_start: end_of_time)
   } else if kept != duty {
     @duties.put((service, server), kept)

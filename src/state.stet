@@ -245,6 +245,8 @@ pub fn State.record(edit self, report: Report, now: Second) {
   if report.is_sign_off {
     next_heard = @logbook.next_heard(report.service, report.server, report.span.to)
     @roster.sign_off(report.service, report.server, report.span.to, next_heard)
+  } else {
+    @roster.carry_on(report.service, report.server, report.span.to)
   }
 
   edit destination = if @schedule(report.service).excuses(report.span) {

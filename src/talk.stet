@@ -10,6 +10,7 @@ import server/saved_state
 import server/store
 import ./assessment
 import ./commands
+import ./listing
 import ./refusal { Refusal }
 import ./state { database }
 import ./timeline
@@ -74,6 +75,8 @@ fn Session.respond(edit self, socket: net.Conn, line: [u8], admins: config.Token
     }
     :check(service) =>
       store.read_state(database.state(), state => assessment.assess(state, service, now).reply())
+    :list_servers(service) =>
+      store.read_state(database.state(), state => listing.reply(state, service, now))
     :change(change) => {
       admin = @admin else fail Refusal.unauthorized
 
