@@ -195,3 +195,37 @@ test "a job may sign off thousands of times, and still be retired" {
   state.expect_server("shop", "job", noon)
   state.retire_server("shop", "job", noon)
 }
+
+type Slot = Int where 0 <= it < 8
+type Slots = List<Slot> where it.size <= 20
+
+// Each report fills a slot of ten seconds, and the last slot ends as its seconds fall due.
+test "counts and coverage go by which reports arrived, and not by their order or their repeats" (
+  arrivals: Slots,
+  has_bye: [Bool; 8],
+) {
+  var state = shop()
+  for slot in arrivals {
+    from = 10 * slot - 140
+    if has_bye[slot] {
+      state.sign_off("job", from, from + 10)
+    } else {
+      expect state.send("job", from, from + 10, Counts { good: 100 }) == "OK"
+    }
+  }
+
+  var heard = 0, missed = 0, is_running = false
+  for slot in 0..8 {
+    if arrivals.has(slot) {
+      heard += 1
+      is_running = not has_bye[slot]
+    } else if is_running {
+      missed += 1
+    }
+  }
+
+  evidence = assess(state, "shop", noon).evidence
+  expect evidence.counts == Counts { good: 100 * heard }
+  expect evidence.coverage == Coverage { expected: 10 * (heard + missed), missing: 10 * missed }
+  expect (evidence.servers_on_duty == 1) == is_running
+}

@@ -868,6 +868,47 @@ test "a refusal doesn't win if its report began before a retirement that had alr
   })
 }
 
+test "reports and sign-offs that arrive at once leave the same coverage as if they were in order" {
+  with_objective("99.9", t => {
+    lines = ["web -900 -800 50000 0 bye", "web -600 -500 50000 0", "web -300 -200 50000 0 bye"]
+    replies = simulate(only: [], () => tasks.map_index(4, i => tell(t, lines[i % 3], "sender-{i}")))
+
+    expect replies.all(reply => reply == "OK")
+    expect check("requests") == "requests good=150000 bad=0"
+    expect monthly_coverage() == "expected=500 missing=200"
+  })
+}
+
+test "an EXPECT that races with an earlier sign-off leaves its server on duty" {
+  with_objective("99.9", t => {
+    replies = simulate(
+      only: [],
+      () => tasks.all(
+        () => tell(t, "web -10 0 50000 0 bye"),
+        () => send("admin", "EXPECT shop web"),
+      ),
+    )
+
+    expect replies == ("OK", "OK") and has_servers()
+  })
+}
+
+test "whatever fails, a sign-off is counted exactly when it ends the duty" {
+  with_objective("99.9", t => {
+    expect tell(t, "web -900 -800 50000 0") == "OK" and has_servers()
+    reply = simulate(() => tell(t, "web -800 -700 0 1 bye", sender: "unlucky"))
+
+    crash()
+    is_counted = check("requests") == "requests good=50000 bad=1"
+    expect has_servers() != is_counted
+    if reply.starts_with("OK") { expect is_counted }
+
+    expect tell(t, "web -800 -700 0 1 bye") == "OK"
+    expect check("requests") == "requests good=50000 bad=1"
+    expect monthly_coverage() == "expected=200 missing=0"
+  })
+}
+
 // ## Listing
 
 test "a refused sign-off signs nobody off, and brings its server back if it's the newer" {

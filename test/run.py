@@ -105,6 +105,30 @@ def check_fleet():
     ], lines[-5:]
 
 
+def sign_off_fleet():
+    """Each server's sign-off leaves a gap of five seconds, and doesn't free its place."""
+    report([f"fleet {n:0100} {NOW - 3_590} {NOW - 3_585} 10 0 bye" for n in range(10_000)])
+    assert ask(f"AUTH {TOKEN}", "EXPECT fleet one-more") == ["OK", "ERR full"]
+
+
+def check_listing():
+    first, *servers, last = ask("SERVERS fleet")
+    assert (first, last) == ("servers known=10000 on_duty=0", "END"), (first, last)
+    assert servers == [
+        f"server name={n:0100} state=signed_off last={show(NOW - 3_585)} missing=5"
+        for n in range(10_000)
+    ], servers[:3]
+
+
+def check_job():
+    """A job runs for ten seconds in every minute of the month, under one name."""
+    starts = range(NOW - 60 * 43_180, NOW - 120, 60)
+    report([f"cron job {start} {start + 10} 100 0 bye" for start in starts])
+    lines = ask("CHECK cron")
+    assert f"coverage window=30d expected={10 * len(starts)} missing=0" in lines, lines
+    assert ask(f"AUTH {TOKEN}", "EXPECT cron job", "RETIRE cron job") == ["OK"] * 3
+
+
 def overfill_roster():
     """The one server that there's no room for is the one that fails. Returns when it did."""
     t = int(time.time())
@@ -127,7 +151,11 @@ try:
     assert ask(f"AUTH {TOKEN}", "OBJECTIVE shop 99.9", "OBJECTIVE fleet 99") == ["OK"] * 3
     good, bad = fill_month()
     check_month(good, bad)
+    assert ask(f"AUTH {TOKEN}", "OBJECTIVE cron 99.9") == ["OK"] * 2
+    check_job()
     check_fleet()
+    sign_off_fleet()
+    check_listing()
     assert ask(f"AUTH {TOKEN}", "OBJECTIVE crowd 99.9") == ["OK"] * 2
     lost_at = overfill_roster()
     check_loss(lost_at)
@@ -135,6 +163,7 @@ try:
     server.kill()
     server.wait()
     server = start()
+    check_listing()
     check_loss(lost_at)
     report([f"shop web {NOW - 60} {NOW} 100000000 1"])  # This is a repeat.
     check_month(good, bad)
