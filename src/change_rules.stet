@@ -4,6 +4,8 @@ part of state
 
 pub proof fn new_logbook_is_valid() { claim State {}.logbook.is_valid() }
 
+pub proof fn new_roster_is_valid() { claim State {}.roster.is_valid() }
+
 // A minute's counts only go up when a server reports on one of its seconds for the first time. So
 // neither a repeat nor silence adds anything.
 spec fn counts_only_new_seconds(before: State, after: State) -> Bool {
@@ -47,17 +49,31 @@ spec fn keeps_past_maintenance(before: State, after: State, now: Second) -> Bool
   }
 }
 
-// A server's past time on duty is kept for its month, so that its silence can't be excused.
+// A server's past time on duty is kept for its month, so that its silence can't be excused. The
+// one exception is an absence, which the next rule limits.
 spec fn keeps_past_duty(before: State, after: State, now: Second) -> Bool {
   every service: Name, server: Name, at: Second {
     if timeline.minutes_ago(now, 30 * 24 * 60) <= at < now
         and before.roster.is_on_duty(service, server, at) {
-      after.roster.is_on_duty(service, server, at)
+      after.roster.is_on_duty(service, server, at) or after.roster.is_absent(service, server, at)
     }
   }
 }
 
-// It only grows when a new report shows that the server was already running by then.
+// A server only becomes absent after a new report of its own, and never for a second that it has
+// reported on. `State.record` claims that the report is a sign-off.
+spec fn only_reports_add_absence(before: State, after: State) -> Bool {
+  every service: Name, server: Name, at: Second {
+    if after.roster.is_absent(service, server, at)
+        and not before.roster.is_absent(service, server, at) {
+      not after.logbook.has_heard(service, server, at) and any second: Second {
+        second < at and is_newly_heard(before, after, service, server, second)
+      }
+    }
+  }
+}
+
+// Past time on duty only grows when a new report shows that the server was already running by then.
 spec fn only_reports_add_past_duty(before: State, after: State, now: Second) -> Bool {
   every service: Name, server: Name, at: Second {
     if at < now

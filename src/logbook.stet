@@ -50,6 +50,11 @@ pub spec fn Logbook.ends_by(self, service: Name, server: Name, end: Second) -> B
   }
 }
 
+// Whether a server has reported on no second from `from` up to `to`.
+pub spec fn Logbook.is_silent(self, service: Name, server: Name, from: Int, to: Int) -> Bool {
+  every at in from..to { not @has_heard(service, server, at) }
+}
+
 // Whether this is the report that its server's repeats are compared with.
 pub spec fn Logbook.has_as_last(self, report: Report) -> Bool {
   @last_reports.row((report.service, report.server)) == entry_for(report)
@@ -134,11 +139,7 @@ pub fn Logbook.add(edit self, report: Report) {
 
 // Whether the seconds that have been heard are those of `was` and those of the report.
 spec fn Logbook.has_added(self, was: Logbook, report: Report) -> Bool {
-  every service: Name, server: Name, at: Int {
-    @has_heard(service, server, at)
-      == (was.has_heard(service, server, at)
-        or (service == report.service and server == report.server and report.span.has(at)))
-  }
+  span_rows.has_added(@ends, was.ends, report.service, report.server, report.span)
 }
 
 fn Logbook.has_heard_after(self, service: Name, server: Name, end: Second) -> Bool {
@@ -157,6 +158,12 @@ pub fn Logbook.last_end(self, service: Name, server: Name) -> Second? {
 
 // Returns the first second from `start` on that a server has reported on.
 pub fn Logbook.next_heard(self, service: Name, server: Name, start: Second) -> Second? {
+  claim if @are_spans_apart() and result is some(next) {
+    next >= start and @has_heard(service, server, next)
+  }
+
+  claim if @are_spans_apart() { @is_silent(service, server, start, result else end_of_time) }
+
   if span_rows.span_at(@ends, service, server, start) is not none { return start }
   span_rows.first_start_from(@ends, service, server, start)
 }
@@ -196,7 +203,11 @@ pub fn Logbook.forget_before(edit self, service: Name, cutoff: Second, limit: Si
   claim if (old self).is_valid() { @is_valid() }
 
   ended = span_rows.ended_by(@ends, service, cutoff, limit)
-  for key in ended { @remove_span(key) }
+  for key in ended {
+    invariant @lacks_only_ended(old self, service, cutoff)
+
+    @remove_span(key)
+  }
 
   ended.size
 }

@@ -30,9 +30,10 @@ claim never uses saved_state.Database.change except [
   expiry.run,
 ]
 
-// Only a signed report adds counts or a loss, and only an admin gives orders.
+// Only a signed report adds counts or a loss or signs a server off, and only an admin gives orders.
 claim never uses history.History.add except [intake.handle_datagram]
 claim never uses losses.Losses.add except [intake.handle_datagram]
+claim never uses roster.Roster.sign_off except [intake.handle_datagram]
 claim never uses state.State.set_objective except [talk.handle_connection]
 claim never uses maintenance.Schedule.declare except [talk.handle_connection]
 claim never uses maintenance.Schedule.cancel except [talk.handle_connection]

@@ -42,6 +42,52 @@ pub spec fn Roster.is_absent(self, service: Name, server: Name, at: Int) -> Bool
   span_rows.has(@absences, service, server, at)
 }
 
+pub spec fn Roster.is_valid(self) -> Bool { span_rows.are_apart(@absences) }
+
+pub spec fn Roster.adds_no_absence(self, was: Roster) -> Bool {
+  every service: Name, server: Name, at: Int {
+    if @is_absent(service, server, at) { was.is_absent(service, server, at) }
+  }
+}
+
+// Whether a server is still absent for all the time that it had signed off for after `start`.
+pub spec fn Roster.keeps_signed_off(
+  self,
+  was: Roster,
+  service: Name,
+  server: Name,
+  start: Second,
+) -> Bool {
+  every from: Second, at: Int {
+    if was.absences.row((service, server, from)) is some(to) and start < from <= at < to {
+      @is_absent(service, server, at)
+    }
+  }
+}
+
+// Whether this is `was`, but for more time on duty for one server, from `since` on.
+pub spec fn Roster.only_adds_duty(
+  self,
+  was: Roster,
+  service: Name,
+  server: Name,
+  since: Second,
+) -> Bool {
+  every other_service: Name, other_server: Name, at: Int {
+    if @is_on_duty(other_service, other_server, at)
+        != was.is_on_duty(other_service, other_server, at) {
+      other_service == service
+        and other_server == server
+        and at >= since
+        and @is_on_duty(service, server, at)
+    }
+  }
+}
+
+pub spec fn Roster.has_word_since(self, service: Name, server: Name, at: Second) -> Bool {
+  @sightings.row((service, server)) is some(seen_at) and seen_at >= at
+}
+
 spec fn Roster.is_gone_from(self, service: Name, server: Name, start: Second) -> Bool {
   every at: Second {
     if at >= start { not @is_on_duty(service, server, at) }
@@ -70,7 +116,10 @@ pub spec fn Roster.has_room_for(self, service: Name, server: Name) -> Bool {
 // Puts a server on duty from now until it's retired or signs off.
 pub fn Roster.add(edit self, service: Name, server: Name, now: Second) {
   claim succeeds == (old self).has_room_for(service, server)
-  claim if succeeds {
+  claim if (old self).is_valid() { @is_valid() }
+  claim @adds_no_absence(old self) and @only_adds_duty(old self, service, server, now)
+  claim if succeeds { @has_word_since(service, server, now) }
+  claim if succeeds and (old self).is_valid() {
     every at: Second {
       @is_on_duty(service, server, at)
         == (now <= at < end_of_time or (old self).is_on_duty(service, server, at))
@@ -88,17 +137,17 @@ pub fn Roster.add(edit self, service: Name, server: Name, now: Second) {
 // A sign-off that ends after `since` still holds.
 pub fn Roster.enlist(edit self, service: Name, server: Name, since: Second) {
   claim succeeds == (old self).has_room_for(service, server)
-  claim if succeeds and since < end_of_time { @is_on_duty(service, server, since) }
-  claim every at: Int {
-    if (old self).is_on_duty(service, server, at) { @is_on_duty(service, server, at) }
+  claim if fails { identical(self, old self) }
+  claim identical(@sightings, old @sightings)
+  claim if (old self).is_valid() { @is_valid() }
+  claim @adds_no_absence(old self) and @only_adds_duty(old self, service, server, since)
+  claim if succeeds and (old self).is_valid() and since < end_of_time {
+    @is_on_duty(service, server, since)
   }
 
-  claim every at in 0..since {
-    @is_on_duty(service, server, at) == (old self).is_on_duty(service, server, at)
-  }
-
-  // A report from before a server's retirement doesn't bring it back.
-  claim @keeps_retired(old self, service, server, since)
+  // A report from before a server's retirement or sign-off doesn't bring it back.
+  claim if (old self).is_valid() { @keeps_retired(old self, service, server, since) }
+  claim @keeps_signed_off(old self, service, server, since)
 
   var duty = @duty_or_room(service, server)
   if span_rows.span_at(@absences, service, server, since) is some(absence) {
@@ -108,15 +157,24 @@ pub fn Roster.enlist(edit self, service: Name, server: Name, since: Second) {
   }
 
   if duty.has(since) { return }
-  until = duty.list.first_where(stint => stint.from > since)?.from
-    else @retired_after(service, server, since)
-    else end_of_time
+
+  // A stint that begins during an absence doesn't show that the server was back.
+  next_stint = duty.list.first_where(stint => {
+    stint.from > since and span_rows.span_at(@absences, service, server, stint.from) is none
+  })
+
+  until = next_stint?.from else @retired_after(service, server, since) else end_of_time
   @duties.put((service, server), duty.plus(Spans.between(since, until)))
 }
 
 // Puts a server on duty from `since`, for a refused report that begins at `from`. That only brings
 // it back from the sign-offs that had ended by then.
 pub fn Roster.notice(edit self, service: Name, server: Name, since: Second, from: Second) {
+  claim if fails { identical(self, old self) }
+  claim if (old self).is_valid() { @is_valid() }
+  claim @adds_no_absence(old self) and @only_adds_duty(old self, service, server, since)
+  claim if (old self).is_valid() { @keeps_signed_off(old self, service, server, from) }
+
   if span_rows.span_at(@absences, service, server, since) is some(absence) and from < absence.from {
     return
   }
@@ -215,10 +273,16 @@ pub fn Roster.servers_of(self, service: Name) -> List<(Name, Spans)> {
 
 // Removes up to `limit` of the absences that had ended by `cutoff`, and returns how many.
 pub fn Roster.forget_absences(edit self, service: Name, cutoff: Second, limit: Size) -> Size {
-  claim @lacks_only_duty_before(old self, cutoff)
+  claim if (old self).is_valid() { @is_valid() }
+  claim @adds_no_absence(old self) and @lacks_only_duty_before(old self, cutoff)
 
   ended = span_rows.ended_by(@absences, service, cutoff, limit)
   for (_, server, from) in ended {
+    invariant @adds_no_absence(old self) and @lacks_only_duty_before(old self, cutoff)
+    invariant every key: (Name, Name, Second) {
+      @absences.row(key) is none or @absences.row(key) == (old @absences).row(key)
+    }
+
     // The stint that it interrupted mustn't take its place.
     if @duties.get((service, server)) is some(duty)
         and duty.list.any(stint => stint.from < cutoff) {
@@ -233,12 +297,16 @@ pub fn Roster.forget_absences(edit self, service: Name, cutoff: Second, limit: S
 
 // Removes the stints that had ended by `cutoff`, and any server that had left for good by then.
 pub fn Roster.forget_before(edit self, service: Name, cutoff: Second) {
-  claim @lacks_only_duty_before(old self, cutoff)
+  claim if (old self).is_valid() { @is_valid() }
+  claim @adds_no_absence(old self) and @lacks_only_duty_before(old self, cutoff)
 
   for (_, server) in @duties.keys_in(:under(service)) { @forget_stints(service, server, cutoff) }
 }
 
 fn Roster.forget_stints(edit self, service: Name, server: Name, cutoff: Second) {
+  claim if (old self).is_valid() { @is_valid() }
+  claim @adds_no_absence(old self) and @lacks_only_duty_before(old self, cutoff)
+
   duty = @duties.get((service, server)) else return
   kept = duty.without_ended(cutoff)
   has_left = match span_rows.last_starting_by(@absences, service, server, end_of_time) {

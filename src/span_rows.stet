@@ -48,6 +48,22 @@ pub fn last_starting_before(rows: Rows, service: Name, server: Name, at: Second)
 }
 
 pub fn first_start_from(rows: Rows, service: Name, server: Name, at: Second) -> Second? {
+  claim if result is some(first) {
+    first >= at and rows.row((service, server, first)) is not none
+  }
+
+  claim every from: Second {
+    if from >= at and rows.row((service, server, from)) is not none {
+      result is some(first) and first <= from
+    }
+  }
+
+  prove every from: Second {
+    bound(service, server, at).follows((service, server, from)) == (from < at)
+  } by {
+    keys_go_by_time(service, server, from, at)
+  }
+
   found = rows.all().under((service, server)).from(bound(service, server, at)).limit(1)
   ((_, _, from), _) = try found.to_list().first()
   from
@@ -69,6 +85,12 @@ pub fn last_starting_by(rows: Rows, service: Name, server: Name, at: Second) -> 
 }
 
 pub fn span_at(rows: Rows, service: Name, server: Name, at: Second) -> Span? {
+  claim if result is some(found) {
+    found.has(at) and rows.row((service, server, found.from)) == found.to
+  }
+
+  claim if are_apart(rows) and result is none { not has(rows, service, server, at) }
+
   span = try last_starting_by(rows, service, server, at)
   if at < span.to { span } else { none }
 }
@@ -93,6 +115,17 @@ pub fn spans_of(rows: Rows, service: Name, server: Name) -> Spans {
   spans
 }
 
+spec fn have_ended(
+  rows: Rows,
+  keys: [(Name, Name, Second)],
+  service: Name,
+  cutoff: Second,
+) -> Bool {
+  every key in keys {
+    key.0 == service and rows.row(key) is some(end) and end <= cutoff
+  }
+}
+
 // Returns the keys of up to `limit` of a service's spans that had ended by `cutoff`.
 pub fn ended_by(
   rows: Rows,
@@ -100,10 +133,16 @@ pub fn ended_by(
   cutoff: Second,
   limit: Size,
 ) -> List<(Name, Name, Second)> {
+  claim have_ended(rows, result, service, cutoff)
+
   var ended = List<(Name, Name, Second)>(), next = rows.all().under(service).limit(1).keys()
   while next.first() is some((_, server, _)) and ended.size < limit {
+    invariant have_ended(rows, ended, service, cutoff)
+
     begun = rows.all().under((service, server)).before((service, server, cutoff))
     for (key, end) in begun.limit(limit - ended.size).to_list() {
+      invariant have_ended(rows, ended, service, cutoff)
+
       if end <= cutoff { ended.push(key) }
     }
 
@@ -113,11 +152,30 @@ pub fn ended_by(
   ended
 }
 
+// Whether the seconds of `rows` are those of `was`, and a span of one server's.
+pub spec fn has_added(rows: Rows, was: Rows, service: Name, server: Name, span: Span) -> Bool {
+  every other_service: Name, other_server: Name, at: Int {
+    has(rows, other_service, other_server, at)
+      == (has(was, other_service, other_server, at)
+        or (other_service == service and other_server == server and span.has(at)))
+  }
+}
+
 // Adds a span, and joins it with any that it overlaps or touches.
 pub fn add(edit rows: Rows, service: Name, server: Name, span: Span) {
+  claim if are_apart(old rows) { are_apart(rows) }
+  claim has_added(rows, old rows, service, server, span)
+
   var joined = span
   while last_starting_by(rows, service, server, joined.to) is some(other)
       and other.to >= joined.from {
+    invariant if are_apart(old rows) { are_apart(rows) }
+    invariant every other_service: Name, other_server: Name, at: Int {
+      is_same = other_service == service and other_server == server
+      (has(rows, other_service, other_server, at) or (is_same and joined.has(at)))
+        == (has(old rows, other_service, other_server, at) or (is_same and span.has(at)))
+    }
+
     rows.remove((service, server, other.from))
     joined = Span { from: min(joined.from, other.from), to: max(joined.to, other.to) }
   }
@@ -127,11 +185,42 @@ pub fn add(edit rows: Rows, service: Name, server: Name, span: Span) {
 
 // Removes the seconds from `end` on, from those of a server's spans that start by `latest_start`.
 pub fn cut_short(edit rows: Rows, service: Name, server: Name, end: Second, latest_start: Second) {
+  claim if are_apart(old rows) { are_apart(rows) }
+  claim is_cut_short(rows, old rows, service, server, end, latest_start)
+  claim if are_apart(old rows) {
+    every from: Second {
+      if from <= latest_start and rows.row((service, server, from)) is some(to) { to <= end }
+    }
+  }
+
   while last_starting_by(rows, service, server, latest_start) is some(span) and span.to > end {
+    invariant if are_apart(old rows) { are_apart(rows) }
+    invariant is_cut_short(rows, old rows, service, server, end, latest_start)
+
     if span.from < end {
       rows.put((service, server, span.from), end)
     } else {
       rows.remove((service, server, span.from))
     }
+  }
+}
+
+// Whether each row is as it was, or else is one of those spans and has been cut at `end`.
+pub spec fn is_cut_short(
+  rows: Rows,
+  was: Rows,
+  service: Name,
+  server: Name,
+  end: Second,
+  latest_start: Second,
+) -> Bool {
+  every key: (Name, Name, Second) {
+    rows.row(key) == was.row(key)
+      or (key.0 == service
+        and key.1 == server
+        and key.2 <= latest_start
+        and was.row(key) is some(to)
+        and to > end
+        and if key.2 < end { rows.row(key) == end } else { rows.row(key) is none })
   }
 }

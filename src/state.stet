@@ -56,7 +56,9 @@ pub State is saved_state.Stored {
       proved require if before.logbook.is_valid() { remembers_what_it_counted(before, after) }
       proved require keeps_counts(before, after, timeline.minutes_ago(now, 30 * 24 * 60))
       proved require keeps_past_maintenance(before, after, now)
+      proved require if before.roster.is_valid() { after.roster.is_valid() }
       proved require keeps_past_duty(before, after, now)
+      proved require if before.logbook.is_valid() { only_reports_add_absence(before, after) }
       proved require if before.logbook.is_valid() { only_reports_add_past_duty(before, after, now) }
       proved require if before.logbook.is_valid() { keeps_repeats(before, after, now) }
       proved require if before.logbook.is_valid() { keeps_last_reports(before, after, now) }
@@ -145,6 +147,15 @@ pub fn State.receive(edit self, report: Report, now: Second) -> Refusal? {
     @losses.has_recent(report.service, now)
   }
 
+  // **An earlier report doesn't undo a sign-off,** and a refused one takes nobody off duty.
+  claim if was.roster.is_valid() {
+    @roster.keeps_signed_off(was.roster, report.service, report.server, report.span.from)
+  }
+
+  claim if result is not none {
+    @roster.only_adds_duty(was.roster, report.service, report.server, now)
+  }
+
   @record_or_notice(report, now) catch refusal {
     if losses.reason_for(refusal) is some(reason) and @is_worth_counting(report) {
       @losses.add(report, reason, now)
@@ -179,6 +190,9 @@ pub fn State.record(edit self, report: Report, now: Second) {
   spec is_new = was.logbook.is_new(report)
   spec is_repeat = was.logbook.is_repeat(report)
   spec is_excused = was.excuses(report)
+  spec ends_duty = is_new
+    and report.is_sign_off
+    and not was.roster.has_word_since(report.service, report.server, span.to)
 
   // **No good report is refused,** and a conflict or an overlap is.
   claim if is_valid {
@@ -214,17 +228,47 @@ pub fn State.record(edit self, report: Report, now: Second) {
   }
 
   // **Its server is on duty** from its first second, so that any later silence is missing. But a
-  // report from before a retirement doesn't bring the server back.
-  claim if is_valid and succeeds and is_new {
+  // report from before a retirement or a sign-off doesn't bring the server back.
+  claim if is_valid and succeeds and is_new and was.roster.is_valid() {
     @roster.is_on_duty(report.service, report.server, span.from)
   }
 
-  claim @roster.keeps_retired(was.roster, report.service, report.server, span.from)
+  claim if was.roster.is_valid() {
+    @roster.keeps_retired(was.roster, report.service, report.server, span.from)
+  }
+
+  claim @roster.keeps_signed_off(was.roster, report.service, report.server, span.from)
+
+  // **A sign-off ends its server's duty** until the next second that it has reported on, unless
+  // there's newer word of it. No other duty is ever lost, past or future.
+  claim if is_valid and succeeds and ends_duty {
+    every at in span.to..timeline.end_of_time {
+      if @logbook.is_silent(report.service, report.server, span.to, at + 1) {
+        not @roster.is_on_duty(report.service, report.server, at)
+      }
+    }
+  }
+
+  claim if is_valid {
+    every service: Name, server: Name, at: Second {
+      if was.roster.is_on_duty(service, server, at)
+          and not @roster.is_on_duty(service, server, at) {
+        ends_duty
+          and service == report.service
+          and server == report.server
+          and at >= span.to
+          and @logbook.is_silent(service, server, span.to, at + 1)
+      }
+    }
+  }
 
   // These are its part in the rules that every change has to keep.
   claim if is_valid { @logbook.is_valid() }
   claim if is_valid { counts_only_new_seconds(was, self) }
   claim if is_valid { remembers_what_it_counted(was, self) }
+  claim if was.roster.is_valid() { @roster.is_valid() }
+  claim keeps_past_duty(was, self, now)
+  claim if is_valid { only_reports_add_absence(was, self) }
   claim if is_valid { only_reports_add_past_duty(was, self, now) }
   claim if is_valid { keeps_repeats(was, self, now) }
   claim if is_valid { keeps_last_reports(was, self, now) }
@@ -294,7 +338,9 @@ pub fn State.expire(edit self, service: Name, now: Second, batch_size: Size) -> 
   claim counts_only_new_seconds(old self, self)
   claim remembers_what_it_counted(old self, self)
   claim keeps_past_maintenance(old self, self, now)
+  claim if (old @roster).is_valid() { @roster.is_valid() }
   claim keeps_past_duty(old self, self, now)
+  claim only_reports_add_absence(old self, self)
   claim only_reports_add_past_duty(old self, self, now)
   claim keeps_repeats(old self, self, now)
   claim keeps_last_reports(old self, self, now)
