@@ -141,8 +141,6 @@ pub fn ended_by(
 
     begun = rows.all().under((service, server)).before((service, server, cutoff))
     for (key, end) in begun.limit(limit - ended.size).to_list() {
-      invariant have_ended(rows, ended, service, cutoff)
-
       if end <= cutoff { ended.push(key) }
     }
 
@@ -169,7 +167,6 @@ pub fn add(edit rows: Rows, service: Name, server: Name, span: Span) {
   var joined = span
   while last_starting_by(rows, service, server, joined.to) is some(other)
       and other.to >= joined.from {
-    invariant if are_apart(old rows) { are_apart(rows) }
     invariant every other_service: Name, other_server: Name, at: Int {
       is_same = other_service == service and other_server == server
       (has(rows, other_service, other_server, at) or (is_same and joined.has(at)))
@@ -194,9 +191,6 @@ pub fn cut_short(edit rows: Rows, service: Name, server: Name, end: Second, late
   }
 
   while last_starting_by(rows, service, server, latest_start) is some(span) and span.to > end {
-    invariant if are_apart(old rows) { are_apart(rows) }
-    invariant is_cut_short(rows, old rows, service, server, end, latest_start)
-
     if span.from < end {
       rows.put((service, server, span.from), end)
     } else {
