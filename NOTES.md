@@ -35,6 +35,7 @@
 - A late report from before a server's retirement doesn't bring it back, whether it's accepted or refused. If the server was off duty when an accepted one began, it counts as on duty from there until its next stint, or else until it was last retired.
 - A late report from after a sign-off puts its server on duty in the same way.
 - If a counted sign-off's TO is still ahead, then EXPECT, or a refusal as `future` or `too_long` of a report that begins at or after that TO, keeps the server on duty with no break.
+- An EXPECT under a date far in the future wins over that server's sign-offs until then, so it needs RETIRE or a new name.
 - A refused report that began before the month only wins over a sign-off if its server already held a place. That takes a clock that's set back.
 - If the collector's clock is set back, counts that are now in the future stay in the month and in every burn window. A refused report then makes its server expected from half a minute before the end of the latest accepted report, or from its own start if that's earlier, and not from the wrong date.
 - Data is removed, hourly, once it's 31 days older than both the clock and the latest report from any server. So a wrong date on the collector erases nothing, unless a report has ever been accepted with a date as far ahead. A report that has been removed is new if it's accepted again. Losses are only ever replaced. Whether a server's last report had `bye`, and when there was last word of it, are kept for as long as its place.

@@ -48,7 +48,7 @@ The answer is:
 
 `ADMIN_TOKENS` holds `name:token` pairs, separated by commas. `REPORT_KEY` is at least 16 bytes.
 
-**Listen only on a private network that you trust.** Nothing is encrypted, and anyone who can connect may CHECK. There's one key, so any server can report for any service. Replies aren't signed, so a forged `OK` can stop a retry. A report that's overheard can be replayed, and is treated as if its server had sent it again.
+**Listen only on a private network that you trust.** Nothing is encrypted, and anyone who can connect may send CHECK or SERVERS. There's one key, so any server can report for any service. Replies aren't signed, so a forged `OK` can stop a retry. A report that's overheard can be replayed, and is treated as if its server had sent it again.
 
 ## Reports, over UDP
 
@@ -58,12 +58,30 @@ These are the requests that finished from FROM up to, but not including, TO. Bot
 
 Give each process a SERVER name of its own. Begin each report where the last ended, and send one even if there were no requests. The reply is `OK SERVICE SERVER FROM` once the report is on disk. Until then, send the same report again: it counts once, and may come in any order and up to 30 days late. A refusal is `ERR reason SERVICE SERVER FROM`, or just `ERR malformed`. After `down` or `future`, try again later.
 
-A report is a repeat if its server has already reported on all of its seconds, and is refused as `overlap` if on only some. A repeat is refused as `conflict` if it has the same TO as its server's counted or excused report that ends last, but another FROM or other counts. Every other repeat is acknowledged and ignored.
+A report is a repeat if its server has already reported on all of its seconds, and is refused as `overlap` if on only some. A repeat is refused as `conflict` if it has the same TO as its server's counted or excused report that ends last, but another FROM or other counts, or if only one of the two has `bye`. Every other repeat is acknowledged and ignored.
+
+### Stopping a server
+A server signs off by marking its final report with `bye`, which the signature covers:
+
+    SERVICE SERVER FROM TO GOOD BAD bye SIGNATURE
+
+1. Stop taking requests, and finish those that have begun.
+2. Send one more report, with `bye`, from where the last one ended. It has to cover at least a second, even if there were no requests. Don't add `bye` to a report that has been sent already.
+3. Send it again, along with any earlier report that has no `OK` yet, until each has one. Then exit.
+
+**A server that dies without signing off still needs RETIRE,** and is missing until then.
+
+A sign-off is counted, excused or refused like any report. Once it's counted or excused, however late, the server is off duty from its TO until the next second that it has such a report on. That time is neither expected nor missing. Gaps before TO stay missing until their reports arrive. A repeat or a refused sign-off signs nobody off.
+
+The name comes back by EXPECT, or by a report that begins at or after that TO. Newer word wins, so a sign-off ends no duty if either of these had already happened, at or after its TO by the collector's clock:
+- an EXPECT of that server
+- a refusal as `future` or `too_long` of one of its reports that begins at or after both that TO and any retirement
 
 ## Commands, over TCP
 | Command | What it does |
 |-|-|
 | `CHECK service` | Says whether a deploy is allowed. It needs no token. |
+| `SERVERS service` | Lists its servers. It needs no token. |
 | `AUTH token` | Signs an admin in, for the commands below. |
 | `OBJECTIVE service target [min_coverage]` | Adds a service, or replaces its objective. Both are percentages, with up to four decimal places. `min_coverage` is 95 if it's left out. |
 | `MAINTENANCE service from to` | Declares maintenance. A time is RFC 3339, or `now`. The part that has passed is ignored, and the reply gives the rest. |
@@ -71,7 +89,7 @@ A report is a repeat if its server has already reported on all of its seconds, a
 | `EXPECT service server` | Expects reports from a server from now on. Its first report does that too. |
 | `RETIRE service server` | Stops expecting them, until it reports again. |
 
-The reply is one line, `OK …` or `ERR reason`, except that an answer to CHECK runs to `END`. src/refusal.stet explains each reason but `down`, which means that a change may or may not have been saved. The connection closes after `down`, `bad_token`, `unknown_command` or a line of over 1,024 bytes.
+The reply is one line, `OK …` or `ERR reason`, except that an answer to CHECK or SERVERS runs to `END`. src/refusal.stet explains each reason but `down`, which means that a change may or may not have been saved. The connection closes after `down`, `bad_token`, `unknown_command` or a line of over 1,024 bytes.
 
 ## Reading a CHECK
 The first line is `ALLOW`, or `DENY` with one or more reasons:
@@ -100,7 +118,7 @@ The first line is `ALLOW`, or `DENY` with one or more reasons:
 ### After `lost_reports`
 Some requests weren't counted, and may have failed, so look at the server in each `lost` line before you trust the budget. Only the latest loss for each reason is shown, so look in the other servers' logs for refusals too.
 - **`conflict` or `overlap`:** two processes probably share that name, so give each its own. Otherwise, the server changed a report before sending it again, or didn't begin one where the last ended.
-- **`full`:** the service has 10,000 server names. Give the new process the name of one that has stopped, and RETIRE those that are gone. Their places are free 31 days later.
+- **`full`:** the service has 10,000 server names. Give the new process the name of one that has stopped, and RETIRE those that died without signing off. A place is free 31 days after the retirement or the sign-off's TO.
 
 No command clears a loss. The denial ends once the latest is 600 seconds old, and its line stays for the month.
 
@@ -109,15 +127,30 @@ Check the collector's clock. If it's behind, put it right, which lifts the denia
 
 ### What `ALLOW` can miss
 - Only a repeat with the same TO as its server's last report is compared. If two processes share a name, and one's reports stay within seconds that the other has already passed, its failures are acknowledged and ignored.
+- A report that was accepted under a date far ahead stays the one that repeats are compared with. Until that date, a second process with its server's name causes no `conflict`, though an `overlap` still shows. Give the server a new name.
 - A late report can lift or prevent `clock_behind` while the clock is still wrong, since the rule goes by the report that arrived last. A clock that lags without going back can escape it too.
 - A deploy needs no recent report while no second is due. So servers that died during maintenance pass until a minute after it ends, and so does a lone server for a minute after EXPECT.
 - Only EXPECT reveals a new server with a wrong key, malformed reports or a clock that's over a month behind. So send EXPECT for each server that you start.
 
+## Reading SERVERS
+It lists each server that holds one of the service's 10,000 places, in the order of their names:
+
+    servers known=2 on_duty=1
+    server name=new state=on_duty last=2027-01-06T12:00:00Z missing=0
+    server name=old state=signed_off last=2027-01-06T11:55:00Z missing=0
+    END
+
+- **state** is `on_duty` if it's on duty now. Otherwise it's `signed_off` if its counted or excused report that ends last has `bye`, and else `off_duty`.
+- **last** is that report's TO, or `none` if no such report ends after the month's start.
+- **missing** is its missing seconds this month, as in CHECK.
+
 ## Upgrading
+Data from before sign-offs still opens, but an EXPECT or a refusal from before that upgrade doesn't win over a sign-off. Upgrade the collector before the servers, since the earlier build refuses `bye` as `malformed`. That build can't open the data afterward.
+
 Data from before `lost_reports` and `clock_behind` still opens. A server's repeats are compared once it has sent a report that ends later than its others, and a service's clock is judged from its next counted report on. The earlier build can't open the data after that upgrade.
 
 ## Limits
-A name has 1 to 100 letters, digits, dots, dashes or underscores. A report covers at most five minutes, ends at most 30 seconds ahead of the collector's clock, and has counts of at most 100,000,000. There may be 1,000 services, each with 10,000 servers and 1,000 maintenance windows. A server may be retired 999 times. Retired servers and old windows count toward these until they expire. Gaps between a server's reports have no quota, and CHECK reads them all: 300,000 take about 20 MB, and 0.2 seconds.
+A name has 1 to 100 letters, digits, dots, dashes or underscores. A report covers at most five minutes, ends at most 30 seconds ahead of the collector's clock, and has counts of at most 100,000,000. There may be 1,000 services, each with 10,000 servers and 1,000 maintenance windows. A server may be retired 999 times. Servers that are off duty and old windows count toward these until they expire. Gaps between a server's reports have no quota, and CHECK reads them all: 300,000 take about 20 MB, and 0.2 seconds. Sign-offs have none either, and use up no retirements. A month of them at one every two seconds, which is 1.3 million, takes about 60 MB, and up to half a second for CHECK or SERVERS.
 
 ## What's proved, and what's only tested
 The proofs take the word of Stet's libraries for the store, HMAC and the checking of tokens. They're about calls that don't panic, and "past" and "month" go by the collector's clock.
@@ -141,21 +174,27 @@ The proofs take the word of Stet's libraries for the store, HMAC and the checkin
 - A new one puts its server on duty at its first second. That the server then stays on duty, and that a report which is refused as `future` or `too_long` makes it expected, are only tested.
 - One from before a server's last retirement doesn't bring it back, whether it's accepted or refused. That a retirement is remembered for long enough is only tested.
 
+**A sign-off,** once it has been parsed:
+- A new one takes its server off duty from its TO until the next second that it has reported on, unless there's stored word of the server from that TO or later. EXPECT stores such word. That the right refusals do, that nothing else does, and that it's kept for long enough are only tested.
+- No report takes away any other time on duty. So a plain report, a repeat, a refused sign-off and one that loses to newer word take away none.
+- A report that begins before its TO doesn't put the server back on duty for any of that time, whether it's accepted or refused.
+- Only tested: that reports and sign-offs give the same counts and coverage in any order and across crashes, that sign-offs use up no retirements, and how long the server keeps its place.
+
 **Every change,** including expiry and any that's added later:
 - A minute's counts only go up when a server reports on one of its seconds for the first time. That second is then remembered for as long as the minute has any counts, whatever the clock does. So a report counts once, and silence adds nothing.
 - No count is lowered within its month. For failures that count against the budget, the store also checks this at run time, on every change.
 - A second that has passed never goes into maintenance, and doesn't come out within its month.
-- A server's past time on duty never shrinks within its month. It only grows when a new report shows that the server was running by then.
+- A server's past time on duty only shrinks within its month by a new report of its own, at later seconds that it hasn't reported on. It only grows when a new report shows that the server was running by then.
 - An accepted report stays a repeat for as long as it's within the month, so sending it again unchanged is neither a conflict nor a loss. A server's last report is kept for as long, or until one ends later.
 - A loss is never cleared. Only a later one replaces it, unless it's dated over 30 seconds ahead.
 - Only a service's own new report changes the time that its clock is judged by.
 
-What's said of new reports and repeats relies on each server's stored spans being in order and apart, and on its stored last report ending where they do. That's proved of an empty store and of every change, but isn't checked of the data that's found at a start.
+What's said of new reports, repeats and time on duty relies on each server's stored spans and absences being in order and apart, and on its stored last report ending where they do. That's proved of an empty store and of every change, but isn't checked of the data that's found at a start.
 
 **Strangers:**
 - A datagram changes nothing, and gets no reply, unless it has the right signature. The report that's recorded or lost is the one that was signed.
 - A TCP connection changes nothing until it has sent an admin's token, and it logs a line before each change. That the line has the admin's name and the whole order is only tested. Lines can be lost if whatever reads the log falls behind.
-- The compiler checks that expiry is the only other way to change the state. It also checks that only a datagram adds counts or a loss, that only a TCP connection sets an objective, edits maintenance or retires a server, and that after the start the key is only read to check a signature.
+- The compiler checks that expiry is the only other way to change the state. It also checks that only a datagram adds counts or a loss or signs a server off, that only a TCP connection sets an objective, edits maintenance or retires a server, and that after the start the key is only read to check a signature.
 - Only tested: that the key and the tokens come from their settings, that an admin is let in, and that neither a stranger's replies nor the log reveal a secret. How long a reply takes isn't tested.
 
-**The rest is only tested.** That includes parsing, which reason a refusal gives if it isn't `conflict`, the quotas on services, maintenance and retirements, that each command does what it asks, and that old data does get removed. src/model.tests compares every reply, with the whole answer to CHECK, against a plain model, over months and across expiry. test/run.py runs the built program on a whole month and on 10,000 servers.
+**The rest is only tested.** That includes parsing, the answer to SERVERS, which reason a refusal gives if it isn't `conflict`, the quotas on services, maintenance and retirements, that each command does what it asks, and that old data does get removed. src/model.tests compares every reply, with the whole answers to CHECK and SERVERS, against a plain model, over months and across expiry. test/run.py runs the built program on a whole month, on a month of sign-offs and on 10,000 servers.
