@@ -57,7 +57,8 @@ pub spec fn Logbook.is_silent(self, service: Name, server: Name, from: Int, to: 
 
 // Whether this is the report that its server's repeats are compared with.
 pub spec fn Logbook.has_as_last(self, report: Report) -> Bool {
-  @last_reports.row((report.service, report.server)) == entry_for(report)
+  @last_reports.row((report.service, report.server))
+    == Entry { span: report.span, counts: report.counts, is_sign_off: report.is_sign_off }
 }
 
 pub spec fn Logbook.is_conflict(self, report: Report) -> Bool {
