@@ -144,8 +144,14 @@ fn Model.latest_report(self) -> Int? { @entries.map(it => it.to).max() }
 fn Model.enlist(edit self, host: Host, from: Int) {
   if is_on(@duty_of(host), from) { return }
   retired_at = @retired_at.get(host) else 0
-  until = stretches(@duty_of(host), from).first()?.0
-    else if retired_at > from { retired_at } else { for_good }
+  next_stint = stretches(@duty_of(host), from).first()
+  until = next_stint?.0 else if retired_at > from { retired_at } else { for_good }
+
+  // Duty that a sign-off ended doesn't return with the server.
+  if next_stint is none {
+    @switch_duty(host, Switch { from, to: for_good, is_on: false })
+  }
+
   @switch_duty(host, Switch { from, to: until, is_on: true })
 }
 
@@ -621,4 +627,22 @@ test "a server's sign-off is forgotten with its place" {
   }
 
   expect trial.model.server_line(:web) == "server name=web state=off_duty last=none missing=0"
+}
+
+test "with the clock set back, a return from a sign-off still stops at the last retirement" {
+  var trial = Trial()
+  steps: List<Step> = [
+    :sign_off(:web, :no_time, -6, 1),
+    :wait(:six_hours, -5),
+    :retire(:web),
+    :set_clock_back(:six_hours),
+    :expect_server(:web),
+    :wait(:six_hours, -1),
+    :sign_off(:web, :no_time, -4, 1),
+    :report(:web, :no_time, each(0, 2), 1, 500, 0),
+    :wait(:no_time, -4),
+  ]
+  for step in steps { _ = trial.take_step(step) }
+
+  expect trial.model.servers().starts_with("servers known=1 on_duty=0\n")
 }
