@@ -1,8 +1,7 @@
 # Notes
 
 ## Open questions
-- **Should two versions of an earlier report be a conflict if only one has `bye`?** They aren't, since only the report that ends last is compared. The first to arrive is counted, and the other is acknowledged and ignored, as when their counts differ. So rule 12 holds only if reports that share a second are exact copies. The alternative is to keep every report.
-- **Does a later RETIRE stop a refusal from winning over a sign-off?** It doesn't: "any retirement" is taken to mean one from before the refusal. Otherwise, retiring a server would let a late sign-off excuse its earlier silence.
+- **Should a name that's added again start with a clean month?** It doesn't. The ticket only resets its objective, servers and maintenance to come, and rules 4, 7 and 10 keep its failures, silence, past maintenance and losses. Otherwise, REMOVE and OBJECTIVE would refill a spent budget. So a preview that reuses a name inherits the last one's month, and needs a new name to start clean.
 
 ## Rules that must always hold
 1. The remaining budget is exact. It's worked out from whole request counts, and never says that we can afford a failure that would break the promise.
@@ -16,10 +15,13 @@
 9. No deploy is allowed while `lost_reports` or `clock_behind` applies, and neither affects another service.
 10. No command clears a loss, and it survives a crash once its refusal has been sent.
 11. Sending a counted or excused report again, unchanged, is never a conflict or a loss, in any order or after a crash.
-12. Where a service has had no refusal, and no order but OBJECTIVE, the same reports and sign-offs give the same counts and coverage, however often and in whatever order they arrive, and across crashes.
+12. Where a service has had no refusal, and no order but OBJECTIVE, the same reports and sign-offs give the same counts and coverage, however often and in whatever order they arrive, and across crashes. Of two versions of an earlier report, the first to arrive is counted, even if only one has `bye`.
 13. A sign-off acts once, when it's counted or excused. It ends its server's duty at its TO, unless there's newer word of the server, and no earlier report brings the server back.
 14. Sign-offs have no quota, and use up no retirements.
 15. SERVERS changes nothing, and agrees with CHECK.
+16. Only an admin can remove a service, and a removal that got `OK` survives a crash.
+17. Removing a service changes nothing in another service's answer to CHECK or SERVERS.
+18. A removed service doesn't count toward the 1,000, and doesn't stay in memory or on disk for good.
 
 ## Other rules
 - The month is thirty days. Like each burn window, it begins on a whole minute, so it's up to 59 seconds longer.
@@ -38,7 +40,10 @@
 - An EXPECT under a date far in the future wins over that server's sign-offs until then, so it needs RETIRE or a new name.
 - A refused report that began before the month only wins over a sign-off if its server already held a place. That takes a clock that's set back.
 - If the collector's clock is set back, counts that are now in the future stay in the month and in every burn window. A refused report then makes its server expected from half a minute before the end of the latest accepted report, or from its own start if that's earlier, and not from the wrong date.
-- Data is removed, hourly, once it's 31 days older than both the clock and the latest report from any server. So a wrong date on the collector erases nothing, unless a report has ever been accepted with a date as far ahead. A report that has been removed is new if it's accepted again. Losses are only ever replaced. Whether a server's last report had `bye`, and when there was last word of it, are kept for as long as its place.
+- Data is removed, hourly, once it's 31 days older than both the clock and the latest report from any server. So a wrong date on the collector erases nothing, unless a report has ever been accepted with a date as far ahead. A report that has been removed is new if it's accepted again. Losses are only ever replaced, unless their service has been removed. Whether a server's last report had `bye`, and when there was last word of it, are kept for as long as its place.
 - The log has an admin's order in its plainest spelling. If it's refused, a second line says why. A stranger's orders aren't logged.
-- A service can't be removed, and a name's case matters.
+- REMOVE retires each server that isn't retired already, even one that has signed off or has had its 999 retirements. One that's retired already is left alone, so that reusing a service's name doesn't hold old places for good.
+- Once a name has been added again, a report from before its removal, or from while it was removed, is treated like any late report.
+- A removed service's data expires when it would have anyway, and so do its losses and the time that its clock is judged by. So none of it goes while no server of any service reports.
+- A name's case matters.
 - Of two episodes with as many failures, the later is listed first.

@@ -75,7 +75,7 @@ A sign-off is counted, excused or refused like any report. Once it's counted or 
 
 The name comes back by EXPECT, or by a report that begins at or after that TO. Newer word wins, so a sign-off ends no duty if either of these had already happened, at or after its TO by the collector's clock:
 - an EXPECT of that server
-- a refusal as `future` or `too_long` of one of its reports that begins at or after both that TO and any retirement
+- a refusal as `future` or `too_long` of one of its reports that begins at or after both that TO and any earlier retirement. A later RETIRE doesn't change that.
 
 ## Commands, over TCP
 | Command | What it does |
@@ -127,6 +127,7 @@ Check the collector's clock. If it's behind, put it right, which lifts the denia
 
 ### What `ALLOW` can miss
 - Only a repeat with the same TO as its server's last report is compared. If two processes share a name, and one's reports stay within seconds that the other has already passed, its failures are acknowledged and ignored.
+- Of two versions of an earlier report, the first to arrive is counted, even if only one has `bye`. The other is acknowledged and ignored, so the order in which they arrive decides the counts, and whether the server signed off.
 - A report that was accepted under a date far ahead stays the one that repeats are compared with. Until that date, a second process with its server's name causes no `conflict`, though an `overlap` still shows. Give the server a new name.
 - A late report can lift or prevent `clock_behind` while the clock is still wrong, since the rule goes by the report that arrived last. A clock that lags without going back can escape it too.
 - A deploy needs no recent report while no second is due. So servers that died during maintenance pass until a minute after it ends, and so does a lone server for a minute after EXPECT.
