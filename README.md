@@ -84,12 +84,20 @@ The name comes back by EXPECT, or by a report that begins at or after that TO. N
 | `SERVERS service` | Lists its servers. It needs no token. |
 | `AUTH token` | Signs an admin in, for the commands below. |
 | `OBJECTIVE service target [min_coverage]` | Adds a service, or replaces its objective. Both are percentages, with up to four decimal places. `min_coverage` is 95 if it's left out. |
+| `REMOVE service` | Removes a service, even if its servers are still running. |
 | `MAINTENANCE service from to` | Declares maintenance. A time is RFC 3339, or `now`. The part that has passed is ignored, and the reply gives the rest. |
 | `CANCEL service from to` | Calls off any maintenance between those times that hasn't passed. |
 | `EXPECT service server` | Expects reports from a server from now on. Its first report does that too. |
 | `RETIRE service server` | Stops expecting them, until it reports again. |
 
 The reply is one line, `OK …` or `ERR reason`, except that an answer to CHECK or SERVERS runs to `END`. src/refusal.stet explains each reason but `down`, which means that a change may or may not have been saved. The connection closes after `down`, `bad_token`, `unknown_command` or a line of over 1,024 bytes.
+
+### Removing a service
+After REMOVE, a service has no objective, and no longer counts toward the 1,000. Its reports, and every command on it but OBJECTIVE, get `ERR unknown_service`. Its servers are retired, and its maintenance to come is called off.
+
+OBJECTIVE can add the name again at any time, if there's room, with the target and the minimum coverage of that order alone. A server then comes back as it does after RETIRE.
+
+**Removing a service doesn't erase its month.** If the name is added again, its requests, missing seconds, past maintenance and losses still count until they're 30 days old, so a spent budget stays spent. To start clean, use a new name.
 
 ## Reading a CHECK
 The first line is `ALLOW`, or `DENY` with one or more reasons:

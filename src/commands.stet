@@ -16,6 +16,7 @@ pub type Command =
 // A command that edits the state, which only an admin may send.
 pub type Change =
   | set_objective(service: Name, objective: Objective)
+  | remove_service(service: Name)
   | expect_server(service: Name, server: Name)
   | retire_server(service: Name, server: Name)
   | declare_maintenance(service: Name, span: Span)
@@ -33,6 +34,7 @@ pub fn parse(line: [u8], now: Second) -> Command fails Refusal {
       objective = Objective { target: parse_target(target), min_coverage: parse_minimum(minimum) }
       :change(:set_objective(parse_name(service), objective))
     }
+    ["REMOVE", service] => :change(:remove_service(parse_name(service)))
     ["EXPECT", service, server] => :change(:expect_server(parse_name(service), parse_name(server)))
     ["RETIRE", service, server] => :change(:retire_server(parse_name(service), parse_name(server)))
     ["MAINTENANCE", service, from, to] =>
@@ -40,7 +42,8 @@ pub fn parse(line: [u8], now: Second) -> Command fails Refusal {
     ["CANCEL", service, from, to] =>
       :change(:cancel_maintenance(parse_name(service), parse_span(from, to, now)))
     [
-      "AUTH" | "CHECK" | "SERVERS" | "OBJECTIVE" | "EXPECT" | "RETIRE" | "MAINTENANCE" | "CANCEL",
+      "AUTH" | "CHECK" | "SERVERS" | "OBJECTIVE" | "REMOVE" | "EXPECT" | "RETIRE" | "MAINTENANCE"
+        | "CANCEL",
       ..,
     ] => fail :malformed
     else => fail :unknown_command
@@ -72,6 +75,7 @@ pub fn Change.show(self) -> Text {
   match self {
     :set_objective(service, Objective { target, min_coverage }) =>
       "OBJECTIVE {service} {show_percent(target)} {show_percent(min_coverage)}"
+    :remove_service(service) => "REMOVE {service}"
     :expect_server(service, server) => "EXPECT {service} {server}"
     :retire_server(service, server) => "RETIRE {service} {server}"
     :declare_maintenance(service, span) => "MAINTENANCE {service} {show_times(span)}"
@@ -86,6 +90,10 @@ pub fn apply(edit state: State, change: Change, now: Second) -> Text {
   match change {
     :set_objective(service, objective) => {
       state.set_objective(service, objective)
+      "OK"
+    }
+    :remove_service(service) => {
+      state.remove_service(service, now)
       "OK"
     }
     :expect_server(service, server) => {

@@ -15,6 +15,8 @@ expect parse(each("", "objective shop 99", "GET / HTTP/1.1"), 0) fails :unknown_
 
 expect parse(each("SERVERS", "SERVERS shop web", "SERVERS a/b"), 0) fails :malformed
 
+expect parse(each("REMOVE", "REMOVE shop now", "REMOVE a/b"), 0) fails :malformed
+
 expect parse("MAINTENANCE shop now 1970-01-01T00:05:00Z", 7)
   == :change(:declare_maintenance("shop", Span { from: 7, to: 300 }))
 

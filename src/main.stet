@@ -35,9 +35,11 @@ claim never uses history.History.add except [intake.handle_datagram]
 claim never uses losses.Losses.add except [intake.handle_datagram]
 claim never uses roster.Roster.sign_off except [intake.handle_datagram]
 claim never uses state.State.set_objective except [talk.handle_connection]
+claim never uses state.State.remove_service except [talk.handle_connection]
 claim never uses maintenance.Schedule.declare except [talk.handle_connection]
 claim never uses maintenance.Schedule.cancel except [talk.handle_connection]
 claim never uses roster.Roster.retire except [talk.handle_connection]
+claim never uses roster.Roster.retire_all except [talk.handle_connection]
 
 // Only an admin can put a server on duty without regard to when it was retired.
 claim never uses roster.Roster.add except [talk.handle_connection]

@@ -261,7 +261,7 @@ test "a report that races with maintenance and its own repeat is counted or excu
 
 // ## Strangers
 
-type Order = objective | maintenance | cancel | expect_server | retire
+type Order = objective | maintenance | cancel | expect_server | retire | remove
 type Position = Int where 0 <= it < 120
 
 // What someone without a token or the key can try, even after overhearing a signed report.
@@ -284,6 +284,7 @@ fn Order.line(self, t: Int) -> Text {
     :cancel => "CANCEL shop now {timeline.show(t + 9_000)}"
     :expect_server => "EXPECT shop ghost"
     :retire => "RETIRE shop web"
+    :remove => "REMOVE shop"
   }
 }
 
@@ -418,6 +419,7 @@ test "however an order is written, the log has all of it" {
           since = checkpoint()
           expect send("admin", padded(plain, word_number, filler)).starts_with("OK")
           expect since.was_logged("\"ann\" sent \"{plain}\"")
+          if order == :remove { expect send("admin", "OBJECTIVE shop 99") == "OK" }
         }
       }
     }
@@ -649,6 +651,7 @@ test "no command clears a loss, and it doesn't affect another service" {
     expect report(t - 5, t, 0, 9_000).starts_with("ERR conflict")
 
     for order in Order.all { expect send("admin", order.line(t)).starts_with("OK") }
+    give_orders(["OBJECTIVE shop 1 0", "EXPECT shop ghost"])  // The last order removed it.
     expect verdict() == "DENY lost_reports" and verdict("mail") == "ALLOW"
     expect lost_lines() == [
       "lost reason=conflict server=web at={timeline.show(t)}",
@@ -967,5 +970,130 @@ test "anyone can list a service's servers, in the order of their names, and it c
       "END",
     ]
     expect stored_rows() == rows
+  })
+}
+
+// ## Removing a service
+
+fn give_orders(lines: [Text]) {
+  for line in lines { expect send("admin", line).words().first() == "OK" }
+}
+
+fn times(from: Int, to: Int) -> Text { "{timeline.show(from)} {timeline.show(to)}" }
+
+fn answer(service: Str) -> List<Text> {
+  send("release", "CHECK {service}").lines().map(line => Text(line))
+}
+
+test "a removed service is unknown to its reports and to every command, even after a crash" {
+  with_objective("99.9", t => {
+    give_orders(["OBJECTIVE shpo 99.9"])
+    expect verdict("shpo") == "DENY no_requests no_servers"
+
+    give_orders(["REMOVE shpo"])
+    if each(false, true) {
+      crash()
+      sign_in("admin")
+    }
+
+    lines: List<Text> = [
+      "CHECK shpo",
+      "SERVERS shpo",
+      "EXPECT shpo web",
+      "RETIRE shpo web",
+      "MAINTENANCE shpo {times(t, t + 600)}",
+      "CANCEL shpo {times(t, t + 600)}",
+      "REMOVE shpo",
+    ]
+    for line in lines { expect send("admin", line) == "ERR unknown_service" }
+    expect send_datagram(signed("shpo web {t - 5} {t} 100 0"))
+      == "ERR unknown_service shpo web {t - 5}"
+  })
+}
+
+test "a REMOVE that's refused removes nothing" {
+  with_server(() => {
+    give_orders(["OBJECTIVE shpo 99.9"])
+    expect send("stranger", "REMOVE shpo") == "ERR unauthorized"
+    for line in ["REMOVE", "REMOVE shpo now"] { expect send("admin", line) == "ERR malformed" }
+    expect send("admin", "REMOVE SHPO") == "ERR unknown_service"
+    expect verdict("shpo") == "DENY no_requests no_servers"
+  })
+}
+
+test "removing services with similar names changes nothing in the shop's answers" {
+  with_objective("99.9", t => {
+    give_orders(["OBJECTIVE sho 99", "OBJECTIVE shop-2 99"])
+    expect report(t - 300, t, 49_980, 20).starts_with("OK")
+    before = (answer("shop"), servers())
+    expect before.0[0] == "ALLOW" and before.0.has("budget allowed=50 remaining=30")
+    expect before.0.has("coverage window=30d expected=240 missing=0")
+
+    give_orders(["REMOVE sho", "REMOVE shop-2"])
+    expect (answer("shop"), servers()) == before
+  })
+}
+
+test "a name that's added again has only its new objective, and no servers or maintenance to come" {
+  with_objective("99.9", t => {
+    give_orders([
+      "OBJECTIVE preview 99 80",
+      "EXPECT preview web",
+      "MAINTENANCE preview {times(t + 3_600, t + 7_200)}",
+      "REMOVE preview",
+    ])
+
+    set_clock(t + 600)
+    give_orders(["OBJECTIVE preview 99.9"])
+    lines = answer("preview")
+    expect lines[0] == "DENY no_requests no_servers"
+    expect lines.has("objective target=99.9% min_coverage=95%")
+    expect lines.has("coverage window=30d expected=0 missing=0")
+    expect not lines.any(line => line.starts_with("maintenance"))
+
+    expect send_datagram(signed("preview web {t + 595} {t + 600} 50000 0")).starts_with("OK")
+    expect verdict("preview") == "ALLOW"
+    expect answer("preview").has("budget allowed=50 remaining=50")
+  })
+}
+
+test "removing a service and adding it again erases no failure, silence or past maintenance" {
+  with_objective("99.9", t => {
+    expect tell(t, "web -300 -200 49000 1000") == "OK"
+    expect check("budget") == "budget allowed=50 remaining=-950"
+    give_orders(["MAINTENANCE shop {times(t, t + 600)}"])
+    set_clock(t + 100)
+    give_orders(["REMOVE shop"])
+    expect tell(t, "web -300 -200 49000 1000") == "ERR unknown_service"
+
+    crash()
+    sign_in("admin")
+    set_clock(t + 900)
+    give_orders(["OBJECTIVE shop 99.9"])
+    expect tell(t, "web -300 -200 49000 1000") == "OK"  // It's still a repeat.
+    expect verdict() == "DENY exhausted burning no_servers low_coverage"
+    expect check("budget") == "budget allowed=50 remaining=-950"
+    expect monthly_coverage() == "expected=300 missing=200"
+    expect check("maintenance") == "maintenance from={timeline.show(t)} to={timeline.show(t + 100)}"
+  })
+}
+
+test "removing a service and adding it again doesn't lift a denial for the clock" {
+  with_objective("99.9 0", t => {
+    expect tell(t, "web -300 0 50000 0") == "OK"
+    set_clock(t - 100)
+    give_orders(["REMOVE shop", "OBJECTIVE shop 99.9 0", "EXPECT shop web"])
+    expect verdict() == "DENY clock_behind"
+  })
+}
+
+test "whatever its reply, a report only brings a server back if it began after the removal" {
+  with_objective("99.9", t => {
+    expect tell(t, "web -900 -800 50000 0{each("", " bye")}") == "OK"
+    give_orders(["REMOVE shop", "OBJECTIVE shop 99.9"])
+
+    from = each(-600, -1, 0, 600)
+    _ = tell(t, "web {from} {from + each(5, 301)} 1000 0")
+    expect has_servers() == (from >= 0)
   })
 }

@@ -247,6 +247,20 @@ pub fn Roster.retire(edit self, service: Name, server: Name, now: Second) {
 
   // This quota is here and not in `enlist`, where it would turn away a report's failures.
   if duty.list.size >= max_stints { fail Refusal.full }
+  @end_duty(service, server, duty, now)
+}
+
+// Retires a service's servers, whatever their quotas. One that's retired already is left alone, or
+// a service that's removed every week would never free a place.
+pub fn Roster.retire_all(edit self, service: Name, now: Second) {
+  for (_, server) in @duties.keys_in(:under(service)) {
+    if @duties.get((service, server)) is some(duty) and duty.list.any(stint => stint.to > now) {
+      @end_duty(service, server, duty, now)
+    }
+  }
+}
+
+fn Roster.end_duty(edit self, service: Name, server: Name, duty: Spans, now: Second) {
   @duties.put((service, server), duty.minus(Spans.between(now, end_of_time)))
   @retirements.put((service, server), now)
 }

@@ -41,6 +41,28 @@ test "a server that has had its quota of stints stays on duty" {
   expect roster.retire("shop", "web", 10 * max_stints + 5) fails :full
 }
 
+test "retiring all of a service's servers ignores their quotas" {
+  var roster = Roster()
+  for i in 1..=max_stints + 1 {
+    roster.enlist("shop", "web", 10 * i)
+    roster.retire_all("shop", 10 * i + 5)
+  }
+
+  expect roster.stints() == List.filled_by(max_stints + 1, i => (10 * i + 10, 10 * i + 15))
+}
+
+test "retiring all of a service's servers again doesn't make them hold their places for longer" {
+  var roster = Roster()
+  for server in ["running", "signed-off"] { roster.add("shop", server, 100) }
+  roster.sign_off("shop", "signed-off", 150, none)
+  for now in [200, 400] { roster.retire_all("shop", now) }
+
+  roster.forget_before("shop", 199)
+  expect roster.duties.size() == 2
+  roster.forget_before("shop", 200)
+  expect roster.duties.size() == 0
+}
+
 test "a late report doesn't bring back a server that was off duty when it was retired" {
   var roster = Roster()
   roster.enlist("shop", "web", 100)

@@ -13,7 +13,7 @@ import ./names { Name }
 import ./refusal { Refusal }
 import ./reports { Report }
 import ./roster { Roster }
-import ./timeline { day, hour_start, month, Second, Span, window_start }
+import ./timeline { day, end_of_time, hour_start, month, Second, Span, window_start }
 
 const max_services = 1_000
 
@@ -72,6 +72,15 @@ pub State is saved_state.Stored {
 pub fn State.set_objective(edit self, service: Name, objective: Objective) {
   if not @objectives.has(service) and @objectives.size() >= max_services { fail Refusal.full }
   @objectives.put(service, objective)
+}
+
+// Takes away a service's objective, and ends its duty and maintenance from now on. Its past is left
+// to expire, or removing it and adding it again would erase its failures.
+pub fn State.remove_service(edit self, service: Name, now: Second) {
+  _ = @objective(service)
+  if Span.between(now, end_of_time) is some(ahead) { _ = @cancel_maintenance(service, ahead, now) }
+  @roster.retire_all(service, now)
+  @objectives.remove(service)
 }
 
 pub fn State.objective(self, service: Name) -> Objective {

@@ -26,6 +26,20 @@ test "at the quota of services, a new one is refused and an old one can still be
   expect state.objectives.get("service-0")?.target == 99.5
 }
 
+test "a removed service frees its place at once, and needs one to be added again" {
+  var state = State()
+  objective = Objective { target: 99 }
+  for i in 1..=1_000 { state.set_objective("s{i}", objective) }
+  expect state.set_objective("extra", objective) fails :full
+
+  state.remove_service("s1", now: 100)
+  state.set_objective("extra", objective)
+  expect state.set_objective("s1", objective) fails :full
+
+  state.remove_service("s2", now: 100)
+  state.set_objective("s1", objective)
+}
+
 test "a repeated report counts once, and another server's counts as well" {
   var state = shop()
   for from in [105, 100, 100, 105] { state.hear("web-1", from, from + 5) }
