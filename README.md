@@ -97,7 +97,7 @@ After REMOVE, a service has no objective, and no longer counts toward the 1,000.
 
 OBJECTIVE can add the name again at any time, if there's room, with the target and the minimum coverage of that order alone. A server then comes back as it does after RETIRE.
 
-**Removing a service doesn't erase its month.** If the name is added again, its requests, missing seconds, past maintenance and losses still count until they're 30 days old, so a spent budget stays spent. To start clean, use a new name.
+**Removing a service doesn't erase its month.** If the name is added again, its requests, missing seconds, past maintenance and losses still count until they're 30 days old, so a spent budget stays spent. To start clean, use a new name. A removed service's data expires like any other, after 31 days, and then nothing of it is left. That needs a report from some other service, to confirm the date.
 
 ## Reading a CHECK
 The first line is `ALLOW`, or `DENY` with one or more reasons:

@@ -12,7 +12,7 @@ const save_timeout = 3s
 // Runs until it's canceled.
 pub fn run() {
   while tasks.sleep(interval) is :woke {
-    for service in database.state().objectives.all().keys() {
+    for service in database.state().services_to_expire() {
       expire(service) catch e {
         Log.line("can't remove old data, and will try again later: {e}")
         break

@@ -161,6 +161,8 @@ pub fn total_since(minutes: [Minute], start: Second) -> Counts {
   total
 }
 
+pub fn History.has_service(self, service: Name) -> Bool { @hours.count_under(service) > 0 }
+
 // Removes the hours that had ended by `cutoff`.
 pub fn History.forget_before(edit self, service: Name, cutoff: Second) {
   claim every key: (Name, Second) {

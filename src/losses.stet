@@ -20,7 +20,7 @@ pub data Loss { server: Name, at: Second }
 
 pub fn Loss.is_recent(self, now: Second) -> Bool { now - @at < denial_time }
 
-// A row's key is a service and a reason's name. There are so few that they needn't expire.
+// A row's key is a service and a reason's name. They only expire if the service has been removed.
 pub type Losses { latest: store.Table<(Name, Text), Loss> = store.Table() }
 
 pub Losses is store.Tables
@@ -91,6 +91,14 @@ pub spec fn Losses.is_listed_by(
 pub spec fn Losses.has_recent(self, service: Name, now: Second) -> Bool {
   any reason: Reason {
     @kept(service, reason) is some(loss) and now - 600 < loss.at <= now + 30
+  }
+}
+
+pub fn Losses.has_service(self, service: Name) -> Bool { @latest.count_under(service) > 0 }
+
+pub fn Losses.forget_before(edit self, service: Name, cutoff: Second) {
+  for key in @latest.keys_in(:under(service)) {
+    if @latest.get(key) is some(loss) and loss.at < cutoff { @latest.remove(key) }
   }
 }
 

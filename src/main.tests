@@ -1097,3 +1097,36 @@ test "whatever its reply, a report only brings a server back if it began after t
     expect has_servers() == (from >= 0)
   })
 }
+
+// Lets the background job run at a later date, once another service's report has confirmed it.
+fn expire_at(at: Int) {
+  set_clock(at)
+  expect send_datagram(signed("mail web {at - 5} {at} 1 0")).starts_with("OK")
+  wait(61m, jumps: 10)
+}
+
+fn rows_of(service: Str) -> List<scenarios.StoredRow> {
+  stored_rows().filter(row => row.key.contains(service))
+}
+
+test "a removed service is kept for its month, even across a crash, and then leaves no row behind" {
+  with_objective("99.9", t => {
+    give_orders(["OBJECTIVE mail 99", "EXPECT shop idle", "MAINTENANCE shop {times(t, t + 600)}"])
+    for line in ["web -300 -200 100 1", "web 0 5 10 2", "job -300 -200 100 0 bye"] {
+      expect tell(t, line) == "OK"
+    }
+
+    expect tell(t, "job -300 -200 0 0") == "ERR conflict" and verdict() != "ALLOW"
+    set_clock(t + 100)
+    give_orders(["REMOVE shop"])
+    rows = rows_of("shop")
+    expect Set.of(rows.map(row => row.table)).size == 13  // That's every table but the objectives.
+
+    crash()
+    expire_at(t + 30 * timeline.day)
+    expect rows_of("shop") == rows
+
+    expire_at(t + 31 * timeline.day + 7_200)
+    expect rows_of("shop") == []
+  })
+}

@@ -32,6 +32,9 @@ pub type State {
   // The end of each service's newest counted or excused report, in order of arrival. The latest end
   // won't do, since one report under a date far in the future would stop deploys until then.
   pub readonly newest_ends: store.Table<Name, Second> = store.Table(),
+
+  // The services that have no objective any more, but may still have data to expire.
+  removed: store.Table<Name, ()> = store.Table(),
 }
 
 pub State is store.Tables
@@ -72,6 +75,7 @@ pub State is saved_state.Stored {
 pub fn State.set_objective(edit self, service: Name, objective: Objective) {
   if not @objectives.has(service) and @objectives.size() >= max_services { fail Refusal.full }
   @objectives.put(service, objective)
+  @removed.remove(service)
 }
 
 // Takes away a service's objective, and ends its duty and maintenance from now on. Its past is left
@@ -81,6 +85,7 @@ pub fn State.remove_service(edit self, service: Name, now: Second) {
   if Span.between(now, end_of_time) is some(ahead) { _ = @cancel_maintenance(service, ahead, now) }
   @roster.retire_all(service, now)
   @objectives.remove(service)
+  @removed.put(service, ())
 }
 
 pub fn State.objective(self, service: Name) -> Objective {
@@ -340,6 +345,10 @@ fn State.notice(edit self, report: Report, now: Second) {
   @roster.add_sighting(service, server, min(now, span.from))
 }
 
+pub fn State.services_to_expire(self) -> List<Name> {
+  @objectives.all().keys() + @removed.all().keys()
+}
+
 // Removes what a service has from before the rolling month. Returns false if it stopped after
 // `batch_size` spans, and should be called again.
 pub fn State.expire(edit self, service: Name, now: Second, batch_size: Size) -> Bool {
@@ -376,5 +385,24 @@ pub fn State.expire(edit self, service: Name, now: Second, batch_size: Size) -> 
   var schedule = @schedule(service)
   schedule.forget_before(cutoff)
   if schedule != @schedule(service) { @schedules.put(service, schedule) }
+  if not @objectives.has(service) { @forget_removed(service, cutoff) }
   true
+}
+
+// Expires the few rows that a service with an objective keeps for good, and at last its name.
+fn State.forget_removed(edit self, service: Name, cutoff: Second) {
+  @losses.forget_before(service, cutoff)
+  if @newest_ends.get(service) is some(end) and end < cutoff { @newest_ends.remove(service) }
+  if @schedule(service).windows.is_empty() { @schedules.remove(service) }
+  if not @has_data(service) { @removed.remove(service) }
+}
+
+fn State.has_data(self, service: Name) -> Bool {
+  @history.has_service(service)
+    or @excused.has_service(service)
+    or @schedules.has(service)
+    or @logbook.has_service(service)
+    or @roster.has_service(service)
+    or @losses.has_service(service)
+    or @newest_ends.has(service)
 }

@@ -99,3 +99,42 @@ test "a repeat doesn't count twice after expiry, even if the clock is then set f
   state.hear("old", 100, 105)
   expect state.failures() == 2
 }
+
+// The shop has had a report and a loss, and is then removed.
+fn removed_shop() -> State {
+  var state = shop()
+  state.set_objective("mail", Objective { target: 99 })
+  state.hear("web", 100, 120)
+  span = Span { from: 100, to: 120 }
+  other = Report { service: "shop", server: "web", span, counts: Counts {} }
+  expect state.receive(other, now: 120) == :conflict
+  state.remove_service("shop", now: 120)
+  state
+}
+
+test "a removed service's loss and clock are kept until a report shows that 31 days have passed" {
+  var state = removed_shop()
+  (reported_at, is_kept) = each((200, true), (31 * day + 179, true), (31 * day + 180, false))
+  state.hear("web", reported_at - 5, reported_at, service: "mail")
+  expect state.expire("shop", now: 400 * day, batch_size: 9)
+
+  expect state.losses.has_service("shop") == is_kept and state.newest_ends.has("shop") == is_kept
+  expect state.failures() == 1 and state.services_to_expire() == ["mail", "shop"]
+}
+
+test "a service that's added again keeps its objective, loss and clock through expiry" {
+  var state = removed_shop()
+  state.set_objective("shop", Objective { target: 50 })
+  state.hear("web", 40 * day - 5, 40 * day, service: "mail")
+  expect state.expire("shop", now: 40 * day, batch_size: 9)
+
+  expect state.losses.has_service("shop") and state.newest_ends.has("shop")
+  expect state.services_to_expire() == ["mail", "shop"]
+}
+
+test "a removed service that has no data is forgotten at once" {
+  var state = shop()
+  state.remove_service("shop", now: 100)
+  expect state.expire("shop", now: 100, batch_size: 9)
+  expect state.services_to_expire() == [] and state.schedules.size() == 0
+}
