@@ -198,8 +198,9 @@ pub fn Logbook.spans_of(self, service: Name, server: Name) -> Spans {
   span_rows.spans_of(@ends, service, server)
 }
 
-// A last report goes with its span, so only the spans need counting.
-pub fn Logbook.has_service(self, service: Name) -> Bool { @ends.count_under(service) > 0 }
+pub fn Logbook.has_service(self, service: Name) -> Bool {
+  @ends.count_under(service) > 0 or @last_reports.count_under(service) > 0
+}
 
 // Removes up to `limit` of the spans that had ended by `cutoff`, and returns how many.
 pub fn Logbook.forget_before(edit self, service: Name, cutoff: Second, limit: Size) -> Size {

@@ -6,7 +6,7 @@ import ./commands
 import ./listing
 import ./refusal { Refusal }
 import ./reports
-import ./state { State }
+import ./state { Objective, State }
 import ./timeline { show }
 
 const noon = 1_799_236_800  // 2027-01-06T12:00:00Z
@@ -34,6 +34,7 @@ data Word { host: Host, at: Int, from: Int = for_good }
 type Model {
   now: Int = noon,
   goal: Goal = Goal { target: 99, min_coverage: 95 },
+  is_removed: Bool = false,
   entries: List<Entry> = [],
   maintenance: List<Switch> = [],
   duty: Map<Host, List<Switch>> = Map(),
@@ -96,6 +97,7 @@ fn Model.report(
   bad: Int,
   has_bye: Bool,
 ) -> Text {
+  if @is_removed { return "ERR unknown_service" }
   if to - from > 300 or to > @now + 30 {
     if from >= max(@month_start(), @retired_at.get(host) else 0) {
       @notice(host, from, max(@now, min(from, (@latest_report() else 0) - 30)))
@@ -175,10 +177,12 @@ fn Model.bring_back(edit self, host: Host, at: Int, signed_off_by: Int) {
   }
 }
 
-fn Model.expect_server(edit self, host: Host) {
+fn Model.expect_server(edit self, host: Host) -> Text {
+  if @is_removed { return "ERR unknown_service" }
   @switch_duty(host, Switch { from: @now, to: for_good, is_on: true })
   @bring_back(host, @now, signed_off_by: for_good)
   @words.push(Word { host, at: @now })
+  "OK"
 }
 
 fn Model.switch_duty(edit self, host: Host, switch: Switch) {
@@ -186,15 +190,28 @@ fn Model.switch_duty(edit self, host: Host, switch: Switch) {
 }
 
 fn Model.switch_maintenance(edit self, from: Int, to: Int, is_on: Bool) -> Text {
+  if @is_removed { return "ERR unknown_service" }
   if to <= @now { return "ERR past" }
   @maintenance.push(Switch { from: max(from, @now), to, is_on })
   "OK from={show(max(from, @now))} to={show(to)}"
 }
 
 fn Model.retire(edit self, host: Host) -> Text {
+  if @is_removed { return "ERR unknown_service" }
   if not @duty.has(host) { return "ERR unknown_server" }
   @switch_duty(host, Switch { from: @now, to: for_good, is_on: false })
   @retired_at[host] = @now
+  "OK"
+}
+
+fn Model.remove(edit self) -> Text {
+  if @is_removed { return "ERR unknown_service" }
+  _ = @switch_maintenance(@now, for_good, is_on: false)
+  for host in Host.all {
+    if not stretches(@duty.get(host) else [], @now).is_empty() { _ = @retire(host) }
+  }
+
+  @is_removed = true
   "OK"
 }
 
@@ -408,6 +425,7 @@ type Step =
   | expect_server(Host)
   | retire(Host)
   | set_objective(target: Share, min_coverage: Minimum)
+  | remove
   | expire
 
 type Steps = List<Step> where it.size <= 30
@@ -504,8 +522,8 @@ fn Trial.take_step(edit self, step: Step) -> List<Text> {
       @switch_maintenance("MAINTENANCE", offset, gap.seconds + ticks * tick)
     :cancel(offset, ticks) => @switch_maintenance("CANCEL", offset, ticks * tick)
     :expect_server(host) => {
-      expect @command("EXPECT shop {host.name}") == "OK"
-      @model.expect_server(host)
+      reply = @command("EXPECT shop {host.name}")
+      expect reply == @model.expect_server(host)
     }
     :retire(host) => {
       reply = @command("RETIRE shop {host.name}")
@@ -514,11 +532,22 @@ fn Trial.take_step(edit self, step: Step) -> List<Text> {
     :set_objective(target, min_coverage) => {
       expect @command("OBJECTIVE shop {target} {min_coverage}") == "OK"
       @model.goal = Goal { target, min_coverage }
+      @model.is_removed = false
+    }
+    :remove => {
+      reply = @command("REMOVE shop")
+      expect reply == @model.remove()
     }
     :expire => {
       while not @state.expire("shop", now, batch_size: 2) {}
       @model.expire()
     }
+  }
+
+  if @model.is_removed {
+    expect assessment.assess(@state, "shop", @model.now) fails :unknown_service
+    expect listing.reply(@state, "shop", @model.now) fails :unknown_service
+    return []
   }
 
   lines = assessment.assess(@state, "shop", @model.now).reply().lines().map(line => Text(line))
@@ -603,6 +632,38 @@ test "they agree about a server that keeps signing off" {
   for seed in 0..200 {
     var trial = Trial(), rng = random.new(seed)
     for _ in 0..50 { _ = trial.take_step(restless_step(edit rng)) }
+  }
+}
+
+// A removed service's name is only forgotten once no table has a row of it.
+fn Trial.expect_removal_to_leave_nothing(edit self) {
+  _ = @take_step(:remove)
+  later = @latest_time + 32 * one_day
+  report = reports.parse("mail web {later - 5} {later} 1 0") else panic("that's not a report")
+  @state.set_objective("mail", Objective { target: 99 })
+  @state.record(report, later)
+  for service in @state.services_to_expire() {
+    while not @state.expire(service, later, batch_size: 2) {}
+  }
+
+  expect @state.services_to_expire() == ["mail"]
+}
+
+test "they agree about a service that keeps being removed and added again" {
+  set_time_limit(120s)
+  for seed in 0..100 {
+    var trial = Trial(), rng = random.new(seed)
+    for _ in 0..60 {
+      step: Step = match (rng.below(6), trial.model.is_removed) {
+        (0, _) => :remove
+        (1..=3, true) => :set_objective([75, 95, 99][rng.below(3)], [0, 95][rng.below(2)])
+        else => if seed % 2 == 0 { likely_step(edit rng) } else { restless_step(edit rng) }
+      }
+
+      _ = trial.take_step(step)
+    }
+
+    trial.expect_removal_to_leave_nothing()
   }
 }
 

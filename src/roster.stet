@@ -285,8 +285,13 @@ pub fn Roster.servers_of(self, service: Name) -> List<(Name, Spans)> {
   })
 }
 
-// A server's other rows go with its place, so only the places need counting.
-pub fn Roster.has_service(self, service: Name) -> Bool { @duties.count_under(service) > 0 }
+pub fn Roster.has_service(self, service: Name) -> Bool {
+  @duties.count_under(service) > 0
+    or @retirements.count_under(service) > 0
+    or @absences.count_under(service) > 0
+    or @sightings.count_under(service) > 0
+    or @final_sign_offs.count_under(service) > 0
+}
 
 // Removes up to `limit` of the absences that had ended by `cutoff`, and returns how many.
 pub fn Roster.forget_absences(edit self, service: Name, cutoff: Second, limit: Size) -> Size {
