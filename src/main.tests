@@ -1098,6 +1098,47 @@ test "whatever its reply, a report only brings a server back if it began after t
   })
 }
 
+test "whatever fails, a removal happens whole or not at all, and is kept once it gets OK" {
+  with_objective("99.9", t => {
+    give_orders(["MAINTENANCE shop {times(t + 3_600, t + 7_200)}"])
+    expect tell(t, "web -5 0 100 1") == "OK" and has_servers()
+    since = checkpoint()
+    reply = simulate(() => send("admin", "REMOVE shop"))
+
+    crash()
+    is_removed = verdict() == "ERR unknown_service"
+    if reply == "OK" { expect is_removed }
+    if is_removed { expect since.was_logged("REMOVE shop") }
+
+    sign_in("second-admin")
+    expect send("second-admin", "OBJECTIVE shop 99.9") == "OK"
+    expect has_servers() != is_removed
+    expect answer("shop").any(line => line.starts_with("maintenance")) != is_removed
+    expect check("requests") == "requests good=100 bad=1"
+  })
+}
+
+test "when a report and two removals race, one removes, and the report counts only if it got OK" {
+  with_objective("99.9", t => {
+    sign_in("second-admin")
+    (reply, first, second) = simulate(
+      only: [],
+      () => tasks.all(
+        () => tell(t, "web -5 0 100 1"),
+        () => send("admin", "REMOVE shop"),
+        () => send("second-admin", "REMOVE shop"),
+      ),
+    )
+
+    expect [first, second].sorted() == ["ERR unknown_service", "OK"]
+    give_orders(["OBJECTIVE shop 99.9"])
+    found = "{reply}, {check("requests")}"
+    expect found == "OK, requests good=100 bad=1"
+      or found == "ERR unknown_service, requests good=0 bad=0"
+    expect not has_servers()
+  })
+}
+
 // Lets the background job run at a later date, once another service's report has confirmed it.
 fn expire_at(at: Int) {
   set_clock(at)

@@ -144,6 +144,22 @@ def check_loss(lost_at):
     assert lines[-2:] == [f"lost reason=full server=extra at={lost_at}", "END"], lines[-3:]
 
 
+def remove_services():
+    """Two of them have 10,000 servers to retire, and the shop has a whole month."""
+    fillers = [f"OBJECTIVE s{n} 99" for n in range(996)]
+    assert ask(f"AUTH {TOKEN}", *fillers, "OBJECTIVE extra 99") == ["OK"] * 997 + ["ERR full"]
+    assert ask(f"AUTH {TOKEN}", "REMOVE fleet", "REMOVE crowd", "REMOVE shop") == ["OK"] * 4
+    assert ask(f"AUTH {TOKEN}", "OBJECTIVE extra 99") == ["OK"] * 2
+
+
+def add_services_again():
+    """There's only room for two of the three."""
+    assert ask("CHECK fleet", "CHECK crowd", "CHECK shop") == ["ERR unknown_service"] * 3
+    orders = [f"OBJECTIVE {service} 99.9" for service in ("shop", "crowd", "fleet")]
+    assert ask(f"AUTH {TOKEN}", *orders) == ["OK"] * 3 + ["ERR full"]
+    assert ask("SERVERS crowd")[0] == "servers known=10000 on_duty=0"
+
+
 assert subprocess.run(COMMAND, env={**SETTINGS, "REPORT_KEY": "short"}, timeout=30).returncode == 2
 
 server = start()
@@ -166,6 +182,13 @@ try:
     check_listing()
     check_loss(lost_at)
     report([f"shop web {NOW - 60} {NOW} 100000000 1"])  # This is a repeat.
+    check_month(good, bad)
+
+    remove_services()
+    server.kill()
+    server.wait()
+    server = start()
+    add_services_again()
     check_month(good, bad)
 
     server.terminate()
