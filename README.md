@@ -159,7 +159,9 @@ Data from before sign-offs still opens, but an EXPECT or a refusal from before t
 Data from before `lost_reports` and `clock_behind` still opens. A server's repeats are compared once it has sent a report that ends later than its others, and a service's clock is judged from its next counted report on. The earlier build can't open the data after that upgrade.
 
 ## Limits
-A name has 1 to 100 letters, digits, dots, dashes or underscores. A report covers at most five minutes, ends at most 30 seconds ahead of the collector's clock, and has counts of at most 100,000,000. There may be 1,000 services, each with 10,000 servers and 1,000 maintenance windows. A server may be retired 999 times. Servers that are off duty and old windows count toward these until they expire. Gaps between a server's reports have no quota, and CHECK reads them all: 300,000 take about 20 MB, and 0.2 seconds. Sign-offs have none either, and use up no retirements. A month of them at one every two seconds, which is 1.3 million, takes about 60 MB, and up to half a second for CHECK or SERVERS.
+A name has 1 to 100 letters, digits, dots, dashes or underscores. A report covers at most five minutes, ends at most 30 seconds ahead of the collector's clock, and has counts of at most 100,000,000. There may be 1,000 services, each with 10,000 servers and 1,000 maintenance windows. A server may be retired 999 times. A REMOVE that retires it counts as one of those, but is never refused for that. Servers that are off duty and old windows count toward these until they expire. Gaps between a server's reports have no quota, and CHECK reads them all: 300,000 take about 20 MB, and 0.2 seconds. Sign-offs have none either, and use up no retirements. A month of them at one every two seconds, which is 1.3 million, takes about 60 MB, and up to half a second for CHECK or SERVERS.
+
+Removed services have no quota. REMOVE takes 0.1 seconds for 10,000 servers, or 4 seconds if each has been retired 999 times, and other changes wait meanwhile. A name can be reused any number of times, but if the same server comes back each time, then tens of thousands of removals in a month slow them down: at 43,000, each takes half a second, and a start takes longer too.
 
 ## What's proved, and what's only tested
 The proofs take the word of Stet's libraries for the store, HMAC and the checking of tokens. They're about calls that don't panic, and "past" and "month" go by the collector's clock.

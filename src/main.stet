@@ -49,6 +49,10 @@ claim never uses Secret.expose except [config.tokens_from_env, read_report_key, 
 
 const min_key_size = 16
 
+// A removal rewrites all of a service's stints in one change, which can take 160 MB within the
+// quotas.
+const store_options: saved_state.Options = saved_state.Options { max_change_bytes: system.no_limit }
+
 data Options is cli.Cli {
   listen: net.Address,   // where to take commands, over TCP
   reports: net.Address,  // where to take reports, over UDP
@@ -81,7 +85,7 @@ fn main() {
   admins = config.tokens_from_env("ADMIN_TOKENS")
   key = read_report_key()
   data: Path = options.data?.path() else "data"
-  with saved_state.Store = database.open_in(data, saved_state.Options {}) {
+  with saved_state.Store = database.open_in(data, store_options) {
     socket = intake.listen(options.reports)
     database.upkeep().run(() => serve(options.listen, admins, socket, key))
   }

@@ -6,7 +6,7 @@ import ./timeline { end_of_time, Second, Span }
 
 pub type Spans { pub readonly list: List<Span> = [] }
   // They're in order, with a gap between each and the next, so no second is counted twice.
-  // allow(slow-guard): only our own saved rows are read, and a quota keeps those short
+  // allow(slow-guard): only our own saved rows are read, and only an admin's orders make those long
   claim every j in 0..@list.size {
     every i in 0..j { @list[i].to < @list[j].from }
   }
