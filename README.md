@@ -139,6 +139,7 @@ Check the collector's clock. If it's behind, put it right, which lifts the denia
 - A report that was accepted under a date far ahead stays the one that repeats are compared with. Until that date, a second process with its server's name causes no `conflict`, though an `overlap` still shows. Give the server a new name.
 - A late report can lift or prevent `clock_behind` while the clock is still wrong, since the rule goes by the report that arrived last. A clock that lags without going back can escape it too.
 - A deploy needs no recent report while no second is due. So servers that died during maintenance pass until a minute after it ends, and so does a lone server for a minute after EXPECT.
+- A removed service's reports are refused, and aren't losses. If its name is added again, that time is neither counted nor missing, until its servers send those reports again.
 - Only EXPECT reveals a new server with a wrong key, malformed reports or a clock that's over a month behind. So send EXPECT for each server that you start.
 
 ## Reading SERVERS
@@ -154,6 +155,8 @@ It lists each server that holds one of the service's 10,000 places, in the order
 - **missing** is its missing seconds this month, as in CHECK.
 
 ## Upgrading
+Data from before REMOVE still opens.
+
 Data from before sign-offs still opens, but an EXPECT or a refusal from before that upgrade doesn't win over a sign-off. Upgrade the collector before the servers, since the earlier build refuses `bye` as `malformed`. That build can't open the data afterward.
 
 Data from before `lost_reports` and `clock_behind` still opens. A server's repeats are compared once it has sent a report that ends later than its others, and a service's clock is judged from its next counted report on. The earlier build can't open the data after that upgrade.
@@ -191,21 +194,28 @@ The proofs take the word of Stet's libraries for the store, HMAC and the checkin
 - A report that begins before its TO doesn't put the server back on duty for any of that time, whether it's accepted or refused.
 - Only tested: that reports and sign-offs give the same counts and coverage in any order and across crashes, that sign-offs use up no retirements, and how long the server keeps its place.
 
+**A removal,** once it has been parsed:
+- It's accepted exactly when its service has an objective, which it then doesn't.
+- From then on, none of its servers is on duty and no second is in maintenance. Earlier duty and maintenance stay as they were, and so does every count, report and loss.
+- It changes nothing that's stored of another service. That the other's answers to CHECK and SERVERS are then the same is only tested.
+- Only tested: that it survives a crash once it gets `OK`, that it frees a place among the 1,000, that an earlier report doesn't bring a server back, and that all of the service's data expires in the end.
+
 **Every change,** including expiry and any that's added later:
 - A minute's counts only go up when a server reports on one of its seconds for the first time. That second is then remembered for as long as the minute has any counts, whatever the clock does. So a report counts once, and silence adds nothing.
 - No count is lowered within its month. For failures that count against the budget, the store also checks this at run time, on every change.
 - A second that has passed never goes into maintenance, and doesn't come out within its month.
 - A server's past time on duty only shrinks within its month by a new report of its own, at later seconds that it hasn't reported on. It only grows when a new report shows that the server was running by then.
 - An accepted report stays a repeat for as long as it's within the month, so sending it again unchanged is neither a conflict nor a loss. A server's last report is kept for as long, or until one ends later.
-- A loss is never cleared. Only a later one replaces it, unless it's dated over 30 seconds ahead.
+- Only a later loss replaces a loss, unless it's dated over 30 seconds ahead.
 - Only a service's own new report changes the time that its clock is judged by.
+- Neither that time nor a loss is cleared, unless its service has been removed and it's 31 days older than both the clock and the latest report.
 
 What's said of new reports, repeats and time on duty relies on each server's stored spans and absences being in order and apart, and on its stored last report ending where they do. That's proved of an empty store and of every change, but isn't checked of the data that's found at a start.
 
 **Strangers:**
 - A datagram changes nothing, and gets no reply, unless it has the right signature. The report that's recorded or lost is the one that was signed.
 - A TCP connection changes nothing until it has sent an admin's token, and it logs a line before each change. That the line has the admin's name and the whole order is only tested. Lines can be lost if whatever reads the log falls behind.
-- The compiler checks that expiry is the only other way to change the state. It also checks that only a datagram adds counts or a loss or signs a server off, that only a TCP connection sets an objective, edits maintenance or retires a server, and that after the start the key is only read to check a signature.
+- The compiler checks that expiry is the only other way to change the state. It also checks that only a datagram adds counts or a loss or signs a server off, that only a TCP connection sets an objective, removes a service, edits maintenance or retires a server, that only expiry clears a loss, and that after the start the key is only read to check a signature.
 - Only tested: that the key and the tokens come from their settings, that an admin is let in, and that neither a stranger's replies nor the log reveal a secret. How long a reply takes isn't tested.
 
-**The rest is only tested.** That includes parsing, the answer to SERVERS, which reason a refusal gives if it isn't `conflict`, the quotas on services, maintenance and retirements, that each command does what it asks, and that old data does get removed. src/model.tests compares every reply, with the whole answers to CHECK and SERVERS, against a plain model, over months and across expiry. test/run.py runs the built program on a whole month, on a month of sign-offs and on 10,000 servers.
+**The rest is only tested.** That includes parsing, the answer to SERVERS, which reason a refusal gives if it isn't `conflict`, the quotas on services, maintenance and retirements, that each command does what it asks, and that old data does get removed. src/model.tests compares every reply, with the whole answers to CHECK and SERVERS, against a plain model, over months and across expiry and removals. test/run.py runs the built program on a whole month, on a month of sign-offs and on 10,000 servers, and removes services of those sizes.

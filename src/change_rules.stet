@@ -108,10 +108,13 @@ spec fn keeps_last_reports(before: State, after: State, now: Second) -> Bool {
   }
 }
 
-// Only a service's own new report changes what its clock is judged by.
-spec fn only_reports_move_newest_end(before: State, after: State) -> Bool {
+// Only a service's own new report changes what its clock is judged by, until that has expired.
+spec fn only_reports_move_newest_end(before: State, after: State, now: Second) -> Bool {
   every service: Name {
-    if after.newest_ends.row(service) != before.newest_ends.row(service) {
+    is_expired = after.newest_ends.row(service) is none
+      and before.newest_ends.row(service) is some(was)
+      and may_forget(before, service, was, now)
+    if after.newest_ends.row(service) != before.newest_ends.row(service) and not is_expired {
       any server: Name, second: Second {
         after.newest_ends.row(service) is some(end)
           and end == second + 1
@@ -121,14 +124,23 @@ spec fn only_reports_move_newest_end(before: State, after: State) -> Bool {
   }
 }
 
-// Nothing clears a loss. Only a later one replaces it, unless it's dated over 30 seconds ahead.
+// Nothing clears a loss until it has expired. Only a later one replaces it, unless it's dated over
+// 30 seconds ahead.
 spec fn keeps_losses(before: State, after: State, now: Second) -> Bool {
   every service: Name, reason: Reason {
     if before.losses.kept(service, reason) is some(was) {
-      after.losses.kept(service, reason) is some(loss)
-        and (loss == was or loss.at > was.at or was.at > now + 30)
+      match after.losses.kept(service, reason) {
+        some(loss) => loss == was or loss.at > was.at or was.at > now + 30
+        none => may_forget(before, service, was.at, now)
+      }
     }
   }
+}
+
+// Whether a service has been removed, and a time is 31 days before both the clock and a report.
+spec fn may_forget(state: State, service: Name, at: Second, now: Second) -> Bool {
+  state.objectives.row(service) is none
+    and at < timeline.minutes_ago(min(now, state.latest_report), 31 * 24 * 60)
 }
 
 spec fn is_newly_heard(

@@ -97,6 +97,14 @@ pub spec fn Losses.has_recent(self, service: Name, now: Second) -> Bool {
 pub fn Losses.has_service(self, service: Name) -> Bool { @latest.count_under(service) > 0 }
 
 pub fn Losses.forget_before(edit self, service: Name, cutoff: Second) {
+  claim every other: Name, reason: Reason {
+    @kept(other, reason) == (old self).kept(other, reason)
+      or (@kept(other, reason) is none
+        and other == service
+        and (old self).kept(other, reason) is some(loss)
+        and loss.at < cutoff)
+  }
+
   for key in @latest.keys_in(:under(service)) {
     if @latest.get(key) is some(loss) and loss.at < cutoff { @latest.remove(key) }
   }

@@ -38,8 +38,12 @@ claim never uses state.State.set_objective except [talk.handle_connection]
 claim never uses state.State.remove_service except [talk.handle_connection]
 claim never uses maintenance.Schedule.declare except [talk.handle_connection]
 claim never uses maintenance.Schedule.cancel except [talk.handle_connection]
+claim never uses maintenance.Schedule.cancel_all except [talk.handle_connection]
 claim never uses roster.Roster.retire except [talk.handle_connection]
 claim never uses roster.Roster.retire_all except [talk.handle_connection]
+
+// No command clears a loss, even one that has expired.
+claim never uses losses.Losses.forget_before except [expiry.run]
 
 // Only an admin can put a server on duty without regard to when it was retired.
 claim never uses roster.Roster.add except [talk.handle_connection]

@@ -2,7 +2,7 @@
 import server/store
 import ./refusal { Refusal }
 import ./spans { Spans }
-import ./timeline { Second, Span }
+import ./timeline { end_of_time, Second, Span }
 
 const max_windows = 1_000
 
@@ -41,6 +41,11 @@ pub fn Schedule.cancel(edit self, span: Span, now: Second) -> Span {
   ahead = part_ahead(span, now)
   @windows = within_quota(@windows.minus(Spans.between(ahead.from, ahead.to)))
   ahead
+}
+
+// Calls off all the maintenance that hasn't passed. Unlike `cancel`, this can't be refused.
+pub fn Schedule.cancel_all(edit self, now: Second) {
+  @windows = @windows.minus(Spans.between(now, end_of_time))
 }
 
 pub fn Schedule.forget_before(edit self, cutoff: Second) {

@@ -253,11 +253,45 @@ pub fn Roster.retire(edit self, service: Name, server: Name, now: Second) {
 // Retires a service's servers, whatever their quotas. One that's retired already is left alone, or
 // a service that's removed every week would never free a place.
 pub fn Roster.retire_all(edit self, service: Name, now: Second) {
-  for (_, server) in @duties.keys_in(:under(service)) {
-    if @duties.get((service, server)) is some(duty) and duty.list.any(stint => stint.to > now) {
-      @end_duty(service, server, duty, now)
-    }
+  claim @only_retires(old self, service)
+  claim every server: Name, at: Int {
+    @is_on_duty(service, server, at) == (at < now and (old self).is_on_duty(service, server, at))
   }
+
+  keys = @duties.keys_in(:under(service))
+  for i, (_, server) in keys {
+    invariant @only_retires(old self, service)
+    invariant every name: Name, at: Int {
+      @is_on_duty(service, name, at)
+        == ((old self).is_on_duty(service, name, at)
+          and (at < now or not keys[..i].has((service, name))))
+    }
+
+    @retire_unless_retired(service, server, now)
+  }
+}
+
+fn Roster.retire_unless_retired(edit self, service: Name, server: Name, now: Second) {
+  claim @only_retires(old self, service)
+  claim every name: Name, at: Int {
+    @is_on_duty(service, name, at)
+      == ((old self).is_on_duty(service, name, at) and (at < now or name != server))
+  }
+
+  if @duties.get((service, server)) is some(duty) and duty.list.any(stint => stint.to > now) {
+    @end_duty(service, server, duty, now)
+  }
+}
+
+// Whether this is `was`, but for the stints and retirements of one service.
+pub spec fn Roster.only_retires(self, was: Roster, service: Name) -> Bool {
+  identical(self, Roster { ..was, duties: @duties, retirements: @retirements })
+    and every key: (Name, Name) {
+      if key.0 != service {
+        @duties.row(key) == was.duties.row(key)
+          and @retirements.row(key) == was.retirements.row(key)
+      }
+    }
 }
 
 fn Roster.end_duty(edit self, service: Name, server: Name, duty: Spans, now: Second) {

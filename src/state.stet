@@ -13,7 +13,7 @@ import ./names { Name }
 import ./refusal { Refusal }
 import ./reports { Report }
 import ./roster { Roster }
-import ./timeline { day, end_of_time, hour_start, month, Second, Span, window_start }
+import ./timeline { day, hour_start, month, Second, Span, window_start }
 
 const max_services = 1_000
 
@@ -65,7 +65,10 @@ pub State is saved_state.Stored {
       proved require if before.logbook.is_valid() { only_reports_add_past_duty(before, after, now) }
       proved require if before.logbook.is_valid() { keeps_repeats(before, after, now) }
       proved require if before.logbook.is_valid() { keeps_last_reports(before, after, now) }
-      proved require if before.logbook.is_valid() { only_reports_move_newest_end(before, after) }
+      proved require if before.logbook.is_valid() {
+        only_reports_move_newest_end(before, after, now)
+      }
+
       proved require keeps_losses(before, after, now)
     }
   }
@@ -81,8 +84,47 @@ pub fn State.set_objective(edit self, service: Name, objective: Objective) {
 // Takes away a service's objective, and ends its duty and maintenance from now on. Its past is left
 // to expire, or removing it and adding it again would erase its failures.
 pub fn State.remove_service(edit self, service: Name, now: Second) {
+  spec was = old self
+  claim succeeds == (was.objectives.row(service) is not none)
+  claim if succeeds {
+    @objectives.row(service) is none and @removed.row(service) is not none
+  }
+
+  // **Its duty and maintenance end now,** and no earlier.
+  claim if succeeds {
+    every server: Name, at: Int {
+      @roster.is_on_duty(service, server, at)
+        == (at < now and was.roster.is_on_duty(service, server, at))
+    }
+  }
+
+  claim if succeeds {
+    every at: Int {
+      @is_in_maintenance(service, at) == (at < now and was.is_in_maintenance(service, at))
+    }
+  }
+
+  // **No count, report or loss is erased,** and nothing of another service's changes.
+  claim identical(self, State {
+    ..was,
+    objectives: @objectives,
+    schedules: @schedules,
+    roster: @roster,
+    removed: @removed,
+  })
+
+  claim @roster.only_retires(was.roster, service)
+  claim every other: Name {
+    if other != service {
+      @objectives.row(other) == was.objectives.row(other)
+        and @schedules.row(other) == was.schedules.row(other)
+    }
+  }
+
   _ = @objective(service)
-  if Span.between(now, end_of_time) is some(ahead) { _ = @cancel_maintenance(service, ahead, now) }
+  var schedule = @schedule(service)
+  schedule.cancel_all(now)
+  @schedules.put(service, schedule)
   @roster.retire_all(service, now)
   @objectives.remove(service)
   @removed.put(service, ())
@@ -286,7 +328,7 @@ pub fn State.record(edit self, report: Report, now: Second) {
   claim if is_valid { only_reports_add_past_duty(was, self, now) }
   claim if is_valid { keeps_repeats(was, self, now) }
   claim if is_valid { keeps_last_reports(was, self, now) }
-  claim if is_valid { only_reports_move_newest_end(was, self) }
+  claim if is_valid { only_reports_move_newest_end(was, self, now) }
 
   _ = @objective(report.service)
   report.check_time(now)
@@ -362,6 +404,8 @@ pub fn State.expire(edit self, service: Name, now: Second, batch_size: Size) -> 
   claim only_reports_add_past_duty(old self, self, now)
   claim keeps_repeats(old self, self, now)
   claim keeps_last_reports(old self, self, now)
+  claim keeps_losses(old self, self, now)
+  claim only_reports_move_newest_end(old self, self, now)
 
   // A wrong date on this machine alone erases no count.
   claim keeps_counts(
