@@ -155,7 +155,7 @@ It lists each server that holds one of the service's 10,000 places, in the order
 - **missing** is its missing seconds this month, as in CHECK.
 
 ## Upgrading
-Data from before REMOVE still opens.
+Data from before REMOVE still opens. The earlier build can't open it once a service has been removed.
 
 Data from before sign-offs still opens, but an EXPECT or a refusal from before that upgrade doesn't win over a sign-off. Upgrade the collector before the servers, since the earlier build refuses `bye` as `malformed`. That build can't open the data afterward.
 
