@@ -118,6 +118,7 @@ pub fn State.remove_service(edit self, service: Name, now: Second) {
     if other != service {
       @objectives.row(other) == was.objectives.row(other)
         and @schedules.row(other) == was.schedules.row(other)
+        and @removed.row(other) == was.removed.row(other)
     }
   }
 
