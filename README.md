@@ -167,7 +167,7 @@ A name has 1 to 100 letters, digits, dots, dashes or underscores. A report cover
 Removed services have no quota. REMOVE takes 0.1 seconds for 10,000 servers, or 4 seconds if each has been retired 999 times, and other changes wait meanwhile. A name can be reused any number of times, but if the same server comes back each time, then tens of thousands of removals in a month slow them down: at 43,000, each takes half a second, and a start takes longer too.
 
 ## What's proved, and what's only tested
-The proofs take the word of Stet's libraries for the store, HMAC and the checking of tokens. They're about calls that don't panic, and "past" and "month" go by the collector's clock.
+The proofs take the word of Stet's libraries for the store, HMAC and the checking of tokens. They're about calls that don't panic, and "past" and "month" go by the collector's clock. If that steps back by under a minute, changes keep to the old time until it catches up, while CHECK goes by the new one. So for that long, CHECK can miss a loss, a retirement or a removal.
 
 **The answer to CHECK.** These are proved from what's stored:
 - The counts for the month, for excused requests and for each burn window are the sums of the service's stored minutes from that window's start on.
@@ -184,9 +184,9 @@ The proofs take the word of Stet's libraries for the store, HMAC and the checkin
 - A new one is added in full to the minute of its last second, and to no other. It's excused only if all of it was already in maintenance. A report on any second that has been heard adds no counts.
 - A new one becomes its server's last report exactly when none ends later. Either way, its service's clock is judged by its end.
 - One that's refused as `conflict`, `full` or `overlap` is a loss, unless it's all in maintenance or is a repeat that's no conflict. No other report is. It's dated and kept as described above, and changes nothing else. If it ended less than 600 seconds ago, `lost_reports` then applies. That a loss is on disk before its refusal is sent is only tested.
-- The datagram only gets an `OK` once the store has said that the report is saved. That it then survives crashes and disk faults is only tested.
+- The datagram only gets an `OK` once the store has said that the report is saved. That an accepted report does get its `OK`, and then survives crashes and disk faults, is only tested.
 - A new one puts its server on duty at its first second. That the server then stays on duty, and that a report which is refused as `future` or `too_long` makes it expected, are only tested.
-- One from before a server's last retirement doesn't bring it back, whether it's accepted or refused. That a retirement is remembered for long enough is only tested.
+- An accepted one from before a server's last retirement doesn't bring it back. That a refused one doesn't, and that a retirement is remembered for long enough, are only tested. If the server has come back already, a late report can make the time that it was retired count as missing.
 
 **A sign-off,** once it has been parsed:
 - A new one takes its server off duty from its TO until the next second that it has reported on, unless there's stored word of the server from that TO or later. EXPECT stores such word. That the right refusals do, that nothing else does, and that it's kept for long enough are only tested.
@@ -195,10 +195,11 @@ The proofs take the word of Stet's libraries for the store, HMAC and the checkin
 - Only tested: that reports and sign-offs give the same counts and coverage in any order and across crashes, that sign-offs use up no retirements, and how long the server keeps its place.
 
 **A removal,** once it has been parsed:
-- It's accepted exactly when its service has an objective, which it then doesn't.
-- From then on, none of its servers is on duty and no second is in maintenance. Earlier duty and maintenance stay as they were, and so does every count, report and loss.
+- It's accepted exactly when its service has an objective, and it takes that objective away.
+- It ends the service's maintenance and its servers' duty at that second. Earlier duty and maintenance stay as they were, and so does every count, report and loss.
 - It changes nothing that's stored of another service. That the other's answers to CHECK and SERVERS are then the same is only tested.
-- Only tested: that it survives a crash once it gets `OK`, that it frees a place among the 1,000, that an earlier report doesn't bring a server back, and that all of the service's data expires in the end.
+- Only tested: that it survives a crash once it gets `OK`, that it frees a place among the 1,000, and that all of the service's data expires in the end.
+- Also only tested: that once the name is added again, a report from before the removal doesn't bring back a server that the removal retired. It can bring back one that was retired already, or had never been heard from.
 
 **Every change,** including expiry and any that's added later:
 - A minute's counts only go up when a server reports on one of its seconds for the first time. That second is then remembered for as long as the minute has any counts, whatever the clock does. So a report counts once, and silence adds nothing.
@@ -206,16 +207,19 @@ The proofs take the word of Stet's libraries for the store, HMAC and the checkin
 - A second that has passed never goes into maintenance, and doesn't come out within its month.
 - A server's past time on duty only shrinks within its month by a new report of its own, at later seconds that it hasn't reported on. It only grows when a new report shows that the server was running by then.
 - An accepted report stays a repeat for as long as it's within the month, so sending it again unchanged is neither a conflict nor a loss. A server's last report is kept for as long, or until one ends later.
-- Only a later loss replaces a loss, unless it's dated over 30 seconds ahead.
-- Only a service's own new report changes the time that its clock is judged by.
-- Neither that time nor a loss is cleared, unless its service has been removed and it's 31 days older than both the clock and the latest report.
+- A loss is only replaced by a later one, unless the kept one is dated over 30 seconds ahead.
+- `clock_behind` goes by a time that only the service's own new reports change.
+- That time and the losses are only cleared once they're 31 days old and their service has been removed.
+
+That expiry also waits for a report to confirm the date, so that a wrong date on the collector alone erases nothing, is only tested.
 
 What's said of new reports, repeats and time on duty relies on each server's stored spans and absences being in order and apart, and on its stored last report ending where they do. That's proved of an empty store and of every change, but isn't checked of the data that's found at a start.
 
 **Strangers:**
 - A datagram changes nothing, and gets no reply, unless it has the right signature. The report that's recorded or lost is the one that was signed.
 - A TCP connection changes nothing until it has sent an admin's token, and it logs a line before each change. That the line has the admin's name and the whole order is only tested. Lines can be lost if whatever reads the log falls behind.
-- The compiler checks that expiry is the only other way to change the state. It also checks that only a datagram adds counts or a loss or signs a server off, that only a TCP connection sets an objective, removes a service, edits maintenance or retires a server, that only expiry clears a loss, and that after the start the key is only read to check a signature.
+- Expiry is the only other way to change the state. After the start, the key is only read to check a signature.
+- Only a datagram can run the code that adds counts, adds a loss or signs a server off. Only a TCP connection can run the code for an admin's orders, and only expiry the code that clears a loss. That no other code has the same effect is proved only as far as "Every change" says. So it's only tested that neither a report nor expiry changes an objective, removes a service or edits maintenance to come.
 - Only tested: that the key and the tokens come from their settings, that an admin is let in, and that neither a stranger's replies nor the log reveal a secret. How long a reply takes isn't tested.
 
 **The rest is only tested.** That includes parsing, the answer to SERVERS, which reason a refusal gives if it isn't `conflict`, the quotas on services, maintenance and retirements, that each command does what it asks, and that old data does get removed. src/model.tests compares every reply, with the whole answers to CHECK and SERVERS, against a plain model, over months and across expiry and removals. test/run.py runs the built program on a whole month, on a month of sign-offs and on 10,000 servers, and removes services of those sizes.
