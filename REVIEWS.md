@@ -55,3 +55,42 @@ In a scratch copy, `stet prove` still passed with these four slips in at once, s
 - Any report sets the time of "the latest report" to the year 10000.
 - A refused report from before a retirement brings its server back.
 - Every accepted report is answered with `ERR down`.
+
+## 2027-01-07, at 01d5204 (a second look at the same code)
+I found two more bugs. Both outlast a wrong date on the collector, and I saw both with the real main on a simulated clock. I found none while the date has always been right. I didn't retry the cases above, or check what's called proved.
+
+**Tried on the built program:** README.md's example; data from three builds from before sign-offs; 1,000 services with a count in every hour of the month; 10,000 servers reporting against 1,000 windows; 25 stops and crashes under load, with the store's log being rewritten; writes that fail for a while; a log that's stalled, closed or full; strangers who guess tokens, replay reports or don't read their replies; times at the edges of RFC 3339; and EXPECT beside a sign-off. **On the simulated clock:** a date that's behind at the first report or at an order, and what's left long after a date has been put right.
+
+Cases are written as above.
+
+### Bugs
+**3. After one report under a date far ahead, a new server with a fast clock goes unseen, in every service and for months.**
+- Input: `OBJECTIVE other 99`. With the clock a year ahead, one report for `other` is accepted. Put the clock right, send `REMOVE other`, and restart. T is 90 days later. At T, send `shop web T-5 T 50000 0`, and from a new server that's eight hours fast, `shop web2 T+28795 T+28800 0 5000`. At T+200, send `shop web T T+200 50000 0` and `shop web2 T+28800 T+29000 0 5000`. Both of `web2`'s get `ERR future`.
+- Right answer: `DENY low_coverage silent`, with `missing server=web2 seconds=140 recent=140`. That's what a collector that never had the wrong date says. SPEC.md says that silence is reported as missing, and NOTES.md that a refusal as `future` makes its server expected, with exceptions that don't apply here.
+- It did: `ALLOW`, with `bad=0` and `missing=0`, while all of `web2`'s requests were failing. SERVERS has it as `off_duty`.
+- NOTES.md's line on a clock that's set back can be read to allow this. But the clock has been right for 90 days, the report was another service's, and "What `ALLOW` can miss" doesn't list it.
+
+**4. If the date is behind when a new collector gets its first report, deploys are denied for weeks after it's put right.**
+- Input: no report has been accepted yet, and the clock is at T minus ten days. `shop web T-5 T 50000 0` gets `ERR future`. Put the clock right, and send it again, as README.md says to. It gets `OK`.
+- Right answer: `ALLOW` with `missing=0`, since the server has reported on every second that it has run. NOTES.md says that a refused report makes its server expected "not from the wrong date". That is the answer if `shop web T-10 T-5 50000 0` was accepted first.
+- It did: `DENY low_coverage silent`, with `missing server=web seconds=863940`, for ten days before the server existed. RETIRE, REMOVE and OBJECTIVE don't clear them. With the clock a year behind, the whole month was missing.
+- A collector that has been idle does the same. With its latest report ten days old and its clock five days behind, a new server was missing for five days.
+
+### For the owner to decide
+I saw each of these happen, and the last review doesn't list them.
+
+**`ALLOW` while failures go unseen**
+- A report that's refused as `too_long` can never be counted, but isn't a loss. When one of 25 servers stalled for 301 seconds and then reported 5,000 failures, CHECK said `ALLOW` and `bad=0`, with only a `missing` line. README.md says to begin each report where the last ended, and not what to do after `too_long`.
+- In a restart under one name, an EXPECT for the new process is undone by the old one's sign-off, if its TO is later. The new one never reported, and 75 seconds on, CHECK said `ALLOW` and `missing=0`. README.md says to send EXPECT for each server, and not to wait for that sign-off.
+- With the clock an hour behind, `MAINTENANCE shop now …` excused the past hour's silence, and 5,000 failures from then that arrived afterward. `DENY` became `ALLOW`, and stayed so once the clock was right.
+
+**`DENY` for a service that's well**
+- An EXPECT with the clock ten days behind leaves ten days missing, as in bug 4.
+- A short job whose clock is slow can't sign off after EXPECT. `EXPECT shop job` at T, and then `shop job T-10 T-5 50000 0 bye`, got `OK` and left it on duty and missing.
+- A report that was refused as `future` can be replayed to undo RETIRE, for as long as it begins after the retirement. One from a day ahead put its server back on duty, and CHECK said `DENY low_coverage silent`. So a stranger who overheard it can stop deploys.
+
+**The log** (rule 8)
+- An order can take effect and never be logged. With the log's reader stalled and then `kill -9`, 63 of 2,002 orders had no line. One was `OBJECTIVE shop 1`, which was still in force after the restart. If the log is a closed pipe or a full device, orders get `OK` too. README.md only warns of a reader that falls behind.
+
+**Strangers**
+- Each connection that asks for SERVERS of 10,000 servers, and doesn't read the reply, holds about 0.7 MB. With 1,200 of them, the collector grew from 11 MB to 900 MB. With `STET_MEMORY=256M`, from about 300 on, others' CHECKs of that service were often reset. Reports and a small service's CHECK still worked.
