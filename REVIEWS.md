@@ -61,6 +61,8 @@ I found two more bugs. Both outlast a wrong date on the collector, and I saw bot
 
 **Tried on the built program:** README.md's example; data from three builds from before sign-offs; 1,000 services with a count in every hour of the month; 10,000 servers reporting against 1,000 windows; 25 stops and crashes under load, with the store's log being rewritten; writes that fail for a while; a log that's stalled, closed or full; strangers who guess tokens, replay reports or don't read their replies; times at the edges of RFC 3339; and EXPECT beside a sign-off. **On the simulated clock:** a date that's behind at the first report or at an order, and what's left long after a date has been put right.
 
+**Expiry, on the built program and the real clock:** it ran for over an hour on data that a scratch build had dated 32 days back, with 600,000 sign-offs and 3,601 removed services. That all went within 20 seconds of the hour. Memory fell from 54 MB to 11 MB and the store's log from 49 MB to under 1 MB, and no report waited over 15 ms.
+
 Cases are written as above.
 
 ### Bugs
