@@ -1,7 +1,7 @@
 # Notes
 
 ## Open questions
-- **Should a name that's added again start with a clean month?** It doesn't. The ticket only resets its objective, servers and maintenance to come, and rules 4, 7 and 10 keep its failures, silence, past maintenance and losses. Otherwise, REMOVE and OBJECTIVE would refill a spent budget. So a preview that reuses a name inherits the last one's month, and needs a new name to start clean.
+None.
 
 ## Rules that must always hold
 1. The remaining budget is exact. It's worked out from whole request counts, and never says that we can afford a failure that would break the promise.
