@@ -1171,3 +1171,48 @@ test "a removed service is kept for its month, even across a crash, and then lea
     expect rows_of("shop") == []
   })
 }
+
+// ## Reports that are too long
+
+fn too_long_line(server: Str, at: Int) -> Text {
+  "lost reason=too_long server={server} at={timeline.show(at)}"
+}
+
+test "a report that's too long is a loss, even after a crash, and counts once it's split" {
+  with_objective("99.9", t => {
+    expect tell(t, "web -300 0 50000 0") == "OK"
+    expect tell(t, "web2 -301 0 0 5000") == "ERR too_long"
+    if each(false, true) { crash() }
+
+    expect verdict() == "DENY lost_reports" and lost_lines() == [too_long_line("web2", at: t)]
+    expect check("requests") == "requests good=50000 bad=0"
+
+    for line in ["web2 -301 -1 0 5000", "web2 -1 0 0 0"] { expect tell(t, line) == "OK" }
+    expect verdict() == "DENY exhausted burning lost_reports"
+    expect check("budget") == "budget allowed=55 remaining=-4945"
+  })
+}
+
+test "a report that's too long stops deploys for 600 seconds from its end, however often it's sent" {
+  with_objective("99.9 0", t => {
+    expect tell(t, "web -300 0 50000 0") == "OK"
+    for at in [t, t + 599] {
+      set_clock(at)
+      expect tell(t, "web2 -301 0 0 5000") == "ERR too_long"
+      expect verdict() == "DENY lost_reports"
+    }
+
+    set_clock(t + 600)
+    expect verdict() == "ALLOW" and lost_lines() == [too_long_line("web2", at: t)]
+  })
+}
+
+test "a report that's too long isn't a loss if all of it was in maintenance" {
+  with_objective("99.9", t => {
+    expect tell(t, "web -5 0 50000 0") == "OK"
+    give_orders(["MAINTENANCE shop {times(t, t + 600)}"])
+    set_clock(t + 400)
+    expect tell(t, "web 0 400 0 5000") == "ERR too_long"
+    expect verdict() == "ALLOW" and lost_lines() == []
+  })
+}
