@@ -179,7 +179,10 @@ pub fn State.cancel_maintenance(edit self, service: Name, span: Span, now: Secon
 pub fn State.receive(edit self, report: Report, now: Second) -> Refusal? {
   spec was = old self
   spec is_valid = was.logbook.is_valid()
-  spec is_thrown_away = result is some(:conflict | :full | :overlap)
+
+  // This names the refusals that aren't losses, so that any other has to be one. A report from the
+  // future is sent again, and the other two aren't part of any service's month.
+  spec is_thrown_away = result is some(why) and why is not :future | :too_old | :unknown_service
   spec is_loss = is_thrown_away and not was.excuses(report) and not was.logbook.is_repeat(report)
   claim if result is none { State.record(report: report) returned _ }
   claim if is_valid {
@@ -197,7 +200,9 @@ pub fn State.receive(edit self, report: Report, now: Second) -> Refusal? {
   }
 
   claim if is_valid and not is_loss { identical(@losses, was.losses) }
-  claim if is_thrown_away { identical(self, State { ..was, losses: @losses }) }
+  claim if is_thrown_away and result != :too_long {
+    identical(self, State { ..was, losses: @losses })
+  }
 
   // **No recent loss goes unseen,** whatever was kept before it, and under whatever date.
   claim if is_valid and is_loss and report.span.to > now - 600 {
