@@ -12,7 +12,7 @@ None.
 6. A stranger can't add counts, change an objective or declare maintenance. A datagram without the right signature can't cause or lift a denial.
 7. Within the month, no change alters past maintenance. Only a server's own signed sign-off shortens its past time on duty, and never at a second that's before its TO or has been reported on.
 8. An admin's order is logged, whole, before it can take effect.
-9. No deploy is allowed while `lost_reports` or `clock_behind` applies, and neither affects another service.
+9. No deploy is allowed while a loss is under 600 seconds old, including a report that was too long, or while `clock_behind` applies. Neither affects another service.
 10. No command clears a loss, and it survives a crash once its refusal has been sent.
 11. Sending a counted or excused report again, unchanged, is never a conflict or a loss, in any order or after a crash.
 12. Where a service has had no refusal, and no order but OBJECTIVE, the same reports and sign-offs give the same counts and coverage, however often and in whatever order they arrive, and across crashes. Of two versions of an earlier report, the first to arrive is counted, even if only one has `bye`.

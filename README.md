@@ -58,6 +58,8 @@ These are the requests that finished from FROM up to, but not including, TO. Bot
 
 Give each process a SERVER name of its own. Begin each report where the last ended, and send one even if there were no requests. The reply is `OK SERVICE SERVER FROM` once the report is on disk. Until then, send the same report again: it counts once, and may come in any order and up to 30 days late. A refusal is `ERR reason SERVICE SERVER FROM`, or just `ERR malformed`. After `down` or `future`, try again later.
 
+After `too_long`, split the report into parts of at most 300 seconds, each beginning where the last ended. Send those, and not the long one again. Put each request in just one part, or all of them in the same part if you can't tell when they finished, and any `bye` on the last. So `web 1000 1301 0 5000` can become `web 1000 1300 0 5000` and `web 1300 1301 0 0`.
+
 A report is a repeat if its server has already reported on all of its seconds, and is refused as `overlap` if on only some. A repeat is refused as `conflict` if it has the same TO as its server's counted or excused report that ends last, but another FROM or other counts, or if only one of the two has `bye`. Every other repeat is acknowledged and ignored.
 
 ### Stopping a server
@@ -120,13 +122,14 @@ The first line is `ALLOW`, or `DENY` with one or more reasons:
 - **coverage** is in seconds, added up over the servers, without maintenance. A second is due a minute after it has passed.
 - **episode** lines, as in `episode from=… to=… good=0 bad=1000`, are the five with the most failures. An episode is a run of minutes that missed the target, with lulls of up to five minutes.
 - **missing** lines, as in `missing server=web-2 seconds=3600 recent=300`, name each server with a gap.
-- **lost** lines, as in `lost reason=conflict server=web at=2027-01-06T12:00:05Z`, give this month's latest loss for each reason. A loss is a report that was refused as `conflict`, `full` or `overlap`, unless all of it was in maintenance when it arrived. It's dated at its TO, or at the collector's time if that's earlier, and on a tie the first to arrive is kept. It changes no counts, coverage or time on duty.
+- **lost** lines, as in `lost reason=conflict server=web at=2027-01-06T12:00:05Z`, give this month's latest loss for each reason, in alphabetical order. A loss is a report that was refused as `conflict`, `full`, `overlap` or `too_long`, unless all of it was in maintenance when it arrived, or it's a repeat that's no conflict. It's dated at its TO, or at the collector's time if that's earlier, and on a tie the first to arrive is kept. It changes no counts, coverage or time on duty, except that `too_long` makes its server expected.
 - **maintenance** lines give this month's windows, and those to come.
 
 ### After `lost_reports`
 Some requests weren't counted, and may have failed, so look at the server in each `lost` line before you trust the budget. Only the latest loss for each reason is shown, so look in the other servers' logs for refusals too.
 - **`conflict` or `overlap`:** two processes probably share that name, so give each its own. Otherwise, the server changed a report before sending it again, or didn't begin one where the last ended.
 - **`full`:** the service has 10,000 server names. Give the new process the name of one that has stopped, and RETIRE those that died without signing off. A place is free 31 days after the retirement or the sign-off's TO.
+- **`too_long`:** the server stalled, or reports too seldom. Have it split that report, as above, so that its requests are counted. That doesn't end the denial any sooner.
 
 No command clears a loss. The denial ends once the latest is 600 seconds old, and its line stays for the month.
 
@@ -183,7 +186,7 @@ The proofs take the word of Stet's libraries for the store, HMAC and the checkin
 - It's accepted exactly when its service has an objective, its times are within the limits, and it's either a repeat that's no conflict, or wholly new and from a server that there's room for. With that objective and those times, it's refused as `conflict` exactly when it's a repeat that has the TO of its server's stored last report, and differs from it.
 - A new one is added in full to the minute of its last second, and to no other. It's excused only if all of it was already in maintenance. A report on any second that has been heard adds no counts.
 - A new one becomes its server's last report exactly when none ends later. Either way, its service's clock is judged by its end.
-- One that's refused as `conflict`, `full` or `overlap` is a loss, unless it's all in maintenance or is a repeat that's no conflict. No other report is. It's dated and kept as described above, and changes nothing else. If it ended less than 600 seconds ago, `lost_reports` then applies. That a loss is on disk before its refusal is sent is only tested.
+- One that's refused for any reason but `future`, `too_old` or `unknown_service` is a loss, unless it's all in maintenance or is a repeat that's no conflict. No other report is. It's dated and kept as described above, and changes nothing else, except what's known of the servers if it's `too_long`. If it ended less than 600 seconds ago, `lost_reports` then applies. That a loss is on disk before its refusal is sent is only tested.
 - The datagram only gets an `OK` once the store has said that the report is saved. That an accepted report does get its `OK`, and then survives crashes and disk faults, is only tested.
 - A new one puts its server on duty at its first second. That the server then stays on duty, and that a report which is refused as `future` or `too_long` makes it expected, are only tested.
 - An accepted one from before a server's last retirement doesn't bring it back. That a refused one doesn't, and that a retirement is remembered for long enough, are only tested. If the server has come back already, a late report can make the time that it was retired count as missing.

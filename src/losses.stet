@@ -1,4 +1,4 @@
-// The latest reports that were thrown away. Coverage doesn't show them, so CHECK has to.
+// The latest reports that were thrown away. Coverage may not show them, so CHECK has to.
 import server/store
 import ./names { Name }
 import ./refusal { Refusal }
@@ -7,12 +7,13 @@ import ./timeline { minute, month, Second, window_start }
 
 const denial_time = 10 * minute  // How long a loss stops deploys.
 
-pub type Reason = conflict | full | overlap
+pub type Reason = conflict | full | overlap | too_long
 
 pub table reason_for(refusal: Refusal) -> Reason? {
   :conflict => :conflict
   :full     => :full
   :overlap  => :overlap
+  :too_long => :too_long
   else      => none
 }
 

@@ -502,7 +502,7 @@ test "a new server whose reports are all too long shows as missing" {
     expect reply == "ERR too_long shop web-2 {t - 600}"
 
     move_clock(80s)
-    expect send("release", "CHECK shop").starts_with("DENY low_coverage silent\n")
+    expect verdict() == "DENY low_coverage silent lost_reports"
     expect check("missing").starts_with("missing server=web-2 ")
   })
 }
@@ -1180,7 +1180,7 @@ fn too_long_line(server: Str, at: Int) -> Text {
 
 test "a report that's too long is a loss, even after a crash, and counts once it's split" {
   with_objective("99.9", t => {
-    expect tell(t, "web -300 0 50000 0") == "OK"
+    expect tell(t, "web -300 0 50000 0") == "OK" and verdict() == "ALLOW"
     expect tell(t, "web2 -301 0 0 5000") == "ERR too_long"
     if each(false, true) { crash() }
 
@@ -1214,5 +1214,17 @@ test "a report that's too long isn't a loss if all of it was in maintenance" {
     set_clock(t + 400)
     expect tell(t, "web 0 400 0 5000") == "ERR too_long"
     expect verdict() == "ALLOW" and lost_lines() == []
+  })
+}
+
+test "a report that's too long isn't a loss if it's a repeat, and its line comes after the others" {
+  with_objective("99.9", t => {
+    for line in ["web -400 -100 50000 0", "web -100 0 50000 0"] { expect tell(t, line) == "OK" }
+    expect tell(t, "web -400 -50 1 0") == "ERR too_long" and lost_lines() == []
+
+    expect tell(t, "web -401 -50 1 0") == "ERR too_long"
+    expect tell(t, "web -1 1 1 0") == "ERR overlap"
+    expect lost_lines()
+      == ["lost reason=overlap server=web at={timeline.show(t)}", too_long_line("web", at: t - 50)]
   })
 }

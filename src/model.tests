@@ -98,6 +98,21 @@ fn Model.report(
   has_bye: Bool,
 ) -> Text {
   if @is_removed { return "ERR unknown_service" }
+  repeated = @entries.sum(it => if it.host == host {
+    max(min(it.to, to) - max(it.from, from), 0)
+  } else {
+    0
+  })
+
+  is_repeat = repeated == to - from
+  is_conflict = is_repeat
+    and @entries.filter(it => it.host == host).max_by(it => it.to) is some(last)
+    and last.to == to
+    and (last.from, last.good, last.bad, last.has_bye) != (from, good, bad, has_bye)
+  is_excused = List.filled_by(to - from, i => from + i).all(at => is_on(@maintenance, at))
+  is_harmless = is_excused or (is_repeat and not is_conflict)
+  loss = Lost { host, at: min(to, @now) }
+  if to - from > 300 and not is_harmless { @lose("too_long", loss) }
   if to - from > 300 or to > @now + 30 {
     if from >= max(@month_start(), @retired_at.get(host) else 0) {
       @notice(host, from, max(@now, min(from, (@latest_report() else 0) - 30)))
@@ -111,21 +126,10 @@ fn Model.report(
   }
 
   if from < @month_start() { return "ERR too_old" }
-  repeated = @entries.sum(it => if it.host == host {
-    max(min(it.to, to) - max(it.from, from), 0)
-  } else {
-    0
-  })
-
-  is_excused = List.filled_by(to - from, i => from + i).all(at => is_on(@maintenance, at))
+  if is_repeat and not is_conflict { return "OK" }
   if repeated > 0 {
-    last = @entries.filter(it => it.host == host).max_by(it => it.to) else panic("no report")
-    is_conflict =
-      last.to == to and (last.from, last.good, last.bad, last.has_bye) != (from, good, bad, has_bye)
-    if repeated == to - from and not is_conflict { return "OK" }
-
-    reason = if repeated == to - from { "conflict" } else { "overlap" }
-    if not is_excused { @lose(reason, Lost { host, at: min(to, @now) }) }
+    reason = if is_conflict { "conflict" } else { "overlap" }
+    if not is_harmless { @lose(reason, loss) }
     return "ERR {reason}"
   }
 
@@ -301,7 +305,7 @@ fn Model.episode_lines(self) -> List<Text> {
 }
 
 fn Model.lost_lines(self) -> List<Text> {
-  ["conflict", "overlap"].filter_map(reason => {
+  ["conflict", "overlap", "too_long"].filter_map(reason => {
     Lost { host, at } = try @lost.get(reason)
     if not (@month_start() <= at <= @now + 30) { return none }
     "lost reason={reason} server={host.name} at={show(at)}"
@@ -603,7 +607,7 @@ test "they agree over several months, in which every kind of answer comes up" {
 
   wanted = "ALLOW no_requests exhausted burning no_servers low_coverage silent"
     + " lost_reports clock_behind fast medium slow"
-    + " missing reason=conflict reason=overlap maintenance"
+    + " missing reason=conflict reason=overlap reason=too_long maintenance"
   for word in wanted.words() { expect words.has(word) }
   expect most_episodes == 5 and longest_life > 90 * one_day
 }

@@ -192,7 +192,8 @@ pub fn State.receive(edit self, report: Report, now: Second) -> Refusal? {
         and was.logbook.is_conflict(report))
   }
 
-  // **A loss is kept** under the reason that the reply gives, and changes nothing else.
+  // **A loss is kept** under the reason that the reply gives. It changes nothing else, except that
+  // a report that's too long makes its server expected.
   claim if is_valid and is_loss {
     every reason: Reason {
       if result?.name == reason.name { @losses.has_added(was.losses, report, reason, now) }
@@ -200,9 +201,11 @@ pub fn State.receive(edit self, report: Report, now: Second) -> Refusal? {
   }
 
   claim if is_valid and not is_loss { identical(@losses, was.losses) }
-  claim if is_thrown_away and result != :too_long {
-    identical(self, State { ..was, losses: @losses })
+  claim if is_thrown_away {
+    identical(self, State { ..was, losses: @losses, roster: @roster })
   }
+
+  claim if is_thrown_away and result != :too_long { identical(@roster, was.roster) }
 
   // **No recent loss goes unseen,** whatever was kept before it, and under whatever date.
   claim if is_valid and is_loss and report.span.to > now - 600 {

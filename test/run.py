@@ -95,14 +95,19 @@ def check_fleet():
     assert ask(f"AUTH {TOKEN}", "EXPECT fleet one-more") == ["OK", "ERR full"]
 
     # These are an hour old, so they're shown but don't deny.
-    losses = [("conflict", 0, 3_595), ("full", 10_000, 3_595), ("overlap", 1, 3_594)]
+    losses = [
+        ("conflict", 0, 3_595),
+        ("full", 10_000, 3_595),
+        ("overlap", 1, 3_594),
+        ("too_long", 2, 3_299),
+    ]
     for reason, n, ago in reversed(losses):
         assert reply_to(f"fleet {n:0100} {NOW - 3_600} {NOW - ago} 0 9").startswith(f"ERR {reason}")
     lines = ask("CHECK fleet")
     assert lines[0] == "DENY low_coverage silent", lines[:12]
-    assert lines[-4:-1] == [
+    assert lines[-5:-1] == [
         f"lost reason={reason} server={n:0100} at={show(NOW - ago)}" for reason, n, ago in losses
-    ], lines[-5:]
+    ], lines[-6:]
 
 
 def sign_off_fleet():
