@@ -1228,3 +1228,47 @@ test "a report that's too long isn't a loss if it's a repeat, and its line comes
       == ["lost reason=overlap server=web at={timeline.show(t)}", too_long_line("web", at: t - 50)]
   })
 }
+
+// ## A date that's ahead
+
+// Has a server of the service "other" report by the collector's date, whatever that is.
+fn confirm_date() {
+  at = now()
+  expect send_datagram(signed("other web {at - 5} {at} 10 0")).starts_with("OK")
+}
+
+// The shop spends its budget, and then the date jumps by 40 days and a server agrees.
+fn spend_budget_and_jump(t: Int) {
+  expect tell(t, "web -5 0 5000 5000 bye") == "OK"
+  give_orders(["OBJECTIVE other 99"])
+  set_clock(t + 40 * timeline.day)
+  confirm_date()
+}
+
+test "an hour under a wrong date erases no failure, even if a server shares that date" {
+  with_objective("99.9", t => {
+    spend_budget_and_jump(t)
+    wait(61m, jumps: 10)
+
+    set_clock(t + 4_000)
+    expect tell(t, "web 3995 4000 50000 0") == "OK"
+    expect verdict().starts_with("DENY exhausted")
+    expect check("requests") == "requests good=55000 bad=5000"
+    expect check("budget") == "budget allowed=60 remaining=-4940"
+  })
+}
+
+test "old counts are removed within three days of a jump, however the collector is restarted" {
+  with_objective("99.9", t => {
+    spend_budget_and_jump(t)
+    run = each(72h, 24h, 119m)
+    for _ in 0..72h.seconds() / run.seconds() {
+      wait(run, jumps: run.seconds() / 3_600 * 2)
+      confirm_date()
+      kill()
+      start([])
+    }
+
+    expect not stored_rows("history.hours").any(row => row.key.contains("shop"))
+  })
+}
