@@ -1272,3 +1272,74 @@ test "old counts are removed within three days of a jump, however the collector 
     expect not stored_rows("history.hours").any(row => row.key.contains("shop"))
   })
 }
+
+table Skew     | days: Int {
+  month_ahead  | 40
+  year_ahead   | 365
+  days_ahead   | 2
+  weeks_behind | -20
+}
+
+table Stretch | length: Duration {
+  half_day    | 719m
+  hour        | 61m
+  minute      | 61s
+}
+
+// Some time under one wrong date, which may begin with a report and a restart.
+data Phase { skew: Skew, stretch: Stretch, has_report: Bool, has_restart: Bool }
+
+// The date is right for a while, and then wrong for up to a day.
+data Mishap { calm: Stretch, first: Phase, second: Phase }
+type Mishaps = List<Mishap> where 1 <= it.size <= 3
+
+fn run_for(time: Duration) { wait(time, jumps: time.seconds() / 7_200 + 2) }
+
+fn Phase.live_through(self) {
+  move_clock(scenarios.day * @skew.days)
+  if @has_report {
+    _ = send_datagram(signed("other web {now() - 5} {now()} 10 0"))
+  }
+
+  if @has_restart {
+    kill()
+    start([])
+  }
+
+  run_for(@stretch.length)
+  move_clock(scenarios.day * -@skew.days)
+}
+
+fn answers_at(at: Int) -> List<Text> {
+  present = Clock.now()
+  set_clock(at)
+  answers = answer("shop") + servers()
+  close("release")
+  move_clock(present - Clock.now())
+  answers
+}
+
+test "wrong dates that are each put right within a day change nothing in a service's month" (
+  days_before: Bool,
+  mishaps: Mishaps,
+) {
+  set_time_limit(120s)
+  with_objective("99.9", t => {
+    give_orders(["OBJECTIVE other 99", "MAINTENANCE shop {times(t, t + 600)}"])
+    expect tell(t, "web 0 5 10 1") == "OK"
+    for days in 1..30 {
+      from = -days * timeline.day
+      expect tell(t, "web-{days} {from} {from + 5} 100 1") == "OK"
+      expect tell(t, "web-{days} {from + 9} {from + 10} 100 1 bye") == "OK"
+    }
+
+    if days_before { run_for(72h) }
+    for Mishap { calm, first, second } in mishaps {
+      run_for(calm.length)
+      end = now() + (first.stretch.length + second.stretch.length).seconds() + 60
+      expected = answers_at(end)
+      for phase in [first, second] { phase.live_through() }
+      expect answers_at(end) == expected
+    }
+  })
+}
