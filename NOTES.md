@@ -1,7 +1,7 @@
 # Notes
 
 ## Open questions
-None.
+- **Should a loss survive being replaced under a wrong date?** It doesn't. The ticket says that a wrong date erases nothing from the true month, but also that everything else stays, and only one loss is kept for each reason. So if there's a second loss for that reason while the date is wrong, the first one's line and what's left of its denial are gone once the date is put right. No count is affected.
 
 ## Rules that must always hold
 1. The remaining budget is exact. It's worked out from whole request counts, and never says that we can afford a failure that would break the promise.
@@ -22,6 +22,7 @@ None.
 16. Only an admin can remove a service, and a removal that got `OK` survives a crash.
 17. Removing a service changes nothing in another service's answer to CHECK or SERVERS.
 18. A removed service doesn't count toward the 1,000, and doesn't stay in memory or on disk for good.
+19. A wrong date that's put right within 24 hours erases no failure from the month, whatever reports arrive then or arrived earlier, and across restarts.
 
 ## Other rules
 - The month is thirty days. Like each burn window, it begins on a whole minute, so it's up to 59 seconds longer.
@@ -40,7 +41,7 @@ None.
 - An EXPECT under a date far in the future wins over that server's sign-offs until then, so it needs RETIRE or a new name.
 - A refused report that began before the month only wins over a sign-off if its server already held a place. That takes a clock that's set back.
 - If the collector's clock is set back, counts that are now in the future stay in the month and in every burn window. A refused report then makes its server expected from half a minute before the end of the latest accepted report, or from its own start if that's earlier, and not from the wrong date.
-- Data is removed, hourly, once it's 31 days older than both the clock and the latest report from any server. So a wrong date on the collector erases nothing, unless a report has ever been accepted with a date as far ahead. A report that has been removed is new if it's accepted again. Losses are only ever replaced, unless their service has been removed. Whether a server's last report had `bye`, and when there was last word of it, are kept for as long as its place.
+- A report that has expired is new if it's accepted again. Losses are only ever replaced, unless their service has been removed. Whether a server's last report had `bye`, and when there was last word of it, are kept for as long as its place.
 - The log has an admin's order in its plainest spelling. If it's refused, a second line says why. A stranger's orders aren't logged.
 - REMOVE retires each server that isn't retired already, even one that has signed off or has had its 999 retirements. One that's retired already is left alone, so that reusing a service's name doesn't hold old places for good.
 - Once a name has been added again, a report from before its removal, or from while it was removed, is treated like any late report.

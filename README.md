@@ -157,7 +157,16 @@ It lists each server that holds one of the service's 10,000 places, in the order
 - **last** is that report's TO, or `none` if no such report ends after the month's start.
 - **missing** is its missing seconds this month, as in CHECK.
 
+## A wrong date
+**A wrong date that's put right within 24 hours expires nothing from the true month,** whatever reports arrive, and across restarts. Data is removed, hourly, once it's 31 days older than the clock, the latest report from any server, and the *trusted date*. That moves on with the time that the collector has run for, and only follows a jump ahead once that has lasted for over a day.
+- The collector can't tell a wrong date from a long shutdown. So after either, **old data may stay for up to three days longer,** and hold its places. Those are days of running, and nothing expires in a run of under an hour.
+- It reads and saves the date once a minute. Two wrong dates count as one, unless it ran for a minute under the right date between them.
+- A date that's ahead for longer can erase the month, if a report has ever been accepted with a date as far ahead.
+- An order goes by the clock, right or wrong. So does a loss, which replaces the one before it and may then be dated too far ahead to show.
+
 ## Upgrading
+Data from before the trusted date still opens, and nothing expires for the first 50 hours. The earlier build can't open it afterward.
+
 Data from before REMOVE still opens. The earlier build can't open it once a service has been removed.
 
 Data from before sign-offs still opens, but an EXPECT or a refusal from before that upgrade doesn't win over a sign-off. Upgrade the collector before the servers, since the earlier build refuses `bye` as `malformed`. That build can't open the data afterward.
@@ -214,14 +223,14 @@ The proofs take the word of Stet's libraries for the store, HMAC and the checkin
 - `clock_behind` goes by a time that only the service's own new reports change.
 - That time and the losses are only cleared once they're 31 days old and their service has been removed.
 
-That expiry also waits for a report to confirm the date, so that a wrong date on the collector alone erases nothing, is only tested.
+Counts and losses only expire 31 days before the clock, the latest report and the trusted date. Each reading of the clock keeps the trusted date no later than the true one, unless the clock has been ahead for over 24 hours. Only tested: that the collector takes those readings and measures the time between them, that its other data waits for the same dates, that the latest report's date is kept rightly, and that the trusted date catches up.
 
 What's said of new reports, repeats and time on duty relies on each server's stored spans and absences being in order and apart, and on its stored last report ending where they do. That's proved of an empty store and of every change, but isn't checked of the data that's found at a start.
 
 **Strangers:**
 - A datagram changes nothing, and gets no reply, unless it has the right signature. The report that's recorded or lost is the one that was signed.
 - A TCP connection changes nothing until it has sent an admin's token, and it logs a line before each change. That the line has the admin's name and the whole order is only tested. Lines can be lost if whatever reads the log falls behind.
-- Expiry is the only other way to change the state. After the start, the key is only read to check a signature.
+- Expiry, with its readings of the clock, is the only other way to change the state. After the start, the key is only read to check a signature.
 - Only a datagram can run the code that adds counts, adds a loss or signs a server off. Only a TCP connection can run the code for an admin's orders, and only expiry the code that clears a loss. That no other code has the same effect is proved only as far as "Every change" says. So it's only tested that neither a report nor expiry changes an objective, removes a service or edits maintenance to come.
 - Only tested: that the key and the tokens come from their settings, that an admin is let in, and that neither a stranger's replies nor the log reveal a secret. How long a reply takes isn't tested.
 

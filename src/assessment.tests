@@ -1,4 +1,5 @@
 import ./budget { Counts }
+import ./helpers { expire_on_trusted_date }
 import ./reports { Report }
 import ./state { Objective }
 import ./timeline { Span }
@@ -158,7 +159,7 @@ test "a counted report that's sent again isn't a loss, even once there's no room
   (later, wrong_date) = (2 * month, 12 * month)
   expect state.send("gone", wrong_date - 5, wrong_date, healthy, now: wrong_date) == "OK"
   state.retire_server("shop", "gone", noon)
-  expect state.expire("shop", noon + later, batch_size: 10)
+  expect expire_on_trusted_date(edit state, "shop", noon + later, batch_size: 10)
   for n in 0..10_000 { state.expect_server("shop", "web-{n}", noon + later) }
 
   expect state.send("gone", wrong_date - 5, wrong_date, healthy, now: later) == "ERR full"

@@ -137,10 +137,14 @@ spec fn keeps_losses(before: State, after: State, now: Second) -> Bool {
   }
 }
 
-// Whether a service has been removed, and a time is 31 days before both the clock and a report.
+// Whether a service has been removed, and a time has expired.
 spec fn may_forget(state: State, service: Name, at: Second, now: Second) -> Bool {
-  state.objectives.row(service) is none
-    and at < timeline.minutes_ago(min(now, state.latest_report), 31 * 24 * 60)
+  state.objectives.row(service) is none and at < expiry_limit(state, now)
+}
+
+// This is 31 days before the clock, the trusted date or the latest report, whichever is earliest.
+spec fn expiry_limit(state: State, now: Second) -> Int {
+  timeline.minutes_ago(min(min(now, state.calendar.trusted), state.latest_report), 31 * 24 * 60)
 }
 
 spec fn is_newly_heard(

@@ -13,6 +13,7 @@ import tasks
 import server/config
 import server/listener
 import server/saved_state
+import ./calendar
 import ./expiry
 import ./history
 import ./intake
@@ -23,7 +24,7 @@ import ./state { database }
 import ./talk
 
 // **Strangers.** There are three ways to change the state. The first checks a signature and the
-// second a token, as their own claims say, and the third only removes old data.
+// second a token, as their own claims say, and the third only notes the date and removes old data.
 claim never uses saved_state.Database.change except [
   intake.handle_datagram,
   talk.handle_connection,
@@ -44,6 +45,9 @@ claim never uses roster.Roster.retire_all except [talk.handle_connection]
 
 // No command clears a loss, even one that has expired.
 claim never uses losses.Losses.forget_before except [expiry.run]
+
+// Neither a report nor a command can vouch for a date.
+claim never uses calendar.Calendar.observe except [expiry.run]
 
 // Only an admin can put a server on duty without regard to when it was retired.
 claim never uses roster.Roster.add except [talk.handle_connection]

@@ -219,6 +219,9 @@ test "old counts are removed in the background, but not just because the date ju
     wait(61m, jumps: 10)
     expect stored_rows("history.hours").size == 1
 
+    run_for(72h)
+    expect stored_rows("history.hours").size == 1
+
     _ = send_datagram(signed("shop web {now() - 5} {now()} 100 2"))
     expect stored_rows("history.hours").size == 2
     wait(61m, jumps: 10)
@@ -1139,8 +1142,11 @@ test "when a report and two removals race, one removes, and the report counts on
   })
 }
 
-// Lets the background job run at a later date, once another service's report has confirmed it.
+// Lets the background job run at a later date, once that has lasted and another service's report
+// has confirmed it.
 fn expire_at(at: Int) {
+  set_clock(at - 50 * timeline.hour)
+  run_for(50h)
   set_clock(at)
   expect send_datagram(signed("mail web {at - 5} {at} 1 0")).starts_with("OK")
   wait(61m, jumps: 10)
@@ -1310,10 +1316,11 @@ fn Phase.live_through(self) {
   move_clock(scenarios.day * -@skew.days)
 }
 
+// This leaves out the servers that left before the month, which may rightly lose their places.
 fn answers_at(at: Int) -> List<Text> {
   present = Clock.now()
   set_clock(at)
-  answers = answer("shop") + servers()
+  answers = answer("shop") + servers().filter(line => line.contains(" last=2"))
   close("release")
   move_clock(present - Clock.now())
   answers
@@ -1341,5 +1348,17 @@ test "wrong dates that are each put right within a day change nothing in a servi
       for phase in [first, second] { phase.live_through() }
       expect answers_at(end) == expected
     }
+  })
+}
+
+test "under a steady date, counts are removed after 31 days, even if the date once jumped" {
+  with_objective("99.9", t => {
+    spend_budget_and_jump(t)
+    set_clock(t + 28 * timeline.day)
+    run_for(71h)
+    expect rows_of("shop").any(row => row.table == "history.hours")
+
+    run_for(4h)
+    expect not rows_of("shop").any(row => row.table == "history.hours")
   })
 }

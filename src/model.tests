@@ -3,6 +3,7 @@
 import random
 import ./assessment
 import ./commands
+import ./helpers { expire_on_trusted_date }
 import ./listing
 import ./refusal { Refusal }
 import ./reports
@@ -543,7 +544,7 @@ fn Trial.take_step(edit self, step: Step) -> List<Text> {
       expect reply == @model.remove()
     }
     :expire => {
-      while not @state.expire("shop", now, batch_size: 2) {}
+      while not expire_on_trusted_date(edit @state, "shop", now, batch_size: 2) {}
       @model.expire()
     }
   }
@@ -647,7 +648,7 @@ fn Trial.expect_removal_to_leave_nothing(edit self) {
   @state.set_objective("mail", Objective { target: 99 })
   @state.record(report, later)
   for service in @state.services_to_expire() {
-    while not @state.expire(service, later, batch_size: 2) {}
+    while not expire_on_trusted_date(edit @state, service, later, batch_size: 2) {}
   }
 
   expect @state.services_to_expire() == ["mail"]

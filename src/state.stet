@@ -4,6 +4,7 @@ part change_rules
 import server/saved_state
 import server/store
 import ./budget { Counts, Target }
+import ./calendar { Calendar }
 import ./coverage { MinCoverage }
 import ./history { History }
 import ./logbook { Logbook }
@@ -35,6 +36,7 @@ pub type State {
 
   // The services that have no objective any more, but may still have data to expire.
   removed: store.Table<Name, ()> = store.Table(),
+  calendar: Calendar = Calendar(),
 }
 
 pub State is store.Tables
@@ -57,7 +59,7 @@ pub State is saved_state.Stored {
       proved require if before.logbook.is_valid() { after.logbook.is_valid() }
       proved require if before.logbook.is_valid() { counts_only_new_seconds(before, after) }
       proved require if before.logbook.is_valid() { remembers_what_it_counted(before, after) }
-      proved require keeps_counts(before, after, timeline.minutes_ago(now, 30 * 24 * 60))
+      proved require keeps_counts(before, after, expiry_limit(before, now))
       proved require keeps_past_maintenance(before, after, now)
       proved require if before.roster.is_valid() { after.roster.is_valid() }
       proved require keeps_past_duty(before, after, now)
@@ -396,6 +398,10 @@ fn State.notice(edit self, report: Report, now: Second) {
   @roster.add_sighting(service, server, min(now, span.from))
 }
 
+pub fn State.observe_clock(edit self, now: Second, elapsed: Size) {
+  @calendar.observe(now, elapsed)
+}
+
 pub fn State.services_to_expire(self) -> List<Name> {
   @objectives.all().keys() + @removed.all().keys()
 }
@@ -415,17 +421,11 @@ pub fn State.expire(edit self, service: Name, now: Second, batch_size: Size) -> 
   claim keeps_last_reports(old self, self, now)
   claim keeps_losses(old self, self, now)
   claim only_reports_move_newest_end(old self, self, now)
+  claim keeps_counts(old self, self, expiry_limit(old self, now))
 
-  // A wrong date on this machine alone erases no count.
-  claim keeps_counts(
-    old self,
-    self,
-    timeline.minutes_ago(min(now, old @latest_report), 31 * 24 * 60),
-  )
-
-  // The servers' clocks have to agree that the time has passed, or a wrong date on this machine
-  // would erase the month. The extra day is for a clock that's set back afterward.
-  cutoff = window_start(min(now, @latest_report), month + day)
+  // The date has to have lasted, and a server's clock has to agree with it, or a wrong one would
+  // erase the month. The extra day is for a clock that's set back afterward.
+  cutoff = window_start(min(now, min(@calendar.trusted, @latest_report)), month + day)
   @history.forget_before(service, cutoff)
   @excused.forget_before(service, cutoff)
 

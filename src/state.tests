@@ -1,4 +1,5 @@
 import ./budget { Counts }
+import ./helpers { expire_on_trusted_date }
 import ./timeline { Span }
 
 fn shop() -> State {
@@ -64,12 +65,12 @@ test "everything about an old day expires, once a report shows that the time has
   state.retire_server("shop", "old", 300)
 
   later = 32 * day
-  expect state.expire("shop", later, batch_size: 2)
+  expect expire_on_trusted_date(edit state, "shop", later, batch_size: 2)
   expect state.failures() == 1
 
   state.hear("new", later - 5, later)
-  expect not state.expire("shop", later, batch_size: 2)
-  expect state.expire("shop", later, batch_size: 2)
+  expect not expire_on_trusted_date(edit state, "shop", later, batch_size: 2)
+  expect expire_on_trusted_date(edit state, "shop", later, batch_size: 2)
   expect state.history.minutes_since("shop", 0).map(it => it.start) == [later - 60]
   expect state.excused.minutes_since("shop", 0).is_empty()
   expect state.schedule("shop").windows.is_empty()
@@ -94,7 +95,7 @@ test "a repeat doesn't count twice after expiry, even if the clock is then set f
   state.hear("old", 100, 105)
   later = 31 * day + each(180, 3_540, 3_600)
   state.hear("new", later - 5, later)
-  _ = state.expire("shop", later, batch_size: each(1, 2))
+  _ = expire_on_trusted_date(edit state, "shop", later, batch_size: each(1, 2))
 
   state.hear("old", 100, 105)
   expect state.failures() == 2
@@ -116,7 +117,7 @@ test "a removed service's loss and clock are kept until a report shows that 31 d
   var state = removed_shop()
   (reported_at, is_kept) = each((200, true), (31 * day + 179, true), (31 * day + 180, false))
   state.hear("web", reported_at - 5, reported_at, service: "mail")
-  expect state.expire("shop", now: 400 * day, batch_size: 9)
+  expect expire_on_trusted_date(edit state, "shop", now: 400 * day, batch_size: 9)
 
   expect state.losses.has_service("shop") == is_kept and state.newest_ends.has("shop") == is_kept
   expect state.failures() == 1 and state.services_to_expire() == ["mail", "shop"]
@@ -126,7 +127,7 @@ test "a service that's added again keeps its objective, loss and clock through e
   var state = removed_shop()
   state.set_objective("shop", Objective { target: 50 })
   state.hear("web", 40 * day - 5, 40 * day, service: "mail")
-  expect state.expire("shop", now: 40 * day, batch_size: 9)
+  expect expire_on_trusted_date(edit state, "shop", now: 40 * day, batch_size: 9)
 
   expect state.losses.has_service("shop") and state.newest_ends.has("shop")
   expect state.services_to_expire() == ["mail", "shop"]
@@ -135,6 +136,6 @@ test "a service that's added again keeps its objective, loss and clock through e
 test "a removed service that has no data is forgotten at once" {
   var state = shop()
   state.remove_service("shop", now: 100)
-  expect state.expire("shop", now: 100, batch_size: 9)
+  expect expire_on_trusted_date(edit state, "shop", now: 100, batch_size: 9)
   expect state.services_to_expire() == [] and state.schedules.size() == 0
 }
