@@ -1362,3 +1362,40 @@ test "under a steady date, counts are removed after 31 days, even if the date on
     expect not rows_of("shop").any(row => row.table == "history.hours")
   })
 }
+
+// ## Reports from before a removal
+
+test "a report from before a removal counts, but brings back no retired or unknown server" {
+  with_objective("99.9", t => {
+    expect tell(t, "web -5 0 50000 0") == "OK"
+    give_orders(["RETIRE shop web"])
+    set_clock(t + 200)
+    give_orders(["REMOVE shop", "OBJECTIVE shop 99.9"])
+    if each(false, true) {
+      expect not has_servers()
+      crash()
+      set_clock(t + 200)
+    }
+
+    for server in ["web", "job"] { expect tell(t, "{server} 190 195 10 0") == "OK" }
+    expect verdict() == "DENY no_servers" and check("requests") == "requests good=50020 bad=0"
+    job = server_line("job", "off_duty", last: t + 195, missing: 0)
+    expect servers()[1..3] == [copy job, server_line("web", "off_duty", last: t + 195, missing: 0)]
+
+    expect tell(t, "web 200 205 10 0") == "OK" and verdict() == "ALLOW"
+    expect servers()[1..3] == [job, server_line("web", "on_duty", last: t + 205, missing: 0)]
+  })
+}
+
+test "a report from before a removal doesn't make the removed time missing, in either order" {
+  with_objective("99.9", t => {
+    expect tell(t, "web -200 -100 50000 0 bye") == "OK"
+    give_orders(["REMOVE shop"])
+    set_clock(t + 86_400)
+    give_orders(["OBJECTIVE shop 99.9"])
+
+    (new, late) = ("web 86395 86400 50000 0", "web -50 0 10 0")
+    for line in each([new, late], [late, new]) { expect tell(t, line) == "OK" }
+    expect verdict() == "ALLOW" and monthly_coverage() == "expected=150 missing=0"
+  })
+}
