@@ -7,6 +7,7 @@ import ./helpers { expire_on_trusted_date }
 import ./listing
 import ./refusal { Refusal }
 import ./reports
+import ./spans { Spans }
 import ./state { Objective, State }
 import ./timeline { show }
 
@@ -36,6 +37,7 @@ type Model {
   now: Int = noon,
   goal: Goal = Goal { target: 99, min_coverage: 95 },
   is_removed: Bool = false,
+  removals: List<Int> = [],
   entries: List<Entry> = [],
   maintenance: List<Switch> = [],
   duty: Map<Host, List<Switch>> = Map(),
@@ -217,6 +219,7 @@ fn Model.remove(edit self) -> Text {
   }
 
   @is_removed = true
+  @removals.push(@now)
   "OK"
 }
 
@@ -469,8 +472,20 @@ fn Trial.report(
   now = @model.now
   text = "shop {host.name} {from} {to} {good} {bad}{if has_bye { " bye" } else { "" }}"
   report = reports.parse(text) else panic("that's not a report")
+  duty = @stored_duty(host)
   reply = @state.receive(report, now).map(refusal => "ERR {refusal.name}") else "OK"
   expect reply == @model.report(host, from, to, good, bad, has_bye)
+
+  // Whatever the model says, no report makes its server expected after a removal that it began
+  // before.
+  added = @stored_duty(host).minus(duty)
+  for removal in @model.removals {
+    if from < removal { expect added.list.all(stint => stint.to <= removal) }
+  }
+}
+
+fn Trial.stored_duty(self, host: Host) -> Spans {
+  @state.roster.servers_of("shop").first_where(it => it.0 == host.name)?.1 else Spans()
 }
 
 fn Trial.switch_maintenance(edit self, word: Str, offset: Offset, length: Int) {
