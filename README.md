@@ -97,7 +97,7 @@ The reply is one line, `OK …` or `ERR reason`, except that an answer to CHECK 
 ### Removing a service
 After REMOVE, a service has no objective, and no longer counts toward the 1,000. Its reports, and every command on it but OBJECTIVE, get `ERR unknown_service`. Its servers are retired, and its maintenance to come is called off.
 
-OBJECTIVE can add the name again at any time, if there's room, with the target and the minimum coverage of that order alone. A server then comes back as it does after RETIRE.
+OBJECTIVE can add the name again at any time, if there's room, with the target and the minimum coverage of that order alone. A server then comes back by EXPECT, or by a report that begins at or after the removal. A report that begins earlier still counts, but puts its server on duty until that removal at the latest, even if the server was retired, signed off or unknown, and however often the service has been removed since.
 
 **Removing a service doesn't erase its month.** If the name is added again, its requests, missing seconds, past maintenance and losses still count until they're 30 days old, so a spent budget stays spent. To start clean, use a new name. A removed service's data expires like any other, after 31 days, and then nothing of it is left. That needs a report from some other service, to confirm the date.
 
@@ -165,7 +165,7 @@ It lists each server that holds one of the service's 10,000 places, in the order
 - An order goes by the clock, right or wrong. So does a loss, which replaces the one before it and may then be dated too far ahead to show.
 
 ## Upgrading
-Data from before the trusted date still opens, and nothing expires for the first 50 hours. The earlier build can't open it afterward.
+Data from before the trusted date still opens, and nothing expires for the first 50 hours. A removal from before that upgrade only holds for the servers that it retired. The earlier build can't open it afterward.
 
 Data from before REMOVE still opens. The earlier build can't open it once a service has been removed.
 
@@ -174,7 +174,7 @@ Data from before sign-offs still opens, but an EXPECT or a refusal from before t
 Data from before `lost_reports` and `clock_behind` still opens. A server's repeats are compared once it has sent a report that ends later than its others, and a service's clock is judged from its next counted report on. The earlier build can't open the data after that upgrade.
 
 ## Limits
-A name has 1 to 100 letters, digits, dots, dashes or underscores. A report covers at most five minutes, ends at most 30 seconds ahead of the collector's clock, and has counts of at most 100,000,000. There may be 1,000 services, each with 10,000 servers and 1,000 maintenance windows. A server may be retired 999 times. A REMOVE that retires it counts as one of those, but is never refused for that. Servers that are off duty and old windows count toward these until they expire. Gaps between a server's reports have no quota, and CHECK reads them all: 300,000 take about 20 MB, and 0.2 seconds. Sign-offs have none either, and use up no retirements. A month of them at one every two seconds, which is 1.3 million, takes about 60 MB, and up to half a second for CHECK or SERVERS.
+A name has 1 to 100 letters, digits, dots, dashes or underscores. A report covers at most five minutes, ends at most 30 seconds ahead of the collector's clock, and has counts of at most 100,000,000. There may be 1,000 services, each with 10,000 servers and 1,000 maintenance windows. A server may be retired 999 times. A REMOVE that ends its duty, even one that a late report shows, counts as one of those, but is never refused for that. Servers that are off duty and old windows count toward these until they expire. Gaps between a server's reports have no quota, and CHECK reads them all: 300,000 take about 20 MB, and 0.2 seconds. Sign-offs have none either, and use up no retirements. A month of them at one every two seconds, which is 1.3 million, takes about 60 MB, and up to half a second for CHECK or SERVERS.
 
 Removed services have no quota. REMOVE takes 0.1 seconds for 10,000 servers, or 4 seconds if each has been retired 999 times, and other changes wait meanwhile. A name can be reused any number of times, but if the same server comes back each time, then tens of thousands of removals in a month slow them down: at 43,000, each takes half a second, and a start takes longer too.
 
@@ -211,7 +211,7 @@ The proofs take the word of Stet's libraries for the store, HMAC and the checkin
 - It ends the service's maintenance and its servers' duty at that second. Earlier duty and maintenance stay as they were, and so does every count, report and loss.
 - It changes nothing that's stored of another service. That the other's answers to CHECK and SERVERS are then the same is only tested.
 - Only tested: that it survives a crash once it gets `OK`, that it frees a place among the 1,000, and that all of the service's data expires in the end.
-- Also only tested: that once the name is added again, a report from before the removal doesn't bring back a server that the removal retired. It can bring back one that was retired already, or had never been heard from.
+- It's remembered until it expires. Until then, no report that begins before it, whether accepted or refused, adds any time on duty from the removal on.
 
 **Every change,** including expiry and any that's added later:
 - A minute's counts only go up when a server reports on one of its seconds for the first time. That second is then remembered for as long as the minute has any counts, whatever the clock does. So a report counts once, and silence adds nothing.

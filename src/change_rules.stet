@@ -137,6 +137,15 @@ spec fn keeps_losses(before: State, after: State, now: Second) -> Bool {
   }
 }
 
+// A removal is remembered until it has expired, however often its service is added or removed.
+spec fn keeps_removals(before: State, after: State, now: Second) -> Bool {
+  every service: Name, at: Second {
+    if before.roster.has_removal(service, at) and at >= expiry_limit(before, now) {
+      after.roster.has_removal(service, at)
+    }
+  }
+}
+
 // Whether a service has been removed, and a time has expired.
 spec fn may_forget(state: State, service: Name, at: Second, now: Second) -> Bool {
   state.objectives.row(service) is none and at < expiry_limit(state, now)

@@ -1092,7 +1092,19 @@ test "removing a service and adding it again doesn't lift a denial for the clock
 
 test "whatever its reply, a report only brings a server back if it began after the removal" {
   with_objective("99.9", t => {
-    expect tell(t, "web -900 -800 50000 0{each("", " bye")}") == "OK"
+    past = each("unknown", "running", "signed off", "retired")
+    if past != "unknown" {
+      expect tell(t, "web -900 -800 50000 0{if past == "signed off" { " bye" } else { "" }}")
+        == "OK"
+    }
+
+    if past == "retired" {
+      set_clock(t - 700)
+      give_orders(["RETIRE shop web"])
+      set_clock(t)
+    }
+
+    expect tell(t, "job -5 0 1 0") == "OK"
     give_orders(["REMOVE shop", "OBJECTIVE shop 99.9"])
 
     from = each(-600, -1, 0, 600)
@@ -1167,7 +1179,7 @@ test "a removed service is kept for its month, even across a crash, and then lea
     set_clock(t + 100)
     give_orders(["REMOVE shop"])
     rows = rows_of("shop")
-    expect Set.of(rows.map(row => row.table)).size == 13  // That's every table but the objectives.
+    expect Set.of(rows.map(row => row.table)).size == 14  // That's every table but the objectives.
 
     crash()
     expire_at(t + 30 * timeline.day)
@@ -1397,5 +1409,31 @@ test "a report from before a removal doesn't make the removed time missing, in e
     (new, late) = ("web 86395 86400 50000 0", "web -50 0 10 0")
     for line in each([new, late], [late, new]) { expect tell(t, line) == "OK" }
     expect verdict() == "ALLOW" and monthly_coverage() == "expected=150 missing=0"
+  })
+}
+
+test "a late report's duty ends at the first removal after it began, of however many" {
+  with_objective("99.9", t => {
+    for at in [t, t + 100, t + 200] {
+      set_clock(at)
+      give_orders(["REMOVE shop", "OBJECTIVE shop 99.9"])
+    }
+
+    set_clock(t + 1_000)
+    (from, expected) = each((-10, 10), (-1, 1), (0, 100), (130, 70), (200, 740))
+    expect tell(t, "web {from} {from + 5} 10 0") == "OK"
+    expect monthly_coverage() == "expected={expected} missing={max(expected - 5, 0)}"
+  })
+}
+
+test "a removal under a date far ahead doesn't hide a new server once that's put right" {
+  with_objective("99.9", t => {
+    set_clock(t + 365 * timeline.day)
+    give_orders(["REMOVE shop", "OBJECTIVE shop 99.9"])
+    set_clock(t)
+    expect tell(t, "web -5 0 50000 0 bye") == "OK" and not has_servers()
+
+    _ = tell(t, each("new -5 0 1 0", "new -301 0 1 0", "new 600 605 1 0"))
+    expect has_servers()
   })
 }

@@ -157,11 +157,12 @@ fn Model.enlist(edit self, host: Host, from: Int) {
   until = next_stint?.0 else if retired_at > from { retired_at } else { for_good }
 
   // Duty that a sign-off ended doesn't return with the server.
-  if next_stint is none {
-    @switch_duty(host, Switch { from, to: for_good, is_on: false })
-  }
+  @switch_duty(host, Switch { from, to: next_stint?.0 else for_good, is_on: false })
+  @switch_duty(host, Switch { from, to: min(until, @next_removal(from)), is_on: true })
+}
 
-  @switch_duty(host, Switch { from, to: until, is_on: true })
+fn Model.next_removal(self, after: Int) -> Int {
+  @removals.filter(at => at > after).min() else for_good
 }
 
 fn Model.notice(edit self, host: Host, from: Int, since: Int) {
@@ -171,9 +172,10 @@ fn Model.notice(edit self, host: Host, from: Int, since: Int) {
       and not @entries.any(entry => entry.host == host and it.at <= entry.from <= since)
   })
 
-  if is_still_away { return }
+  if is_still_away or @next_removal(from) <= since { return }
   @enlist(host, since)
-  @bring_back(host, since, signed_off_by: from)
+  is_before_removal = @next_removal(from) < for_good
+  @bring_back(host, since, signed_off_by: if is_before_removal { min(from, since) } else { from })
 }
 
 fn Model.bring_back(edit self, host: Host, at: Int, signed_off_by: Int) {

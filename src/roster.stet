@@ -7,7 +7,7 @@ import ./spans { Spans }
 import ./timeline { end_of_time, Second, Span }
 
 const max_servers = 10_000  // For each service, counting those that are off duty.
-const max_stints = 1_000    // For each server. Only a retirement ends one.
+const max_stints = 1_000    // For each server. Only a retirement or a removal ends one.
 
 pub type Roster {
   // A server is on duty for these stints, except during its absences.
@@ -15,6 +15,9 @@ pub type Roster {
 
   // When each server was last retired. Its duty doesn't show that if it was off duty at the time.
   retirements: store.Table<(Name, Name), Second> = store.Table(),
+
+  // Each time that a service was removed. It holds for all its servers, even those still unknown.
+  removals: store.Table<(Name, Second), ()> = store.Table(),
 
   // Each runs from a sign-off's end until its server came back. They're apart from the stints
   // because they have no quota.
@@ -109,6 +112,27 @@ pub spec fn Roster.keeps_retired(
   }
 }
 
+pub spec fn Roster.has_removal(self, service: Name, at: Second) -> Bool {
+  @removals.row((service, at)) is not none
+}
+
+// Whether a server has gained no duty from any of its service's removals after `start` on.
+pub spec fn Roster.keeps_removed(
+  self,
+  was: Roster,
+  service: Name,
+  server: Name,
+  start: Second,
+) -> Bool {
+  every removal: Second, at: Int {
+    if was.has_removal(service, removal)
+        and start < removal <= at
+        and @is_on_duty(service, server, at) {
+      was.is_on_duty(service, server, at)
+    }
+  }
+}
+
 pub spec fn Roster.has_room_for(self, service: Name, server: Name) -> Bool {
   @duties.row((service, server)) is not none or @duties.count_in(:under(service)) < 10_000
 }
@@ -134,7 +158,7 @@ pub fn Roster.add(edit self, service: Name, server: Name, now: Second) {
 
 // Puts a server on duty from `since`, when one of its reports shows that it was running. If the
 // report is late, that only lasts until the server's next stint, or else until it was retired.
-// A sign-off that ends after `since` still holds.
+// It never lasts past a removal, and a sign-off that ends after `since` still holds.
 pub fn Roster.enlist(edit self, service: Name, server: Name, since: Second) {
   claim succeeds == (old self).has_room_for(service, server)
   claim if fails { identical(self, old self) }
@@ -145,8 +169,9 @@ pub fn Roster.enlist(edit self, service: Name, server: Name, since: Second) {
     @is_on_duty(service, server, since)
   }
 
-  // A report from before a server's retirement or sign-off doesn't bring it back.
+  // A report from before a retirement, a removal or a sign-off doesn't bring its server back.
   claim if (old self).is_valid() { @keeps_retired(old self, service, server, since) }
+  claim if (old self).is_valid() { @keeps_removed(old self, service, server, since) }
   claim @keeps_signed_off(old self, service, server, since)
 
   var duty = @duty_or_room(service, server)
@@ -164,17 +189,22 @@ pub fn Roster.enlist(edit self, service: Name, server: Name, since: Second) {
   })
 
   until = next_stint?.from else @retired_after(service, server, since) else end_of_time
-  @duties.put((service, server), duty.plus(Spans.between(since, until)))
+  removed_at = @removed_after(service, since) else end_of_time
+  @duties.put((service, server), duty.plus(Spans.between(since, min(until, removed_at))))
 }
 
 // Puts a server on duty from `since`, for a refused report that begins at `from`. That only brings
-// it back from the sign-offs that had ended by then.
+// it back from the sign-offs and removals that had happened by then.
 pub fn Roster.notice(edit self, service: Name, server: Name, since: Second, from: Second) {
   claim if fails { identical(self, old self) }
   claim if (old self).is_valid() { @is_valid() }
   claim @adds_no_absence(old self) and @only_adds_duty(old self, service, server, since)
   claim if (old self).is_valid() { @keeps_signed_off(old self, service, server, from) }
+  claim if (old self).is_valid() { @keeps_removed(old self, service, server, from) }
 
+  // A removal is only later than `since` if the clock was or is wrong. That hides no server.
+  removed_at = @removed_after(service, from)
+  if removed_at is some(at) and at <= since { return }
   if span_rows.span_at(@absences, service, server, since) is some(absence) and from < absence.from {
     return
   }
@@ -182,7 +212,9 @@ pub fn Roster.notice(edit self, service: Name, server: Name, since: Second, from
   @enlist(service, server, since)
 
   // If its clock is ahead, it may have signed off at a time that hasn't come yet.
-  span_rows.cut_short(edit @absences, service, server, since, latest_start: from)
+  if removed_at is none {
+    span_rows.cut_short(edit @absences, service, server, since, latest_start: from)
+  }
 }
 
 // Only a server with a place is remembered, so that the quota covers sightings too.
@@ -233,6 +265,21 @@ fn Roster.retired_after(self, service: Name, server: Name, at: Second) -> Second
   if retired_at > at { retired_at } else { none }
 }
 
+// Returns the first time after `at` that a service was removed.
+fn Roster.removed_after(self, service: Name, at: Second) -> Second? {
+  claim every removal: Second {
+    if removal > at and @has_removal(service, removal) {
+      result is some(first) and first <= removal
+    }
+  }
+
+  claim if result is some(first) { first > at and @has_removal(service, first) }
+
+  ((_, first), _) =
+    try @removals.all().under(service).after((service, at)).limit(1).to_list().first()
+  first
+}
+
 pub fn Roster.retire(edit self, service: Name, server: Name, now: Second) {
   // Retiring a server doesn't excuse its earlier silence.
   claim if succeeds {
@@ -250,10 +297,10 @@ pub fn Roster.retire(edit self, service: Name, server: Name, now: Second) {
   @end_duty(service, server, duty, now)
 }
 
-// Retires a service's servers, whatever their quotas. One that's retired already is left alone, or
-// a service that's removed every week would never free a place.
+// Notes a service's removal, and retires its servers, whatever their quotas. One that's retired
+// already is left alone, or a service that's removed every week would never free a place.
 pub fn Roster.retire_all(edit self, service: Name, now: Second) {
-  claim @only_retires(old self, service)
+  claim @only_retires(old self, service) and @has_removal(service, now)
   claim every server: Name, at: Int {
     @is_on_duty(service, server, at) == (at < now and (old self).is_on_duty(service, server, at))
   }
@@ -269,6 +316,8 @@ pub fn Roster.retire_all(edit self, service: Name, now: Second) {
 
     @retire_unless_retired(service, server, now)
   }
+
+  @removals.put((service, now), ())
 }
 
 fn Roster.retire_unless_retired(edit self, service: Name, server: Name, now: Second) {
@@ -283,9 +332,13 @@ fn Roster.retire_unless_retired(edit self, service: Name, server: Name, now: Sec
   }
 }
 
-// Whether this is `was`, but for the stints and retirements of one service.
+// Whether this is `was`, but for the stints, retirements and new removals of one service.
 pub spec fn Roster.only_retires(self, was: Roster, service: Name) -> Bool {
-  identical(self, Roster { ..was, duties: @duties, retirements: @retirements })
+  identical(self, Roster { ..was, duties: @duties, retirements: @retirements, removals: @removals })
+    and every name: Name, at: Second {
+      @has_removal(name, at) == was.has_removal(name, at)
+        or (name == service and @has_removal(name, at))
+    }
     and every key: (Name, Name) {
       if key.0 != service {
         @duties.row(key) == was.duties.row(key)
@@ -322,6 +375,7 @@ pub fn Roster.servers_of(self, service: Name) -> List<(Name, Spans)> {
 pub fn Roster.has_service(self, service: Name) -> Bool {
   @duties.count_under(service) > 0
     or @retirements.count_under(service) > 0
+    or @removals.count_under(service) > 0
     or @absences.count_under(service) > 0
     or @sightings.count_under(service) > 0
     or @final_sign_offs.count_under(service) > 0
@@ -357,6 +411,17 @@ pub fn Roster.forget_before(edit self, service: Name, cutoff: Second) {
   claim @adds_no_absence(old self) and @lacks_only_duty_before(old self, cutoff)
 
   for (_, server) in @duties.keys_in(:under(service)) { @forget_stints(service, server, cutoff) }
+}
+
+pub fn Roster.forget_removals(edit self, service: Name, cutoff: Second) {
+  claim identical(self, Roster { ..old self, removals: @removals })
+  claim every name: Name, at: Second {
+    if at >= cutoff { @has_removal(name, at) == (old self).has_removal(name, at) }
+  }
+
+  for key in @removals.keys_in(:under(service)) {
+    if key.1 < cutoff { @removals.remove(key) }
+  }
 }
 
 fn Roster.forget_stints(edit self, service: Name, server: Name, cutoff: Second) {

@@ -72,6 +72,7 @@ pub State is saved_state.Stored {
       }
 
       proved require keeps_losses(before, after, now)
+      proved require keeps_removals(before, after, now)
     }
   }
 }
@@ -89,7 +90,9 @@ pub fn State.remove_service(edit self, service: Name, now: Second) {
   spec was = old self
   claim succeeds == (was.objectives.row(service) is not none)
   claim if succeeds {
-    @objectives.row(service) is none and @removed.row(service) is not none
+    @objectives.row(service) is none
+      and @removed.row(service) is not none
+      and @roster.has_removal(service, now)
   }
 
   // **Its duty and maintenance end now,** and no earlier.
@@ -219,6 +222,11 @@ pub fn State.receive(edit self, report: Report, now: Second) -> Refusal? {
     @roster.keeps_signed_off(was.roster, report.service, report.server, report.span.from)
   }
 
+  // **No report makes its server expected after a removal that it began before.**
+  claim if was.roster.is_valid() {
+    @roster.keeps_removed(was.roster, report.service, report.server, report.span.from)
+  }
+
   claim if result is not none {
     @roster.only_adds_duty(was.roster, report.service, report.server, now)
   }
@@ -295,13 +303,14 @@ pub fn State.record(edit self, report: Report, now: Second) {
   }
 
   // **Its server is on duty** from its first second, so that any later silence is missing. But a
-  // report from before a retirement or a sign-off doesn't bring the server back.
+  // report from before a retirement, a removal or a sign-off doesn't bring the server back.
   claim if is_valid and succeeds and is_new and was.roster.is_valid() {
     @roster.is_on_duty(report.service, report.server, span.from)
   }
 
   claim if was.roster.is_valid() {
     @roster.keeps_retired(was.roster, report.service, report.server, span.from)
+      and @roster.keeps_removed(was.roster, report.service, report.server, span.from)
   }
 
   claim @roster.keeps_signed_off(was.roster, report.service, report.server, span.from)
@@ -420,6 +429,7 @@ pub fn State.expire(edit self, service: Name, now: Second, batch_size: Size) -> 
   claim keeps_repeats(old self, self, now)
   claim keeps_last_reports(old self, self, now)
   claim keeps_losses(old self, self, now)
+  claim keeps_removals(old self, self, now)
   claim only_reports_move_newest_end(old self, self, now)
   claim keeps_counts(old self, self, expiry_limit(old self, now))
 
@@ -435,6 +445,7 @@ pub fn State.expire(edit self, service: Name, now: Second, batch_size: Size) -> 
   if @roster.forget_absences(service, cutoff, batch_size) == batch_size { return false }
 
   @roster.forget_before(service, cutoff)
+  @roster.forget_removals(service, cutoff)
   var schedule = @schedule(service)
   schedule.forget_before(cutoff)
   if schedule != @schedule(service) { @schedules.put(service, schedule) }

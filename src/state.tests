@@ -133,9 +133,12 @@ test "a service that's added again keeps its objective, loss and clock through e
   expect state.services_to_expire() == ["mail", "shop"]
 }
 
-test "a removed service that has no data is forgotten at once" {
+test "a removed service that has no data is forgotten once its removal has expired" {
   var state = shop()
+  state.set_objective("mail", Objective { target: 99 })
   state.remove_service("shop", now: 100)
-  expect expire_on_trusted_date(edit state, "shop", now: 100, batch_size: 9)
-  expect state.services_to_expire() == [] and state.schedules.size() == 0
+  (now, is_kept) = each((31 * day + 119, true), (31 * day + 120, false))
+  state.hear("web", now - 5, now, service: "mail")
+  expect expire_on_trusted_date(edit state, "shop", now, batch_size: 9)
+  expect state.services_to_expire().has("shop") == is_kept and state.schedules.size() == 0
 }
