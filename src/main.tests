@@ -1437,3 +1437,22 @@ test "a removal under a date far ahead doesn't hide a new server once that's put
     expect has_servers()
   })
 }
+
+// ## Whose clock is wrong
+
+test "another service's report under a date far ahead doesn't hide a server with a fast clock" {
+  with_objective("99.9", t => {
+    give_orders(["OBJECTIVE other 99"])
+    set_clock(t + 365 * timeline.day)
+    confirm_date()
+
+    set_clock(t)
+    expect tell(t, "web -5 0 50000 0") == "OK"
+    expect tell(t, "web2 28795 28800 0 5000") == "ERR future"
+    set_clock(t + 200)
+    expect tell(t, "web 0 200 50000 0") == "OK"
+    expect tell(t, "web2 28800 29000 0 5000") == "ERR future"
+    expect verdict() == "DENY low_coverage silent"
+    expect check("missing") == "missing server=web2 seconds=140 recent=140"
+  })
+}
