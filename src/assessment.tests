@@ -230,3 +230,49 @@ test "counts and coverage go by which reports arrived, and not by their order or
   expect evidence.coverage == Coverage { expected: 10 * (heard + missed), missing: 10 * missed }
   expect (evidence.servers_on_duty == 1) == is_running
 }
+
+// ## Whose clock is wrong
+
+table Distance | seconds: Int {
+  none_at_all  | 0
+  minute       | 60
+  quarter_hour | 900
+  hours        | 28_800
+  days         | 864_000
+  year         | 31_536_000
+}
+
+// A report that arrives on time or late, while the collector's date is right or ahead.
+data Arrival { is_shops: Bool, skew: Distance, delay: Distance }
+type Arrivals = List<Arrival> where it.size <= 4
+type Age = Int where 0 <= it < 600
+
+fn State.let_in(edit self, arrival: Arrival) {
+  service: Name = if arrival.is_shops { "shop" } else { "other" }
+  now = noon + arrival.skew.seconds
+  to = now - arrival.delay.seconds
+  span = Span { from: to - 5, to }
+  _ = @receive(Report { service, server: "job", span, counts: healthy, is_sign_off: true }, now)
+}
+
+test "while a service is reporting, a server with a fast clock is missing, whatever came before" (
+  earlier: Arrivals,
+  age: Age,
+  later: Arrivals,
+  lead: Distance,
+  is_too_long: Bool,
+) {
+  var state = shop()
+  state.set_objective("other", Objective { target: 99 })
+  for arrival in earlier { state.let_in(arrival) }
+  expect state.send("web", -age - 5, -age, Counts {}) == "OK"
+
+  // If the shop's own newest report is ahead, `clock_behind` stops deploys instead.
+  for arrival in later {
+    if not arrival.is_shops or arrival.skew == :none_at_all { state.let_in(arrival) }
+  }
+
+  to = lead.seconds + 31
+  expect state.send("fast", to - if is_too_long { 301 } else { 5 }, to, outage) != "OK"
+  expect state.lines("missing", noon + 200).has("missing server=fast seconds=140 recent=140")
+}
