@@ -1456,3 +1456,14 @@ test "another service's report under a date far ahead doesn't hide a server with
     expect check("missing") == "missing server=web2 seconds=140 recent=140"
   })
 }
+
+test "a date that's behind at a collector's first report leaves nothing missing" {
+  with_objective("99.9", t => {
+    set_clock(t - 10 * timeline.day)
+    expect tell(t, "web -5 0 50000 0") == "ERR future" and verdict().starts_with("DENY")
+
+    set_clock(t)
+    expect tell(t, "web -5 0 50000 0") == "OK"
+    expect verdict() == "ALLOW" and monthly_coverage() == "expected=0 missing=0"
+  })
+}
