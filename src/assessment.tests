@@ -276,3 +276,30 @@ test "while a service is reporting, a server with a fast clock is missing, whate
   expect state.send("fast", to - if is_too_long { 301 } else { 5 }, to, outage) != "OK"
   expect state.lines("missing", noon + 200).has("missing server=fast seconds=140 recent=140")
 }
+
+type Past = unknown | signed_off | retired
+
+test "a date that's behind makes no server expected from before its report began" (
+  idle_for: Distance?,
+  past: Past,
+  lag: Distance,
+  is_too_long: Bool,
+) {
+  var state = shop()
+  if idle_for is some(idle) {
+    end = -idle.seconds - 10
+    span = Span { from: noon + end - 5, to: noon + end }
+    server: Name = if past == :unknown { "old" } else { "web" }
+    is_sign_off = past != :retired
+    state.record(Report { service: "shop", server, span, counts: healthy, is_sign_off }, span.to)
+    if not is_sign_off { state.retire_server("shop", server, span.to) }
+  }
+
+  // No wrong date here is in the ten minutes after that report, which README.md gives as the limit.
+  now = -2 * lag.seconds - 3_600
+  expect state.send("web", 0, if is_too_long { 301 } else { 5 }, healthy, now) != "OK"
+  expect state.lines("missing", noon + 60) == []
+
+  // It isn't forgotten either, if that report is the last that's heard of it.
+  expect state.lines("missing", noon + 100) == ["missing server=web seconds=40 recent=40"]
+}
