@@ -2,6 +2,7 @@
 
 ## Open questions
 - **Should a loss survive being replaced under a wrong date?** It doesn't. The ticket says that a wrong date erases nothing from the true month, but also that everything else stays, and only one loss is kept for each reason. So if there's a second loss for that reason while the date is wrong, the first one's line and what's left of its denial are gone once the date is put right. No count is affected.
+- **When is a server expected if its report is both too long and in the future, and its service is idle?** From that report's start, as for `future`. The ticket only excuses `future` there, but expecting it at once would leave the same false silence after a date that's behind. Its loss stops deploys meanwhile.
 
 ## Rules that must always hold
 1. The remaining budget is exact. It's worked out from whole request counts, and never says that we can afford a failure that would break the promise.
@@ -34,18 +35,18 @@
 - A late report can add to its server's past time on duty, and any silence after it is then missing.
 - All of a report's requests are put in the minute of its last second.
 - A report's times are checked first, so a repeat can be refused as `too_long`, `future` or `too_old`.
-- A report that's refused as `future` or `too_long` makes its server expected, so that it shows as missing, unless it began before the month, or before a removal, or before the retirement or sign-off that ended the server's duty. If there's no room for the server, it's refused as `full` instead, which is a loss unless it's a repeat or all in maintenance.
+- A report that's refused as `future` or `too_long` makes its server expected, from the time that README.md gives, unless it began before the month, or before a removal, or before the retirement or sign-off that ended the server's duty. If there's no room for the server, it's refused as `full` instead, which is a loss unless it's a repeat or all in maintenance.
 - A loss that's dated over 30 seconds ahead of the clock neither shows nor denies, and the next loss for its reason replaces it.
 - A late report from before a server's retirement doesn't bring it back, whether it's accepted or refused. If the server was off duty when an accepted one began, it counts as on duty from there until its next stint, or else until it was last retired, but not past a removal.
 - A late report from after a sign-off puts its server on duty in the same way.
 - If a counted sign-off's TO is still ahead, then EXPECT, or a refusal as `future` or `too_long` of a report that begins at or after that TO, keeps the server on duty with no break. A refusal doesn't if the report begins before a removal.
 - An EXPECT under a date far in the future wins over that server's sign-offs until then, so it needs RETIRE or a new name.
 - A refused report that began before the month only wins over a sign-off if its server already held a place. That takes a clock that's set back.
-- If the collector's clock is set back, counts that are now in the future stay in the month and in every burn window. A refused report then makes its server expected from half a minute before the end of the latest accepted report, or from its own start if that's earlier, and not from the wrong date.
+- If the collector's clock is set back, counts that are now in the future stay in the month and in every burn window.
 - A report that has expired is new if it's accepted again. Losses are only ever replaced, unless their service has been removed. Whether a server's last report had `bye`, and when there was last word of it, are kept for as long as its place.
 - The log has an admin's order in its plainest spelling. If it's refused, a second line says why. A stranger's orders aren't logged.
 - REMOVE retires each server that isn't retired already, even one that has signed off or has had its 999 retirements. One that's retired already is left alone, so that reusing a service's name doesn't hold old places for good.
 - Once a name has been added again, a report from while it was removed is treated like any late report.
-- A removed service's data expires when it would have anyway, and so do its losses, its removals and the time that its clock is judged by. So none of it goes while no server of any service reports.
+- A removed service's data expires when it would have anyway, and so do its losses, its removals and the times that its clock is judged by. So none of it goes while no server of any service reports.
 - A name's case matters.
 - Of two episodes with as many failures, the later is listed first.

@@ -143,7 +143,7 @@ Check the collector's clock. If it's behind, put it right, which lifts the denia
 - A late report can lift or prevent `clock_behind` while the clock is still wrong, since the rule goes by the report that arrived last. A clock that lags without going back can escape it too.
 - A deploy needs no recent report while no second is due. So servers that died during maintenance pass until a minute after it ends, and so does a lone server for a minute after EXPECT.
 - A removed service's reports are refused, and aren't losses. If its name is added again, that time is neither counted nor missing, until its servers send those reports again.
-- Only EXPECT reveals a new server with a wrong key, malformed reports or a clock that's over a month behind. So send EXPECT for each server that you start.
+- Only EXPECT reveals a new server with a wrong key, malformed reports or a clock that's over a month behind, or one with a fast clock in a service that isn't reporting. So send EXPECT for each server that you start.
 
 ## Reading SERVERS
 It lists each server that holds one of the service's 10,000 places, in the order of their names:
@@ -163,6 +163,10 @@ It lists each server that holds one of the service's 10,000 places, in the order
 - It reads and saves the date once a minute. Two wrong dates count as one, unless it ran for a minute under the right date between them.
 - A date that's ahead for longer can erase the month, if a report has ever been accepted with a date as far ahead.
 - An order goes by the clock, right or wrong. So does a loss, which replaces the one before it and may then be dated too far ahead to show.
+
+**A report that's refused as `future` or `too_long` makes its server expected.** But the collector can't always tell whose clock is wrong, so it goes by the service's own latest counted or excused report. If that ended in the last ten minutes, or at most 30 seconds ahead, the server is expected from now. Otherwise it's expected from the refused report's FROM, if that's later. A report that ends further ahead is the latest only until another is counted or excused.
+- So a server with a fast clock doesn't show at once if its service has no such report, as when it's the only server. It shows once it's refused while the service has one, or once its FROM has passed.
+- A date that's behind still leaves silence from that date if it falls within those ten minutes, as when a machine starts with the time at which it stopped, or if a server that shares the date has a report counted.
 
 ## Upgrading
 Data from before the trusted date still opens, and nothing expires for the first 50 hours. A removal from before that upgrade only holds for the servers that it retired. The earlier build can't open it afterward.
@@ -197,7 +201,8 @@ The proofs take the word of Stet's libraries for the store, HMAC and the checkin
 - A new one becomes its server's last report exactly when none ends later. Either way, its service's clock is judged by its end.
 - One that's refused for any reason but `future`, `too_old` or `unknown_service` is a loss, unless it's all in maintenance or is a repeat that's no conflict. No other report is. It's dated and kept as described above, and changes nothing else, except what's known of the servers if it's `too_long`. If it ended less than 600 seconds ago, `lost_reports` then applies. That a loss is on disk before its refusal is sent is only tested.
 - The datagram only gets an `OK` once the store has said that the report is saved. That an accepted report does get its `OK`, and then survives crashes and disk faults, is only tested.
-- A new one puts its server on duty at its first second. That the server then stays on duty, and that a report which is refused as `future` or `too_long` makes it expected, are only tested.
+- A new one puts its server on duty at its first second. That the server then stays on duty is only tested.
+- If the stored end of its service's latest report is from ten minutes ago to 30 seconds ahead, one that's refused as `future` or `too_long` puts its server on duty at once, unless it began before the month, a retirement, a removal or time that the server had signed off for. Otherwise, no refusal adds duty from before the report's FROM. That the server is then expected from there, and that the right end is stored, are only tested.
 - An accepted one from before a server's last retirement doesn't bring it back. That a refused one doesn't, and that a retirement is remembered for long enough, are only tested. If the server has come back already, a late report can make the time that it was retired count as missing.
 
 **A sign-off,** once it has been parsed:

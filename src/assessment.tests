@@ -303,3 +303,20 @@ test "a date that's behind makes no server expected from before its report began
   // It isn't forgotten either, if that report is the last that's heard of it.
   expect state.lines("missing", noon + 100) == ["missing server=web seconds=40 recent=40"]
 }
+
+test "a report vouches for the clock from 30 seconds before its end until ten minutes after" {
+  var state = shop()
+  expect state.send("web", -5, 0, healthy) == "OK"
+
+  (now, is_expected) = each((-31, false), (-30, true), (600, true), (601, false))
+  expect state.send("fast", 9_000, 9_005, outage, now) == "ERR future"
+  expect assess(state, "shop", noon + now).servers[0].is_on_duty == is_expected
+}
+
+test "a fast server of an idle service is expected from its next refusal once that's reporting" {
+  var state = shop()
+  expect state.send("fast", 9_000, 9_005, outage) == "ERR future"
+  expect state.send("web", 0, 5, healthy, now: 5) == "OK"
+  expect state.send("fast", 9_005, 9_010, outage, now: 5) == "ERR future"
+  expect state.lines("missing", noon + 100)[0] == "missing server=fast seconds=35 recent=35"
+}

@@ -456,8 +456,12 @@ test "a refused report from before a retirement doesn't bring its server back" {
 
 fn has_servers() -> Bool { not send("release", "CHECK shop").contains("no_servers") }
 
+// Gives the shop a report that vouches for the clock, and leaves no server on duty.
+fn run_short_job() { expect tell(now(), "job -5 0 1 0 bye") == "OK" }
+
 test "whatever its reply, a report only brings a server back if it began after the retirement" {
   with_server(() => {
+    run_short_job()
     expect send("admin", "EXPECT shop web") == "OK"
     retired_at = now()
     expect send("admin", "RETIRE shop web") == "OK" and now() == retired_at
@@ -513,6 +517,7 @@ test "a new server whose reports are all too long shows as missing" {
 // An older one may be a stranger's replay, from a server whose retirement has been forgotten.
 test "whatever its reply, a report that began within the month makes a new server expected" {
   with_server(() => {
+    run_short_job()
     age = each(-timeline.month, -600, 0, 600, timeline.month - 60, timeline.month + 60)
     from = now() - age
     _ = send_datagram(signed("shop web {from} {from + each(5, 300, 301, 2 * timeline.month)} 0 9"))
@@ -1179,7 +1184,7 @@ test "a removed service is kept for its month, even across a crash, and then lea
     set_clock(t + 100)
     give_orders(["REMOVE shop"])
     rows = rows_of("shop")
-    expect Set.of(rows.map(row => row.table)).size == 14  // That's every table but the objectives.
+    expect Set.of(rows.map(row => row.table)).size == 15  // That's every table but the objectives.
 
     crash()
     expire_at(t + 30 * timeline.day)

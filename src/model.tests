@@ -39,6 +39,7 @@ type Model {
   is_removed: Bool = false,
   removals: List<Int> = [],
   entries: List<Entry> = [],
+  ends: List<Int> = [],  // The entries' ends, since the clock was last found to be behind one.
   maintenance: List<Switch> = [],
   duty: Map<Host, List<Switch>> = Map(),
   retired_at: Map<Host, Int> = Map(),
@@ -118,7 +119,8 @@ fn Model.report(
   if to - from > 300 and not is_harmless { @lose("too_long", loss) }
   if to - from > 300 or to > @now + 30 {
     if from >= max(@month_start(), @retired_at.get(host) else 0) {
-      @notice(host, from, max(@now, min(from, (@latest_report() else 0) - 30)))
+      is_reporting = @ends.max() is some(end) and -30 <= @now - end <= 600
+      @notice(host, from, if is_reporting { @now } else { max(@now, from) })
     }
 
     if @duty.has(host) and from >= (@retired_at.get(host) else 0) {
@@ -138,6 +140,8 @@ fn Model.report(
 
   @enlist(host, from)
   @entries.push(Entry { host, from, to, good, bad, has_bye, is_excused })
+  if @ends.any(end => end > @now + 30) { @ends.clear() }
+  @ends.push(to)
   has_newer_word = @words.any(it => it.host == host and it.at >= to and it.from >= to)
   if has_bye and not has_newer_word { @sign_offs.push(SignOff { host, at: to }) }
   "OK"

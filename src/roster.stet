@@ -133,6 +133,15 @@ pub spec fn Roster.keeps_removed(
   }
 }
 
+// Whether no retirement, sign-off or removal is known after `start` for a server.
+pub spec fn Roster.has_not_left_since(self, service: Name, server: Name, start: Second) -> Bool {
+  not @was_retired_after(service, server, start) and every at: Second {
+    if at > start {
+      not @has_removal(service, at) and not @is_absent(service, server, at)
+    }
+  }
+}
+
 pub spec fn Roster.has_room_for(self, service: Name, server: Name) -> Bool {
   @duties.row((service, server)) is not none or @duties.count_in(:under(service)) < 10_000
 }
@@ -201,6 +210,12 @@ pub fn Roster.notice(edit self, service: Name, server: Name, since: Second, from
   claim @adds_no_absence(old self) and @only_adds_duty(old self, service, server, since)
   claim if (old self).is_valid() { @keeps_signed_off(old self, service, server, from) }
   claim if (old self).is_valid() { @keeps_removed(old self, service, server, from) }
+  claim if succeeds
+      and (old self).is_valid()
+      and (old self).has_not_left_since(service, server, from)
+      and since < end_of_time {
+    @is_on_duty(service, server, since)
+  }
 
   // A removal is only later than `since` if the clock was or is wrong. That hides no server.
   removed_at = @removed_after(service, from)

@@ -14,9 +14,10 @@ import ./names { Name }
 import ./refusal { Refusal }
 import ./reports { Report }
 import ./roster { Roster }
-import ./timeline { day, hour_start, month, Second, Span, window_start }
+import ./timeline { day, hour_start, minute, month, Second, Span, window_start }
 
 const max_services = 1_000
+const vouching_time = 10 * minute  // How long a report shows that the clock isn't behind.
 
 pub data Objective { target: Target, min_coverage: MinCoverage = coverage.usual_minimum }
 
@@ -33,6 +34,10 @@ pub type State {
   // The end of each service's newest counted or excused report, in order of arrival. The latest end
   // won't do, since one report under a date far in the future would stop deploys until then.
   pub readonly newest_ends: store.Table<Name, Second> = store.Table(),
+
+  // The latest end of those reports, which a late one doesn't lower. It starts again if a report is
+  // counted while it's ahead of the clock.
+  latest_ends: store.Table<Name, Second> = store.Table(),
 
   // The services that have no objective any more, but may still have data to expire.
   removed: store.Table<Name, ()> = store.Table(),
@@ -231,6 +236,21 @@ pub fn State.receive(edit self, report: Report, now: Second) -> Refusal? {
     @roster.only_adds_duty(was.roster, report.service, report.server, now)
   }
 
+  // **A refusal leaves no silence from before its report began,** unless the service is reporting.
+  claim if result is not none and not was.is_reporting(report.service, now) {
+    @roster.only_adds_duty(was.roster, report.service, report.server, report.span.from)
+  }
+
+  // **If it is, a server that's refused for its times is expected at once,** unless it has left.
+  claim if result is some(:future | :too_long)
+      and was.is_reporting(report.service, now)
+      and was.roster.is_valid()
+      and was.roster.has_not_left_since(report.service, report.server, report.span.from)
+      and report.span.from >= timeline.minutes_ago(now, 30 * 24 * 60)
+      and now < timeline.end_of_time {
+    @roster.is_on_duty(report.service, report.server, now)
+  }
+
   @record_or_notice(report, now) catch refusal {
     if losses.reason_for(refusal) is some(reason) and @is_worth_counting(report) {
       @losses.add(report, reason, now)
@@ -377,7 +397,21 @@ pub fn State.record(edit self, report: Report, now: Second) {
 
   destination.add(report.service, report.last_second(), report.counts)
   @latest_report = max(@latest_report, report.span.to)
+  latest_end = @latest_end_unless_ahead(report.service, now) else 0
+  @latest_ends.put(report.service, max(latest_end, report.span.to))
   @newest_ends.put(report.service, report.span.to)
+}
+
+fn State.latest_end_unless_ahead(self, service: Name, now: Second) -> Second? {
+  // Data from an earlier version only has the newest.
+  end = try (@latest_ends.get(service) else @newest_ends.get(service))
+  if reports.is_too_far_ahead(end, now) { none } else { end }
+}
+
+// Whether a service's latest report ended from ten minutes ago to 30 seconds ahead.
+spec fn State.is_reporting(self, service: Name, now: Second) -> Bool {
+  (@latest_ends.row(service) else @newest_ends.row(service)) is some(end)
+    and now - 600 <= end <= now + 30
 }
 
 pub fn State.is_clock_behind(self, service: Name, now: Second) -> Bool {
@@ -397,10 +431,12 @@ fn State.notice(edit self, report: Report, now: Second) {
 
   // An older report may be a replay, from a server whose retirement has been forgotten.
   if span.from >= window_start(now, month) {
-    // It may be our clock that's wrong. If this report and an accepted one both show that it's
-    // later than `now`, starting from `now` would leave silence from before the server was running.
-    shown_time = min(span.from, @latest_report - reports.max_clock_lead)
-    @roster.notice(service, server, max(now, shown_time), span.from)
+    // Unless the service's own reports vouch for our clock, that may be the one that's wrong. Then
+    // starting from `now` would leave silence from before the server was running.
+    is_clock_right =
+      @latest_end_unless_ahead(service, now) is some(end) and now - end <= vouching_time
+    since = if is_clock_right { now } else { max(now, span.from) }
+    @roster.notice(service, server, since, span.from)
   }
 
   // It's only newer than a sign-off if both clocks say so.
@@ -457,6 +493,7 @@ pub fn State.expire(edit self, service: Name, now: Second, batch_size: Size) -> 
 fn State.forget_removed(edit self, service: Name, cutoff: Second) {
   @losses.forget_before(service, cutoff)
   if @newest_ends.get(service) is some(end) and end < cutoff { @newest_ends.remove(service) }
+  if @latest_ends.get(service) is some(end) and end < cutoff { @latest_ends.remove(service) }
   if @schedule(service).windows.is_empty() { @schedules.remove(service) }
   if not @has_data(service) { @removed.remove(service) }
 }
@@ -469,4 +506,5 @@ fn State.has_data(self, service: Name) -> Bool {
     or @roster.has_service(service)
     or @losses.has_service(service)
     or @newest_ends.has(service)
+    or @latest_ends.has(service)
 }
