@@ -129,7 +129,7 @@ The first line is `ALLOW`, or `DENY` with one or more reasons:
 Some requests weren't counted, and may have failed, so look at the server in each `lost` line before you trust the budget. Only the latest loss for each reason is shown, so look in the other servers' logs for refusals too.
 - **`conflict` or `overlap`:** two processes probably share that name, so give each its own. Otherwise, the server changed a report before sending it again, or didn't begin one where the last ended.
 - **`full`:** the service has 10,000 server names. Give the new process the name of one that has stopped, and RETIRE those that died without signing off. A place is free 31 days after the retirement or the sign-off's TO.
-- **`too_long`:** the server stalled, or reports too seldom. Have it split that report, as above, so that its requests are counted. That doesn't end the denial any sooner.
+- **`too_long`:** the server stalled, or reports too seldom. Have it split that report, as above, so that its requests are counted. That doesn't end the denial any sooner. If its TO is still ahead, each time that it's sent or replayed starts the 600 seconds again.
 
 No command clears a loss. The denial ends once the latest is 600 seconds old, and its line stays for the month.
 
@@ -169,7 +169,7 @@ It lists each server that holds one of the service's 10,000 places, in the order
 - A date that's behind still leaves silence from that date if it falls within those ten minutes, as when a machine starts with the time at which it stopped, or if a server that shares the date has a report counted.
 
 ## Upgrading
-Data from before the trusted date still opens, and nothing expires for the first 50 hours. A removal from before that upgrade only holds for the servers that it retired. The earlier build can't open it afterward.
+Data from before `too_long` was a loss still opens, and nothing expires for the first 50 hours. A removal from before that upgrade only holds for the servers that it retired. The earlier build can't open it afterward.
 
 Data from before REMOVE still opens. The earlier build can't open it once a service has been removed.
 
@@ -202,7 +202,7 @@ The proofs take the word of Stet's libraries for the store, HMAC and the checkin
 - One that's refused for any reason but `future`, `too_old` or `unknown_service` is a loss, unless it's all in maintenance or is a repeat that's no conflict. No other report is. It's dated and kept as described above, and changes nothing else, except what's known of the servers if it's `too_long`. If it ended less than 600 seconds ago, `lost_reports` then applies. That a loss is on disk before its refusal is sent is only tested.
 - The datagram only gets an `OK` once the store has said that the report is saved. That an accepted report does get its `OK`, and then survives crashes and disk faults, is only tested.
 - A new one puts its server on duty at its first second. That the server then stays on duty is only tested.
-- If the stored end of its service's latest report is from ten minutes ago to 30 seconds ahead, one that's refused as `future` or `too_long` puts its server on duty at once, unless it began before the month, a retirement, a removal or time that the server had signed off for. Otherwise, no refusal adds duty from before the report's FROM. That the server is then expected from there, and that the right end is stored, are only tested.
+- If the stored end of its service's latest report is from ten minutes ago to 30 seconds ahead, one that's refused as `future` or `too_long` puts its server on duty at once, unless it began before the month, a retirement or a removal, or the server is signed off at any later time. If that end isn't so recent, no refusal adds duty from before the report's FROM. That the server is then expected from there, and that the right end is stored, are only tested.
 - An accepted one from before a server's last retirement doesn't bring it back. That a refused one doesn't, and that a retirement is remembered for long enough, are only tested. If the server has come back already, a late report can make the time that it was retired count as missing.
 
 **A sign-off,** once it has been parsed:
@@ -228,7 +228,7 @@ The proofs take the word of Stet's libraries for the store, HMAC and the checkin
 - `clock_behind` goes by a time that only the service's own new reports change.
 - That time and the losses are only cleared once they're 31 days old and their service has been removed.
 
-Counts and losses only expire 31 days before the clock, the latest report and the trusted date. Each reading of the clock keeps the trusted date no later than the true one, unless the clock has been ahead for over 24 hours. Only tested: that the collector takes those readings and measures the time between them, that its other data waits for the same dates, that the latest report's date is kept rightly, and that the trusted date catches up.
+Counts, losses and removals only expire once they're 31 days older than the clock, the latest report and the trusted date. Each reading of the clock keeps the trusted date no later than the true one, unless the clock has been ahead for over 24 hours. Only tested: that the collector takes those readings and measures the time between them, that its other data waits for the same dates, that the latest report's date is kept rightly, and that the trusted date catches up.
 
 What's said of new reports, repeats and time on duty relies on each server's stored spans and absences being in order and apart, and on its stored last report ending where they do. That's proved of an empty store and of every change, but isn't checked of the data that's found at a start.
 
