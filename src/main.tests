@@ -1,56 +1,17 @@
 // These tests run the real main on a simulated network, disk and clock.
-import codec
-import sha256
 import tasks
 import server/scenarios {
   checkpoint, close, kill, move_clock, start, stored_rows, wait, send_sigterm, set_disk_fault,
   udp_connect_to, write_bytes,
 }
+import ./scenes/collector {
+  admin_token, answer, check, confirm_date, crash, give_orders, has_servers, lost_lines,
+  monthly_coverage, now, report, report_key, rows_of, run_for, send, send_datagram, server_line,
+  servers, set_clock, sign_in, signed, tell, times, verdict, with_objective, with_server,
+}
 import ./timeline
 
 with scenarios
-
-const admin_token = "0123456789abcdef"
-const report_key = "fedcba9876543210"
-
-// Starts the server with an objective of 99% for "shop", and an admin signed in on the connection
-// "admin".
-fn with_server(scenario: fn()) {
-  tokens = "ADMIN_TOKENS=ann:{admin_token}"
-  key = "REPORT_KEY={report_key}"
-  settings: List<Str> = ["--listen", "127.0.0.1:8090", "--reports", "127.0.0.1:8091", tokens, key]
-  scenarios.run(main, settings: settings, () => {
-    sign_in("admin")
-    expect send("admin", "OBJECTIVE shop 99") == "OK"
-    scenario()
-  })
-}
-
-// Returns the line of the shop's CHECK that begins with a word.
-fn check(word: Str) -> Text {
-  reply = send("release", "CHECK shop")
-  Text(reply.lines().first_where(line => line.starts_with(word)) else panic("no {word}: {reply}"))
-}
-
-fn now() -> Int { timeline.second(Clock.now()) }
-
-fn signed(text: Str, key: Str = report_key) -> Text {
-  "{text} {codec.hex(sha256.hmac(key, text).to_send())}\n"
-}
-
-// Returns the reply, which is empty if there wasn't one.
-fn send_datagram(datagram: Str, sender: Str = "server") -> Text {
-  udp_connect_to(sender, 8091)
-  write_bytes(sender, datagram, 5s).bytes().utf8_lossy().trim_end()
-}
-
-fn sign_in(connection: Str) { expect send(connection, "AUTH {admin_token}") == "OK" }
-
-// Sends a command on the named connection, which stays open. Returns the reply, which is empty if
-// there wasn't one.
-fn send(connection: Str, command: Str) -> Text {
-  write_bytes(connection, "{command}\n", 10s).bytes().utf8_lossy().trim_end()
-}
 
 test "only an admin can make a change, and a wrong token closes the connection" {
   with_server(() => {
@@ -454,8 +415,6 @@ test "a refused report from before a retirement doesn't bring its server back" {
   })
 }
 
-fn has_servers() -> Bool { not send("release", "CHECK shop").contains("no_servers") }
-
 // Gives the shop a report that vouches for the clock, and leaves no server on duty.
 fn run_short_job() { expect tell(now(), "job -5 0 1 0 bye") == "OK" }
 
@@ -526,36 +485,6 @@ test "whatever its reply, a report that began within the month makes a new serve
 }
 
 // ## Two processes with one name
-
-// Gives the shop another objective, and passes on the time at the start.
-fn with_objective(objective: Str, scenario: fn(Int)) {
-  with_server(() => {
-    expect send("admin", "OBJECTIVE shop {objective}") == "OK"
-    t = now() + 1
-    set_clock(t)
-    scenario(t)
-  })
-}
-
-// The clock moves by whole milliseconds, so it takes one more to be sure of reaching that second.
-fn set_clock(at: Int) { move_clock(Moment.from_seconds(at) - Clock.now() + 1ms) }
-
-fn report(from: Int, to: Int, good: Int, bad: Int, sender: Str = "server") -> Text {
-  send_datagram(signed("shop web {from} {to} {good} {bad}"), sender)
-}
-
-fn verdict(service: Str = "shop") -> Text { Text(send("release", "CHECK {service}").lines()[0]) }
-
-fn lost_lines() -> List<Text> {
-  reply = send("release", "CHECK shop")
-  reply.lines().filter(line => line.starts_with("lost ")).map(line => Text(line))
-}
-
-fn crash() {
-  scenarios.power_loss()
-  start([])
-  for connection in ["admin", "release"] { close(connection) }
-}
 
 test "a repeat that differs from the last report is a conflict, even after a crash" {
   with_objective("99.9", t => {
@@ -734,16 +663,6 @@ test "a datagram that isn't signed with the key neither causes nor lifts a denia
 
 // ## Signing off
 
-// Sends a report that's written as `SERVER FROM TO GOOD BAD`, with its times in seconds after `t`.
-// Returns the reply, without the words that name the report.
-fn tell(t: Int, line: Str, sender: Str = "server") -> Text {
-  words = line.words().list()
-  [from, to] = words[1..3].map(word => t + (word.to_int() else panic("that's not a time")))[..]
-    else panic("a report has two times")
-  reply = send_datagram(signed("shop {words[0]} {from} {to} {words[3..].join(" ")}"), sender)
-  reply.trim_suffix(" shop {words[0]} {from}")
-}
-
 test "a repeat of the last report is a conflict if only one of them has `bye`" {
   with_objective("99.9", t => {
     (first, second) = each((" bye", ""), ("", " bye"))
@@ -755,18 +674,6 @@ test "a repeat of the last report is a conflict if only one of them has `bye`" {
     expect lost_lines() == ["lost reason=conflict server=web at={timeline.show(t - 100)}"]
     expect check("requests") == "requests good=50000 bad=0"
   })
-}
-
-fn monthly_coverage() -> Text {
-  check("coverage window=30d").trim_prefix("coverage window=30d ")
-}
-
-fn servers() -> List<Text> {
-  send("release", "SERVERS shop").lines().map(line => Text(line))
-}
-
-fn server_line(name: Str, state: Str, last: Int, missing: Int) -> Text {
-  "server name={name} state={state} last={timeline.show(last)} missing={missing}"
 }
 
 test "a server that signs off and is replaced leaves nothing missing, even after a crash" {
@@ -983,16 +890,6 @@ test "anyone can list a service's servers, in the order of their names, and it c
 
 // ## Removing a service
 
-fn give_orders(lines: [Text]) {
-  for line in lines { expect send("admin", line).words().first() == "OK" }
-}
-
-fn times(from: Int, to: Int) -> Text { "{timeline.show(from)} {timeline.show(to)}" }
-
-fn answer(service: Str) -> List<Text> {
-  send("release", "CHECK {service}").lines().map(line => Text(line))
-}
-
 test "a removed service is unknown to its reports and to every command, even after a crash" {
   with_objective("99.9", t => {
     give_orders(["OBJECTIVE shpo 99.9"])
@@ -1169,10 +1066,6 @@ fn expire_at(at: Int) {
   wait(61m, jumps: 10)
 }
 
-fn rows_of(service: Str) -> List<scenarios.StoredRow> {
-  stored_rows().filter(row => row.key.contains(service))
-}
-
 test "a removed service is kept for its month, even across a crash, and then leaves no row behind" {
   with_objective("99.9", t => {
     give_orders(["OBJECTIVE mail 99", "EXPECT shop idle", "MAINTENANCE shop {times(t, t + 600)}"])
@@ -1254,12 +1147,6 @@ test "a report that's too long isn't a loss if it's a repeat, and its line comes
 
 // ## A date that's ahead
 
-// Has a server of the service "other" report by the collector's date, whatever that is.
-fn confirm_date() {
-  at = now()
-  expect send_datagram(signed("other web {at - 5} {at} 10 0")).starts_with("OK")
-}
-
 // The shop spends its budget, and then the date jumps by 40 days and a server agrees.
 fn spend_budget_and_jump(t: Int) {
   expect tell(t, "web -5 0 5000 5000 bye") == "OK"
@@ -1315,8 +1202,6 @@ data Phase { skew: Skew, stretch: Stretch, has_report: Bool, has_restart: Bool }
 // The date is right for a while, and then wrong for up to a day.
 data Mishap { calm: Stretch, first: Phase, second: Phase }
 type Mishaps = List<Mishap> where 1 <= it.size <= 3
-
-fn run_for(time: Duration) { wait(time, jumps: time.seconds() / 7_200 + 2) }
 
 fn Phase.live_through(self) {
   move_clock(scenarios.day * @skew.days)

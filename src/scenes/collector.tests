@@ -1,0 +1,137 @@
+// What the scenes in this folder share. A scene is a test that runs the real main on a simulated
+// network, disk and clock.
+import codec
+import sha256
+import server/scenarios { close, move_clock, start, stored_rows, udp_connect_to, wait, write_bytes }
+import ../main
+import ../timeline
+
+pub const admin_token = "0123456789abcdef"
+pub const report_key = "fedcba9876543210"
+
+// ## Starting and crashing
+
+// Starts the server with an objective of 99% for "shop", and an admin signed in on the connection
+// "admin".
+pub fn with_server(scenario: fn()) {
+  tokens = "ADMIN_TOKENS=ann:{admin_token}"
+  key = "REPORT_KEY={report_key}"
+  settings: List<Str> = ["--listen", "127.0.0.1:8090", "--reports", "127.0.0.1:8091", tokens, key]
+  scenarios.run(main.main, settings: settings, () => {
+    sign_in("admin")
+    expect send("admin", "OBJECTIVE shop 99") == "OK"
+    scenario()
+  })
+}
+
+// Gives the shop another objective, and passes on the time at the start.
+pub fn with_objective(objective: Str, scenario: fn(Int)) {
+  with_server(() => {
+    expect send("admin", "OBJECTIVE shop {objective}") == "OK"
+    t = now() + 1
+    set_clock(t)
+    scenario(t)
+  })
+}
+
+pub fn crash() {
+  scenarios.power_loss()
+  start([])
+  for connection in ["admin", "release"] { close(connection) }
+}
+
+// ## Time
+
+pub fn now() -> Int { timeline.second(Clock.now()) }
+
+// The clock moves by whole milliseconds, so it takes one more to be sure of reaching that second.
+pub fn set_clock(at: Int) { move_clock(Moment.from_seconds(at) - Clock.now() + 1ms) }
+
+pub fn run_for(time: Duration) { wait(time, jumps: time.seconds() / 7_200 + 2) }
+
+pub fn times(from: Int, to: Int) -> Text { "{timeline.show(from)} {timeline.show(to)}" }
+
+// ## Commands
+
+// Sends a command on the named connection, which stays open. Returns the reply, which is empty if
+// there wasn't one.
+pub fn send(connection: Str, command: Str) -> Text {
+  write_bytes(connection, "{command}\n", 10s).bytes().utf8_lossy().trim_end()
+}
+
+pub fn sign_in(connection: Str) { expect send(connection, "AUTH {admin_token}") == "OK" }
+
+pub fn give_orders(lines: [Text]) {
+  for line in lines { expect send("admin", line).words().first() == "OK" }
+}
+
+// ## Reports
+
+pub fn signed(text: Str, key: Str = report_key) -> Text {
+  "{text} {codec.hex(sha256.hmac(key, text).to_send())}\n"
+}
+
+// Returns the reply, which is empty if there wasn't one.
+pub fn send_datagram(datagram: Str, sender: Str = "server") -> Text {
+  udp_connect_to(sender, 8091)
+  write_bytes(sender, datagram, 5s).bytes().utf8_lossy().trim_end()
+}
+
+pub fn report(from: Int, to: Int, good: Int, bad: Int, sender: Str = "server") -> Text {
+  send_datagram(signed("shop web {from} {to} {good} {bad}"), sender)
+}
+
+// Sends a report that's written as `SERVER FROM TO GOOD BAD`, with its times in seconds after `t`.
+// Returns the reply, without the words that name the report.
+pub fn tell(t: Int, line: Str, sender: Str = "server") -> Text {
+  words = line.words().list()
+  [from, to] = words[1..3].map(word => t + (word.to_int() else panic("that's not a time")))[..]
+    else panic("a report has two times")
+  reply = send_datagram(signed("shop {words[0]} {from} {to} {words[3..].join(" ")}"), sender)
+  reply.trim_suffix(" shop {words[0]} {from}")
+}
+
+// Has a server of the service "other" report by the collector's date, whatever that is.
+pub fn confirm_date() {
+  at = now()
+  expect send_datagram(signed("other web {at - 5} {at} 10 0")).starts_with("OK")
+}
+
+// ## Answers
+
+pub fn answer(service: Str) -> List<Text> {
+  send("release", "CHECK {service}").lines().map(line => Text(line))
+}
+
+// Returns the line of the shop's CHECK that begins with a word.
+pub fn check(word: Str) -> Text {
+  reply = send("release", "CHECK shop")
+  Text(reply.lines().first_where(line => line.starts_with(word)) else panic("no {word}: {reply}"))
+}
+
+pub fn verdict(service: Str = "shop") -> Text {
+  Text(send("release", "CHECK {service}").lines()[0])
+}
+
+pub fn lost_lines() -> List<Text> {
+  reply = send("release", "CHECK shop")
+  reply.lines().filter(line => line.starts_with("lost ")).map(line => Text(line))
+}
+
+pub fn has_servers() -> Bool { not send("release", "CHECK shop").contains("no_servers") }
+
+pub fn monthly_coverage() -> Text {
+  check("coverage window=30d").trim_prefix("coverage window=30d ")
+}
+
+pub fn servers() -> List<Text> {
+  send("release", "SERVERS shop").lines().map(line => Text(line))
+}
+
+pub fn server_line(name: Str, state: Str, last: Int, missing: Int) -> Text {
+  "server name={name} state={state} last={timeline.show(last)} missing={missing}"
+}
+
+pub fn rows_of(service: Str) -> List<scenarios.StoredRow> {
+  stored_rows().filter(row => row.key.contains(service))
+}
