@@ -7,7 +7,7 @@ import server/scenarios {
 import ./scenes/collector {
   admin_token, answer, check, confirm_date, crash, give_orders, has_servers, lost_lines,
   monthly_coverage, now, report, report_key, rows_of, run_for, send, send_datagram, server_line,
-  servers, set_clock, sign_in, signed, tell, times, verdict, with_objective, with_server,
+  servers, set_clock, sign_in, signed, times, verdict, with_objective, with_server,
 }
 import ./timeline
 
@@ -52,6 +52,7 @@ test "a shutdown doesn't wait for an idle client" {
   })
 }
 
+// This spells out each datagram and its reply, which `report` does for the other tests.
 test "a report is acknowledged each time it's sent, and a refusal says why" {
   with_server(() => {
     t = now()
@@ -76,7 +77,7 @@ test "a datagram that isn't signed with the key gets no reply, and isn't recorde
     }
 
     // This would overlap if any of those had been recorded.
-    expect send_datagram(signed("shop web {t - 9} {t} 9 1")) == "OK shop web {t - 9}"
+    expect report(t, "web -9 0 9 1") == "OK"
   })
 }
 
@@ -84,9 +85,9 @@ test "a report that can't be saved isn't acknowledged" {
   with_server(() => {
     t = now()
     set_disk_fault(:full)
-    expect send_datagram(signed("shop web {t - 5} {t} 9 1")) == "ERR down shop web {t - 5}"
+    expect report(t, "web -5 0 9 1") == "ERR down"
     set_disk_fault(:ok)
-    expect send_datagram(signed("shop web {t - 9} {t} 9 1")) == "OK shop web {t - 9}"
+    expect report(t, "web -9 0 9 1") == "OK"
   })
 }
 
@@ -96,7 +97,7 @@ test "anyone can ask about a deploy, which is denied until there's a budget" {
     expect check("DENY").contains("no_requests")
 
     t = now()
-    _ = send_datagram(signed("shop web {t - 5} {t} 999 1"))
+    _ = report(t, "web -5 0 999 1")
     expect check("ALLOW") == "ALLOW"
     expect check("budget") == "budget allowed=10 remaining=9"
   })
@@ -106,9 +107,7 @@ test "when reports and their repeats arrive at once, each counts once" {
   with_server(() => {
     t = now()
     simulate(only: [], () => {
-      _ = tasks.map_index(4, i => {
-        send_datagram(signed("shop web-{i % 2} {t - 5} {t} 100 1"), sender: "sender-{i}")
-      })
+      _ = tasks.map_index(4, i => report(t, "web-{i % 2} -5 0 100 1", sender: "sender-{i}"))
     })
 
     expect check("requests") == "requests good=200 bad=2"
@@ -121,11 +120,10 @@ test "when reports and their repeats arrive at once, each counts once" {
 test "whatever fails, an acknowledged report is kept, and one that's sent again counts once" {
   with_server(() => {
     t = now()
-    datagram = signed("shop web {t - 5} {t} 100 1")
-    reply = simulate(() => send_datagram(datagram, sender: "unlucky"))
+    reply = simulate(() => report(t, "web -5 0 100 1", sender: "unlucky"))
     if reply.starts_with("OK") { expect check("requests") == "requests good=100 bad=1" }
 
-    expect send_datagram(datagram) == "OK shop web {t - 5}"
+    expect report(t, "web -5 0 100 1") == "OK"
     expect check("requests") == "requests good=100 bad=1"
   })
 }
@@ -136,28 +134,28 @@ test "a shutdown waits for a report that's being saved" {
     set_disk_fault(:slow(1s))
     since = checkpoint()
     (reply, _) = tasks.all(
-      () => send_datagram(signed("shop web {t - 5} {t} 100 1")),
+      () => report(t, "web -5 0 100 1"),
       () => {
         wait(100ms)
         send_sigterm()
       },
     )
-    expect reply == "OK shop web {t - 5}" and since.exit_codes() == [0]
+    expect reply == "OK" and since.exit_codes() == [0]
   })
 }
 
 test "maintenance that's declared after the fact erases no failure" {
   with_server(() => {
     t = now()
-    _ = send_datagram(signed("shop web {t - 60} {t - 55} 0 1"))
-    _ = send_datagram(signed("shop web {t + 20} {t + 25} 0 10"))  // Its clock is ahead.
+    _ = report(t, "web -60 -55 0 1")
+    _ = report(t, "web 20 25 0 10")  // Its clock is ahead.
 
     hour_ago = timeline.show(t - 3_600)
     expect send("admin", "MAINTENANCE shop {hour_ago} now") == "ERR past"
     expect send("admin", "MAINTENANCE shop {hour_ago} {timeline.show(t + 3_600)}").starts_with("OK")
 
-    _ = send_datagram(signed("shop web {t - 55} {t - 50} 0 100"))  // It was held up on the way.
-    _ = send_datagram(signed("shop web {t + 25} {t + 30} 0 1000"))
+    _ = report(t, "web -55 -50 0 100")  // It was held up on the way.
+    _ = report(t, "web 25 30 0 1000")
     expect check("requests") == "requests good=0 bad=111"
     expect check("excused") == "excused good=0 bad=1000"
   })
@@ -168,14 +166,14 @@ test "a server can be retired once it has reported or is expected" {
     expect send("admin", "EXPECT mail web-1") == "ERR unknown_service"
     expect send("admin", "RETIRE shop web-1") == "ERR unknown_server"
     expect send("admin", "EXPECT shop web-1") == "OK"
-    _ = send_datagram(signed("shop web-2 {now() - 5} {now()} 1 0"))
+    _ = report(now(), "web-2 -5 0 1 0")
     for server in ["web-1", "web-2"] { expect send("admin", "RETIRE shop {server}") == "OK" }
   })
 }
 
 test "old counts are removed in the background, but not just because the date jumps" {
   with_server(() => {
-    _ = send_datagram(signed("shop web {now() - 5} {now()} 100 1"))
+    _ = report(now(), "web -5 0 100 1")
     move_clock(40 * scenarios.day)
     wait(61m, jumps: 10)
     expect stored_rows("history.hours").size == 1
@@ -183,7 +181,7 @@ test "old counts are removed in the background, but not just because the date ju
     run_for(72h)
     expect stored_rows("history.hours").size == 1
 
-    _ = send_datagram(signed("shop web {now() - 5} {now()} 100 2"))
+    _ = report(now(), "web -5 0 100 2")
     expect stored_rows("history.hours").size == 2
     wait(61m, jumps: 10)
     expect stored_rows("history.hours").size == 1
@@ -194,9 +192,8 @@ test "old counts are removed in the background, but not just because the date ju
 test "a new server whose clock is too far ahead shows as missing" {
   with_server(() => {
     t = now()
-    _ = send_datagram(signed("shop web-1 {t - 5} {t + 25} 1000 0"))
-    reply = send_datagram(signed("shop web-2 {t + 600} {t + 605} 0 1000"))
-    expect reply == "ERR future shop web-2 {t + 600}"
+    _ = report(t, "web-1 -5 25 1000 0")
+    expect report(t, "web-2 600 605 0 1000") == "ERR future"
 
     move_clock(80s)
     expect check("missing").starts_with("missing server=web-2 ")
@@ -207,12 +204,11 @@ test "a new server whose clock is too far ahead shows as missing" {
 test "a report that races with maintenance and its own repeat is counted or excused, once" {
   with_server(() => {
     t = now()
-    datagram = signed("shop web {t + 20} {t + 25} 100 1")
     simulate(only: [], () => {
       _ = tasks.all(
-        () => send_datagram(datagram, sender: "first"),
+        () => report(t, "web 20 25 100 1", sender: "first"),
         () => send("admin", "MAINTENANCE shop now {timeline.show(t + 600)}"),
-        () => send_datagram(datagram, sender: "second"),
+        () => report(t, "web 20 25 100 1", sender: "second"),
       )
     })
 
@@ -288,7 +284,7 @@ test "whatever a stranger tries while an admin is signed in, it's refused and no
 ) {
   with_server(() => {
     t = now()
-    expect send_datagram(signed("shop web {t - 10} {t - 5} 9 1")).starts_with("OK")
+    expect report(t, "web -10 -5 9 1") == "OK"
     expect send("admin", "MAINTENANCE shop {timeline.show(t + 600)} {timeline.show(t + 900)}")
       .starts_with("OK")
     (rows, answer) = (stored_rows(), send("release", "CHECK shop"))
@@ -406,17 +402,17 @@ test "the log tells an order that was refused from one that wasn't" {
 test "a refused report from before a retirement doesn't bring its server back" {
   with_server(() => {
     t = now()
-    expect send_datagram(signed("shop web {t - 80} {t - 20} 1000 0")).starts_with("OK")
+    expect report(t, "web -80 -20 1000 0") == "OK"
     expect send("admin", "RETIRE shop web") == "OK"
 
     // Its clock was 40 seconds ahead, and its last report was still on the way.
-    expect send_datagram(signed("shop web {t - 20} {t + 40} 1000 0")).starts_with("ERR future")
+    expect report(t, "web -20 40 1000 0") == "ERR future"
     expect check("DENY") == "DENY no_servers"
   })
 }
 
 // Gives the shop a report that vouches for the clock, and leaves no server on duty.
-fn run_short_job() { expect tell(now(), "job -5 0 1 0 bye") == "OK" }
+fn run_short_job() { expect report(now(), "job -5 0 1 0 bye") == "OK" }
 
 test "whatever its reply, a report only brings a server back if it began after the retirement" {
   with_server(() => {
@@ -425,22 +421,21 @@ test "whatever its reply, a report only brings a server back if it began after t
     retired_at = now()
     expect send("admin", "RETIRE shop web") == "OK" and now() == retired_at
 
-    from = retired_at + each(-40 * timeline.day, -600, -1, 0, 600)
-    _ = send_datagram(signed("shop web {from} {from + each(5, 300)} 1000 0"))
-    expect has_servers() == (from >= retired_at)
+    from = each(-40 * timeline.day, -600, -1, 0, 600)
+    _ = report(retired_at, "web {from} {from + each(5, 300)} 1000 0")
+    expect has_servers() == (from >= 0)
   })
 }
 
 test "a wrong date on the collector leaves no silence behind once it's put right" {
   with_server(() => {
     t = now()
-    expect send_datagram(signed("shop web {t - 300} {t} 1000 0")).starts_with("OK")
-    datagram = signed("shop web {t} {t + 5} 10 0")
+    expect report(t, "web -300 0 1000 0") == "OK"
     move_clock(-24h)
-    expect send_datagram(datagram).starts_with("ERR future")
+    expect report(t, "web 0 5 10 0") == "ERR future"
 
     move_clock(24h)
-    expect send_datagram(datagram).starts_with("OK")
+    expect report(t, "web 0 5 10 0") == "OK"
     expect check("coverage window=30d").ends_with(" missing=0")
   })
 }
@@ -449,10 +444,10 @@ test "a wrong date on the collector leaves no silence behind once it's put right
 test "however wrong the collector's date was, no server is expected from before it was running" {
   with_server(() => {
     t = now()
-    expect send_datagram(signed("shop web {t - 20} {t} 1000 0")).starts_with("OK")
+    expect report(t, "web -20 0 1000 0") == "OK"
     error = each(-1_000h, -24h, -10m, -45s, 10m, 1_000h)
     move_clock(error)
-    _ = send_datagram(signed("shop {each("web", "new")} {t} {t + each(5, 300)} 10 0"))
+    _ = report(t, "{each("web", "new")} 0 {each(5, 300)} 10 0")
 
     move_clock(-error)
     move_clock(30s)  // Now the seconds up to half a minute before `t` are due.
@@ -463,9 +458,8 @@ test "however wrong the collector's date was, no server is expected from before 
 test "a new server whose reports are all too long shows as missing" {
   with_server(() => {
     t = now()
-    _ = send_datagram(signed("shop web-1 {t - 5} {t + 25} 1000 0"))
-    reply = send_datagram(signed("shop web-2 {t - 600} {t} 0 1000"))
-    expect reply == "ERR too_long shop web-2 {t - 600}"
+    _ = report(t, "web-1 -5 25 1000 0")
+    expect report(t, "web-2 -600 0 0 1000") == "ERR too_long"
 
     move_clock(80s)
     expect verdict() == "DENY low_coverage silent lost_reports"
@@ -478,8 +472,7 @@ test "whatever its reply, a report that began within the month makes a new serve
   with_server(() => {
     run_short_job()
     age = each(-timeline.month, -600, 0, 600, timeline.month - 60, timeline.month + 60)
-    from = now() - age
-    _ = send_datagram(signed("shop web {from} {from + each(5, 300, 301, 2 * timeline.month)} 0 9"))
+    _ = report(now() - age, "web 0 {each(5, 300, 301, 2 * timeline.month)} 0 9")
     expect has_servers() == (age < timeline.month)
   })
 }
@@ -488,16 +481,14 @@ test "whatever its reply, a report that began within the month makes a new serve
 
 test "a repeat that differs from the last report is a conflict, even after a crash" {
   with_objective("99.9", t => {
-    for _ in 0..2 {
-      expect report(t - 10, t - 5, 50_000, 0) == "OK shop web {t - 10}"
-    }
+    for _ in 0..2 { expect report(t, "web -10 -5 50000 0") == "OK" }
 
     expect verdict() == "ALLOW"
 
     crash()
-    expect report(t - 10, t - 5, 0, 9_000) == "ERR conflict shop web {t - 10}"
-    expect report(t - 8, t - 5, 50_000, 0) == "ERR conflict shop web {t - 8}"
-    expect report(t - 10, t - 5, 50_000, 0) == "OK shop web {t - 10}"
+    expect report(t, "web -10 -5 0 9000") == "ERR conflict"
+    expect report(t, "web -8 -5 50000 0") == "ERR conflict"
+    expect report(t, "web -10 -5 50000 0") == "OK"
     expect verdict() == "DENY lost_reports"
     expect check("requests") == "requests good=50000 bad=0"
     expect lost_lines() == ["lost reason=conflict server=web at={timeline.show(t - 5)}"]
@@ -506,11 +497,11 @@ test "a repeat that differs from the last report is a conflict, even after a cra
 
 test "a repeat of an earlier report isn't compared, whichever of them arrived first" {
   with_objective("99.9", t => {
-    for from in each([t - 10, t - 5], [t - 5, t - 10]) {
-      expect report(from, from + 5, 50_000, 0) == "OK shop web {from}"
+    for from in each([-10, -5], [-5, -10]) {
+      expect report(t, "web {from} {from + 5} 50000 0") == "OK"
     }
 
-    expect report(t - 10, t - 5, 0, 9_000) == "OK shop web {t - 10}"
+    expect report(t, "web -10 -5 0 9000") == "OK"
     expect verdict() == "ALLOW" and lost_lines() == []
     expect check("requests") == "requests good=100000 bad=0"
   })
@@ -518,10 +509,10 @@ test "a repeat of an earlier report isn't compared, whichever of them arrived fi
 
 test "an overlap stops deploys for 600 seconds from its end, however often it's sent" {
   with_objective("99.9 0", t => {
-    expect report(t - 10, t - 5, 50_000, 0) == "OK shop web {t - 10}"
+    expect report(t, "web -10 -5 50000 0") == "OK"
     for at in [t, t + 300] {
       set_clock(at)
-      expect report(t - 8, t - 3, 0, 9_000) == "ERR overlap shop web {t - 8}"
+      expect report(t, "web -8 -3 0 9000") == "ERR overlap"
     }
 
     for (at, expected) in [(t + 596, "DENY lost_reports"), (t + 597, "ALLOW")] {
@@ -540,8 +531,8 @@ test "a conflict during maintenance is refused, but isn't a loss" {
     expect send("admin", "MAINTENANCE shop {timeline.show(t)} {timeline.show(t + 600)}")
       .starts_with("OK")
     set_clock(t + 20)
-    expect report(t, t + 10, 0, 500) == "OK shop web {t}"
-    expect report(t, t + 10, 0, 700) == "ERR conflict shop web {t}"
+    expect report(t, "web 0 10 0 500") == "OK"
+    expect report(t, "web 0 10 0 700") == "ERR conflict"
     expect verdict() == "DENY no_requests" and lost_lines() == []
     expect check("excused") == "excused good=0 bad=500"
   })
@@ -552,12 +543,12 @@ test "when two processes with one name report at once, one is counted and the ot
     (first, second) = simulate(
       only: [],
       () => tasks.all(
-        () => report(t - 5, t, 50_000, 0, sender: "first"),
-        () => report(t - 5, t, 60_000, 0, sender: "second"),
+        () => report(t, "web -5 0 50000 0", sender: "first"),
+        () => report(t, "web -5 0 60000 0", sender: "second"),
       ),
     )
 
-    expect [first, second].sorted() == ["ERR conflict shop web {t - 5}", "OK shop web {t - 5}"]
+    expect [first, second].sorted() == ["ERR conflict", "OK"]
     counted = if first.starts_with("OK") { 50_000 } else { 60_000 }
     expect check("requests") == "requests good={counted} bad=0"
     expect verdict() == "DENY lost_reports"
@@ -566,8 +557,8 @@ test "when two processes with one name report at once, one is counted and the ot
 
 test "whatever fails, a loss is kept once its refusal has been sent" {
   with_objective("99.9 0", t => {
-    expect report(t - 5, t, 50_000, 0) == "OK shop web {t - 5}" and verdict() == "ALLOW"
-    reply = simulate(() => report(t - 5, t, 0, 9_000, sender: "unlucky"))
+    expect report(t, "web -5 0 50000 0") == "OK" and verdict() == "ALLOW"
+    reply = simulate(() => report(t, "web -5 0 0 9000", sender: "unlucky"))
     expect not reply.starts_with("OK")
 
     crash()
@@ -575,17 +566,17 @@ test "whatever fails, a loss is kept once its refusal has been sent" {
       expect lost_lines() == ["lost reason=conflict server=web at={timeline.show(t)}"]
     }
 
-    expect report(t - 5, t, 50_000, 0) == "OK shop web {t - 5}"
+    expect report(t, "web -5 0 50000 0") == "OK"
   })
 }
 
 test "no command clears a loss, and it doesn't affect another service" {
   with_objective("99.9", t => {
     expect send("admin", "OBJECTIVE mail 99.9") == "OK"
-    expect report(t - 5, t, 50_000, 0).starts_with("OK")
-    expect send_datagram(signed("mail web {t - 5} {t} 60000 0")).starts_with("OK")
-    expect report(t - 6, t - 1, 0, 9_000).starts_with("ERR overlap")
-    expect report(t - 5, t, 0, 9_000).starts_with("ERR conflict")
+    expect report(t, "web -5 0 50000 0") == "OK"
+    expect report(t, "web -5 0 60000 0", service: "mail") == "OK"
+    expect report(t, "web -6 -1 0 9000") == "ERR overlap"
+    expect report(t, "web -5 0 0 9000") == "ERR conflict"
 
     for order in Order.all { expect send("admin", order.line(t)).starts_with("OK") }
     give_orders(["OBJECTIVE shop 1 0", "EXPECT shop ghost"])  // The last order removed it.
@@ -601,15 +592,15 @@ test "no command clears a loss, and it doesn't affect another service" {
 
 test "deploys stop while the clock is over 30 seconds behind the report that was counted last" {
   with_objective("99.9", t => {
-    for from in t - 7_200..t by 300 { expect report(from, from + 300, 30_000, 0).starts_with("OK") }
+    for from in -7_200..0 by 300 { expect report(t, "web {from} {from + 300} 30000 0") == "OK" }
 
     set_clock(t - 3_600)
-    expect report(t, t + 5, 0, 100_000) == "ERR future shop web {t}"
+    expect report(t, "web 0 5 0 100000") == "ERR future"
     expect verdict() == "DENY clock_behind" and lost_lines() == []
 
     crash()
     expect verdict() == "DENY clock_behind"
-    expect report(t - 7_200, t - 6_900, 30_000, 0) == "OK shop web {t - 7_200}"
+    expect report(t, "web -7200 -6900 30000 0") == "OK"
     expect verdict() == "DENY clock_behind"
 
     set_clock(t - 31)
@@ -623,11 +614,11 @@ test "after a date far in the future is put right, the next counted report reope
   with_objective("99.9 0", t => {
     wrong_date = t + 365 * timeline.day
     set_clock(wrong_date)
-    expect report(wrong_date - 5, wrong_date, 50_000, 0).starts_with("OK")
+    expect report(wrong_date, "web -5 0 50000 0") == "OK"
 
     set_clock(t)
     expect verdict().words().has("clock_behind")
-    expect report(t - 5, t, 50_000, 0) == "OK shop web {t - 5}"
+    expect report(t, "web -5 0 50000 0") == "OK"
     expect verdict() == "ALLOW"
   })
 }
@@ -635,20 +626,20 @@ test "after a date far in the future is put right, the next counted report reope
 test "another service's reports neither cause nor lift a denial for the clock" {
   with_objective("99.9 0", t => {
     expect send("admin", "OBJECTIVE mail 99.9 0") == "OK"
-    expect send_datagram(signed("mail web {t - 300} {t - 200} 50000 0")).starts_with("OK")
-    expect report(t - 300, t, 50_000, 0).starts_with("OK")
+    expect report(t, "web -300 -200 50000 0", service: "mail") == "OK"
+    expect report(t, "web -300 0 50000 0") == "OK"
 
     set_clock(t - 100)
     expect verdict("mail") == "ALLOW"
-    expect send_datagram(signed("mail web {t - 200} {t - 100} 50000 0")).starts_with("OK")
+    expect report(t, "web -200 -100 50000 0", service: "mail") == "OK"
     expect verdict() == "DENY clock_behind"
   })
 }
 
 test "a datagram that isn't signed with the key neither causes nor lifts a denial" {
   with_objective("99.9 0", t => {
-    expect report(t - 300, t - 200, 50_000, 0).starts_with("OK")
-    expect report(t - 5, t, 50_000, 0).starts_with("OK")
+    expect report(t, "web -300 -200 50000 0") == "OK"
+    expect report(t, "web -5 0 50000 0") == "OK"
     set_clock(t - 100)
 
     (from, if_signed) = each((t - 200, "ALLOW"), (t - 201, "DENY lost_reports clock_behind"))
@@ -666,11 +657,11 @@ test "a datagram that isn't signed with the key neither causes nor lifts a denia
 test "a repeat of the last report is a conflict if only one of them has `bye`" {
   with_objective("99.9", t => {
     (first, second) = each((" bye", ""), ("", " bye"))
-    expect tell(t, "web -200 -100 50000 0{first}") == "OK" and lost_lines() == []
+    expect report(t, "web -200 -100 50000 0{first}") == "OK" and lost_lines() == []
 
     crash()
-    expect tell(t, "web -200 -100 50000 0{first}") == "OK" and lost_lines() == []
-    expect tell(t, "web -200 -100 50000 0{second}") == "ERR conflict"
+    expect report(t, "web -200 -100 50000 0{first}") == "OK" and lost_lines() == []
+    expect report(t, "web -200 -100 50000 0{second}") == "ERR conflict"
     expect lost_lines() == ["lost reason=conflict server=web at={timeline.show(t - 100)}"]
     expect check("requests") == "requests good=50000 bad=0"
   })
@@ -678,7 +669,9 @@ test "a repeat of the last report is a conflict if only one of them has `bye`" {
 
 test "a server that signs off and is replaced leaves nothing missing, even after a crash" {
   with_objective("99.9", t => {
-    for line in ["old -600 -300 50000 0 bye", "new -300 0 50000 0"] { expect tell(t, line) == "OK" }
+    for line in ["old -600 -300 50000 0 bye", "new -300 0 50000 0"] {
+      expect report(t, line) == "OK"
+    }
 
     expect verdict() == "ALLOW" and check("requests") == "requests good=100000 bad=0"
     expect monthly_coverage() == "expected=540 missing=0"
@@ -699,15 +692,15 @@ test "a server that signs off and is replaced leaves nothing missing, even after
 
 test "a late sign-off clears the silence after it, but not a gap before it" {
   with_objective("99.9", t => {
-    expect tell(t, "web -900 -800 50000 0") == "OK"
+    expect report(t, "web -900 -800 50000 0") == "OK"
     expect check("missing") == "missing server=web seconds=740 recent=300"
 
-    expect tell(t, "web -700 -600 50000 0 bye") == "OK"
+    expect report(t, "web -700 -600 50000 0 bye") == "OK"
     expect verdict() == "DENY no_servers low_coverage"
     expect monthly_coverage() == "expected=300 missing=100"
     expect check("missing") == "missing server=web seconds=100 recent=0"
 
-    expect tell(t, "web -800 -700 50000 0") == "OK"
+    expect report(t, "web -800 -700 50000 0") == "OK"
     expect verdict() == "DENY no_servers" and monthly_coverage() == "expected=300 missing=0"
   })
 }
@@ -716,7 +709,7 @@ test "a name comes back after each sign-off, in whatever order and however often
   with_objective("99.9", t => {
     lines = ["web -900 -800 50000 0 bye", "web -600 -500 50000 0 bye", "web -300 -200 50000 0"]
     order = each([0, 1, 2], [0, 2, 1], [1, 0, 2], [1, 2, 0], [2, 0, 1], [2, 1, 0])
-    for i in 0..6 { expect tell(t, lines[order[i % 3]]) == "OK" }
+    for i in 0..6 { expect report(t, lines[order[i % 3]]) == "OK" }
 
     expect check("requests") == "requests good=150000 bad=0"
     expect monthly_coverage() == "expected=440 missing=140"
@@ -727,10 +720,10 @@ test "a name comes back after each sign-off, in whatever order and however often
 test "a refused report only brings a server back if it begins at or after the sign-off's end" {
   with_objective("99.9", t => {
     end = each(-100, 0, 20)  // The server's clock may be ahead.
-    expect tell(t, "web {end - 10} {end} 50000 0 bye") == "OK"
+    expect report(t, "web {end - 10} {end} 50000 0 bye") == "OK"
 
     from = end + each(-1, 0, 600)
-    expect tell(t, "web {from} {from + 301} 1 0") == "ERR too_long"
+    expect report(t, "web {from} {from + 301} 1 0") == "ERR too_long"
     set_clock(t + 20)
     expect has_servers() == (from >= end)
   })
@@ -741,7 +734,7 @@ test "an EXPECT at a sign-off's end wins over it, even after a crash" {
     expect send("admin", "EXPECT shop web") == "OK" and has_servers()
     crash()
     set_clock(t + 120)
-    expect tell(t, "web -10 0 50000 0 bye") == "OK"
+    expect report(t, "web -10 0 50000 0 bye") == "OK"
     expect monthly_coverage() == "expected=70 missing=60"
   })
 }
@@ -750,11 +743,11 @@ test "a sign-off wins over an earlier EXPECT, but its repeat signs nobody off" {
   with_objective("99.9", t => {
     expect send("admin", "EXPECT shop web") == "OK"
     set_clock(t + 120)
-    expect tell(t, "web -10 1 50000 0 bye") == "OK"
+    expect report(t, "web -10 1 50000 0 bye") == "OK"
     expect monthly_coverage() == "expected=11 missing=0"
 
     expect send("admin", "EXPECT shop web") == "OK"
-    expect tell(t, "web -10 1 50000 0 bye") == "OK"
+    expect report(t, "web -10 1 50000 0 bye") == "OK"
     set_clock(t + 240)
     expect monthly_coverage() == "expected=71 missing=60"
   })
@@ -763,24 +756,24 @@ test "a sign-off wins over an earlier EXPECT, but its repeat signs nobody off" {
 test "a refusal wins over a sign-off if it both came and began at or after that one's end" {
   with_objective("99.9", t => {
     from = each(-1, 0, 600)
-    expect tell(t, "web {from} {from + 301} 1 0") == "ERR too_long"
+    expect report(t, "web {from} {from + 301} 1 0") == "ERR too_long"
 
     end = each(-1, 0, 1)
     set_clock(t + 20)
-    expect tell(t, "web -10 {end} 50000 0 bye") == "OK"
+    expect report(t, "web -10 {end} 50000 0 bye") == "OK"
     expect has_servers() == (end <= 0 and end <= from)
   })
 }
 
 test "a refusal doesn't win if its report began before a retirement that had already happened" {
   with_objective("99.9", t => {
-    expect tell(t, "web -900 -800 50000 0") == "OK"
+    expect report(t, "web -900 -800 50000 0") == "OK"
     is_retired_first = each(true, false)
     if is_retired_first { expect send("admin", "RETIRE shop web") == "OK" }
-    expect tell(t, "web -600 -200 1 0") == "ERR too_long"
+    expect report(t, "web -600 -200 1 0") == "ERR too_long"
     expect send("admin", "RETIRE shop web") == "OK"
 
-    expect tell(t, "web -800 -700 50000 0 bye") == "OK"
+    expect report(t, "web -800 -700 50000 0 bye") == "OK"
     expect monthly_coverage()
       == if is_retired_first { "expected=200 missing=0" } else { "expected=840 missing=640" }
   })
@@ -789,7 +782,10 @@ test "a refusal doesn't win if its report began before a retirement that had alr
 test "reports and sign-offs that arrive at once leave the same coverage as if they were in order" {
   with_objective("99.9", t => {
     lines = ["web -900 -800 50000 0 bye", "web -600 -500 50000 0", "web -300 -200 50000 0 bye"]
-    replies = simulate(only: [], () => tasks.map_index(4, i => tell(t, lines[i % 3], "sender-{i}")))
+    replies = simulate(
+      only: [],
+      () => tasks.map_index(4, i => report(t, lines[i % 3], sender: "sender-{i}")),
+    )
 
     expect replies.all(reply => reply == "OK")
     expect check("requests") == "requests good=150000 bad=0"
@@ -802,7 +798,7 @@ test "an EXPECT that races with an earlier sign-off leaves its server on duty" {
     replies = simulate(
       only: [],
       () => tasks.all(
-        () => tell(t, "web -10 0 50000 0 bye"),
+        () => report(t, "web -10 0 50000 0 bye"),
         () => send("admin", "EXPECT shop web"),
       ),
     )
@@ -813,15 +809,15 @@ test "an EXPECT that races with an earlier sign-off leaves its server on duty" {
 
 test "whatever fails, a sign-off is counted exactly when it ends the duty" {
   with_objective("99.9", t => {
-    expect tell(t, "web -900 -800 50000 0") == "OK" and has_servers()
-    reply = simulate(() => tell(t, "web -800 -700 0 1 bye", sender: "unlucky"))
+    expect report(t, "web -900 -800 50000 0") == "OK" and has_servers()
+    reply = simulate(() => report(t, "web -800 -700 0 1 bye", sender: "unlucky"))
 
     crash()
     is_counted = check("requests") == "requests good=50000 bad=1"
     expect has_servers() != is_counted
     if reply.starts_with("OK") { expect is_counted }
 
-    expect tell(t, "web -800 -700 0 1 bye") == "OK"
+    expect report(t, "web -800 -700 0 1 bye") == "OK"
     expect check("requests") == "requests good=50000 bad=1"
     expect monthly_coverage() == "expected=200 missing=0"
   })
@@ -831,21 +827,21 @@ test "whatever fails, a sign-off is counted exactly when it ends the duty" {
 
 test "a refused sign-off signs nobody off, and brings its server back if it's the newer" {
   with_objective("99.9", t => {
-    expect tell(t, "web -200 -100 50000 0 bye") == "OK"
-    expect tell(t, "web -200 -100 50000 0") == "ERR conflict"
-    expect tell(t, "web -600 -200 1 0") == "ERR too_long"
-    expect tell(t, "web -100 0 1 0 BYE") == "ERR malformed"
+    expect report(t, "web -200 -100 50000 0 bye") == "OK"
+    expect report(t, "web -200 -100 50000 0") == "ERR conflict"
+    expect report(t, "web -600 -200 1 0") == "ERR too_long"
+    expect report(t, "web -100 0 1 0 BYE") == "ERR malformed"
     expect servers()[1] == server_line("web", "signed_off", last: t - 100, missing: 0)
 
-    expect tell(t, "web 100 105 1 0 bye") == "ERR future"
+    expect report(t, "web 100 105 1 0 bye") == "ERR future"
     expect servers()[1] == server_line("web", "on_duty", last: t - 100, missing: 0)
   })
 }
 
 test "a server stays on duty if its sign-off arrives after a newer refusal" {
   with_objective("99.9", t => {
-    expect tell(t, "web 100 105 1 0 bye") == "ERR future"
-    expect tell(t, "web -200 -100 50000 0 bye") == "OK"
+    expect report(t, "web 100 105 1 0 bye") == "ERR future"
+    expect report(t, "web -200 -100 50000 0 bye") == "OK"
     expect servers()[1] == server_line("web", "on_duty", last: t - 100, missing: 40)
   })
 }
@@ -859,7 +855,7 @@ test "the signature covers `bye`, and a sign-off that's excused still ends the d
     expect send_datagram(signed("{text} bye").replace(" bye", "")) == ""
 
     set_clock(t)
-    expect send_datagram(signed("{text} bye")) == "OK shop web {t}"
+    expect report(t, "web 0 20 0 500 bye") == "OK"
     expect check("excused") == "excused good=0 bad=500"
     for (at, state) in [(t + 19, "on_duty"), (t + 20, "signed_off")] {
       set_clock(at)
@@ -911,8 +907,7 @@ test "a removed service is unknown to its reports and to every command, even aft
       "REMOVE shpo",
     ]
     for line in lines { expect send("admin", line) == "ERR unknown_service" }
-    expect send_datagram(signed("shpo web {t - 5} {t} 100 0"))
-      == "ERR unknown_service shpo web {t - 5}"
+    expect report(t, "web -5 0 100 0", service: "shpo") == "ERR unknown_service"
   })
 }
 
@@ -929,7 +924,7 @@ test "a REMOVE that's refused removes nothing" {
 test "removing services with similar names changes nothing in the shop's answers" {
   with_objective("99.9", t => {
     give_orders(["OBJECTIVE sho 99", "OBJECTIVE shop-2 99"])
-    expect report(t - 300, t, 49_980, 20).starts_with("OK")
+    expect report(t, "web -300 0 49980 20") == "OK"
     before = (answer("shop"), servers())
     expect before.0[0] == "ALLOW" and before.0.has("budget allowed=50 remaining=30")
     expect before.0.has("coverage window=30d expected=240 missing=0")
@@ -956,7 +951,7 @@ test "a name that's added again has only its new objective, and no servers or ma
     expect lines.has("coverage window=30d expected=0 missing=0")
     expect not lines.any(line => line.starts_with("maintenance"))
 
-    expect send_datagram(signed("preview web {t + 595} {t + 600} 50000 0")).starts_with("OK")
+    expect report(t, "web 595 600 50000 0", service: "preview") == "OK"
     expect verdict("preview") == "ALLOW"
     expect answer("preview").has("budget allowed=50 remaining=50")
   })
@@ -964,18 +959,18 @@ test "a name that's added again has only its new objective, and no servers or ma
 
 test "removing a service and adding it again erases no failure, silence or past maintenance" {
   with_objective("99.9", t => {
-    expect tell(t, "web -300 -200 49000 1000") == "OK"
+    expect report(t, "web -300 -200 49000 1000") == "OK"
     expect check("budget") == "budget allowed=50 remaining=-950"
     give_orders(["MAINTENANCE shop {times(t, t + 600)}"])
     set_clock(t + 100)
     give_orders(["REMOVE shop"])
-    expect tell(t, "web -300 -200 49000 1000") == "ERR unknown_service"
+    expect report(t, "web -300 -200 49000 1000") == "ERR unknown_service"
 
     crash()
     sign_in("admin")
     set_clock(t + 900)
     give_orders(["OBJECTIVE shop 99.9"])
-    expect tell(t, "web -300 -200 49000 1000") == "OK"  // It's still a repeat.
+    expect report(t, "web -300 -200 49000 1000") == "OK"  // It's still a repeat.
     expect verdict() == "DENY exhausted burning no_servers low_coverage"
     expect check("budget") == "budget allowed=50 remaining=-950"
     expect monthly_coverage() == "expected=300 missing=200"
@@ -985,7 +980,7 @@ test "removing a service and adding it again erases no failure, silence or past 
 
 test "removing a service and adding it again doesn't lift a denial for the clock" {
   with_objective("99.9 0", t => {
-    expect tell(t, "web -300 0 50000 0") == "OK"
+    expect report(t, "web -300 0 50000 0") == "OK"
     set_clock(t - 100)
     give_orders(["REMOVE shop", "OBJECTIVE shop 99.9 0", "EXPECT shop web"])
     expect verdict() == "DENY clock_behind"
@@ -996,7 +991,7 @@ test "whatever its reply, a report only brings a server back if it began after t
   with_objective("99.9", t => {
     past = each("unknown", "running", "signed off", "retired")
     if past != "unknown" {
-      expect tell(t, "web -900 -800 50000 0{if past == "signed off" { " bye" } else { "" }}")
+      expect report(t, "web -900 -800 50000 0{if past == "signed off" { " bye" } else { "" }}")
         == "OK"
     }
 
@@ -1006,11 +1001,11 @@ test "whatever its reply, a report only brings a server back if it began after t
       set_clock(t)
     }
 
-    expect tell(t, "job -5 0 1 0") == "OK"
+    expect report(t, "job -5 0 1 0") == "OK"
     give_orders(["REMOVE shop", "OBJECTIVE shop 99.9"])
 
     from = each(-600, -1, 0, 600)
-    _ = tell(t, "web {from} {from + each(5, 301)} 1000 0")
+    _ = report(t, "web {from} {from + each(5, 301)} 1000 0")
     expect has_servers() == (from >= 0)
   })
 }
@@ -1018,7 +1013,7 @@ test "whatever its reply, a report only brings a server back if it began after t
 test "whatever fails, a removal happens whole or not at all, and is kept once it gets OK" {
   with_objective("99.9", t => {
     give_orders(["MAINTENANCE shop {times(t + 3_600, t + 7_200)}"])
-    expect tell(t, "web -5 0 100 1") == "OK" and has_servers()
+    expect report(t, "web -5 0 100 1") == "OK" and has_servers()
     since = checkpoint()
     reply = simulate(() => send("admin", "REMOVE shop"))
 
@@ -1041,7 +1036,7 @@ test "when a report and two removals race, one removes, and the report counts on
     (reply, first, second) = simulate(
       only: [],
       () => tasks.all(
-        () => tell(t, "web -5 0 100 1"),
+        () => report(t, "web -5 0 100 1"),
         () => send("admin", "REMOVE shop"),
         () => send("second-admin", "REMOVE shop"),
       ),
@@ -1062,7 +1057,7 @@ fn expire_at(at: Int) {
   set_clock(at - 50 * timeline.hour)
   run_for(50h)
   set_clock(at)
-  expect send_datagram(signed("mail web {at - 5} {at} 1 0")).starts_with("OK")
+  expect report(at, "web -5 0 1 0", service: "mail") == "OK"
   wait(61m, jumps: 10)
 }
 
@@ -1070,10 +1065,10 @@ test "a removed service is kept for its month, even across a crash, and then lea
   with_objective("99.9", t => {
     give_orders(["OBJECTIVE mail 99", "EXPECT shop idle", "MAINTENANCE shop {times(t, t + 600)}"])
     for line in ["web -300 -200 100 1", "web 0 5 10 2", "job -300 -200 100 0 bye"] {
-      expect tell(t, line) == "OK"
+      expect report(t, line) == "OK"
     }
 
-    expect tell(t, "job -300 -200 0 0") == "ERR conflict" and verdict() != "ALLOW"
+    expect report(t, "job -300 -200 0 0") == "ERR conflict" and verdict() != "ALLOW"
     set_clock(t + 100)
     give_orders(["REMOVE shop"])
     rows = rows_of("shop")
@@ -1096,14 +1091,14 @@ fn too_long_line(server: Str, at: Int) -> Text {
 
 test "a report that's too long is a loss, even after a crash, and counts once it's split" {
   with_objective("99.9", t => {
-    expect tell(t, "web -300 0 50000 0") == "OK" and verdict() == "ALLOW"
-    expect tell(t, "web2 -301 0 0 5000") == "ERR too_long"
+    expect report(t, "web -300 0 50000 0") == "OK" and verdict() == "ALLOW"
+    expect report(t, "web2 -301 0 0 5000") == "ERR too_long"
     if each(false, true) { crash() }
 
     expect verdict() == "DENY lost_reports" and lost_lines() == [too_long_line("web2", at: t)]
     expect check("requests") == "requests good=50000 bad=0"
 
-    for line in ["web2 -301 -1 0 5000", "web2 -1 0 0 0"] { expect tell(t, line) == "OK" }
+    for line in ["web2 -301 -1 0 5000", "web2 -1 0 0 0"] { expect report(t, line) == "OK" }
     expect verdict() == "DENY exhausted burning lost_reports"
     expect check("budget") == "budget allowed=55 remaining=-4945"
   })
@@ -1111,10 +1106,10 @@ test "a report that's too long is a loss, even after a crash, and counts once it
 
 test "a report that's too long stops deploys for 600 seconds from its end, however often it's sent" {
   with_objective("99.9 0", t => {
-    expect tell(t, "web -300 0 50000 0") == "OK"
+    expect report(t, "web -300 0 50000 0") == "OK"
     for at in [t, t + 599] {
       set_clock(at)
-      expect tell(t, "web2 -301 0 0 5000") == "ERR too_long"
+      expect report(t, "web2 -301 0 0 5000") == "ERR too_long"
       expect verdict() == "DENY lost_reports"
     }
 
@@ -1125,21 +1120,21 @@ test "a report that's too long stops deploys for 600 seconds from its end, howev
 
 test "a report that's too long isn't a loss if all of it was in maintenance" {
   with_objective("99.9", t => {
-    expect tell(t, "web -5 0 50000 0") == "OK"
+    expect report(t, "web -5 0 50000 0") == "OK"
     give_orders(["MAINTENANCE shop {times(t, t + 600)}"])
     set_clock(t + 400)
-    expect tell(t, "web 0 400 0 5000") == "ERR too_long"
+    expect report(t, "web 0 400 0 5000") == "ERR too_long"
     expect verdict() == "ALLOW" and lost_lines() == []
   })
 }
 
 test "a report that's too long isn't a loss if it's a repeat, and its line comes after the others" {
   with_objective("99.9", t => {
-    for line in ["web -400 -100 50000 0", "web -100 0 50000 0"] { expect tell(t, line) == "OK" }
-    expect tell(t, "web -400 -50 1 0") == "ERR too_long" and lost_lines() == []
+    for line in ["web -400 -100 50000 0", "web -100 0 50000 0"] { expect report(t, line) == "OK" }
+    expect report(t, "web -400 -50 1 0") == "ERR too_long" and lost_lines() == []
 
-    expect tell(t, "web -401 -50 1 0") == "ERR too_long"
-    expect tell(t, "web -1 1 1 0") == "ERR overlap"
+    expect report(t, "web -401 -50 1 0") == "ERR too_long"
+    expect report(t, "web -1 1 1 0") == "ERR overlap"
     expect lost_lines()
       == ["lost reason=overlap server=web at={timeline.show(t)}", too_long_line("web", at: t - 50)]
   })
@@ -1149,7 +1144,7 @@ test "a report that's too long isn't a loss if it's a repeat, and its line comes
 
 // The shop spends its budget, and then the date jumps by 40 days and a server agrees.
 fn spend_budget_and_jump(t: Int) {
-  expect tell(t, "web -5 0 5000 5000 bye") == "OK"
+  expect report(t, "web -5 0 5000 5000 bye") == "OK"
   give_orders(["OBJECTIVE other 99"])
   set_clock(t + 40 * timeline.day)
   confirm_date()
@@ -1161,7 +1156,7 @@ test "an hour under a wrong date erases no failure, even if a server shares that
     wait(61m, jumps: 10)
 
     set_clock(t + 4_000)
-    expect tell(t, "web 3995 4000 50000 0") == "OK"
+    expect report(t, "web 3995 4000 50000 0") == "OK"
     expect verdict().starts_with("DENY exhausted")
     expect check("requests") == "requests good=55000 bad=5000"
     expect check("budget") == "budget allowed=60 remaining=-4940"
@@ -1205,10 +1200,7 @@ type Mishaps = List<Mishap> where 1 <= it.size <= 3
 
 fn Phase.live_through(self) {
   move_clock(scenarios.day * @skew.days)
-  if @has_report {
-    _ = send_datagram(signed("other web {now() - 5} {now()} 10 0"))
-  }
-
+  if @has_report { _ = report(now(), "web -5 0 10 0", service: "other") }
   if @has_restart {
     kill()
     start([])
@@ -1235,11 +1227,11 @@ test "wrong dates that are each put right within a day change nothing in a servi
   set_time_limit(120s)
   with_objective("99.9", t => {
     give_orders(["OBJECTIVE other 99", "MAINTENANCE shop {times(t, t + 600)}"])
-    expect tell(t, "web 0 5 10 1") == "OK"
+    expect report(t, "web 0 5 10 1") == "OK"
     for days in 1..30 {
       from = -days * timeline.day
-      expect tell(t, "web-{days} {from} {from + 5} 100 1") == "OK"
-      expect tell(t, "web-{days} {from + 9} {from + 10} 100 1 bye") == "OK"
+      expect report(t, "web-{days} {from} {from + 5} 100 1") == "OK"
+      expect report(t, "web-{days} {from + 9} {from + 10} 100 1 bye") == "OK"
     }
 
     if days_before { run_for(72h) }
@@ -1269,7 +1261,7 @@ test "under a steady date, counts are removed after 31 days, even if the date on
 
 test "a report from before a removal counts, but brings back no retired or unknown server" {
   with_objective("99.9", t => {
-    expect tell(t, "web -5 0 50000 0") == "OK"
+    expect report(t, "web -5 0 50000 0") == "OK"
     give_orders(["RETIRE shop web"])
     set_clock(t + 200)
     give_orders(["REMOVE shop", "OBJECTIVE shop 99.9"])
@@ -1279,25 +1271,25 @@ test "a report from before a removal counts, but brings back no retired or unkno
       set_clock(t + 200)
     }
 
-    for server in ["web", "job"] { expect tell(t, "{server} 190 195 10 0") == "OK" }
+    for server in ["web", "job"] { expect report(t, "{server} 190 195 10 0") == "OK" }
     expect verdict() == "DENY no_servers" and check("requests") == "requests good=50020 bad=0"
     job = server_line("job", "off_duty", last: t + 195, missing: 0)
     expect servers()[1..3] == [copy job, server_line("web", "off_duty", last: t + 195, missing: 0)]
 
-    expect tell(t, "web 200 205 10 0") == "OK" and verdict() == "ALLOW"
+    expect report(t, "web 200 205 10 0") == "OK" and verdict() == "ALLOW"
     expect servers()[1..3] == [job, server_line("web", "on_duty", last: t + 205, missing: 0)]
   })
 }
 
 test "a report from before a removal doesn't make the removed time missing, in either order" {
   with_objective("99.9", t => {
-    expect tell(t, "web -200 -100 50000 0 bye") == "OK"
+    expect report(t, "web -200 -100 50000 0 bye") == "OK"
     give_orders(["REMOVE shop"])
     set_clock(t + 86_400)
     give_orders(["OBJECTIVE shop 99.9"])
 
     (new, late) = ("web 86395 86400 50000 0", "web -50 0 10 0")
-    for line in each([new, late], [late, new]) { expect tell(t, line) == "OK" }
+    for line in each([new, late], [late, new]) { expect report(t, line) == "OK" }
     expect verdict() == "ALLOW" and monthly_coverage() == "expected=150 missing=0"
   })
 }
@@ -1311,7 +1303,7 @@ test "a late report's duty ends at the first removal after it began, of however 
 
     set_clock(t + 1_000)
     (from, expected) = each((-10, 10), (-1, 1), (0, 100), (130, 70), (200, 740))
-    expect tell(t, "web {from} {from + 5} 10 0") == "OK"
+    expect report(t, "web {from} {from + 5} 10 0") == "OK"
     expect monthly_coverage() == "expected={expected} missing={max(expected - 5, 0)}"
   })
 }
@@ -1321,9 +1313,9 @@ test "a removal under a date far ahead doesn't hide a new server once that's put
     set_clock(t + 365 * timeline.day)
     give_orders(["REMOVE shop", "OBJECTIVE shop 99.9"])
     set_clock(t)
-    expect tell(t, "web -5 0 50000 0 bye") == "OK" and not has_servers()
+    expect report(t, "web -5 0 50000 0 bye") == "OK" and not has_servers()
 
-    _ = tell(t, each("new -5 0 1 0", "new -301 0 1 0", "new 600 605 1 0"))
+    _ = report(t, each("new -5 0 1 0", "new -301 0 1 0", "new 600 605 1 0"))
     expect has_servers()
   })
 }
@@ -1337,11 +1329,11 @@ test "another service's report under a date far ahead doesn't hide a server with
     confirm_date()
 
     set_clock(t)
-    expect tell(t, "web -5 0 50000 0") == "OK"
-    expect tell(t, "web2 28795 28800 0 5000") == "ERR future"
+    expect report(t, "web -5 0 50000 0") == "OK"
+    expect report(t, "web2 28795 28800 0 5000") == "ERR future"
     set_clock(t + 200)
-    expect tell(t, "web 0 200 50000 0") == "OK"
-    expect tell(t, "web2 28800 29000 0 5000") == "ERR future"
+    expect report(t, "web 0 200 50000 0") == "OK"
+    expect report(t, "web2 28800 29000 0 5000") == "ERR future"
     expect verdict() == "DENY low_coverage silent"
     expect check("missing") == "missing server=web2 seconds=140 recent=140"
   })
@@ -1350,10 +1342,10 @@ test "another service's report under a date far ahead doesn't hide a server with
 test "a date that's behind at a collector's first report leaves nothing missing" {
   with_objective("99.9", t => {
     set_clock(t - 10 * timeline.day)
-    expect tell(t, "web -5 0 50000 0") == "ERR future" and verdict().starts_with("DENY")
+    expect report(t, "web -5 0 50000 0") == "ERR future" and verdict().starts_with("DENY")
 
     set_clock(t)
-    expect tell(t, "web -5 0 50000 0") == "OK"
+    expect report(t, "web -5 0 50000 0") == "OK"
     expect verdict() == "ALLOW" and monthly_coverage() == "expected=0 missing=0"
   })
 }

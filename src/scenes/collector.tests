@@ -67,6 +67,24 @@ pub fn give_orders(lines: [Text]) {
 
 // ## Reports
 
+// Signs and sends `SERVER FROM TO GOOD BAD`, and any `bye`, with its times in seconds after `t`.
+// Checks that the reply names the report, and returns the rest of it, such as "ERR overlap".
+pub fn report(t: Int, line: Str, service: Str = "shop", sender: Str = "server") -> Text {
+  words = line.words().list()
+  [from, to] = words[1..3].map(word => t + (word.to_int() else panic("that's not a time")))[..]
+    else panic("a report has two times")
+  subject = "{service} {words[0]} {from}"
+  reply = send_datagram(signed("{subject} {to} {words[3..].join(" ")}"), sender)
+  expect reply.ends_with(" {subject}") or reply is "" | "ERR malformed"
+  reply.trim_suffix(" {subject}")
+}
+
+// Has a server of the service "other" report by the collector's date, whatever that is.
+pub fn confirm_date() {
+  expect report(now(), "web -5 0 10 0", service: "other") == "OK"
+}
+
+// This and `send_datagram` are for tests of a datagram's own bytes. The rest use `report`.
 pub fn signed(text: Str, key: Str = report_key) -> Text {
   "{text} {codec.hex(sha256.hmac(key, text).to_send())}\n"
 }
@@ -75,26 +93,6 @@ pub fn signed(text: Str, key: Str = report_key) -> Text {
 pub fn send_datagram(datagram: Str, sender: Str = "server") -> Text {
   udp_connect_to(sender, 8091)
   write_bytes(sender, datagram, 5s).bytes().utf8_lossy().trim_end()
-}
-
-pub fn report(from: Int, to: Int, good: Int, bad: Int, sender: Str = "server") -> Text {
-  send_datagram(signed("shop web {from} {to} {good} {bad}"), sender)
-}
-
-// Sends a report that's written as `SERVER FROM TO GOOD BAD`, with its times in seconds after `t`.
-// Returns the reply, without the words that name the report.
-pub fn tell(t: Int, line: Str, sender: Str = "server") -> Text {
-  words = line.words().list()
-  [from, to] = words[1..3].map(word => t + (word.to_int() else panic("that's not a time")))[..]
-    else panic("a report has two times")
-  reply = send_datagram(signed("shop {words[0]} {from} {to} {words[3..].join(" ")}"), sender)
-  reply.trim_suffix(" shop {words[0]} {from}")
-}
-
-// Has a server of the service "other" report by the collector's date, whatever that is.
-pub fn confirm_date() {
-  at = now()
-  expect send_datagram(signed("other web {at - 5} {at} 10 0")).starts_with("OK")
 }
 
 // ## Answers
