@@ -5,9 +5,9 @@ import server/scenarios {
   udp_connect_to, write_bytes,
 }
 import ./scenes/collector {
-  admin_token, answer, check, confirm_date, crash, give_orders, has_servers, lost_lines,
-  monthly_coverage, now, report, report_key, rows_of, run_for, send, send_datagram, server_line,
-  servers, set_clock, sign_in, signed, times, verdict, with_objective, with_server,
+  admin_token, check, confirm_date, crash, give_orders, now, report, report_key, rows_of, run_for,
+  send, send_datagram, server_line, servers, set_clock, sign_in, signed, times, with_objective,
+  with_server,
 }
 import ./timeline
 
@@ -94,12 +94,12 @@ test "a report that can't be saved isn't acknowledged" {
 test "anyone can ask about a deploy, which is denied until there's a budget" {
   with_server(() => {
     expect send("release", "CHECK mail") == "ERR unknown_service"
-    expect check("DENY").contains("no_requests")
+    expect check().line("DENY").contains("no_requests")
 
     t = now()
     _ = report(t, "web -5 0 999 1")
-    expect check("ALLOW") == "ALLOW"
-    expect check("budget") == "budget allowed=10 remaining=9"
+    expect check().line("ALLOW") == "ALLOW"
+    expect check().line("budget") == "budget allowed=10 remaining=9"
   })
 }
 
@@ -110,7 +110,7 @@ test "when reports and their repeats arrive at once, each counts once" {
       _ = tasks.map_index(4, i => report(t, "web-{i % 2} -5 0 100 1", sender: "sender-{i}"))
     })
 
-    expect check("requests") == "requests good=200 bad=2"
+    expect check().line("requests") == "requests good=200 bad=2"
   })
 }
 
@@ -121,10 +121,10 @@ test "whatever fails, an acknowledged report is kept, and one that's sent again 
   with_server(() => {
     t = now()
     reply = simulate(() => report(t, "web -5 0 100 1", sender: "unlucky"))
-    if reply.starts_with("OK") { expect check("requests") == "requests good=100 bad=1" }
+    if reply.starts_with("OK") { expect check().line("requests") == "requests good=100 bad=1" }
 
     expect report(t, "web -5 0 100 1") == "OK"
-    expect check("requests") == "requests good=100 bad=1"
+    expect check().line("requests") == "requests good=100 bad=1"
   })
 }
 
@@ -156,8 +156,8 @@ test "maintenance that's declared after the fact erases no failure" {
 
     _ = report(t, "web -55 -50 0 100")  // It was held up on the way.
     _ = report(t, "web 25 30 0 1000")
-    expect check("requests") == "requests good=0 bad=111"
-    expect check("excused") == "excused good=0 bad=1000"
+    expect check().line("requests") == "requests good=0 bad=111"
+    expect check().line("excused") == "excused good=0 bad=1000"
   })
 }
 
@@ -185,7 +185,7 @@ test "old counts are removed in the background, but not just because the date ju
     expect stored_rows("history.hours").size == 2
     wait(61m, jumps: 10)
     expect stored_rows("history.hours").size == 1
-    expect check("requests") == "requests good=100 bad=2"
+    expect check().line("requests") == "requests good=100 bad=2"
   })
 }
 
@@ -196,8 +196,8 @@ test "a new server whose clock is too far ahead shows as missing" {
     expect report(t, "web-2 600 605 0 1000") == "ERR future"
 
     move_clock(80s)
-    expect check("missing").starts_with("missing server=web-2 ")
-    expect check("DENY") == "DENY low_coverage silent"
+    expect check().line("missing").starts_with("missing server=web-2 ")
+    expect check().line("DENY") == "DENY low_coverage silent"
   })
 }
 
@@ -212,10 +212,10 @@ test "a report that races with maintenance and its own repeat is counted or excu
       )
     })
 
-    found = "{check("requests")}, {check("excused")}"
+    found = "{check().line("requests")}, {check().line("excused")}"
     expect found == "requests good=100 bad=1, excused good=0 bad=0"
       or found == "requests good=0 bad=0, excused good=100 bad=1"
-    expect check("maintenance").ends_with(timeline.show(t + 600))
+    expect check().line("maintenance").ends_with(timeline.show(t + 600))
   })
 }
 
@@ -350,7 +350,9 @@ test "a change is in the log even if it's interrupted while it's being saved" {
   with_server(() => {
     since = checkpoint()
     _ = simulate(() => send("admin", "OBJECTIVE shop 1 0"))
-    if check("objective").contains("target=1%") { expect since.was_logged("OBJECTIVE shop 1 0") }
+    if check().line("objective").contains("target=1%") {
+      expect since.was_logged("OBJECTIVE shop 1 0")
+    }
   })
 }
 
@@ -407,7 +409,7 @@ test "a refused report from before a retirement doesn't bring its server back" {
 
     // Its clock was 40 seconds ahead, and its last report was still on the way.
     expect report(t, "web -20 40 1000 0") == "ERR future"
-    expect check("DENY") == "DENY no_servers"
+    expect check().line("DENY") == "DENY no_servers"
   })
 }
 
@@ -423,7 +425,7 @@ test "whatever its reply, a report only brings a server back if it began after t
 
     from = each(-40 * timeline.day, -600, -1, 0, 600)
     _ = report(retired_at, "web {from} {from + each(5, 300)} 1000 0")
-    expect has_servers() == (from >= 0)
+    expect check().has_servers() == (from >= 0)
   })
 }
 
@@ -436,7 +438,7 @@ test "a wrong date on the collector leaves no silence behind once it's put right
 
     move_clock(24h)
     expect report(t, "web 0 5 10 0") == "OK"
-    expect check("coverage window=30d").ends_with(" missing=0")
+    expect check().line("coverage window=30d").ends_with(" missing=0")
   })
 }
 
@@ -451,7 +453,7 @@ test "however wrong the collector's date was, no server is expected from before 
 
     move_clock(-error)
     move_clock(30s)  // Now the seconds up to half a minute before `t` are due.
-    expect check("coverage window=30d") == "coverage window=30d expected=0 missing=0"
+    expect check().line("coverage window=30d") == "coverage window=30d expected=0 missing=0"
   })
 }
 
@@ -462,8 +464,8 @@ test "a new server whose reports are all too long shows as missing" {
     expect report(t, "web-2 -600 0 0 1000") == "ERR too_long"
 
     move_clock(80s)
-    expect verdict() == "DENY low_coverage silent lost_reports"
-    expect check("missing").starts_with("missing server=web-2 ")
+    expect check().verdict() == "DENY low_coverage silent lost_reports"
+    expect check().line("missing").starts_with("missing server=web-2 ")
   })
 }
 
@@ -473,7 +475,7 @@ test "whatever its reply, a report that began within the month makes a new serve
     run_short_job()
     age = each(-timeline.month, -600, 0, 600, timeline.month - 60, timeline.month + 60)
     _ = report(now() - age, "web 0 {each(5, 300, 301, 2 * timeline.month)} 0 9")
-    expect has_servers() == (age < timeline.month)
+    expect check().has_servers() == (age < timeline.month)
   })
 }
 
@@ -483,15 +485,15 @@ test "a repeat that differs from the last report is a conflict, even after a cra
   with_objective("99.9", t => {
     for _ in 0..2 { expect report(t, "web -10 -5 50000 0") == "OK" }
 
-    expect verdict() == "ALLOW"
+    expect check().verdict() == "ALLOW"
 
     crash()
     expect report(t, "web -10 -5 0 9000") == "ERR conflict"
     expect report(t, "web -8 -5 50000 0") == "ERR conflict"
     expect report(t, "web -10 -5 50000 0") == "OK"
-    expect verdict() == "DENY lost_reports"
-    expect check("requests") == "requests good=50000 bad=0"
-    expect lost_lines() == ["lost reason=conflict server=web at={timeline.show(t - 5)}"]
+    expect check().verdict() == "DENY lost_reports"
+    expect check().line("requests") == "requests good=50000 bad=0"
+    expect check().lost_lines() == ["lost reason=conflict server=web at={timeline.show(t - 5)}"]
   })
 }
 
@@ -502,8 +504,8 @@ test "a repeat of an earlier report isn't compared, whichever of them arrived fi
     }
 
     expect report(t, "web -10 -5 0 9000") == "OK"
-    expect verdict() == "ALLOW" and lost_lines() == []
-    expect check("requests") == "requests good=100000 bad=0"
+    expect check().verdict() == "ALLOW" and check().lost_lines() == []
+    expect check().line("requests") == "requests good=100000 bad=0"
   })
 }
 
@@ -517,12 +519,12 @@ test "an overlap stops deploys for 600 seconds from its end, however often it's 
 
     for (at, expected) in [(t + 596, "DENY lost_reports"), (t + 597, "ALLOW")] {
       set_clock(at)
-      expect verdict() == expected
-      expect lost_lines() == ["lost reason=overlap server=web at={timeline.show(t - 3)}"]
+      expect check().verdict() == expected
+      expect check().lost_lines() == ["lost reason=overlap server=web at={timeline.show(t - 3)}"]
     }
 
     set_clock(t + 31 * timeline.day)
-    expect lost_lines() == []
+    expect check().lost_lines() == []
   })
 }
 
@@ -533,8 +535,8 @@ test "a conflict during maintenance is refused, but isn't a loss" {
     set_clock(t + 20)
     expect report(t, "web 0 10 0 500") == "OK"
     expect report(t, "web 0 10 0 700") == "ERR conflict"
-    expect verdict() == "DENY no_requests" and lost_lines() == []
-    expect check("excused") == "excused good=0 bad=500"
+    expect check().verdict() == "DENY no_requests" and check().lost_lines() == []
+    expect check().line("excused") == "excused good=0 bad=500"
   })
 }
 
@@ -550,20 +552,20 @@ test "when two processes with one name report at once, one is counted and the ot
 
     expect [first, second].sorted() == ["ERR conflict", "OK"]
     counted = if first.starts_with("OK") { 50_000 } else { 60_000 }
-    expect check("requests") == "requests good={counted} bad=0"
-    expect verdict() == "DENY lost_reports"
+    expect check().line("requests") == "requests good={counted} bad=0"
+    expect check().verdict() == "DENY lost_reports"
   })
 }
 
 test "whatever fails, a loss is kept once its refusal has been sent" {
   with_objective("99.9 0", t => {
-    expect report(t, "web -5 0 50000 0") == "OK" and verdict() == "ALLOW"
+    expect report(t, "web -5 0 50000 0") == "OK" and check().verdict() == "ALLOW"
     reply = simulate(() => report(t, "web -5 0 0 9000", sender: "unlucky"))
     expect not reply.starts_with("OK")
 
     crash()
     if reply.starts_with("ERR conflict") {
-      expect lost_lines() == ["lost reason=conflict server=web at={timeline.show(t)}"]
+      expect check().lost_lines() == ["lost reason=conflict server=web at={timeline.show(t)}"]
     }
 
     expect report(t, "web -5 0 50000 0") == "OK"
@@ -580,8 +582,8 @@ test "no command clears a loss, and it doesn't affect another service" {
 
     for order in Order.all { expect send("admin", order.line(t)).starts_with("OK") }
     give_orders(["OBJECTIVE shop 1 0", "EXPECT shop ghost"])  // The last order removed it.
-    expect verdict() == "DENY lost_reports" and verdict("mail") == "ALLOW"
-    expect lost_lines() == [
+    expect check().verdict() == "DENY lost_reports" and check("mail").verdict() == "ALLOW"
+    expect check().lost_lines() == [
       "lost reason=conflict server=web at={timeline.show(t)}",
       "lost reason=overlap server=web at={timeline.show(t - 1)}",
     ]
@@ -596,17 +598,17 @@ test "deploys stop while the clock is over 30 seconds behind the report that was
 
     set_clock(t - 3_600)
     expect report(t, "web 0 5 0 100000") == "ERR future"
-    expect verdict() == "DENY clock_behind" and lost_lines() == []
+    expect check().verdict() == "DENY clock_behind" and check().lost_lines() == []
 
     crash()
-    expect verdict() == "DENY clock_behind"
+    expect check().verdict() == "DENY clock_behind"
     expect report(t, "web -7200 -6900 30000 0") == "OK"
-    expect verdict() == "DENY clock_behind"
+    expect check().verdict() == "DENY clock_behind"
 
     set_clock(t - 31)
-    expect verdict() == "DENY clock_behind"
+    expect check().verdict() == "DENY clock_behind"
     set_clock(t - 30)
-    expect verdict() == "ALLOW"
+    expect check().verdict() == "ALLOW"
   })
 }
 
@@ -617,9 +619,9 @@ test "after a date far in the future is put right, the next counted report reope
     expect report(wrong_date, "web -5 0 50000 0") == "OK"
 
     set_clock(t)
-    expect verdict().words().has("clock_behind")
+    expect check().verdict().words().has("clock_behind")
     expect report(t, "web -5 0 50000 0") == "OK"
-    expect verdict() == "ALLOW"
+    expect check().verdict() == "ALLOW"
   })
 }
 
@@ -630,9 +632,9 @@ test "another service's reports neither cause nor lift a denial for the clock" {
     expect report(t, "web -300 0 50000 0") == "OK"
 
     set_clock(t - 100)
-    expect verdict("mail") == "ALLOW"
+    expect check("mail").verdict() == "ALLOW"
     expect report(t, "web -200 -100 50000 0", service: "mail") == "OK"
-    expect verdict() == "DENY clock_behind"
+    expect check().verdict() == "DENY clock_behind"
   })
 }
 
@@ -645,10 +647,10 @@ test "a datagram that isn't signed with the key neither causes nor lifts a denia
     (from, if_signed) = each((t - 200, "ALLOW"), (t - 201, "DENY lost_reports clock_behind"))
     text = "shop web {from} {t - 100} 1 0"
     expect send_datagram(signed(text, key: "another key")) == ""
-    expect verdict() == "DENY clock_behind"
+    expect check().verdict() == "DENY clock_behind"
 
     _ = send_datagram(signed(text))
-    expect verdict() == if_signed
+    expect check().verdict() == if_signed
   })
 }
 
@@ -657,13 +659,13 @@ test "a datagram that isn't signed with the key neither causes nor lifts a denia
 test "a repeat of the last report is a conflict if only one of them has `bye`" {
   with_objective("99.9", t => {
     (first, second) = each((" bye", ""), ("", " bye"))
-    expect report(t, "web -200 -100 50000 0{first}") == "OK" and lost_lines() == []
+    expect report(t, "web -200 -100 50000 0{first}") == "OK" and check().lost_lines() == []
 
     crash()
-    expect report(t, "web -200 -100 50000 0{first}") == "OK" and lost_lines() == []
+    expect report(t, "web -200 -100 50000 0{first}") == "OK" and check().lost_lines() == []
     expect report(t, "web -200 -100 50000 0{second}") == "ERR conflict"
-    expect lost_lines() == ["lost reason=conflict server=web at={timeline.show(t - 100)}"]
-    expect check("requests") == "requests good=50000 bad=0"
+    expect check().lost_lines() == ["lost reason=conflict server=web at={timeline.show(t - 100)}"]
+    expect check().line("requests") == "requests good=50000 bad=0"
   })
 }
 
@@ -673,9 +675,9 @@ test "a server that signs off and is replaced leaves nothing missing, even after
       expect report(t, line) == "OK"
     }
 
-    expect verdict() == "ALLOW" and check("requests") == "requests good=100000 bad=0"
-    expect monthly_coverage() == "expected=540 missing=0"
-    expect check("coverage window=5m") == "coverage window=5m expected=300 missing=0"
+    expect check().verdict() == "ALLOW" and check().line("requests") == "requests good=100000 bad=0"
+    expect check().monthly_coverage() == "expected=540 missing=0"
+    expect check().line("coverage window=5m") == "coverage window=5m expected=300 missing=0"
     expect servers() == [
       "servers known=2 on_duty=1",
       server_line("new", "on_duty", last: t, missing: 0),
@@ -683,25 +685,26 @@ test "a server that signs off and is replaced leaves nothing missing, even after
       "END",
     ]
 
-    answers = (send("release", "CHECK shop"), servers())
+    answers = (check(), servers())
     crash()
     set_clock(t)
-    expect (send("release", "CHECK shop"), servers()) == answers
+    expect (check(), servers()) == answers
   })
 }
 
 test "a late sign-off clears the silence after it, but not a gap before it" {
   with_objective("99.9", t => {
     expect report(t, "web -900 -800 50000 0") == "OK"
-    expect check("missing") == "missing server=web seconds=740 recent=300"
+    expect check().line("missing") == "missing server=web seconds=740 recent=300"
 
     expect report(t, "web -700 -600 50000 0 bye") == "OK"
-    expect verdict() == "DENY no_servers low_coverage"
-    expect monthly_coverage() == "expected=300 missing=100"
-    expect check("missing") == "missing server=web seconds=100 recent=0"
+    expect check().verdict() == "DENY no_servers low_coverage"
+    expect check().monthly_coverage() == "expected=300 missing=100"
+    expect check().line("missing") == "missing server=web seconds=100 recent=0"
 
     expect report(t, "web -800 -700 50000 0") == "OK"
-    expect verdict() == "DENY no_servers" and monthly_coverage() == "expected=300 missing=0"
+    expect check().verdict() == "DENY no_servers"
+      and check().monthly_coverage() == "expected=300 missing=0"
   })
 }
 
@@ -711,8 +714,8 @@ test "a name comes back after each sign-off, in whatever order and however often
     order = each([0, 1, 2], [0, 2, 1], [1, 0, 2], [1, 2, 0], [2, 0, 1], [2, 1, 0])
     for i in 0..6 { expect report(t, lines[order[i % 3]]) == "OK" }
 
-    expect check("requests") == "requests good=150000 bad=0"
-    expect monthly_coverage() == "expected=440 missing=140"
+    expect check().line("requests") == "requests good=150000 bad=0"
+    expect check().monthly_coverage() == "expected=440 missing=140"
     expect servers()[1] == server_line("web", "on_duty", last: t - 200, missing: 140)
   })
 }
@@ -725,17 +728,17 @@ test "a refused report only brings a server back if it begins at or after the si
     from = end + each(-1, 0, 600)
     expect report(t, "web {from} {from + 301} 1 0") == "ERR too_long"
     set_clock(t + 20)
-    expect has_servers() == (from >= end)
+    expect check().has_servers() == (from >= end)
   })
 }
 
 test "an EXPECT at a sign-off's end wins over it, even after a crash" {
   with_objective("99.9", t => {
-    expect send("admin", "EXPECT shop web") == "OK" and has_servers()
+    expect send("admin", "EXPECT shop web") == "OK" and check().has_servers()
     crash()
     set_clock(t + 120)
     expect report(t, "web -10 0 50000 0 bye") == "OK"
-    expect monthly_coverage() == "expected=70 missing=60"
+    expect check().monthly_coverage() == "expected=70 missing=60"
   })
 }
 
@@ -744,12 +747,12 @@ test "a sign-off wins over an earlier EXPECT, but its repeat signs nobody off" {
     expect send("admin", "EXPECT shop web") == "OK"
     set_clock(t + 120)
     expect report(t, "web -10 1 50000 0 bye") == "OK"
-    expect monthly_coverage() == "expected=11 missing=0"
+    expect check().monthly_coverage() == "expected=11 missing=0"
 
     expect send("admin", "EXPECT shop web") == "OK"
     expect report(t, "web -10 1 50000 0 bye") == "OK"
     set_clock(t + 240)
-    expect monthly_coverage() == "expected=71 missing=60"
+    expect check().monthly_coverage() == "expected=71 missing=60"
   })
 }
 
@@ -761,7 +764,7 @@ test "a refusal wins over a sign-off if it both came and began at or after that 
     end = each(-1, 0, 1)
     set_clock(t + 20)
     expect report(t, "web -10 {end} 50000 0 bye") == "OK"
-    expect has_servers() == (end <= 0 and end <= from)
+    expect check().has_servers() == (end <= 0 and end <= from)
   })
 }
 
@@ -774,7 +777,7 @@ test "a refusal doesn't win if its report began before a retirement that had alr
     expect send("admin", "RETIRE shop web") == "OK"
 
     expect report(t, "web -800 -700 50000 0 bye") == "OK"
-    expect monthly_coverage()
+    expect check().monthly_coverage()
       == if is_retired_first { "expected=200 missing=0" } else { "expected=840 missing=640" }
   })
 }
@@ -788,8 +791,8 @@ test "reports and sign-offs that arrive at once leave the same coverage as if th
     )
 
     expect replies.all(reply => reply == "OK")
-    expect check("requests") == "requests good=150000 bad=0"
-    expect monthly_coverage() == "expected=500 missing=200"
+    expect check().line("requests") == "requests good=150000 bad=0"
+    expect check().monthly_coverage() == "expected=500 missing=200"
   })
 }
 
@@ -803,23 +806,23 @@ test "an EXPECT that races with an earlier sign-off leaves its server on duty" {
       ),
     )
 
-    expect replies == ("OK", "OK") and has_servers()
+    expect replies == ("OK", "OK") and check().has_servers()
   })
 }
 
 test "whatever fails, a sign-off is counted exactly when it ends the duty" {
   with_objective("99.9", t => {
-    expect report(t, "web -900 -800 50000 0") == "OK" and has_servers()
+    expect report(t, "web -900 -800 50000 0") == "OK" and check().has_servers()
     reply = simulate(() => report(t, "web -800 -700 0 1 bye", sender: "unlucky"))
 
     crash()
-    is_counted = check("requests") == "requests good=50000 bad=1"
-    expect has_servers() != is_counted
+    is_counted = check().line("requests") == "requests good=50000 bad=1"
+    expect check().has_servers() != is_counted
     if reply.starts_with("OK") { expect is_counted }
 
     expect report(t, "web -800 -700 0 1 bye") == "OK"
-    expect check("requests") == "requests good=50000 bad=1"
-    expect monthly_coverage() == "expected=200 missing=0"
+    expect check().line("requests") == "requests good=50000 bad=1"
+    expect check().monthly_coverage() == "expected=200 missing=0"
   })
 }
 
@@ -856,7 +859,7 @@ test "the signature covers `bye`, and a sign-off that's excused still ends the d
 
     set_clock(t)
     expect report(t, "web 0 20 0 500 bye") == "OK"
-    expect check("excused") == "excused good=0 bad=500"
+    expect check().line("excused") == "excused good=0 bad=500"
     for (at, state) in [(t + 19, "on_duty"), (t + 20, "signed_off")] {
       set_clock(at)
       expect servers()[1] == server_line("web", state, last: t + 20, missing: 0)
@@ -889,7 +892,7 @@ test "anyone can list a service's servers, in the order of their names, and it c
 test "a removed service is unknown to its reports and to every command, even after a crash" {
   with_objective("99.9", t => {
     give_orders(["OBJECTIVE shpo 99.9"])
-    expect verdict("shpo") == "DENY no_requests no_servers"
+    expect check("shpo").verdict() == "DENY no_requests no_servers"
 
     give_orders(["REMOVE shpo"])
     if each(false, true) {
@@ -917,7 +920,7 @@ test "a REMOVE that's refused removes nothing" {
     expect send("stranger", "REMOVE shpo") == "ERR unauthorized"
     for line in ["REMOVE", "REMOVE shpo now"] { expect send("admin", line) == "ERR malformed" }
     expect send("admin", "REMOVE SHPO") == "ERR unknown_service"
-    expect verdict("shpo") == "DENY no_requests no_servers"
+    expect check("shpo").verdict() == "DENY no_requests no_servers"
   })
 }
 
@@ -925,12 +928,12 @@ test "removing services with similar names changes nothing in the shop's answers
   with_objective("99.9", t => {
     give_orders(["OBJECTIVE sho 99", "OBJECTIVE shop-2 99"])
     expect report(t, "web -300 0 49980 20") == "OK"
-    before = (answer("shop"), servers())
+    before = (check().lines, servers())
     expect before.0[0] == "ALLOW" and before.0.has("budget allowed=50 remaining=30")
     expect before.0.has("coverage window=30d expected=240 missing=0")
 
     give_orders(["REMOVE sho", "REMOVE shop-2"])
-    expect (answer("shop"), servers()) == before
+    expect (check().lines, servers()) == before
   })
 }
 
@@ -945,22 +948,22 @@ test "a name that's added again has only its new objective, and no servers or ma
 
     set_clock(t + 600)
     give_orders(["OBJECTIVE preview 99.9"])
-    lines = answer("preview")
+    lines = check("preview").lines
     expect lines[0] == "DENY no_requests no_servers"
     expect lines.has("objective target=99.9% min_coverage=95%")
     expect lines.has("coverage window=30d expected=0 missing=0")
     expect not lines.any(line => line.starts_with("maintenance"))
 
     expect report(t, "web 595 600 50000 0", service: "preview") == "OK"
-    expect verdict("preview") == "ALLOW"
-    expect answer("preview").has("budget allowed=50 remaining=50")
+    expect check("preview").verdict() == "ALLOW"
+    expect check("preview").lines.has("budget allowed=50 remaining=50")
   })
 }
 
 test "removing a service and adding it again erases no failure, silence or past maintenance" {
   with_objective("99.9", t => {
     expect report(t, "web -300 -200 49000 1000") == "OK"
-    expect check("budget") == "budget allowed=50 remaining=-950"
+    expect check().line("budget") == "budget allowed=50 remaining=-950"
     give_orders(["MAINTENANCE shop {times(t, t + 600)}"])
     set_clock(t + 100)
     give_orders(["REMOVE shop"])
@@ -971,10 +974,11 @@ test "removing a service and adding it again erases no failure, silence or past 
     set_clock(t + 900)
     give_orders(["OBJECTIVE shop 99.9"])
     expect report(t, "web -300 -200 49000 1000") == "OK"  // It's still a repeat.
-    expect verdict() == "DENY exhausted burning no_servers low_coverage"
-    expect check("budget") == "budget allowed=50 remaining=-950"
-    expect monthly_coverage() == "expected=300 missing=200"
-    expect check("maintenance") == "maintenance from={timeline.show(t)} to={timeline.show(t + 100)}"
+    expect check().verdict() == "DENY exhausted burning no_servers low_coverage"
+    expect check().line("budget") == "budget allowed=50 remaining=-950"
+    expect check().monthly_coverage() == "expected=300 missing=200"
+    expect check().line("maintenance")
+      == "maintenance from={timeline.show(t)} to={timeline.show(t + 100)}"
   })
 }
 
@@ -983,7 +987,7 @@ test "removing a service and adding it again doesn't lift a denial for the clock
     expect report(t, "web -300 0 50000 0") == "OK"
     set_clock(t - 100)
     give_orders(["REMOVE shop", "OBJECTIVE shop 99.9 0", "EXPECT shop web"])
-    expect verdict() == "DENY clock_behind"
+    expect check().verdict() == "DENY clock_behind"
   })
 }
 
@@ -1006,27 +1010,27 @@ test "whatever its reply, a report only brings a server back if it began after t
 
     from = each(-600, -1, 0, 600)
     _ = report(t, "web {from} {from + each(5, 301)} 1000 0")
-    expect has_servers() == (from >= 0)
+    expect check().has_servers() == (from >= 0)
   })
 }
 
 test "whatever fails, a removal happens whole or not at all, and is kept once it gets OK" {
   with_objective("99.9", t => {
     give_orders(["MAINTENANCE shop {times(t + 3_600, t + 7_200)}"])
-    expect report(t, "web -5 0 100 1") == "OK" and has_servers()
+    expect report(t, "web -5 0 100 1") == "OK" and check().has_servers()
     since = checkpoint()
     reply = simulate(() => send("admin", "REMOVE shop"))
 
     crash()
-    is_removed = verdict() == "ERR unknown_service"
+    is_removed = check().verdict() == "ERR unknown_service"
     if reply == "OK" { expect is_removed }
     if is_removed { expect since.was_logged("REMOVE shop") }
 
     sign_in("second-admin")
     expect send("second-admin", "OBJECTIVE shop 99.9") == "OK"
-    expect has_servers() != is_removed
-    expect answer("shop").any(line => line.starts_with("maintenance")) != is_removed
-    expect check("requests") == "requests good=100 bad=1"
+    expect check().has_servers() != is_removed
+    expect check().lines.any(line => line.starts_with("maintenance")) != is_removed
+    expect check().line("requests") == "requests good=100 bad=1"
   })
 }
 
@@ -1044,10 +1048,10 @@ test "when a report and two removals race, one removes, and the report counts on
 
     expect [first, second].sorted() == ["ERR unknown_service", "OK"]
     give_orders(["OBJECTIVE shop 99.9"])
-    found = "{reply}, {check("requests")}"
+    found = "{reply}, {check().line("requests")}"
     expect found == "OK, requests good=100 bad=1"
       or found == "ERR unknown_service, requests good=0 bad=0"
-    expect not has_servers()
+    expect not check().has_servers()
   })
 }
 
@@ -1068,7 +1072,7 @@ test "a removed service is kept for its month, even across a crash, and then lea
       expect report(t, line) == "OK"
     }
 
-    expect report(t, "job -300 -200 0 0") == "ERR conflict" and verdict() != "ALLOW"
+    expect report(t, "job -300 -200 0 0") == "ERR conflict" and check().verdict() != "ALLOW"
     set_clock(t + 100)
     give_orders(["REMOVE shop"])
     rows = rows_of("shop")
@@ -1091,16 +1095,17 @@ fn too_long_line(server: Str, at: Int) -> Text {
 
 test "a report that's too long is a loss, even after a crash, and counts once it's split" {
   with_objective("99.9", t => {
-    expect report(t, "web -300 0 50000 0") == "OK" and verdict() == "ALLOW"
+    expect report(t, "web -300 0 50000 0") == "OK" and check().verdict() == "ALLOW"
     expect report(t, "web2 -301 0 0 5000") == "ERR too_long"
     if each(false, true) { crash() }
 
-    expect verdict() == "DENY lost_reports" and lost_lines() == [too_long_line("web2", at: t)]
-    expect check("requests") == "requests good=50000 bad=0"
+    expect check().verdict() == "DENY lost_reports"
+      and check().lost_lines() == [too_long_line("web2", at: t)]
+    expect check().line("requests") == "requests good=50000 bad=0"
 
     for line in ["web2 -301 -1 0 5000", "web2 -1 0 0 0"] { expect report(t, line) == "OK" }
-    expect verdict() == "DENY exhausted burning lost_reports"
-    expect check("budget") == "budget allowed=55 remaining=-4945"
+    expect check().verdict() == "DENY exhausted burning lost_reports"
+    expect check().line("budget") == "budget allowed=55 remaining=-4945"
   })
 }
 
@@ -1110,11 +1115,11 @@ test "a report that's too long stops deploys for 600 seconds from its end, howev
     for at in [t, t + 599] {
       set_clock(at)
       expect report(t, "web2 -301 0 0 5000") == "ERR too_long"
-      expect verdict() == "DENY lost_reports"
+      expect check().verdict() == "DENY lost_reports"
     }
 
     set_clock(t + 600)
-    expect verdict() == "ALLOW" and lost_lines() == [too_long_line("web2", at: t)]
+    expect check().verdict() == "ALLOW" and check().lost_lines() == [too_long_line("web2", at: t)]
   })
 }
 
@@ -1124,18 +1129,18 @@ test "a report that's too long isn't a loss if all of it was in maintenance" {
     give_orders(["MAINTENANCE shop {times(t, t + 600)}"])
     set_clock(t + 400)
     expect report(t, "web 0 400 0 5000") == "ERR too_long"
-    expect verdict() == "ALLOW" and lost_lines() == []
+    expect check().verdict() == "ALLOW" and check().lost_lines() == []
   })
 }
 
 test "a report that's too long isn't a loss if it's a repeat, and its line comes after the others" {
   with_objective("99.9", t => {
     for line in ["web -400 -100 50000 0", "web -100 0 50000 0"] { expect report(t, line) == "OK" }
-    expect report(t, "web -400 -50 1 0") == "ERR too_long" and lost_lines() == []
+    expect report(t, "web -400 -50 1 0") == "ERR too_long" and check().lost_lines() == []
 
     expect report(t, "web -401 -50 1 0") == "ERR too_long"
     expect report(t, "web -1 1 1 0") == "ERR overlap"
-    expect lost_lines()
+    expect check().lost_lines()
       == ["lost reason=overlap server=web at={timeline.show(t)}", too_long_line("web", at: t - 50)]
   })
 }
@@ -1157,9 +1162,9 @@ test "an hour under a wrong date erases no failure, even if a server shares that
 
     set_clock(t + 4_000)
     expect report(t, "web 3995 4000 50000 0") == "OK"
-    expect verdict().starts_with("DENY exhausted")
-    expect check("requests") == "requests good=55000 bad=5000"
-    expect check("budget") == "budget allowed=60 remaining=-4940"
+    expect check().verdict().starts_with("DENY exhausted")
+    expect check().line("requests") == "requests good=55000 bad=5000"
+    expect check().line("budget") == "budget allowed=60 remaining=-4940"
   })
 }
 
@@ -1214,7 +1219,7 @@ fn Phase.live_through(self) {
 fn answers_at(at: Int) -> List<Text> {
   present = Clock.now()
   set_clock(at)
-  answers = answer("shop") + servers().filter(line => line.contains(" last=2"))
+  answers = check().lines + servers().filter(line => line.contains(" last=2"))
   close("release")
   move_clock(present - Clock.now())
   answers
@@ -1266,17 +1271,18 @@ test "a report from before a removal counts, but brings back no retired or unkno
     set_clock(t + 200)
     give_orders(["REMOVE shop", "OBJECTIVE shop 99.9"])
     if each(false, true) {
-      expect not has_servers()
+      expect not check().has_servers()
       crash()
       set_clock(t + 200)
     }
 
     for server in ["web", "job"] { expect report(t, "{server} 190 195 10 0") == "OK" }
-    expect verdict() == "DENY no_servers" and check("requests") == "requests good=50020 bad=0"
+    expect check().verdict() == "DENY no_servers"
+      and check().line("requests") == "requests good=50020 bad=0"
     job = server_line("job", "off_duty", last: t + 195, missing: 0)
     expect servers()[1..3] == [copy job, server_line("web", "off_duty", last: t + 195, missing: 0)]
 
-    expect report(t, "web 200 205 10 0") == "OK" and verdict() == "ALLOW"
+    expect report(t, "web 200 205 10 0") == "OK" and check().verdict() == "ALLOW"
     expect servers()[1..3] == [job, server_line("web", "on_duty", last: t + 205, missing: 0)]
   })
 }
@@ -1290,7 +1296,7 @@ test "a report from before a removal doesn't make the removed time missing, in e
 
     (new, late) = ("web 86395 86400 50000 0", "web -50 0 10 0")
     for line in each([new, late], [late, new]) { expect report(t, line) == "OK" }
-    expect verdict() == "ALLOW" and monthly_coverage() == "expected=150 missing=0"
+    expect check().verdict() == "ALLOW" and check().monthly_coverage() == "expected=150 missing=0"
   })
 }
 
@@ -1304,7 +1310,7 @@ test "a late report's duty ends at the first removal after it began, of however 
     set_clock(t + 1_000)
     (from, expected) = each((-10, 10), (-1, 1), (0, 100), (130, 70), (200, 740))
     expect report(t, "web {from} {from + 5} 10 0") == "OK"
-    expect monthly_coverage() == "expected={expected} missing={max(expected - 5, 0)}"
+    expect check().monthly_coverage() == "expected={expected} missing={max(expected - 5, 0)}"
   })
 }
 
@@ -1313,10 +1319,10 @@ test "a removal under a date far ahead doesn't hide a new server once that's put
     set_clock(t + 365 * timeline.day)
     give_orders(["REMOVE shop", "OBJECTIVE shop 99.9"])
     set_clock(t)
-    expect report(t, "web -5 0 50000 0 bye") == "OK" and not has_servers()
+    expect report(t, "web -5 0 50000 0 bye") == "OK" and not check().has_servers()
 
     _ = report(t, each("new -5 0 1 0", "new -301 0 1 0", "new 600 605 1 0"))
-    expect has_servers()
+    expect check().has_servers()
   })
 }
 
@@ -1334,18 +1340,18 @@ test "another service's report under a date far ahead doesn't hide a server with
     set_clock(t + 200)
     expect report(t, "web 0 200 50000 0") == "OK"
     expect report(t, "web2 28800 29000 0 5000") == "ERR future"
-    expect verdict() == "DENY low_coverage silent"
-    expect check("missing") == "missing server=web2 seconds=140 recent=140"
+    expect check().verdict() == "DENY low_coverage silent"
+    expect check().line("missing") == "missing server=web2 seconds=140 recent=140"
   })
 }
 
 test "a date that's behind at a collector's first report leaves nothing missing" {
   with_objective("99.9", t => {
     set_clock(t - 10 * timeline.day)
-    expect report(t, "web -5 0 50000 0") == "ERR future" and verdict().starts_with("DENY")
+    expect report(t, "web -5 0 50000 0") == "ERR future" and check().verdict().starts_with("DENY")
 
     set_clock(t)
     expect report(t, "web -5 0 50000 0") == "OK"
-    expect verdict() == "ALLOW" and monthly_coverage() == "expected=0 missing=0"
+    expect check().verdict() == "ALLOW" and check().monthly_coverage() == "expected=0 missing=0"
   })
 }

@@ -97,34 +97,30 @@ pub fn send_datagram(datagram: Str, sender: Str = "server") -> Text {
 
 // ## Answers
 
-pub fn answer(service: Str) -> List<Text> {
-  send("release", "CHECK {service}").lines().map(line => Text(line))
+// Returns the lines of the reply to a release script, which has no token.
+fn ask(command: Str) -> List<Text> { send("release", command).lines().map(line => Text(line)) }
+
+// What CHECK said.
+pub data Answer { lines: List<Text> }
+
+pub fn check(service: Str = "shop") -> Answer { Answer { lines: ask("CHECK {service}") } }
+
+pub fn Answer.verdict(self) -> Text { @lines[0] }
+
+// Returns the first line that begins with a word.
+pub fn Answer.line(self, word: Str) -> Text {
+  @lines.first_where(line => line.starts_with(word)) else panic("no {word}: {@lines}")
 }
 
-// Returns the line of the shop's CHECK that begins with a word.
-pub fn check(word: Str) -> Text {
-  reply = send("release", "CHECK shop")
-  Text(reply.lines().first_where(line => line.starts_with(word)) else panic("no {word}: {reply}"))
+pub fn Answer.lost_lines(self) -> List<Text> { @lines.filter(line => line.starts_with("lost ")) }
+
+pub fn Answer.has_servers(self) -> Bool { not @verdict().contains("no_servers") }
+
+pub fn Answer.monthly_coverage(self) -> Text {
+  @line("coverage window=30d").trim_prefix("coverage window=30d ")
 }
 
-pub fn verdict(service: Str = "shop") -> Text {
-  Text(send("release", "CHECK {service}").lines()[0])
-}
-
-pub fn lost_lines() -> List<Text> {
-  reply = send("release", "CHECK shop")
-  reply.lines().filter(line => line.starts_with("lost ")).map(line => Text(line))
-}
-
-pub fn has_servers() -> Bool { not send("release", "CHECK shop").contains("no_servers") }
-
-pub fn monthly_coverage() -> Text {
-  check("coverage window=30d").trim_prefix("coverage window=30d ")
-}
-
-pub fn servers() -> List<Text> {
-  send("release", "SERVERS shop").lines().map(line => Text(line))
-}
+pub fn servers() -> List<Text> { ask("SERVERS shop") }
 
 pub fn server_line(name: Str, state: Str, last: Int, missing: Int) -> Text {
   "server name={name} state={state} last={timeline.show(last)} missing={missing}"
