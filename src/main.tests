@@ -1061,13 +1061,13 @@ fn expire_at(at: Int) {
   set_clock(at - 50 * timeline.hour)
   run_for(50h)
   set_clock(at)
-  expect report(at, "web -5 0 1 0", service: "mail") == "OK"
+  confirm_date()
   wait(61m, jumps: 10)
 }
 
 test "a removed service is kept for its month, even across a crash, and then leaves no row behind" {
   with_objective("99.9", t => {
-    give_orders(["OBJECTIVE mail 99", "EXPECT shop idle", "MAINTENANCE shop {times(t, t + 600)}"])
+    give_orders(["OBJECTIVE other 99", "EXPECT shop idle", "MAINTENANCE shop {times(t, t + 600)}"])
     for line in ["web -300 -200 100 1", "web 0 5 10 2", "job -300 -200 100 0 bye"] {
       expect report(t, line) == "OK"
     }
@@ -1205,7 +1205,7 @@ type Mishaps = List<Mishap> where 1 <= it.size <= 3
 
 fn Phase.live_through(self) {
   move_clock(scenarios.day * @skew.days)
-  if @has_report { _ = report(now(), "web -5 0 10 0", service: "other") }
+  if @has_report { confirm_date() }
   if @has_restart {
     kill()
     start([])
