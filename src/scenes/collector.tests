@@ -65,6 +65,20 @@ pub fn give_orders(lines: [Text]) {
   for line in lines { expect send("admin", line).words().first() == "OK" }
 }
 
+// One of each kind of order, for the shop.
+pub type Order = objective | maintenance | cancel | expect_server | retire | remove
+
+pub fn Order.line(self, t: Int) -> Text {
+  match self {
+    :objective => "OBJECTIVE shop 1 0"
+    :maintenance => "MAINTENANCE shop now {timeline.show(t + 9_000)}"
+    :cancel => "CANCEL shop now {timeline.show(t + 9_000)}"
+    :expect_server => "EXPECT shop ghost"
+    :retire => "RETIRE shop web"
+    :remove => "REMOVE shop"
+  }
+}
+
 // ## Reports
 
 // Signs and sends `SERVER FROM TO GOOD BAD`, and any `bye`, with its times in seconds after `t`.
