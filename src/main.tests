@@ -1,10 +1,13 @@
-// These tests run the real main on a simulated network, disk and clock.
+// Everyday use of the collector. These tests are scenes, which run the real main on a simulated
+// network, disk and clock. The folder scenes/ has the rest, with a file for each subject.
 import tasks
 import server/scenarios { checkpoint, send_sigterm, set_disk_fault, stored_rows, wait, write_bytes }
 import ./scenes/collector { check, now, report, send, send_datagram, servers, signed, with_server }
 import ./timeline
 
 with scenarios
+
+// ## Commands
 
 test "a malformed command is refused, and the connection stays open" {
   with_server(() => {
@@ -28,14 +31,19 @@ test "a change that can't be saved isn't confirmed" {
   })
 }
 
-test "a shutdown doesn't wait for an idle client" {
+test "anyone can ask about a deploy, which is denied until there's a budget" {
   with_server(() => {
-    expect send("admin", "OBJECTIVE shop 99") == "OK"
-    since = checkpoint()
-    send_sigterm()
-    expect since.exit_codes() == [0] and checkpoint().at - since.at < 1000
+    expect send("release", "CHECK mail") == "ERR unknown_service"
+    expect check().line("DENY").contains("no_requests")
+
+    t = now()
+    _ = report(t, "web -5 0 999 1")
+    expect check().line("ALLOW") == "ALLOW"
+    expect check().line("budget") == "budget allowed=10 remaining=9"
   })
 }
+
+// ## Reports
 
 // This spells out each datagram and its reply, which `report` does for the other tests.
 test "a report is acknowledged each time it's sent, and a refusal says why" {
@@ -59,18 +67,6 @@ test "a report that can't be saved isn't acknowledged" {
     expect report(t, "web -5 0 9 1") == "ERR down"
     set_disk_fault(:ok)
     expect report(t, "web -9 0 9 1") == "OK"
-  })
-}
-
-test "anyone can ask about a deploy, which is denied until there's a budget" {
-  with_server(() => {
-    expect send("release", "CHECK mail") == "ERR unknown_service"
-    expect check().line("DENY").contains("no_requests")
-
-    t = now()
-    _ = report(t, "web -5 0 999 1")
-    expect check().line("ALLOW") == "ALLOW"
-    expect check().line("budget") == "budget allowed=10 remaining=9"
   })
 }
 
@@ -99,21 +95,7 @@ test "whatever fails, an acknowledged report is kept, and one that's sent again 
   })
 }
 
-test "a shutdown waits for a report that's being saved" {
-  with_server(() => {
-    t = now()
-    set_disk_fault(:slow(1s))
-    since = checkpoint()
-    (reply, _) = tasks.all(
-      () => report(t, "web -5 0 100 1"),
-      () => {
-        wait(100ms)
-        send_sigterm()
-      },
-    )
-    expect reply == "OK" and since.exit_codes() == [0]
-  })
-}
+// ## Maintenance
 
 test "maintenance that's declared after the fact erases no failure" {
   with_server(() => {
@@ -129,16 +111,6 @@ test "maintenance that's declared after the fact erases no failure" {
     _ = report(t, "web 25 30 0 1000")
     expect check().line("requests") == "requests good=0 bad=111"
     expect check().line("excused") == "excused good=0 bad=1000"
-  })
-}
-
-test "a server can be retired once it has reported or is expected" {
-  with_server(() => {
-    expect send("admin", "EXPECT mail web-1") == "ERR unknown_service"
-    expect send("admin", "RETIRE shop web-1") == "ERR unknown_server"
-    expect send("admin", "EXPECT shop web-1") == "OK"
-    _ = report(now(), "web-2 -5 0 1 0")
-    for server in ["web-1", "web-2"] { expect send("admin", "RETIRE shop {server}") == "OK" }
   })
 }
 
@@ -160,7 +132,17 @@ test "a report that races with maintenance and its own repeat is counted or excu
   })
 }
 
-// ## Listing
+// ## Servers
+
+test "a server can be retired once it has reported or is expected" {
+  with_server(() => {
+    expect send("admin", "EXPECT mail web-1") == "ERR unknown_service"
+    expect send("admin", "RETIRE shop web-1") == "ERR unknown_server"
+    expect send("admin", "EXPECT shop web-1") == "OK"
+    _ = report(now(), "web-2 -5 0 1 0")
+    for server in ["web-1", "web-2"] { expect send("admin", "RETIRE shop {server}") == "OK" }
+  })
+}
 
 test "anyone can list a service's servers, in the order of their names, and it changes nothing" {
   with_server(() => {
@@ -179,5 +161,32 @@ test "anyone can list a service's servers, in the order of their names, and it c
       "END",
     ]
     expect stored_rows() == rows
+  })
+}
+
+// ## Shutdown
+
+test "a shutdown doesn't wait for an idle client" {
+  with_server(() => {
+    expect send("admin", "OBJECTIVE shop 99") == "OK"
+    since = checkpoint()
+    send_sigterm()
+    expect since.exit_codes() == [0] and checkpoint().at - since.at < 1000
+  })
+}
+
+test "a shutdown waits for a report that's being saved" {
+  with_server(() => {
+    t = now()
+    set_disk_fault(:slow(1s))
+    since = checkpoint()
+    (reply, _) = tasks.all(
+      () => report(t, "web -5 0 100 1"),
+      () => {
+        wait(100ms)
+        send_sigterm()
+      },
+    )
+    expect reply == "OK" and since.exit_codes() == [0]
   })
 }

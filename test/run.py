@@ -1,6 +1,7 @@
 #!/usr/bin/env python3
 # Runs the built collector at its real size, over real sockets: a whole month of one service, and
-# the most servers that a service may have. Behavior, races and faults are in src/main.tests.
+# the most servers that a service may have. Behavior, races and faults are in src/main.tests and
+# src/scenes/.
 import hmac
 import os
 import socket
