@@ -1,21 +1,30 @@
 import ./budget { Counts }
-import ./helpers { expire_on_trusted_date }
+import ./helpers { expire_on_trusted_date, hear, shop }
 import ./reports { Report }
 import ./state { Objective }
 import ./timeline { Span }
 
 const noon: Second = 1_799_236_800  // 2027-01-06T12:00:00Z
+const healthy = Counts { good: 50_000 }
+const outage = Counts { bad: 9_000 }
 
-fn shop() -> State {
-  var state = State()
-  state.set_objective("shop", Objective { target: 99.9 })
-  state
+// Has "web" report on the minute that begins `minutes` after noon.
+fn State.hear_minute(edit self, minutes: Int, good: Int, bad: Int) {
+  from = noon + 60 * minutes
+  hear(edit self, "web", from, from + 60, Counts { good, bad })
 }
 
-// Reports on the minute that begins `minutes` after noon, as soon as it has ended.
-fn State.hear(edit self, minutes: Int, good: Int, bad: Int, server: Name = "web") {
-  span = Span { from: noon + 60 * minutes, to: noon + 60 * minutes + 60 }
-  @record(Report { service: "shop", server, span, counts: Counts { good, bad } }, now: span.to)
+// Returns the start of the reply. The times are in seconds after noon.
+fn State.send(edit self, server: Name, from: Int, to: Int, counts: Counts, now: Int = 0) -> Text {
+  span = Span { from: noon + from, to: noon + to }
+  refusal = @receive(Report { service: "shop", server, span, counts }, noon + now) else return "OK"
+  "ERR {refusal.name}"
+}
+
+fn State.sign_off(edit self, server: Name, from: Int, to: Int) {
+  span = Span { from: noon + from, to: noon + to }
+  counts = Counts { good: 100 }
+  @record(Report { service: "shop", server, span, counts, is_sign_off: true }, noon)
 }
 
 // Returns the reply's lines that begin with a word.
@@ -24,9 +33,13 @@ fn State.lines(self, word: Str, now: Second) -> List<Text> {
   reply.lines().filter(line => line.starts_with(word)).map(line => Text(line))
 }
 
+fn State.verdict_at(self, now: Int) -> Text { verdict(assess(self, "shop", noon + now).evidence) }
+
+// ## Budgets, coverage and alarms
+
 test "the reply has the verdict and the budget" {
   var state = shop()
-  state.hear(0, 9_996, 4)
+  state.hear_minute(0, 9_996, 4)
   expect assess(state, "shop", noon + 120).reply() == """
     ALLOW
     objective target=99.9% min_coverage=95%
@@ -43,24 +56,24 @@ test "the reply has the verdict and the budget" {
 
 test "a failure counts until its whole minute is thirty days old" {
   var state = shop()
-  state.hear(0, 0, 50)
-  state.hear(1, 10_000, 0)
+  state.hear_minute(0, 0, 50)
+  state.hear_minute(1, 10_000, 0)
   expect state.lines("budget", noon + month + 59) == ["budget allowed=10 remaining=-40"]
   expect state.lines("budget", noon + month + 60) == ["budget allowed=10 remaining=10"]
 }
 
 test "setting the clock back doesn't hide a failure" {
   var state = shop()
-  state.hear(0, 0, 50)
+  state.hear_minute(0, 0, 50)
   expect state.lines("requests", noon - 3_600) == ["requests good=0 bad=50"]
 }
 
 test "requests during maintenance are left out, both good and bad" {
   var state = shop()
   _ = state.declare_maintenance("shop", Span { from: noon + 60, to: noon + 150 }, noon)
-  state.hear(0, 1_000, 0)
-  state.hear(1, 500, 500)
-  state.hear(2, 999, 1)  // Only half of this one is in maintenance.
+  state.hear_minute(0, 1_000, 0)
+  state.hear_minute(1, 500, 500)
+  state.hear_minute(2, 999, 1)  // Only half of this one is in maintenance.
   expect state.lines("requests", noon + 180) == ["requests good=1999 bad=1"]
   expect state.lines("excused", noon + 180) == ["excused good=500 bad=500"]
   expect state.lines("maintenance", noon + 180)
@@ -69,7 +82,7 @@ test "requests during maintenance are left out, both good and bad" {
 
 test "silence is missing coverage after a minute, and adds nothing to the budget" {
   var state = shop()
-  for minutes in 0..600 { state.hear(minutes, 1_000, 0) }
+  for minutes in 0..600 { state.hear_minute(minutes, 1_000, 0) }
 
   last_heard = noon + 36_000
   expect state.lines("missing", last_heard + 60) == []
@@ -83,10 +96,10 @@ test "silence is missing coverage after a minute, and adds nothing to the budget
 
 test "a lost report leaves a gap until it's sent again" {
   var state = shop()
-  for minutes in [0, 2] { state.hear(minutes, 1_000, 0) }
+  for minutes in [0, 2] { state.hear_minute(minutes, 1_000, 0) }
   expect state.lines("missing", noon + 240) == ["missing server=web seconds=60 recent=60"]
 
-  state.hear(1, 0, 0)
+  state.hear_minute(1, 0, 0)
   expect state.lines("missing", noon + 240) == []
 }
 
@@ -108,8 +121,8 @@ test "silence during maintenance isn't missing, but only from when that was decl
 
 test "an outage stops deploys while there's still budget, and maintenance doesn't clear it" {
   var state = shop()
-  for minutes in 0..1_440 { state.hear(minutes, 1_000, 0) }
-  state.hear(1_440, 0, 1_000)
+  for minutes in 0..1_440 { state.hear_minute(minutes, 1_000, 0) }
+  state.hear_minute(1_440, 0, 1_000)
 
   now = noon + 1_441 * 60
   expect state.lines("budget", now) == ["budget allowed=1441 remaining=441"]
@@ -124,18 +137,6 @@ test "an outage stops deploys while there's still budget, and maintenance doesn'
 }
 
 // ## Reports that are thrown away
-
-// Returns the start of the reply. The times are in seconds after noon.
-fn State.send(edit self, server: Name, from: Int, to: Int, counts: Counts, now: Int = 0) -> Text {
-  span = Span { from: noon + from, to: noon + to }
-  refusal = @receive(Report { service: "shop", server, span, counts }, noon + now) else return "OK"
-  "ERR {refusal.name}"
-}
-
-fn State.verdict_at(self, now: Int) -> Text { verdict(assess(self, "shop", noon + now).evidence) }
-
-const healthy = Counts { good: 50_000 }
-const outage = Counts { bad: 9_000 }
 
 // A report that's too long or too early has no room on the roster either.
 test "whatever its times, an outage on a server that there's no room for stops deploys" {
@@ -180,12 +181,6 @@ test "however far the clock is set back, an outage that's reported next stops de
 }
 
 // ## Signing off
-
-fn State.sign_off(edit self, server: Name, from: Int, to: Int) {
-  span = Span { from: noon + from, to: noon + to }
-  counts = Counts { good: 100 }
-  @record(Report { service: "shop", server, span, counts, is_sign_off: true }, noon)
-}
 
 test "a job may sign off thousands of times, and still be retired" {
   var state = shop()

@@ -2,7 +2,10 @@
 // network, disk and clock. The folder scenes/ has the rest, with a file for each subject.
 import tasks
 import server/scenarios { checkpoint, send_sigterm, set_disk_fault, stored_rows, wait, write_bytes }
-import ./scenes/collector { check, now, report, send, send_datagram, servers, signed, with_server }
+import ./scenes/collector {
+  admin_token, check, give_orders, now, report, send, send_datagram, servers, set_clock, signed,
+  with_objective, with_server,
+}
 import ./timeline
 
 with scenarios
@@ -60,6 +63,22 @@ test "a report is acknowledged each time it's sent, and a refusal says why" {
   })
 }
 
+test "a line or a datagram may end with a carriage return, and a signature may be in capitals" {
+  with_objective("99.9", t => {
+    for line in ["AUTH {admin_token}", "OBJECTIVE shop 99.9 0", "OBJECTIVE shop 99"] {
+      expect send("second-admin", "{line}\r") == "OK"
+    }
+
+    text = "shop web {t - 5} {t} 1000 1"
+    signature = signed(text).trim_prefix(text).trim().upper_ascii()
+    expect send_datagram("{text} {signature}\r\n") == "OK shop web {t - 5}"
+
+    lines = send("release", "CHECK shop\r").lines()
+    expect lines[0] == "ALLOW" and lines.has("objective target=99% min_coverage=95%")
+    expect lines.has("budget allowed=10 remaining=9")
+  })
+}
+
 test "a report that can't be saved isn't acknowledged" {
   with_server(() => {
     t = now()
@@ -111,6 +130,21 @@ test "maintenance that's declared after the fact erases no failure" {
     _ = report(t, "web 25 30 0 1000")
     expect check().line("requests") == "requests good=0 bad=111"
     expect check().line("excused") == "excused good=0 bad=1000"
+  })
+}
+
+test "a report that was excused stays so after CANCEL, even if its seconds were still ahead" {
+  with_objective("99.9", t => {
+    give_orders(["MAINTENANCE shop now {timeline.show(t + 600)}"])
+    expect report(t, "web 10 20 0 500") == "OK"
+    give_orders(["CANCEL shop now {timeline.show(t + 600)}"])
+
+    set_clock(t + 25)
+    expect report(t, "web 20 25 50000 1") == "OK"
+    answer = check()
+    expect answer.verdict() == "ALLOW" and answer.line("requests") == "requests good=50000 bad=1"
+    expect answer.line("excused") == "excused good=0 bad=500"
+    expect not answer.lines.any(line => line.starts_with("maintenance"))
   })
 }
 

@@ -1,18 +1,6 @@
 import ./budget { Counts }
-import ./helpers { expire_on_trusted_date }
+import ./helpers { expire_on_trusted_date, hear, shop }
 import ./timeline { Span }
-
-fn shop() -> State {
-  var state = State()
-  state.set_objective("shop", Objective { target: 99 })
-  state
-}
-
-// Records 10 successes and a failure, as soon as their span has ended.
-fn State.hear(edit self, server: Name, from: Second, to: Second, service: Name = "shop") {
-  counts = Counts { good: 10, bad: 1 }
-  @record(Report { service, server, span: Span { from, to }, counts }, now: to)
-}
 
 fn State.failures(self) -> Int {
   history.total_since(@history.minutes_since("shop", 0), 0).bad
@@ -43,32 +31,32 @@ test "a removed service frees its place at once, and needs one to be added again
 
 test "a repeated report counts once, and another server's counts as well" {
   var state = shop()
-  for from in [105, 100, 100, 105] { state.hear("web-1", from, from + 5) }
+  for from in [105, 100, 100, 105] { hear(edit state, "web-1", from, from + 5) }
   expect state.failures() == 2
 
-  state.hear("web-2", 100, 105)
+  hear(edit state, "web-2", 100, 105)
   expect state.failures() == 3
 }
 
 test "a report that partly overlaps another, or has no objective, isn't counted" {
   var state = shop()
-  state.hear("web-1", 100, 105)
-  expect state.hear("web-1", 104, 109) fails :overlap
-  expect state.hear("web-1", 105, 110, service: "shpo") fails :unknown_service
+  hear(edit state, "web-1", 100, 105)
+  expect hear(edit state, "web-1", 104, 109) fails :overlap
+  expect hear(edit state, "web-1", 105, 110, service: "shpo") fails :unknown_service
   expect state.failures() == 1
 }
 
 test "everything about an old day expires, once a report shows that the time has passed" {
   var state = shop()
   _ = state.declare_maintenance("shop", Span { from: 200, to: 300 }, now: 0)
-  for from in [100, 200] { state.hear("old", from, from + 5) }
+  for from in [100, 200] { hear(edit state, "old", from, from + 5) }
   state.retire_server("shop", "old", 300)
 
   later = 32 * day
   expect expire_on_trusted_date(edit state, "shop", later, batch_size: 2)
   expect state.failures() == 1
 
-  state.hear("new", later - 5, later)
+  hear(edit state, "new", later - 5, later)
   expect not expire_on_trusted_date(edit state, "shop", later, batch_size: 2)
   expect expire_on_trusted_date(edit state, "shop", later, batch_size: 2)
   expect state.history.minutes_since("shop", 0).map(it => it.start) == [later - 60]
@@ -80,7 +68,7 @@ test "everything about an old day expires, once a report shows that the time has
 
 test "the store refuses a change that drops a failure within its month" {
   var before = shop()
-  before.hear("web", 3_595, 3_600)
+  hear(edit before, "web", 3_595, 3_600)
   var after = copy before
   after.history = History()
 
@@ -92,12 +80,12 @@ test "the store refuses a change that drops a failure within its month" {
 
 test "a repeat doesn't count twice after expiry, even if the clock is then set far back" {
   var state = shop()
-  state.hear("old", 100, 105)
+  hear(edit state, "old", 100, 105)
   later = 31 * day + each(180, 3_540, 3_600)
-  state.hear("new", later - 5, later)
+  hear(edit state, "new", later - 5, later)
   _ = expire_on_trusted_date(edit state, "shop", later, batch_size: each(1, 2))
 
-  state.hear("old", 100, 105)
+  hear(edit state, "old", 100, 105)
   expect state.failures() == 2
 }
 
@@ -105,7 +93,7 @@ test "a repeat doesn't count twice after expiry, even if the clock is then set f
 fn removed_shop() -> State {
   var state = shop()
   state.set_objective("mail", Objective { target: 99 })
-  state.hear("web", 100, 120)
+  hear(edit state, "web", 100, 120)
   span = Span { from: 100, to: 120 }
   other = Report { service: "shop", server: "web", span, counts: Counts {} }
   expect state.receive(other, now: 120) == :conflict
@@ -116,7 +104,7 @@ fn removed_shop() -> State {
 test "a removed service's loss and clock are kept until a report shows that 31 days have passed" {
   var state = removed_shop()
   (reported_at, is_kept) = each((200, true), (31 * day + 179, true), (31 * day + 180, false))
-  state.hear("web", reported_at - 5, reported_at, service: "mail")
+  hear(edit state, "web", reported_at - 5, reported_at, service: "mail")
   expect expire_on_trusted_date(edit state, "shop", now: 400 * day, batch_size: 9)
 
   expect state.losses.has_service("shop") == is_kept and state.newest_ends.has("shop") == is_kept
@@ -126,7 +114,7 @@ test "a removed service's loss and clock are kept until a report shows that 31 d
 test "a service that's added again keeps its objective, loss and clock through expiry" {
   var state = removed_shop()
   state.set_objective("shop", Objective { target: 50 })
-  state.hear("web", 40 * day - 5, 40 * day, service: "mail")
+  hear(edit state, "web", 40 * day - 5, 40 * day, service: "mail")
   expect expire_on_trusted_date(edit state, "shop", now: 40 * day, batch_size: 9)
 
   expect state.losses.has_service("shop") and state.newest_ends.has("shop")
@@ -138,7 +126,7 @@ test "a removed service that has no data is forgotten once its removal has expir
   state.set_objective("mail", Objective { target: 99 })
   state.remove_service("shop", now: 100)
   (now, is_kept) = each((31 * day + 119, true), (31 * day + 120, false))
-  state.hear("web", now - 5, now, service: "mail")
+  hear(edit state, "web", now - 5, now, service: "mail")
   expect expire_on_trusted_date(edit state, "shop", now, batch_size: 9)
   expect state.services_to_expire().has("shop") == is_kept and state.schedules.size() == 0
 }

@@ -34,6 +34,8 @@ pub fn with_objective(objective: Str, scenario: fn(Int)) {
   })
 }
 
+// Cuts the power and starts the server again. It closes the connections of the admin and of
+// `check`, so both have to be open.
 pub fn crash() {
   scenarios.power_loss()
   start([])

@@ -4,8 +4,8 @@ import tasks
 import server/scenarios { move_clock }
 import ../timeline
 import ./collector {
-  check, crash, give_orders, now, Order, report, send, set_clock, times, with_objective,
-  with_server,
+  check, crash, give_orders, now, Order, report, send, server_line, servers, set_clock, times,
+  with_objective, with_server,
 }
 
 with scenarios
@@ -50,6 +50,39 @@ test "whatever its reply, a report that began within the month makes a new serve
     age = each(-timeline.month, -600, 0, 600, timeline.month - 60, timeline.month + 60)
     _ = report(now() - age, "web 0 {each(5, 300, 301, 2 * timeline.month)} 0 9")
     expect check().has_servers() == (age < timeline.month)
+  })
+}
+
+test "an idle service's fast server is expected from its report's start, unless it's retired" {
+  with_objective("99.9", t => {
+    off_duty = "server name=web state=off_duty last=none missing=0"
+    expect report(t, "web 1000 1005 0 10") == "ERR future" and servers()[1] == off_duty
+    is_retired = each(false, true)
+    if is_retired { give_orders(["RETIRE shop web"]) }
+
+    set_clock(t + 1_100)
+    if is_retired {
+      expect servers()[1] == off_duty and check().verdict() == "DENY no_requests no_servers"
+    } else {
+      expect servers()[1] == "server name=web state=on_duty last=none missing=40"
+    }
+  })
+}
+
+test "a late report doesn't stop a recent one from vouching for the clock, even after a crash" {
+  with_objective("99.9", t => {
+    for line in ["web -600 -300 50000 0", "web -1200 -900 0 0"] { expect report(t, line) == "OK" }
+    expect check().has_servers()
+
+    crash()
+    set_clock(t)
+    expect report(t, "fast 1000 1005 0 10") == "ERR future"
+
+    set_clock(t + 100)
+    expect servers()[1..3] == [
+      "server name=fast state=on_duty last=none missing=40",
+      server_line("web", "on_duty", last: t - 300, missing: 640),
+    ]
   })
 }
 
@@ -185,6 +218,23 @@ test "a report that's too long stops deploys for 600 seconds from its end, howev
 
     set_clock(t + 600)
     expect check().verdict() == "ALLOW" and check().lost_lines() == [too_long_line("web2", at: t)]
+  })
+}
+
+test "a report that's too long and ends ahead starts the 600 seconds again each time it's sent" {
+  with_objective("99.9 0", t => {
+    expect report(t, "web -5 0 50000 0") == "OK"
+    for at in [t, t + 599] {
+      set_clock(at)
+      expect report(t, "web2 0 3600 0 10") == "ERR too_long"
+    }
+
+    for (at, expected) in [(t + 1_198, "DENY lost_reports"), (t + 1_199, "ALLOW")] {
+      set_clock(at)
+      answer = check()
+      expect answer.verdict() == expected
+      expect answer.lost_lines() == [too_long_line("web2", at: t + 599)]
+    }
   })
 }
 

@@ -128,3 +128,23 @@ test "a removal under a date far ahead doesn't hide a new server once that's put
     expect check().has_servers()
   })
 }
+
+// ## Losses
+
+test "a loss under a date that's ahead replaces the true one, and doesn't show once that's right" {
+  with_objective("99.9", t => {
+    expect report(t, "web -10 -5 50000 0") == "OK"
+    expect report(t, "web -8 -3 0 10") == "ERR overlap" and check().verdict() == "DENY lost_reports"
+
+    wrong_date = t + timeline.day
+    set_clock(wrong_date)
+    expect report(wrong_date, "web -10 -5 0 0") == "OK"
+    expect report(wrong_date, "web -8 -3 0 10") == "ERR overlap"
+
+    set_clock(t + 10)
+    expect report(t, "web -5 10 0 0") == "OK"
+    answer = check()
+    expect answer.verdict() == "ALLOW" and answer.lost_lines() == []
+    expect answer.line("requests") == "requests good=50000 bad=0"
+  })
+}
