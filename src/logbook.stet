@@ -135,7 +135,7 @@ pub fn Logbook.add(edit self, report: Report) {
     @last_reports.put((service, server), entry_for(report))
   }
 
-  @add_span(report)
+  span_rows.add(edit @ends, service, server, span)
 }
 
 // Whether the seconds that have been heard are those of `was` and those of the report.
@@ -167,29 +167,6 @@ pub fn Logbook.next_heard(self, service: Name, server: Name, start: Second) -> S
 
   if span_rows.span_at(@ends, service, server, start) is not none { return start }
   span_rows.first_start_from(@ends, service, server, start)
-}
-
-fn Logbook.add_span(edit self, report: Report) {
-  spec was = old self
-  claim identical(@last_reports, was.last_reports)
-  claim if was.are_spans_apart() and was.is_new(report) { @are_spans_apart() }
-  claim if was.are_spans_apart() and was.is_new(report) { @has_added(was, report) }
-
-  Report { service, server, span, .. } = report
-  var from = span.from, to = span.to
-  if span_rows.last_starting_before(@ends, service, server, span.to) is some(earlier) {
-    // If it reached into the new span, this second would be in both.
-    prove if earlier.to > span.from { @has_heard(service, server, max(earlier.from, span.from)) }
-    prove if was.is_new(report) { earlier.to <= span.from }
-    if earlier.to == span.from { from = earlier.from }
-  }
-
-  if @ends.get((service, server, span.to)) is some(later_end) {
-    to = later_end
-    @ends.remove((service, server, span.to))
-  }
-
-  @ends.put((service, server, from), to)
 }
 
 pub fn Logbook.spans_of(self, service: Name, server: Name) -> Spans {

@@ -173,8 +173,11 @@ pub fn add(edit rows: Rows, service: Name, server: Name, span: Span) {
         == (has(old rows, other_service, other_server, at) or (is_same and span.has(at)))
     }
 
-    rows.remove((service, server, other.from))
     joined = Span { from: min(joined.from, other.from), to: max(joined.to, other.to) }
+
+    // Most reports just extend their server's last row, so that takes one search and one write.
+    if other.from == joined.from { break }
+    rows.remove((service, server, other.from))
   }
 
   rows.put((service, server, joined.from), joined.to)
