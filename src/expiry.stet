@@ -1,9 +1,10 @@
-// Removes what has left the rolling month, in the background.
+// The background work: it watches the clock, to learn which date can be trusted, and removes what
+// has left the rolling month by that date.
 import tasks
 import server/rules
 import ./names { Name }
-import ./state { database }
-import ./timeline
+import ./state { database, State }
+import ./timeline { Second }
 
 const reading_interval = 1m
 const removal_interval = 1h
@@ -18,19 +19,11 @@ fn watch_clock() {
   var read_at = Clock.monotonic()
   while tasks.sleep(reading_interval) is :woke {
     previous = replace(edit read_at, Clock.monotonic())
-    save_reading((read_at - previous).seconds()) catch e {
+    elapsed = (read_at - previous).seconds()
+    save_change((edit state, now) => state.observe_clock(now, elapsed)) catch e {
       Log.line("can't save the date, so old data may stay for longer: {e}")
     }
   }
-}
-
-fn save_reading(elapsed: Size) {
-  tasks.uncanceled(save_timeout, () => {
-    database.change(rules.no_caller(), (state, tx) => {
-      tx.allow_when_full()
-      state.observe_clock(timeline.second(tx.now), elapsed)
-    })
-  })
 }
 
 fn remove_old_data() {
@@ -46,14 +39,18 @@ fn remove_old_data() {
 
 fn expire(service: Name) {
   while not tasks.is_canceled() {
-    // A shutdown waits for a batch that has begun.
-    is_done = tasks.uncanceled(save_timeout, () => {
-      database.change(rules.no_caller(), (state, tx) => {
-        tx.allow_when_full()
-        state.expire(service, timeline.second(tx.now), batch_size)
-      })
-    })
-
+    is_done = save_change((edit state, now) => state.expire(service, now, batch_size))
     if is_done { return }
   }
+}
+
+// A shutdown waits for a change that has begun. It's made even if the store is full, since it's
+// what frees room there.
+fn save_change<T: Copy + Owned>(change: fn(edit State, Second) -> T) -> T {
+  tasks.uncanceled(save_timeout, () => {
+    database.change(rules.no_caller(), (state, tx) => {
+      tx.allow_when_full()
+      change(edit state, timeline.second(tx.now))
+    })
+  })
 }
