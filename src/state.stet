@@ -1,5 +1,5 @@
 // The stored data, and the rules that every change to it has to follow.
-part state/change_rules, state/orders
+part state/change_rules, state/expiring, state/orders
 
 import server/saved_state
 import server/store
@@ -357,66 +357,4 @@ fn State.notice(edit self, report: Report, now: Second) {
 
 pub fn State.observe_clock(edit self, now: Second, elapsed: Size) {
   @calendar.observe(now, elapsed)
-}
-
-pub fn State.services_to_expire(self) -> List<Name> {
-  @objectives.all().keys() + @removed.all().keys()
-}
-
-// Removes what a service has from before the rolling month. Returns false if it stopped after
-// `batch_size` spans, and should be called again.
-pub fn State.expire(edit self, service: Name, now: Second, batch_size: Size) -> Bool {
-  claim if (old @logbook).is_valid() { @logbook.is_valid() }
-  claim counts_only_new_seconds(old self, self)
-  claim remembers_what_it_counted(old self, self)
-  claim keeps_past_maintenance(old self, self, now)
-  claim if (old @roster).is_valid() { @roster.is_valid() }
-  claim keeps_past_duty(old self, self, now)
-  claim only_reports_add_absence(old self, self)
-  claim only_reports_add_past_duty(old self, self, now)
-  claim keeps_repeats(old self, self, now)
-  claim keeps_last_reports(old self, self, now)
-  claim keeps_losses(old self, self, now)
-  claim keeps_removals(old self, self, now)
-  claim only_reports_move_newest_end(old self, self, now)
-  claim keeps_counts(old self, self, expiry_limit(old self, now))
-
-  // The date has to have lasted, and a server's clock has to agree with it, or a wrong one would
-  // erase the month. The extra day is for a clock that's set back afterward.
-  cutoff = window_start(min(now, min(@calendar.trusted, @latest_report)), month + day)
-  @history.forget_before(service, cutoff)
-  @excused.forget_before(service, cutoff)
-
-  // Counts go a whole hour at a time. A report has to stay in the logbook until its counts have
-  // gone, or a repeat could add to them once the clock was set back.
-  if @logbook.forget_before(service, hour_start(cutoff), batch_size) == batch_size { return false }
-  if @roster.forget_absences(service, cutoff, batch_size) == batch_size { return false }
-
-  @roster.forget_before(service, cutoff)
-  @roster.forget_removals(service, cutoff)
-  var schedule = @schedule(service)
-  schedule.forget_before(cutoff)
-  if schedule != @schedule(service) { @schedules.put(service, schedule) }
-  if not @objectives.has(service) { @forget_removed(service, cutoff) }
-  true
-}
-
-// Expires the few rows that a service with an objective keeps for good, and at last its name.
-fn State.forget_removed(edit self, service: Name, cutoff: Second) {
-  @losses.forget_before(service, cutoff)
-  if @newest_ends.get(service) is some(end) and end < cutoff { @newest_ends.remove(service) }
-  if @latest_ends.get(service) is some(end) and end < cutoff { @latest_ends.remove(service) }
-  if @schedule(service).windows.is_empty() { @schedules.remove(service) }
-  if not @has_data(service) { @removed.remove(service) }
-}
-
-fn State.has_data(self, service: Name) -> Bool {
-  @history.has_service(service)
-    or @excused.has_service(service)
-    or @schedules.has(service)
-    or @logbook.has_service(service)
-    or @roster.has_service(service)
-    or @losses.has_service(service)
-    or @newest_ends.has(service)
-    or @latest_ends.has(service)
 }
