@@ -71,7 +71,7 @@ pub fn assess(state: State, service: Name, now: Second) -> Assessment {
   // **The clock** is behind if the report that was counted most recently ends too far ahead.
   claim if succeeds {
     result.evidence.is_clock_behind
-      == (state.newest_ends.row(service) is some(end) and end > now + 30)
+      == (state.clock_behind_ends.row(service) is some(end) and end > now + 30)
   }
 
   objective = state.objective(service)

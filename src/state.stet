@@ -1,5 +1,6 @@
-// The stored data, and the rules that every change to it has to follow.
-part state/change_rules, state/counting, state/expiring, state/orders
+// The stored data, and the rules that every change to it has to follow. The changes themselves are
+// in its parts, in state/.
+part state/change_rules, state/clocks, state/counting, state/expiring, state/orders
 
 import server/saved_state
 import server/store
@@ -17,7 +18,6 @@ import ./roster { Roster }
 import ./timeline { day, hour_start, minute, month, Second, Span, window_start }
 
 const max_services = 1_000
-const vouching_time = 10 * minute  // How long a report shows that the clock isn't behind.
 
 pub data Objective { target: Target, min_coverage: MinCoverage = coverage.usual_minimum }
 
@@ -29,22 +29,33 @@ pub type State {
   pub readonly logbook: Logbook = Logbook(),
   pub readonly roster: Roster = Roster(),
   pub readonly losses: Losses = Losses(),
-  latest_report: Second = 0,  // The end of the latest span that any server has reported on.
 
-  // The end of each service's newest counted or excused report, in order of arrival. The latest end
-  // won't do, since one report under a date far in the future would stop deploys until then.
-  pub readonly newest_ends: store.Table<Name, Second> = store.Table(),
+  // The next three come from the ends of counted or excused reports, and each judges the clock in
+  // its own way. state/clocks.stet keeps them.
 
-  // The latest end of those reports, which a late one doesn't lower. It starts again if a report is
-  // counted while it's ahead of the clock.
-  latest_ends: store.Table<Name, Second> = store.Table(),
+  // The latest end of all, from any service. Expiry goes by no later date than this.
+  expiry_guard: Second = 0,
+
+  // The end of the report that each service counted last, in order of arrival. While it's ahead of
+  // the clock, CHECK says `clock_behind`. The latest end won't do, since one report under a date
+  // far in the future would stop deploys until then.
+  pub readonly clock_behind_ends: store.Table<Name, Second> = store.Table(),
+
+  // Each service's latest end, which a late report doesn't lower. While it's recent, it vouches for
+  // the clock. It starts again if a report is counted while it's ahead of the clock.
+  vouching_ends: store.Table<Name, Second> = store.Table(),
 
   // The services that have no objective any more, but may still have data to expire.
   removed: store.Table<Name, ()> = store.Table(),
   calendar: Calendar = Calendar(),
 }
 
-pub State is store.Tables
+// These keep the names that they were first saved under.
+pub State is store.Tables {
+  expiry_guard as "latest_report"
+  clock_behind_ends as "newest_ends"
+  vouching_ends as "latest_ends"
+}
 
 pub const database = saved_state.Database<State>.new()
 
@@ -73,7 +84,7 @@ pub State is saved_state.Stored {
       proved require if before.logbook.is_valid() { keeps_repeats(before, after, now) }
       proved require if before.logbook.is_valid() { keeps_last_reports(before, after, now) }
       proved require if before.logbook.is_valid() {
-        only_reports_move_newest_end(before, after, now)
+        only_reports_move_clock_behind_end(before, after, now)
       }
 
       proved require keeps_losses(before, after, now)
@@ -90,24 +101,4 @@ pub fn State.schedule(self, service: Name) -> Schedule { @schedules.get(service)
 
 pub spec fn State.is_in_maintenance(self, service: Name, at: Int) -> Bool {
   @schedules.row(service) is some(schedule) and schedule.windows.has(at)
-}
-
-fn State.latest_end_unless_ahead(self, service: Name, now: Second) -> Second? {
-  // Data from an earlier version only has the newest.
-  end = try (@latest_ends.get(service) else @newest_ends.get(service))
-  if reports.is_too_far_ahead(end, now) { none } else { end }
-}
-
-// Whether a service's latest report ended from ten minutes ago to 30 seconds ahead.
-spec fn State.is_reporting(self, service: Name, now: Second) -> Bool {
-  (@latest_ends.row(service) else @newest_ends.row(service)) is some(end)
-    and now - 600 <= end <= now + 30
-}
-
-pub fn State.is_clock_behind(self, service: Name, now: Second) -> Bool {
-  @newest_ends.get(service) is some(end) and reports.is_too_far_ahead(end, now)
-}
-
-pub fn State.observe_clock(edit self, now: Second, elapsed: Size) {
-  @calendar.observe(now, elapsed)
 }

@@ -107,7 +107,8 @@ test "a removed service's loss and clock are kept until a report shows that 31 d
   hear(edit state, "web", reported_at - 5, reported_at, service: "mail")
   expect expire_on_trusted_date(edit state, "shop", now: 400 * day, batch_size: 9)
 
-  expect state.losses.has_service("shop") == is_kept and state.newest_ends.has("shop") == is_kept
+  expect state.losses.has_service("shop") == is_kept
+    and state.clock_behind_ends.has("shop") == is_kept
   expect state.failures() == 1 and state.services_to_expire() == ["mail", "shop"]
 }
 
@@ -117,7 +118,7 @@ test "a service that's added again keeps its objective, loss and clock through e
   hear(edit state, "web", 40 * day - 5, 40 * day, service: "mail")
   expect expire_on_trusted_date(edit state, "shop", now: 40 * day, batch_size: 9)
 
-  expect state.losses.has_service("shop") and state.newest_ends.has("shop")
+  expect state.losses.has_service("shop") and state.clock_behind_ends.has("shop")
   expect state.services_to_expire() == ["mail", "shop"]
 }
 

@@ -108,15 +108,16 @@ spec fn keeps_last_reports(before: State, after: State, now: Second) -> Bool {
   }
 }
 
-// Only a service's own new report changes what its clock is judged by, until that has expired.
-spec fn only_reports_move_newest_end(before: State, after: State, now: Second) -> Bool {
+// Only a service's own new report changes what `clock_behind` goes by, until that has expired.
+spec fn only_reports_move_clock_behind_end(before: State, after: State, now: Second) -> Bool {
   every service: Name {
-    is_expired = after.newest_ends.row(service) is none
-      and before.newest_ends.row(service) is some(was)
+    is_expired = after.clock_behind_ends.row(service) is none
+      and before.clock_behind_ends.row(service) is some(was)
       and may_forget(before, service, was, now)
-    if after.newest_ends.row(service) != before.newest_ends.row(service) and not is_expired {
+    if after.clock_behind_ends.row(service) != before.clock_behind_ends.row(service)
+        and not is_expired {
       any server: Name, second: Second {
-        after.newest_ends.row(service) is some(end)
+        after.clock_behind_ends.row(service) is some(end)
           and end == second + 1
           and is_newly_heard(before, after, service, server, second)
       }
@@ -153,7 +154,7 @@ spec fn may_forget(state: State, service: Name, at: Second, now: Second) -> Bool
 
 // This is 31 days before the clock, the trusted date or the latest report, whichever is earliest.
 spec fn expiry_limit(state: State, now: Second) -> Int {
-  timeline.minutes_ago(min(min(now, state.calendar.trusted), state.latest_report), 31 * 24 * 60)
+  timeline.minutes_ago(min(min(now, state.calendar.trusted), state.expiry_guard), 31 * 24 * 60)
 }
 
 spec fn is_newly_heard(

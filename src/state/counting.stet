@@ -120,7 +120,7 @@ pub fn State.record(edit self, report: Report, now: Second) {
 
   // **It's remembered,** to judge the clock by, and to compare repeats with if it ends last.
   claim if is_valid and succeeds and is_new {
-    @newest_ends.row(report.service) == span.to
+    @clock_behind_ends.row(report.service) == span.to
       and @logbook.has_as_last(report)
         == was.logbook.ends_by(report.service, report.server, span.to)
   }
@@ -171,7 +171,7 @@ pub fn State.record(edit self, report: Report, now: Second) {
   claim if is_valid { only_reports_add_past_duty(was, self, now) }
   claim if is_valid { keeps_repeats(was, self, now) }
   claim if is_valid { keeps_last_reports(was, self, now) }
-  claim if is_valid { only_reports_move_newest_end(was, self, now) }
+  claim if is_valid { only_reports_move_clock_behind_end(was, self, now) }
 
   _ = @objective(report.service)
   report.check_time(now)
@@ -199,10 +199,7 @@ pub fn State.record(edit self, report: Report, now: Second) {
   }
 
   destination.add(report.service, report.last_second(), report.counts)
-  @latest_report = max(@latest_report, report.span.to)
-  latest_end = @latest_end_unless_ahead(report.service, now) else 0
-  @latest_ends.put(report.service, max(latest_end, report.span.to))
-  @newest_ends.put(report.service, report.span.to)
+  @note_report_end(report.service, report.span.to, now)
 }
 
 spec fn State.excuses(self, report: Report) -> Bool {
@@ -238,9 +235,7 @@ fn State.notice(edit self, report: Report, now: Second) {
   if span.from >= window_start(now, month) {
     // Unless the service's own reports vouch for our clock, that may be the one that's wrong. Then
     // starting from `now` would leave silence from before the server was running.
-    is_clock_right =
-      @latest_end_unless_ahead(service, now) is some(end) and now - end <= vouching_time
-    since = if is_clock_right { now } else { max(now, span.from) }
+    since = if @is_clock_vouched_for(service, now) { now } else { max(now, span.from) }
     @roster.notice(service, server, since, span.from)
   }
 

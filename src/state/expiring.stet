@@ -20,12 +20,11 @@ pub fn State.expire(edit self, service: Name, now: Second, batch_size: Size) -> 
   claim keeps_last_reports(old self, self, now)
   claim keeps_losses(old self, self, now)
   claim keeps_removals(old self, self, now)
-  claim only_reports_move_newest_end(old self, self, now)
+  claim only_reports_move_clock_behind_end(old self, self, now)
   claim keeps_counts(old self, self, expiry_limit(old self, now))
 
-  // The date has to have lasted, and a server's clock has to agree with it, or a wrong one would
-  // erase the month. The extra day is for a clock that's set back afterward.
-  cutoff = window_start(min(now, min(@calendar.trusted, @latest_report)), month + day)
+  // The extra day is for a clock that's set back afterward.
+  cutoff = window_start(@date_for_expiry(now), month + day)
   @history.forget_before(service, cutoff)
   @excused.forget_before(service, cutoff)
 
@@ -46,8 +45,7 @@ pub fn State.expire(edit self, service: Name, now: Second, batch_size: Size) -> 
 // Expires the few rows that a service with an objective keeps for good, and at last its name.
 fn State.forget_removed(edit self, service: Name, cutoff: Second) {
   @losses.forget_before(service, cutoff)
-  if @newest_ends.get(service) is some(end) and end < cutoff { @newest_ends.remove(service) }
-  if @latest_ends.get(service) is some(end) and end < cutoff { @latest_ends.remove(service) }
+  @forget_report_ends(service, cutoff)
   if @schedule(service).windows.is_empty() { @schedules.remove(service) }
   if not @has_data(service) { @removed.remove(service) }
 }
@@ -59,6 +57,5 @@ fn State.has_data(self, service: Name) -> Bool {
     or @logbook.has_service(service)
     or @roster.has_service(service)
     or @losses.has_service(service)
-    or @newest_ends.has(service)
-    or @latest_ends.has(service)
+    or @has_report_ends(service)
 }
