@@ -161,7 +161,7 @@ pub fn Roster.add(edit self, service: Name, server: Name, now: Second) {
 
   duty = @duty_or_room(service, server)
   @duties.put((service, server), duty.plus(Spans.between(now, end_of_time)))
-  span_rows.cut_short(edit @absences, service, server, now, latest_start: end_of_time)
+  @end_absences(service, server, now, signed_off_by: end_of_time)
   @add_sighting(service, server, now)
 }
 
@@ -172,6 +172,7 @@ pub fn Roster.enlist(edit self, service: Name, server: Name, since: Second) {
   claim succeeds == (old self).has_room_for(service, server)
   claim if fails { identical(self, old self) }
   claim identical(@sightings, old @sightings)
+  claim span_rows.is_cut_short(@absences, old @absences, service, server, since, since)
   claim if (old self).is_valid() { @is_valid() }
   claim @adds_no_absence(old self) and @only_adds_duty(old self, service, server, since)
   claim if succeeds and (old self).is_valid() and since < end_of_time {
@@ -202,34 +203,20 @@ pub fn Roster.enlist(edit self, service: Name, server: Name, since: Second) {
   @duties.put((service, server), duty.plus(Spans.between(since, min(until, removed_at))))
 }
 
-// Puts a server on duty from `since`, for a refused report that begins at `from`. That only brings
-// it back from the sign-offs and removals that had happened by then.
-pub fn Roster.notice(edit self, service: Name, server: Name, since: Second, from: Second) {
-  claim if fails { identical(self, old self) }
-  claim if (old self).is_valid() { @is_valid() }
-  claim @adds_no_absence(old self) and @only_adds_duty(old self, service, server, since)
-  claim if (old self).is_valid() { @keeps_signed_off(old self, service, server, from) }
-  claim if (old self).is_valid() { @keeps_removed(old self, service, server, from) }
-  claim if succeeds
-      and (old self).is_valid()
-      and (old self).has_not_left_since(service, server, from)
-      and since < end_of_time {
-    @is_on_duty(service, server, since)
-  }
+// Calls off a server's absences from `at` on, if they're from sign-offs that end by
+// `signed_off_by`.
+pub fn Roster.end_absences(
+  edit self,
+  service: Name,
+  server: Name,
+  at: Second,
+  signed_off_by: Second,
+) {
+  span_rows.cut_short(edit @absences, service, server, at, latest_start: signed_off_by)
+}
 
-  // A removal is only later than `since` if the clock was or is wrong. That hides no server.
-  removed_at = @removed_after(service, from)
-  if removed_at is some(at) and at <= since { return }
-  if span_rows.span_at(@absences, service, server, since) is some(absence) and from < absence.from {
-    return
-  }
-
-  @enlist(service, server, since)
-
-  // If its clock is ahead, it may have signed off at a time that hasn't come yet.
-  if removed_at is none {
-    span_rows.cut_short(edit @absences, service, server, since, latest_start: from)
-  }
+pub fn Roster.absence_at(self, service: Name, server: Name, at: Second) -> Span? {
+  span_rows.span_at(@absences, service, server, at)
 }
 
 // Only a server with a place is remembered, so that the quota covers sightings too.
@@ -281,7 +268,7 @@ fn Roster.retired_after(self, service: Name, server: Name, at: Second) -> Second
 }
 
 // Returns the first time after `at` that a service was removed.
-fn Roster.removed_after(self, service: Name, at: Second) -> Second? {
+pub fn Roster.removed_after(self, service: Name, at: Second) -> Second? {
   claim every removal: Second {
     if removal > at and @has_removal(service, removal) {
       result is some(first) and first <= removal

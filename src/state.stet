@@ -1,6 +1,6 @@
 // The stored data, and the rules that every change to it has to follow. The changes themselves are
 // in its parts, in state/.
-part state/change_rules, state/clocks, state/counting, state/expiring, state/orders
+part state/change_rules, state/clocks, state/counting, state/expiring, state/orders, state/receiving
 
 import server/saved_state
 import server/store
@@ -101,4 +101,8 @@ pub fn State.schedule(self, service: Name) -> Schedule { @schedules.get(service)
 
 pub spec fn State.is_in_maintenance(self, service: Name, at: Int) -> Bool {
   @schedules.row(service) is some(schedule) and schedule.windows.has(at)
+}
+
+spec fn State.excuses(self, report: Report) -> Bool {
+  every at in report.span.from..report.span.to { @is_in_maintenance(report.service, at) }
 }
