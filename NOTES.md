@@ -11,7 +11,7 @@
 8. A deploy is never allowed when the budget is spent, when it's burning fast, or when too little is known to tell. So none is allowed while `clock_behind` applies, or while a loss of any kind is under 600 seconds old, and no command clears a loss.
 9. A stranger can't add counts, change an objective, declare maintenance or remove a service. A datagram without the right signature can't cause or lift a denial.
 10. An admin's order is sent to the log, whole, before it can take effect.
-11. A sign-off acts once, when it's counted or excused. It ends its server's duty at its TO, unless there's newer word of the server. It has no quota, and uses up no retirement.
+11. A sign-off acts once, when it's counted or excused. It ends its server's duty at its TO, unless the server has a newer sighting. It has no quota, and uses up no retirement.
 12. No report that begins before a sign-off's TO, or before a removal, makes its server expected again after that.
 13. SERVERS changes nothing, and agrees with CHECK.
 14. A service's losses, its `clock_behind` and its removal change nothing in another service's answer to CHECK or SERVERS.
@@ -38,7 +38,7 @@
 - If a counted sign-off's TO is still ahead, then EXPECT, or a refusal as `future` or `too_long` of a report that begins at or after that TO, keeps the server on duty with no break. A refusal doesn't if the report begins before a removal.
 - An EXPECT under a date far in the future wins over that server's sign-offs until then, so it needs RETIRE or a new name.
 - A refused report that began before the month only wins over a sign-off if its server already held a place. That takes a clock that's set back.
-- Whether a server's last report had `bye`, and when there was last word of it, are kept for as long as its place.
+- Whether a server's last report had `bye`, and its latest sighting, are kept for as long as its place.
 - REMOVE retires each server that isn't retired already, even one that has signed off. One that's retired already is left alone, so that reusing a service's name doesn't hold old places for good.
 
 ### Names and the log

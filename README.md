@@ -75,7 +75,7 @@ A server signs off by marking its final report with `bye`, which the signature c
 
 A sign-off is counted, excused or refused like any report. Once it's counted or excused, however late, the server is off duty from its TO until the next second that it has such a report on. That time is neither expected nor missing. Gaps before TO stay missing until their reports arrive. A repeat or a refused sign-off signs nobody off.
 
-The name comes back by EXPECT, or by a report that begins at or after that TO. Newer word wins, so a sign-off ends no duty if either of these had already happened, at or after its TO by the collector's clock:
+The name comes back by EXPECT, or by a report that begins at or after that TO. A newer *sighting* of the server wins, so a sign-off ends no duty if either of these sightings had already happened, at or after its TO by the collector's clock:
 - an EXPECT of that server
 - a refusal as `future` or `too_long` of one of its reports that begins at or after both that TO and any earlier retirement. A later RETIRE doesn't change that.
 
@@ -206,8 +206,8 @@ The proofs take the word of Stet's libraries for the store, HMAC and the checkin
 - An accepted one from before a server's last retirement doesn't bring it back. That a refused one doesn't, and that a retirement is remembered for long enough, are only tested. If the server has come back already, a late report can make the time that it was retired count as missing.
 
 **A sign-off,** once it has been parsed:
-- A new one takes its server off duty from its TO until the next second that it has reported on, unless there's stored word of the server from that TO or later. EXPECT stores such word. That the right refusals do, that nothing else does, and that it's kept for long enough are only tested.
-- No report takes away any other time on duty. So a plain report, a repeat, a refused sign-off and one that loses to newer word take away none.
+- A new one takes its server off duty from its TO until the next second that it has reported on, unless there's a stored sighting of the server from that TO or later. EXPECT stores one. That the right refusals do, that nothing else does, and that it's kept for long enough are only tested.
+- No report takes away any other time on duty. So a plain report, a repeat, a refused sign-off and one that loses to a newer sighting take away none.
 - A report that begins before its TO doesn't put the server back on duty for any of that time, whether it's accepted or refused.
 - Only tested: that reports and sign-offs give the same counts and coverage in any order and across crashes, that sign-offs use up no retirements, and how long the server keeps its place.
 

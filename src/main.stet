@@ -41,7 +41,7 @@ claim never uses maintenance.Schedule.declare except [talk.handle_connection]
 claim never uses maintenance.Schedule.cancel except [talk.handle_connection]
 claim never uses maintenance.Schedule.cancel_all except [talk.handle_connection]
 claim never uses roster.Roster.retire except [talk.handle_connection]
-claim never uses roster.Roster.retire_all except [talk.handle_connection]
+claim never uses roster.Roster.apply_removal except [talk.handle_connection]
 
 // No command clears a loss, even one that has expired.
 claim never uses losses.Losses.forget_before except [expiry.run]
@@ -50,7 +50,7 @@ claim never uses losses.Losses.forget_before except [expiry.run]
 claim never uses calendar.Calendar.observe except [expiry.run]
 
 // Only an admin can put a server on duty without regard to when it was retired.
-claim never uses roster.Roster.add except [talk.handle_connection]
+claim never uses roster.Roster.expect_on_order except [talk.handle_connection]
 
 // After the start, a secret is only read to check a signature.
 claim never uses Secret.expose except [config.tokens_from_env, read_report_key, intake.signed_text]

@@ -31,7 +31,7 @@ data Switch { from: Int, to: Int, is_on: Bool }
 data SignOff { host: Host, at: Int, back_at: Int = for_good }
 
 // An EXPECT, or a refusal as `future` or `too_long` of a report that begins at `from`.
-data Word { host: Host, at: Int, from: Int = for_good }
+data Sighting { host: Host, at: Int, from: Int = for_good }
 
 type Model {
   now: Int = noon,
@@ -44,7 +44,7 @@ type Model {
   duty: Map<Host, List<Switch>> = Map(),
   retired_at: Map<Host, Int> = Map(),
   sign_offs: List<SignOff> = [],
-  words: List<Word> = [],
+  sightings: List<Sighting> = [],
   forgotten_until: Map<Host, Int> = Map(),  // For a server that has lost its place.
   lost: Map<Text, Lost> = Map(),            // By reason.
 }
@@ -120,11 +120,11 @@ fn Model.report(
   if to - from > 300 or to > @now + 30 {
     if from >= max(@month_start(), @retired_at.get(host) else 0) {
       is_reporting = @ends.max() is some(end) and -30 <= @now - end <= 600
-      @notice(host, from, if is_reporting { @now } else { max(@now, from) })
+      @expect_on_refusal(host, from, if is_reporting { @now } else { max(@now, from) })
     }
 
     if @duty.has(host) and from >= (@retired_at.get(host) else 0) {
-      @words.push(Word { host, at: @now, from })
+      @sightings.push(Sighting { host, at: @now, from })
     }
 
     return if to - from > 300 { "ERR too_long" } else { "ERR future" }
@@ -138,12 +138,12 @@ fn Model.report(
     return "ERR {reason}"
   }
 
-  @enlist(host, from)
+  @expect_on_report(host, from)
   @entries.push(Entry { host, from, to, good, bad, has_bye, is_excused })
   if @ends.any(end => end > @now + 30) { @ends.clear() }
   @ends.push(to)
-  has_newer_word = @words.any(it => it.host == host and it.at >= to and it.from >= to)
-  if has_bye and not has_newer_word { @sign_offs.push(SignOff { host, at: to }) }
+  has_newer_sighting = @sightings.any(it => it.host == host and it.at >= to and it.from >= to)
+  if has_bye and not has_newer_sighting { @sign_offs.push(SignOff { host, at: to }) }
   "OK"
 }
 
@@ -154,7 +154,7 @@ fn Model.lose(edit self, reason: Str, loss: Lost) {
 
 fn Model.latest_report(self) -> Int? { @entries.map(it => it.to).max() }
 
-fn Model.enlist(edit self, host: Host, from: Int) {
+fn Model.expect_on_report(edit self, host: Host, from: Int) {
   if is_on(@duty_of(host), from) { return }
   retired_at = @retired_at.get(host) else 0
   next_stint = stretches(@duty_of(host), from).first()
@@ -169,7 +169,7 @@ fn Model.next_removal(self, after: Int) -> Int {
   @removals.filter(at => at > after).min() else for_good
 }
 
-fn Model.notice(edit self, host: Host, from: Int, since: Int) {
+fn Model.expect_on_refusal(edit self, host: Host, from: Int, since: Int) {
   is_still_away = @sign_offs.any(it => {
     it.host == host
       and from < it.at <= since < it.back_at
@@ -177,7 +177,7 @@ fn Model.notice(edit self, host: Host, from: Int, since: Int) {
   })
 
   if is_still_away or @next_removal(from) <= since { return }
-  @enlist(host, since)
+  @expect_on_report(host, since)
   is_before_removal = @next_removal(from) < for_good
   @bring_back(host, since, signed_off_by: if is_before_removal { min(from, since) } else { from })
 }
@@ -194,7 +194,7 @@ fn Model.expect_server(edit self, host: Host) -> Text {
   if @is_removed { return "ERR unknown_service" }
   @switch_duty(host, Switch { from: @now, to: for_good, is_on: true })
   @bring_back(host, @now, signed_off_by: for_good)
-  @words.push(Word { host, at: @now })
+  @sightings.push(Sighting { host, at: @now })
   "OK"
 }
 
@@ -240,7 +240,7 @@ fn Model.expire(edit self) {
       @forgotten_until[host] = cutoff
       @duty.swap_remove(host)
       @sign_offs.retain(it => it.host != host)
-      @words.retain(it => it.host != host)
+      @sightings.retain(it => it.host != host)
     }
   }
 }

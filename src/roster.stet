@@ -23,7 +23,8 @@ pub type Roster {
   // because they have no quota.
   absences: span_rows.Rows = store.Table(),
 
-  // The latest time at which an EXPECT or a refused report said that each server was running.
+  // Each server's latest sighting, which is when an EXPECT or a refused report said that it was
+  // running. A sign-off that ends by then ends no duty.
   sightings: store.Table<(Name, Name), Second> = store.Table(),
 
   // The end of each server's last report, if that's a sign-off. The logbook won't do, since a
@@ -87,7 +88,7 @@ pub spec fn Roster.only_adds_duty(
   }
 }
 
-pub spec fn Roster.has_word_since(self, service: Name, server: Name, at: Second) -> Bool {
+pub spec fn Roster.has_sighting_since(self, service: Name, server: Name, at: Second) -> Bool {
   @sightings.row((service, server)) is some(seen_at) and seen_at >= at
 }
 
@@ -146,12 +147,12 @@ pub spec fn Roster.has_room_for(self, service: Name, server: Name) -> Bool {
   @duties.row((service, server)) is not none or @duties.count_in(:under(service)) < 10_000
 }
 
-// Puts a server on duty from now until it's retired or signs off.
-pub fn Roster.add(edit self, service: Name, server: Name, now: Second) {
+// For EXPECT. Puts a server on duty from now until it's retired or signs off, whatever came before.
+pub fn Roster.expect_on_order(edit self, service: Name, server: Name, now: Second) {
   claim succeeds == (old self).has_room_for(service, server)
   claim if (old self).is_valid() { @is_valid() }
   claim @adds_no_absence(old self) and @only_adds_duty(old self, service, server, now)
-  claim if succeeds { @has_word_since(service, server, now) }
+  claim if succeeds { @has_sighting_since(service, server, now) }
   claim if succeeds and (old self).is_valid() {
     every at: Second {
       @is_on_duty(service, server, at)
@@ -165,10 +166,10 @@ pub fn Roster.add(edit self, service: Name, server: Name, now: Second) {
   @add_sighting(service, server, now)
 }
 
-// Puts a server on duty from `since`, when one of its reports shows that it was running. If the
-// report is late, that only lasts until the server's next stint, or else until it was retired.
-// It never lasts past a removal, and a sign-off that ends after `since` still holds.
-pub fn Roster.enlist(edit self, service: Name, server: Name, since: Second) {
+// Puts a server on duty from `since`, when an accepted or a refused report shows that it was
+// running. If the report is late, that only lasts until the server's next stint, or else until it
+// was retired. It never lasts past a removal, and a sign-off that ends after `since` still holds.
+pub fn Roster.expect_on_report(edit self, service: Name, server: Name, since: Second) {
   claim succeeds == (old self).has_room_for(service, server)
   claim if fails { identical(self, old self) }
   claim identical(@sightings, old @sightings)
@@ -221,25 +222,25 @@ pub fn Roster.absence_at(self, service: Name, server: Name, at: Second) -> Span?
 
 // Only a server with a place is remembered, so that the quota covers sightings too.
 pub fn Roster.add_sighting(edit self, service: Name, server: Name, at: Second) {
-  if @duties.has((service, server)) and not @was_seen_since(service, server, at) {
+  if @duties.has((service, server)) and not @was_sighted_since(service, server, at) {
     @sightings.put((service, server), at)
   }
 }
 
-fn Roster.was_seen_since(self, service: Name, server: Name, at: Second) -> Bool {
+fn Roster.was_sighted_since(self, service: Name, server: Name, at: Second) -> Bool {
   @sightings.get((service, server)) is some(seen_at) and seen_at >= at
 }
 
 // Takes a server off duty from `at` until the next second that it has reported on, if there is one.
 pub fn Roster.sign_off(edit self, service: Name, server: Name, at: Second, next_heard: Second?) {
   if next_heard is none { @final_sign_offs.put((service, server), at) }
-  if @was_seen_since(service, server, at) { return }  // Newer word wins.
+  if @was_sighted_since(service, server, at) { return }  // The newer of the two wins.
   absence = Span.between(at, next_heard else end_of_time) else return
   span_rows.add(edit @absences, service, server, absence)
 }
 
-// Notes that a server was still running at `end`, the end of a report that isn't a sign-off.
-pub fn Roster.carry_on(edit self, service: Name, server: Name, end: Second) {
+// A sign-off is no longer final once a plain report ends later, at `end`.
+pub fn Roster.clear_final_sign_off(edit self, service: Name, server: Name, end: Second) {
   if @final_sign_offs.get((service, server)) is some(signed_off_at) and signed_off_at < end {
     @final_sign_offs.remove((service, server))
   }
@@ -294,22 +295,22 @@ pub fn Roster.retire(edit self, service: Name, server: Name, now: Second) {
 
   duty = @duties.get((service, server)) else fail Refusal.unknown_server
 
-  // This quota is here and not in `enlist`, where it would turn away a report's failures.
+  // This quota is here and not in `expect_on_report`, where it would turn away a report's failures.
   if duty.list.size >= max_stints { fail Refusal.full }
   @end_duty(service, server, duty, now)
 }
 
-// Notes a service's removal, and retires its servers, whatever their quotas. One that's retired
+// Stores a service's removal, and retires its servers, whatever their quotas. One that's retired
 // already is left alone, or a service that's removed every week would never free a place.
-pub fn Roster.retire_all(edit self, service: Name, now: Second) {
-  claim @only_retires(old self, service) and @has_removal(service, now)
+pub fn Roster.apply_removal(edit self, service: Name, now: Second) {
+  claim @only_applies_removal(old self, service) and @has_removal(service, now)
   claim every server: Name, at: Int {
     @is_on_duty(service, server, at) == (at < now and (old self).is_on_duty(service, server, at))
   }
 
   keys = @duties.keys_in(:under(service))
   for i, (_, server) in keys {
-    invariant @only_retires(old self, service)
+    invariant @only_applies_removal(old self, service)
     invariant every name: Name, at: Int {
       @is_on_duty(service, name, at)
         == ((old self).is_on_duty(service, name, at)
@@ -323,7 +324,7 @@ pub fn Roster.retire_all(edit self, service: Name, now: Second) {
 }
 
 fn Roster.retire_unless_retired(edit self, service: Name, server: Name, now: Second) {
-  claim @only_retires(old self, service)
+  claim @only_applies_removal(old self, service)
   claim every name: Name, at: Int {
     @is_on_duty(service, name, at)
       == ((old self).is_on_duty(service, name, at) and (at < now or name != server))
@@ -335,7 +336,7 @@ fn Roster.retire_unless_retired(edit self, service: Name, server: Name, now: Sec
 }
 
 // Whether this is `was`, but for the stints, retirements and new removals of one service.
-pub spec fn Roster.only_retires(self, was: Roster, service: Name) -> Bool {
+pub spec fn Roster.only_applies_removal(self, was: Roster, service: Name) -> Bool {
   identical(self, Roster { ..was, duties: @duties, retirements: @retirements, removals: @removals })
     and every name: Name, at: Second {
       @has_removal(name, at) == was.has_removal(name, at)
@@ -407,12 +408,13 @@ pub fn Roster.forget_absences(edit self, service: Name, cutoff: Second, limit: S
   ended.size
 }
 
-// Removes the stints that had ended by `cutoff`, and any server that had left for good by then.
-pub fn Roster.forget_before(edit self, service: Name, cutoff: Second) {
+// Removes the stints that had ended by `cutoff`, and frees the place of each server that had left
+// for good by then.
+pub fn Roster.expire_servers(edit self, service: Name, cutoff: Second) {
   claim if (old self).is_valid() { @is_valid() }
   claim @adds_no_absence(old self) and @lacks_only_duty_before(old self, cutoff)
 
-  for (_, server) in @duties.keys_in(:under(service)) { @forget_stints(service, server, cutoff) }
+  for (_, server) in @duties.keys_in(:under(service)) { @expire_server(service, server, cutoff) }
 }
 
 pub fn Roster.forget_removals(edit self, service: Name, cutoff: Second) {
@@ -426,7 +428,7 @@ pub fn Roster.forget_removals(edit self, service: Name, cutoff: Second) {
   }
 }
 
-fn Roster.forget_stints(edit self, service: Name, server: Name, cutoff: Second) {
+fn Roster.expire_server(edit self, service: Name, server: Name, cutoff: Second) {
   claim if (old self).is_valid() { @is_valid() }
   claim @adds_no_absence(old self) and @lacks_only_duty_before(old self, cutoff)
 
@@ -438,14 +440,19 @@ fn Roster.forget_stints(edit self, service: Name, server: Name, cutoff: Second) 
   }
 
   if has_left and @retired_after(service, server, cutoff) is none {
-    @duties.remove((service, server))
-    @retirements.remove((service, server))
-    @sightings.remove((service, server))
-    @final_sign_offs.remove((service, server))
-    span_rows.cut_short(edit @absences, service, server, 0, latest_start: end_of_time)
+    @free_place(service, server)
   } else if kept != duty {
     @duties.put((service, server), kept)
   }
+}
+
+// Forgets a server altogether, so that it no longer counts toward its service's quota.
+fn Roster.free_place(edit self, service: Name, server: Name) {
+  @duties.remove((service, server))
+  @retirements.remove((service, server))
+  @sightings.remove((service, server))
+  @final_sign_offs.remove((service, server))
+  span_rows.cut_short(edit @absences, service, server, 0, latest_start: end_of_time)
 }
 
 spec fn Roster.lacks_only_duty_before(self, was: Roster, cutoff: Second) -> Bool {

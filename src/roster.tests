@@ -5,130 +5,130 @@ fn Roster.stints(self) -> List<(Int, Int)> {
 test "a server is on duty until it's retired, and again once it comes back" {
   var roster = Roster()
   expect roster.retire("shop", "web", 50) fails :unknown_server
-  roster.enlist("shop", "web", 100)
+  roster.expect_on_report("shop", "web", 100)
   roster.retire("shop", "web", 200)
-  roster.enlist("shop", "web", 300)
+  roster.expect_on_report("shop", "web", 300)
   expect roster.stints() == [(100, 200), (300, end_of_time)]
 }
 
 test "a late report doesn't bring a retired server back" {
   var roster = Roster()
-  roster.enlist("shop", "web", 100)
+  roster.expect_on_report("shop", "web", 100)
   roster.retire("shop", "web", 200)
-  for since in [195, 90] { roster.enlist("shop", "web", since) }
+  for since in [195, 90] { roster.expect_on_report("shop", "web", since) }
 
   expect roster.stints() == [(90, 200)]
 }
 
 test "one service's quota of servers doesn't affect its old servers or another service" {
   var roster = Roster()
-  for i in 0..max_servers { roster.enlist("shop", "web-{i}", 100) }
+  for i in 0..max_servers { roster.expect_on_report("shop", "web-{i}", 100) }
 
-  expect roster.enlist("shop", "one-more", 100) fails :full
-  expect roster.add("shop", "one-more", 100) fails :full
-  roster.enlist("shop", "web-0", 50)
-  roster.enlist("shop-2", "one-more", 100)
+  expect roster.expect_on_report("shop", "one-more", 100) fails :full
+  expect roster.expect_on_order("shop", "one-more", 100) fails :full
+  roster.expect_on_report("shop", "web-0", 50)
+  roster.expect_on_report("shop-2", "one-more", 100)
 }
 
 test "a server that has had its quota of stints stays on duty" {
   var roster = Roster()
   for i in 1..max_stints {
-    roster.enlist("shop", "web", 10 * i)
+    roster.expect_on_report("shop", "web", 10 * i)
     roster.retire("shop", "web", 10 * i + 5)
   }
 
-  roster.enlist("shop", "web", 10 * max_stints)
+  roster.expect_on_report("shop", "web", 10 * max_stints)
   expect roster.retire("shop", "web", 10 * max_stints + 5) fails :full
 }
 
-test "retiring all of a service's servers ignores their quotas" {
+test "a removal retires a service's servers whatever their quotas" {
   var roster = Roster()
   for i in 1..=max_stints + 1 {
-    roster.enlist("shop", "web", 10 * i)
-    roster.retire_all("shop", 10 * i + 5)
+    roster.expect_on_report("shop", "web", 10 * i)
+    roster.apply_removal("shop", 10 * i + 5)
   }
 
   expect roster.stints() == List.filled_by(max_stints + 1, i => (10 * i + 10, 10 * i + 15))
 }
 
-test "retiring all of a service's servers again doesn't make them hold their places for longer" {
+test "a second removal doesn't make a service's servers hold their places for longer" {
   var roster = Roster()
-  for server in ["running", "signed-off"] { roster.add("shop", server, 100) }
+  for server in ["running", "signed-off"] { roster.expect_on_order("shop", server, 100) }
   roster.sign_off("shop", "signed-off", 150, none)
-  for now in [200, 400] { roster.retire_all("shop", now) }
+  for now in [200, 400] { roster.apply_removal("shop", now) }
 
-  roster.forget_before("shop", 199)
+  roster.expire_servers("shop", 199)
   expect roster.duties.size() == 2
-  roster.forget_before("shop", 200)
+  roster.expire_servers("shop", 200)
   expect roster.duties.size() == 0
 }
 
 test "a late report doesn't bring back a server that was off duty when it was retired" {
   var roster = Roster()
-  roster.enlist("shop", "web", 100)
+  roster.expect_on_report("shop", "web", 100)
   for now in [200, 400] { roster.retire("shop", "web", now) }
-  roster.enlist("shop", "web", 300)
+  roster.expect_on_report("shop", "web", 300)
   expect roster.stints() == [(100, 200), (300, 400)]
 }
 
 test "a late report doesn't bring back a server that was retired before its first second" {
   var roster = Roster()
-  roster.enlist("shop", "web", each(100, 120))  // Its clock may be ahead.
+  roster.expect_on_report("shop", "web", each(100, 120))  // Its clock may be ahead.
   roster.retire("shop", "web", 100)
-  roster.forget_before("shop", 99)
-  roster.enlist("shop", "web", 95)
+  roster.expire_servers("shop", 99)
+  roster.expect_on_report("shop", "web", 95)
   expect roster.stints() == [(95, 100)]
 }
 
 test "a server that's expected again stays on duty, even if the clock has been set back" {
   var roster = Roster()
-  roster.add("shop", "web", 100)
+  roster.expect_on_order("shop", "web", 100)
   roster.retire("shop", "web", 200)
-  roster.add("shop", "web", 150)
+  roster.expect_on_order("shop", "web", 150)
   expect roster.stints() == [(100, end_of_time)]
 }
 
 test "a server is forgotten once its last retirement has expired" {
   var roster = Roster()
-  roster.add("shop", "web", 100)
+  roster.expect_on_order("shop", "web", 100)
   for now in [200, 400] { roster.retire("shop", "web", now) }
-  roster.forget_before("shop", 399)
+  roster.expire_servers("shop", 399)
   expect roster.stints() == []
 
-  roster.forget_before("shop", 400)
+  roster.expire_servers("shop", 400)
   expect roster.duties.size() == 0 and roster.retirements.size() == 0
 }
 
 test "a server that signs off between its retirements still has all 999 of them" {
   var roster = Roster()
   for i in 1..=999 {
-    roster.enlist("shop", "web", 10 * i)
+    roster.expect_on_report("shop", "web", 10 * i)
     roster.sign_off("shop", "web", 10 * i + 1, none)
-    roster.enlist("shop", "web", 10 * i + 2)
+    roster.expect_on_report("shop", "web", 10 * i + 2)
     roster.retire("shop", "web", 10 * i + 5)
   }
 
-  roster.enlist("shop", "web", 10_000)
+  roster.expect_on_report("shop", "web", 10_000)
   expect roster.retire("shop", "web", 10_005) fails :full
 }
 
 test "a server that has signed off keeps its place for as long as one that was retired then" {
   var roster = Roster()
-  for server in ["retired", "signed-off"] { roster.add("shop", server, 100) }
+  for server in ["retired", "signed-off"] { roster.expect_on_order("shop", server, 100) }
   roster.retire("shop", "retired", 200)
   roster.sign_off("shop", "signed-off", 200, none)
   if each(false, true) { roster.retire("shop", "signed-off", 190) }
 
-  roster.forget_before("shop", 199)
+  roster.expire_servers("shop", 199)
   expect roster.duties.size() == 2
-  roster.forget_before("shop", 200)
+  roster.expire_servers("shop", 200)
   expect roster.duties.size() == 0 and roster.absences.size() == 0 and roster.sightings.size() == 0
 }
 
 test "old absences are removed in batches, and none turns into time on duty" {
   var roster = Roster()
   for from in 100..=500 by 100 {
-    roster.enlist("shop", "job", from)
+    roster.expect_on_report("shop", "job", from)
     roster.sign_off("shop", "job", from + 10, none)
   }
 
@@ -137,6 +137,6 @@ test "old absences are removed in batches, and none turns into time on duty" {
     expect roster.stints() == [(500, 510)]
   }
 
-  roster.forget_before("shop", 450)
+  roster.expire_servers("shop", 450)
   expect roster.stints() == [(500, 510)] and roster.absences.size() == 2
 }

@@ -12,7 +12,7 @@ pub fn State.record(edit self, report: Report, now: Second) {
   spec is_excused = was.excuses(report)
   spec ends_duty = is_new
     and report.is_sign_off
-    and not was.roster.has_word_since(report.service, report.server, span.to)
+    and not was.roster.has_sighting_since(report.service, report.server, span.to)
 
   // **No good report is refused,** and a conflict or an overlap is.
   claim if is_valid {
@@ -61,7 +61,7 @@ pub fn State.record(edit self, report: Report, now: Second) {
   claim @roster.keeps_signed_off(was.roster, report.service, report.server, span.from)
 
   // **A sign-off ends its server's duty** until the next second that it has reported on, unless
-  // there's newer word of it. No other duty is ever lost, past or future.
+  // there's a newer sighting of it. No other duty is ever lost, past or future.
   claim if is_valid and succeeds and ends_duty {
     every at in span.to..timeline.end_of_time {
       if @logbook.is_silent(report.service, report.server, span.to, at + 1) {
@@ -105,13 +105,13 @@ pub fn State.record(edit self, report: Report, now: Second) {
   }
 
   // This can refuse the report, so it comes before any other edit.
-  @roster.enlist(report.service, report.server, report.span.from)
+  @roster.expect_on_report(report.service, report.server, report.span.from)
   @logbook.add(report)
   if report.is_sign_off {
     next_heard = @logbook.next_heard(report.service, report.server, report.span.to)
     @roster.sign_off(report.service, report.server, report.span.to, next_heard)
   } else {
-    @roster.carry_on(report.service, report.server, report.span.to)
+    @roster.clear_final_sign_off(report.service, report.server, report.span.to)
   }
 
   edit destination = if @schedule(report.service).excuses(report.span) {

@@ -33,7 +33,7 @@ pub fn State.expire(edit self, service: Name, now: Second, batch_size: Size) -> 
   if @logbook.forget_before(service, hour_start(cutoff), batch_size) == batch_size { return false }
   if @roster.forget_absences(service, cutoff, batch_size) == batch_size { return false }
 
-  @roster.forget_before(service, cutoff)
+  @roster.expire_servers(service, cutoff)
   @roster.forget_removals(service, cutoff)
   var schedule = @schedule(service)
   schedule.forget_before(cutoff)

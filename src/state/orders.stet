@@ -42,7 +42,7 @@ pub fn State.remove_service(edit self, service: Name, now: Second) {
     removed: @removed,
   })
 
-  claim @roster.only_retires(was.roster, service)
+  claim @roster.only_applies_removal(was.roster, service)
   claim every other: Name {
     if other != service {
       @objectives.row(other) == was.objectives.row(other)
@@ -55,7 +55,7 @@ pub fn State.remove_service(edit self, service: Name, now: Second) {
   var schedule = @schedule(service)
   schedule.cancel_all(now)
   @schedules.put(service, schedule)
-  @roster.retire_all(service, now)
+  @roster.apply_removal(service, now)
   @objectives.remove(service)
   @removed.put(service, ())
 }
@@ -63,7 +63,7 @@ pub fn State.remove_service(edit self, service: Name, now: Second) {
 // A report does this too, so it's only needed to notice a server that never reports at all.
 pub fn State.expect_server(edit self, service: Name, server: Name, now: Second) {
   _ = @objective(service)
-  @roster.add(service, server, now)
+  @roster.expect_on_order(service, server, now)
 }
 
 pub fn State.retire_server(edit self, service: Name, server: Name, now: Second) {

@@ -145,7 +145,7 @@ fn State.expect_refused_server(edit self, report: Report, now: Second) {
   is_before_sign_off =
     @roster.absence_at(service, server, duty_start) is some(absence) and report_start < absence.from
   if not (is_before_month or is_before_retirement or is_before_removal or is_before_sign_off) {
-    @roster.enlist(service, server, duty_start)
+    @roster.expect_on_report(service, server, duty_start)
 
     // If its clock is ahead, it may have signed off at a time that hasn't come yet.
     if next_removal is none {
