@@ -1,4 +1,6 @@
 // When each server is on duty, which is when it's expected to report.
+part roster/terms
+
 import server/store
 import ./names { Name }
 import ./refusal { Refusal }
@@ -35,117 +37,6 @@ pub type Roster {
 pub Roster is store.Tables
 
 pub fn Roster.new() -> Roster { Roster {} }
-
-pub spec fn Roster.is_on_duty(self, service: Name, server: Name, at: Int) -> Bool {
-  @duties.row((service, server)) is some(duty)
-    and duty.has(at)
-    and not @is_absent(service, server, at)
-}
-
-pub spec fn Roster.is_absent(self, service: Name, server: Name, at: Int) -> Bool {
-  span_rows.has(@absences, service, server, at)
-}
-
-pub spec fn Roster.is_valid(self) -> Bool { span_rows.are_apart(@absences) }
-
-pub spec fn Roster.adds_no_absence(self, was: Roster) -> Bool {
-  every service: Name, server: Name, at: Int {
-    if @is_absent(service, server, at) { was.is_absent(service, server, at) }
-  }
-}
-
-// Whether a server is still absent for all the time that it had signed off for after `start`.
-pub spec fn Roster.keeps_signed_off(
-  self,
-  was: Roster,
-  service: Name,
-  server: Name,
-  start: Second,
-) -> Bool {
-  every from: Second, at: Int {
-    if was.absences.row((service, server, from)) is some(to) and start < from <= at < to {
-      @is_absent(service, server, at)
-    }
-  }
-}
-
-// Whether this is `was`, but for more time on duty for one server, from `since` on.
-pub spec fn Roster.only_adds_duty(
-  self,
-  was: Roster,
-  service: Name,
-  server: Name,
-  since: Second,
-) -> Bool {
-  every other_service: Name, other_server: Name, at: Int {
-    if @is_on_duty(other_service, other_server, at)
-        != was.is_on_duty(other_service, other_server, at) {
-      other_service == service
-        and other_server == server
-        and at >= since
-        and @is_on_duty(service, server, at)
-    }
-  }
-}
-
-pub spec fn Roster.has_sighting_since(self, service: Name, server: Name, at: Second) -> Bool {
-  @sightings.row((service, server)) is some(seen_at) and seen_at >= at
-}
-
-spec fn Roster.is_gone_from(self, service: Name, server: Name, start: Second) -> Bool {
-  every at: Second {
-    if at >= start { not @is_on_duty(service, server, at) }
-  }
-}
-
-// Whether a server is still gone, if `was` had it retired for good at some time after `at`.
-pub spec fn Roster.keeps_retired(
-  self,
-  was: Roster,
-  service: Name,
-  server: Name,
-  at: Second,
-) -> Bool {
-  if was.retirements.row((service, server)) is some(retired_at)
-      and at < retired_at
-      and was.is_gone_from(service, server, retired_at) {
-    @is_gone_from(service, server, retired_at)
-  }
-}
-
-pub spec fn Roster.has_removal(self, service: Name, at: Second) -> Bool {
-  @removals.row((service, at)) is not none
-}
-
-// Whether a server has gained no duty from any of its service's removals after `start` on.
-pub spec fn Roster.keeps_removed(
-  self,
-  was: Roster,
-  service: Name,
-  server: Name,
-  start: Second,
-) -> Bool {
-  every removal: Second, at: Int {
-    if was.has_removal(service, removal)
-        and start < removal <= at
-        and @is_on_duty(service, server, at) {
-      was.is_on_duty(service, server, at)
-    }
-  }
-}
-
-// Whether no retirement, sign-off or removal is known after `start` for a server.
-pub spec fn Roster.has_not_left_since(self, service: Name, server: Name, start: Second) -> Bool {
-  not @was_retired_after(service, server, start) and every at: Second {
-    if at > start {
-      not @has_removal(service, at) and not @is_absent(service, server, at)
-    }
-  }
-}
-
-pub spec fn Roster.has_room_for(self, service: Name, server: Name) -> Bool {
-  @duties.row((service, server)) is not none or @duties.count_in(:under(service)) < 10_000
-}
 
 // For EXPECT. Puts a server on duty from now until it's retired or signs off, whatever came before.
 pub fn Roster.expect_on_order(edit self, service: Name, server: Name, now: Second) {
@@ -335,31 +226,9 @@ fn Roster.retire_unless_retired(edit self, service: Name, server: Name, now: Sec
   }
 }
 
-// Whether this is `was`, but for the stints, retirements and new removals of one service.
-pub spec fn Roster.only_applies_removal(self, was: Roster, service: Name) -> Bool {
-  identical(self, Roster { ..was, duties: @duties, retirements: @retirements, removals: @removals })
-    and every name: Name, at: Second {
-      @has_removal(name, at) == was.has_removal(name, at)
-        or (name == service and @has_removal(name, at))
-    }
-    and every key: (Name, Name) {
-      if key.0 != service {
-        @duties.row(key) == was.duties.row(key)
-          and @retirements.row(key) == was.retirements.row(key)
-      }
-    }
-}
-
 fn Roster.end_duty(edit self, service: Name, server: Name, duty: Spans, now: Second) {
   @duties.put((service, server), duty.minus(Spans.between(now, end_of_time)))
   @retirements.put((service, server), now)
-}
-
-// Whether these are a service's servers, each of them once.
-pub spec fn Roster.is_listed_by(self, servers: [Name], service: Name) -> Bool {
-  servers.all_distinct(server => server) and every server: Name {
-    servers.has(server) == (@duties.row((service, server)) is not none)
-  }
 }
 
 // Returns each of a service's servers with its time on duty, in the order of their names.
@@ -453,12 +322,4 @@ fn Roster.free_place(edit self, service: Name, server: Name) {
   @sightings.remove((service, server))
   @final_sign_offs.remove((service, server))
   span_rows.cut_short(edit @absences, service, server, 0, latest_start: end_of_time)
-}
-
-spec fn Roster.lacks_only_duty_before(self, was: Roster, cutoff: Second) -> Bool {
-  every service: Name, server: Name, at: Second {
-    if @is_on_duty(service, server, at) != was.is_on_duty(service, server, at) {
-      at < cutoff and was.is_on_duty(service, server, at)
-    }
-  }
 }
