@@ -1,5 +1,5 @@
 // When each server is on duty, which is when it's expected to report.
-part roster/terms
+part roster/expiring, roster/terms
 
 import server/store
 import ./names { Name }
@@ -37,6 +37,8 @@ pub type Roster {
 pub Roster is store.Tables
 
 pub fn Roster.new() -> Roster { Roster {} }
+
+// ## Coming on duty
 
 // For EXPECT. Puts a server on duty from now until it's retired or signs off, whatever came before.
 pub fn Roster.expect_on_order(edit self, service: Name, server: Name, now: Second) {
@@ -95,32 +97,14 @@ pub fn Roster.expect_on_report(edit self, service: Name, server: Name, since: Se
   @duties.put((service, server), duty.plus(Spans.between(since, min(until, removed_at))))
 }
 
-// Calls off a server's absences from `at` on, if they're from sign-offs that end by
-// `signed_off_by`.
-pub fn Roster.end_absences(
-  edit self,
-  service: Name,
-  server: Name,
-  at: Second,
-  signed_off_by: Second,
-) {
-  span_rows.cut_short(edit @absences, service, server, at, latest_start: signed_off_by)
+// Returns a server's stints. A new server has none, and is refused if there's no room for it.
+fn Roster.duty_or_room(self, service: Name, server: Name) -> Spans {
+  if @duties.get((service, server)) is some(duty) { return duty }
+  if @duties.count_under(service) >= max_servers { fail Refusal.full }
+  Spans()
 }
 
-pub fn Roster.absence_at(self, service: Name, server: Name, at: Second) -> Span? {
-  span_rows.span_at(@absences, service, server, at)
-}
-
-// Only a server with a place is remembered, so that the quota covers sightings too.
-pub fn Roster.add_sighting(edit self, service: Name, server: Name, at: Second) {
-  if @duties.has((service, server)) and not @was_sighted_since(service, server, at) {
-    @sightings.put((service, server), at)
-  }
-}
-
-fn Roster.was_sighted_since(self, service: Name, server: Name, at: Second) -> Bool {
-  @sightings.get((service, server)) is some(seen_at) and seen_at >= at
-}
+// ## Signing off
 
 // Takes a server off duty from `at` until the next second that it has reported on, if there is one.
 pub fn Roster.sign_off(edit self, service: Name, server: Name, at: Second, next_heard: Second?) {
@@ -141,38 +125,34 @@ pub fn Roster.has_final_sign_off(self, service: Name, server: Name) -> Bool {
   @final_sign_offs.has((service, server))
 }
 
-// Returns a server's stints. A new server has none, and is refused if there's no room for it.
-fn Roster.duty_or_room(self, service: Name, server: Name) -> Spans {
-  if @duties.get((service, server)) is some(duty) { return duty }
-  if @duties.count_under(service) >= max_servers { fail Refusal.full }
-  Spans()
+pub fn Roster.absence_at(self, service: Name, server: Name, at: Second) -> Span? {
+  span_rows.span_at(@absences, service, server, at)
 }
 
-pub fn Roster.was_retired_after(self, service: Name, server: Name, at: Second) -> Bool {
-  claim result == (@retirements.row((service, server)) is some(retired_at) and at < retired_at)
-
-  @retired_after(service, server, at) is not none
+// Calls off a server's absences from `at` on, if they're from sign-offs that end by
+// `signed_off_by`.
+pub fn Roster.end_absences(
+  edit self,
+  service: Name,
+  server: Name,
+  at: Second,
+  signed_off_by: Second,
+) {
+  span_rows.cut_short(edit @absences, service, server, at, latest_start: signed_off_by)
 }
 
-fn Roster.retired_after(self, service: Name, server: Name, at: Second) -> Second? {
-  retired_at = try @retirements.get((service, server))
-  if retired_at > at { retired_at } else { none }
-}
-
-// Returns the first time after `at` that a service was removed.
-pub fn Roster.removed_after(self, service: Name, at: Second) -> Second? {
-  claim every removal: Second {
-    if removal > at and @has_removal(service, removal) {
-      result is some(first) and first <= removal
-    }
+// Only a server with a place is remembered, so that the quota covers sightings too.
+pub fn Roster.add_sighting(edit self, service: Name, server: Name, at: Second) {
+  if @duties.has((service, server)) and not @was_sighted_since(service, server, at) {
+    @sightings.put((service, server), at)
   }
-
-  claim if result is some(first) { first > at and @has_removal(service, first) }
-
-  ((_, first), _) =
-    try @removals.all().under(service).after((service, at)).limit(1).to_list().first()
-  first
 }
+
+fn Roster.was_sighted_since(self, service: Name, server: Name, at: Second) -> Bool {
+  @sightings.get((service, server)) is some(seen_at) and seen_at >= at
+}
+
+// ## Retirements and removals
 
 pub fn Roster.retire(edit self, service: Name, server: Name, now: Second) {
   // Retiring a server doesn't excuse its earlier silence.
@@ -231,6 +211,34 @@ fn Roster.end_duty(edit self, service: Name, server: Name, duty: Spans, now: Sec
   @retirements.put((service, server), now)
 }
 
+pub fn Roster.was_retired_after(self, service: Name, server: Name, at: Second) -> Bool {
+  claim result == (@retirements.row((service, server)) is some(retired_at) and at < retired_at)
+
+  @retired_after(service, server, at) is not none
+}
+
+fn Roster.retired_after(self, service: Name, server: Name, at: Second) -> Second? {
+  retired_at = try @retirements.get((service, server))
+  if retired_at > at { retired_at } else { none }
+}
+
+// Returns the first time after `at` that a service was removed.
+pub fn Roster.removed_after(self, service: Name, at: Second) -> Second? {
+  claim every removal: Second {
+    if removal > at and @has_removal(service, removal) {
+      result is some(first) and first <= removal
+    }
+  }
+
+  claim if result is some(first) { first > at and @has_removal(service, first) }
+
+  ((_, first), _) =
+    try @removals.all().under(service).after((service, at)).limit(1).to_list().first()
+  first
+}
+
+// ## Listing
+
 // Returns each of a service's servers with its time on duty, in the order of their names.
 pub fn Roster.servers_of(self, service: Name) -> List<(Name, Spans)> {
   claim every (server, duty) in result {
@@ -242,84 +250,4 @@ pub fn Roster.servers_of(self, service: Name) -> List<(Name, Spans)> {
   @duties.all().under(service).to_list().map((((_, server), duty)) => {
     (server, duty.minus(span_rows.spans_of(@absences, service, server)))
   })
-}
-
-pub fn Roster.has_service(self, service: Name) -> Bool {
-  @duties.count_under(service) > 0
-    or @retirements.count_under(service) > 0
-    or @removals.count_under(service) > 0
-    or @absences.count_under(service) > 0
-    or @sightings.count_under(service) > 0
-    or @final_sign_offs.count_under(service) > 0
-}
-
-// Removes up to `limit` of the absences that had ended by `cutoff`, and returns how many.
-pub fn Roster.forget_absences(edit self, service: Name, cutoff: Second, limit: Size) -> Size {
-  claim if (old self).is_valid() { @is_valid() }
-  claim @adds_no_absence(old self) and @lacks_only_duty_before(old self, cutoff)
-
-  ended = span_rows.ended_by(@absences, service, cutoff, limit)
-  for (_, server, from) in ended {
-    invariant @adds_no_absence(old self) and @lacks_only_duty_before(old self, cutoff)
-    invariant every key: (Name, Name, Second) {
-      @absences.row(key) is none or @absences.row(key) == (old @absences).row(key)
-    }
-
-    // The stint that it interrupted mustn't take its place.
-    if @duties.get((service, server)) is some(duty)
-        and duty.list.any(stint => stint.from < cutoff) {
-      @duties.put((service, server), duty.minus(Spans.between(0, cutoff)))
-    }
-
-    @absences.remove((service, server, from))
-  }
-
-  ended.size
-}
-
-// Removes the stints that had ended by `cutoff`, and frees the place of each server that had left
-// for good by then.
-pub fn Roster.expire_servers(edit self, service: Name, cutoff: Second) {
-  claim if (old self).is_valid() { @is_valid() }
-  claim @adds_no_absence(old self) and @lacks_only_duty_before(old self, cutoff)
-
-  for (_, server) in @duties.keys_in(:under(service)) { @expire_server(service, server, cutoff) }
-}
-
-pub fn Roster.forget_removals(edit self, service: Name, cutoff: Second) {
-  claim identical(self, Roster { ..old self, removals: @removals })
-  claim every name: Name, at: Second {
-    if at >= cutoff { @has_removal(name, at) == (old self).has_removal(name, at) }
-  }
-
-  for key in @removals.keys_in(:under(service)) {
-    if key.1 < cutoff { @removals.remove(key) }
-  }
-}
-
-fn Roster.expire_server(edit self, service: Name, server: Name, cutoff: Second) {
-  claim if (old self).is_valid() { @is_valid() }
-  claim @adds_no_absence(old self) and @lacks_only_duty_before(old self, cutoff)
-
-  duty = @duties.get((service, server)) else return
-  kept = duty.without_ended(cutoff)
-  has_left = match span_rows.last_starting_by(@absences, service, server, end_of_time) {
-    some(last) => last.from <= cutoff and kept.minus(Spans.between(0, last.to)).is_empty()
-    none => kept.is_empty()
-  }
-
-  if has_left and @retired_after(service, server, cutoff) is none {
-    @free_place(service, server)
-  } else if kept != duty {
-    @duties.put((service, server), kept)
-  }
-}
-
-// Forgets a server altogether, so that it no longer counts toward its service's quota.
-fn Roster.free_place(edit self, service: Name, server: Name) {
-  @duties.remove((service, server))
-  @retirements.remove((service, server))
-  @sightings.remove((service, server))
-  @final_sign_offs.remove((service, server))
-  span_rows.cut_short(edit @absences, service, server, 0, latest_start: end_of_time)
 }
