@@ -1,4 +1,6 @@
-// When each server is on duty, which is when it's expected to report.
+// When each server is on duty, which is when it's expected to report. A stint is a stretch of duty
+// that only a retirement or a removal ends, and an absence is the time off after a sign-off. A
+// server that's known here holds one of its service's places.
 part roster/expiring, roster/terms
 
 import server/store
@@ -9,7 +11,7 @@ import ./spans { Spans }
 import ./timeline { end_of_time, Second, Span }
 
 const max_servers = 10_000  // For each service, counting those that are off duty.
-const max_stints = 1_000    // For each server. Only a retirement or a removal ends one.
+const max_stints = 1_000    // For each server.
 
 pub type Roster {
   // A server is on duty for these stints, except during its absences.
@@ -59,42 +61,43 @@ pub fn Roster.expect_on_order(edit self, service: Name, server: Name, now: Secon
   @add_sighting(service, server, now)
 }
 
-// Puts a server on duty from `since`, when an accepted or a refused report shows that it was
+// Puts a server on duty from `duty_start`, when an accepted or a refused report shows that it was
 // running. If the report is late, that only lasts until the server's next stint, or else until it
-// was retired. It never lasts past a removal, and a sign-off that ends after `since` still holds.
-pub fn Roster.expect_on_report(edit self, service: Name, server: Name, since: Second) {
+// was retired. It never lasts past a removal, and a sign-off that ends after `duty_start` still
+// holds.
+pub fn Roster.expect_on_report(edit self, service: Name, server: Name, duty_start: Second) {
   claim succeeds == (old self).has_room_for(service, server)
   claim if fails { identical(self, old self) }
   claim identical(@sightings, old @sightings)
-  claim span_rows.is_cut_short(@absences, old @absences, service, server, since, since)
+  claim span_rows.is_cut_short(@absences, old @absences, service, server, duty_start, duty_start)
   claim if (old self).is_valid() { @is_valid() }
-  claim @adds_no_absence(old self) and @only_adds_duty(old self, service, server, since)
-  claim if succeeds and (old self).is_valid() and since < end_of_time {
-    @is_on_duty(service, server, since)
+  claim @adds_no_absence(old self) and @only_adds_duty(old self, service, server, duty_start)
+  claim if succeeds and (old self).is_valid() and duty_start < end_of_time {
+    @is_on_duty(service, server, duty_start)
   }
 
   // A report from before a retirement, a removal or a sign-off doesn't bring its server back.
-  claim if (old self).is_valid() { @keeps_retired(old self, service, server, since) }
-  claim if (old self).is_valid() { @keeps_removed(old self, service, server, since) }
-  claim @keeps_signed_off(old self, service, server, since)
+  claim if (old self).is_valid() { @keeps_retired(old self, service, server, duty_start) }
+  claim if (old self).is_valid() { @keeps_removed(old self, service, server, duty_start) }
+  claim @keeps_signed_off(old self, service, server, duty_start)
 
   var duty = @duty_or_room(service, server)
-  if span_rows.span_at(@absences, service, server, since) is some(absence) {
+  if span_rows.span_at(@absences, service, server, duty_start) is some(absence) {
     // It comes back just as it would from a retirement.
-    duty = duty.minus(Spans.between(since, absence.to))
-    span_rows.cut_short(edit @absences, service, server, since, latest_start: since)
+    duty = duty.minus(Spans.between(duty_start, absence.to))
+    span_rows.cut_short(edit @absences, service, server, duty_start, latest_start: duty_start)
   }
 
-  if duty.has(since) { return }
+  if duty.has(duty_start) { return }
 
   // A stint that begins during an absence doesn't show that the server was back.
   next_stint = duty.list.first_where(stint => {
-    stint.from > since and span_rows.span_at(@absences, service, server, stint.from) is none
+    stint.from > duty_start and span_rows.span_at(@absences, service, server, stint.from) is none
   })
 
-  until = next_stint?.from else @retired_after(service, server, since) else end_of_time
-  removed_at = @removed_after(service, since) else end_of_time
-  @duties.put((service, server), duty.plus(Spans.between(since, min(until, removed_at))))
+  until = next_stint?.from else @retired_after(service, server, duty_start) else end_of_time
+  removed_at = @removed_after(service, duty_start) else end_of_time
+  @duties.put((service, server), duty.plus(Spans.between(duty_start, min(until, removed_at))))
 }
 
 // Returns a server's stints. A new server has none, and is refused if there's no room for it.

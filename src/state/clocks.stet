@@ -1,5 +1,4 @@
-// How far the collector's clock can be believed, going by the servers' reports and its own
-// readings.
+// How far the collector's clock can be believed, going by reports and by its own readings.
 part of state
 
 const vouching_time = 10 * minute  // How long a report shows that the clock isn't behind.

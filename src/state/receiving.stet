@@ -1,5 +1,5 @@
-// Taking a server's report, and all that it leaves behind if it's refused. counting.stet has what
-// an accepted one does.
+// Taking a server's report, and all that a refused one does. counting.stet has what an accepted one
+// does.
 part of state
 
 // Records a report, or returns why it's refused. That isn't a failure, since the store would then
@@ -94,7 +94,7 @@ fn State.refuse(edit self, report: Report, reason: Refusal, now: Second) -> Refu
   refusal
 }
 
-// Puts a refused report's server on duty, unless the report is too old to show that it's running.
+// Puts a refused report's server on duty, unless the report is outdated.
 fn State.expect_refused_server(edit self, report: Report, now: Second) {
   spec was = old @roster
   spec from = report.span.from
@@ -135,7 +135,7 @@ fn State.expect_refused_server(edit self, report: Report, now: Second) {
   // starting from `now` would leave silence from before the server was running.
   duty_start = if @is_clock_vouched_for(service, now) { now } else { max(now, report_start) }
 
-  // A report is too old if it began before any of these four. One from before the month may be a
+  // A report is outdated if it began before any of these four. One from before the month may be a
   // replay, from a server whose retirement has been forgotten. A removal is only later than
   // `duty_start` if the clock was or is wrong, and that hides no server.
   next_removal = @roster.removed_after(service, report_start)
