@@ -22,9 +22,7 @@
 - The month, like each burn window, begins on a whole minute, so it's up to 59 seconds longer.
 - A service has one objective. For another, such as latency, report under a second name.
 - A new target applies to the whole month at once, so an admin can reopen deploys by lowering it.
-- A service that has never reported can't be deployed, so its first release has to skip the check.
 - Maintenance that's declared late excuses neither failures nor silence from before then, even if their reports are still on the way.
-- If the collector's clock is set back, counts that are now in the future stay in the month and in every burn window.
 - Of two episodes with as many failures, the later is listed first.
 
 ### Reports
@@ -36,7 +34,6 @@
 - If a server was off duty when a late report began, even by a sign-off, it counts as on duty from there until it next came on duty, or else until it was last retired, but not past a removal. Any silence in that time is missing.
 - A report that's refused as `future` or `too_long` doesn't make its server expected if it began before the month, before a removal, or before the retirement or sign-off that ended the server's duty. Otherwise, if there's no room for the server, it's refused as `full` instead.
 - If a counted sign-off's TO is still ahead, then EXPECT, or a refusal as `future` or `too_long` of a report that begins at or after that TO, keeps the server on duty with no break. A refusal doesn't if the report begins before a removal.
-- An EXPECT under a date far in the future wins over that server's sign-offs until then, so it needs RETIRE or a new name.
 - A refused report that began before the month only wins over a sign-off if its server already held a place. That takes a clock that's set back.
 - Whether a server's last report had `bye`, and its latest sighting, are kept for as long as its place.
 - REMOVE retires each server that isn't retired already, even one that has signed off. One that's retired already is left alone, so that reusing a service's name doesn't hold old places for good.

@@ -1,13 +1,19 @@
 # Error Budget Keeper
 
-A collector of success and failure counts. It tracks how much unreliability each service can still afford over a rolling 30 days, and how quickly it's using that allowance. Servers report over UDP. Admins and release scripts send lines over TCP.
+This program tells a release script whether a service has been reliable enough to deploy.
+
+A team promises that some share of its requests will succeed over a rolling month of 30 days. That promise is the service's *objective*, and the failures that it permits are the *error budget*. With a target of 99.9% and 50,000 requests, the budget is 50 failures, so after 20 there are 30 left. The *burn rate* says how quickly the budget is being spent.
+
+Each of the service's servers sends this program, the *collector*, a *report* of its good and bad requests every few seconds, over UDP. A server is *on duty* while its reports are expected, and any silence in that time is *missing*, and never counts as success. Admins give *orders* over TCP, such as to set an objective or to declare maintenance, which is left out of the budget. A release script sends CHECK, and is denied if the budget is spent, if it's burning fast, or if too little is known to tell.
 
 ## Try it
-Build it with `stet build`, and then, in bash:
+Build it with `stet build`. Then run this in bash, from the same folder. It needs `openssl`.
 
 ```bash
 export ADMIN_TOKEN=$(openssl rand -hex 16) REPORT_KEY=$(openssl rand -hex 16)
-ADMIN_TOKENS=ann:$ADMIN_TOKEN tmp/main --listen 127.0.0.1:7400 --reports 127.0.0.1:7401 --data data &
+ADMIN_TOKENS=ann:$ADMIN_TOKEN tmp/main --listen 127.0.0.1:7400 --reports 127.0.0.1:7401 \
+  --data "$(mktemp -d)" &
+collector=$!
 sleep 1
 
 # An admin promises that 99.9% of the shop's requests will succeed.
@@ -30,11 +36,15 @@ answer=$(timeout 10 sed '/^END$\|^ERR/q' <&5)
 echo "$answer"
 [ "$(head -n 1 <<<"$answer")" = ALLOW ] && echo "deploying"
 
-kill %1
+kill "$collector"
 ```
 
-The answer is:
+It prints this, with another time in the fourth line. The collector's log goes to standard error.
 
+    listening on 127.0.0.1:7400
+    OK
+    OK
+    OK shop web-1 1799236795
     ALLOW
     objective target=99.9% min_coverage=95%
     requests good=49980 bad=20
@@ -45,10 +55,11 @@ The answer is:
     coverage window=30d expected=0 missing=0
     coverage window=5m expected=0 missing=0
     END
+    deploying
 
-`ADMIN_TOKENS` holds `name:token` pairs, separated by commas. `REPORT_KEY` is at least 16 bytes.
+`ADMIN_TOKENS` holds `name:token` pairs, separated by commas. `REPORT_KEY` is at least 16 bytes. `--data` is the folder where everything is saved, so give a real collector one that lasts.
 
-**Listen only on a private network that you trust.** Nothing is encrypted, and anyone who can connect may send CHECK or SERVERS. There's one key, so any server can report for any service. Replies aren't signed, so a forged `OK` can stop a retry. A report that's overheard can be replayed, and is treated as if its server had sent it again.
+**Listen only on a private network that you trust,** and read [Known limits](#known-limits) before you rely on it.
 
 ## Reports, over UDP
 
@@ -106,7 +117,7 @@ The first line is `ALLOW`, or `DENY` with one or more reasons:
 
 | Reason | Meaning |
 |-|-|
-| `no_requests` | No request has been counted this month. |
+| `no_requests` | No request has been counted this month. So a new service's first release has to skip the check. |
 | `exhausted` | The budget can't afford another failure. |
 | `burning` | The fast or the medium alarm is raised. |
 | `no_servers` | No server is expected to report. |
@@ -129,21 +140,12 @@ The first line is `ALLOW`, or `DENY` with one or more reasons:
 Some requests weren't counted, and may have failed, so look at the server in each `lost` line before you trust the budget. Only the latest loss for each reason is shown, so look in the other servers' logs for refusals too.
 - **`conflict` or `overlap`:** two processes probably share that name, so give each its own. Otherwise, the server changed a report before sending it again, or didn't begin one where the last ended.
 - **`full`:** the service has 10,000 server names. Give the new process the name of one that has stopped, and RETIRE those that died without signing off. A place is free 31 days after the retirement or the sign-off's TO.
-- **`too_long`:** the server stalled, or reports too seldom. Have it split that report, as above, so that its requests are counted. That doesn't end the denial any sooner. If its TO is still ahead, each time that it's sent or replayed starts the 600 seconds again.
+- **`too_long`:** the server stalled, or reports too seldom. Have it split that report, as above, so that its requests are counted. That doesn't end the denial any sooner.
 
 No command clears a loss. The denial ends once the latest is 600 seconds old, and its line stays for the month.
 
 ### After `clock_behind`
 Check the collector's clock. If it's behind, put it right, which lifts the denial. Then wait for the servers to resend what was refused as `future`, since CHECK hasn't seen those failures. If the clock is right, it was ahead earlier, and the service's next counted or excused report lifts the denial. A repeat doesn't.
-
-### What `ALLOW` can miss
-- Only a repeat with the same TO as its server's last report is compared. If two processes share a name, and one's reports stay within seconds that the other has already passed, its failures are acknowledged and ignored.
-- Of two versions of an earlier report, the first to arrive is counted, even if only one has `bye`. The other is acknowledged and ignored, so the order in which they arrive decides the counts, and whether the server signed off.
-- A report that was accepted under a date far ahead stays the one that repeats are compared with. Until that date, a second process with its server's name causes no `conflict`, though an `overlap` still shows. Give the server a new name.
-- A late report can lift or prevent `clock_behind` while the clock is still wrong, since the rule goes by the report that arrived last. A clock that lags without going back can escape it too.
-- A deploy needs no recent report while no second is due. So servers that died during maintenance pass until a minute after it ends, and so does a lone server for a minute after EXPECT.
-- A removed service's reports are refused, and aren't losses. If its name is added again, that time is neither counted nor missing, until its servers send those reports again.
-- Only EXPECT reveals a new server with a wrong key, malformed reports or a clock that's over a month behind, or one with a fast clock in a service that isn't reporting. So send EXPECT for each server that you start.
 
 ## Reading SERVERS
 It lists each server that holds one of the service's 10,000 places, in the order of their names:
@@ -158,32 +160,73 @@ It lists each server that holds one of the service's 10,000 places, in the order
 - **missing** is its missing seconds this month, as in CHECK.
 
 ## A wrong date
-**A wrong date that's put right within 24 hours expires nothing from the true month,** whatever reports arrive, and across restarts. Data is removed, hourly, once it's 31 days older than the clock, the latest report from any server, and the *trusted date*. That moves on with the time that the collector has run for, and only follows a jump ahead once that has lasted for over a day.
-- The collector can't tell a wrong date from a long shutdown. So after either, **old data may stay for up to three days longer,** and hold its places. Those are days of running, and nothing expires in a run of under an hour.
-- It reads and saves the date once a minute. Two wrong dates count as one, unless it ran for a minute under the right date between them.
-- A date that's ahead for longer can erase the month, if a report has ever been accepted with a date as far ahead.
-- An order goes by the clock, right or wrong. So does a loss, which replaces the one before it and may then be dated too far ahead to show.
+**A wrong date that's put right within 24 hours expires nothing from the true month,** whatever reports arrive, and across restarts. Data is removed, hourly, once it's 31 days older than the clock, the latest report from any server, and the *trusted date*. That moves on with the time that the collector has run for, and only follows a jump ahead once that has lasted for over a day. The collector reads and saves the date once a minute.
 
-**A report that's refused as `future` or `too_long` makes its server expected.** But the collector can't always tell whose clock is wrong, so it goes by the service's own latest counted or excused report. If that ended in the last ten minutes, or at most 30 seconds ahead, the server is expected from now. Otherwise it's expected from the refused report's FROM, if that's later. A report that ends further ahead is the latest only until another is counted or excused.
-- So a server with a fast clock doesn't show at once if its service has no such report, as when it's the only server. It shows once it's refused while the service has one, or once its FROM has passed.
-- A date that's behind still leaves silence from that date if it falls within those ten minutes, as when a machine starts with the time at which it stopped, or if a server that shares the date has a report counted.
+**A report that's refused as `future` or `too_long` makes its server expected.** But the collector can't always tell whose clock is wrong, so it goes by the service's own latest counted or excused report. If that ended in the last ten minutes, or at most 30 seconds ahead, it *vouches* for the clock, and the server is expected from now. Otherwise it's expected from the refused report's FROM, if that's later, whichever of the two refusals it got. A report that ends further ahead is the latest only until another is counted or excused.
+
+## Quotas
+A name has 1 to 100 letters, digits, dots, dashes or underscores. A report covers at most five minutes, ends at most 30 seconds ahead of the collector's clock, and has counts of at most 100,000,000.
+
+There may be 1,000 services, each with 10,000 servers and 1,000 maintenance windows. Servers that are off duty and old windows count toward these until they expire. A server may be retired 999 times. A REMOVE that ends its duty, even one that a late report shows, counts as one of those, but is never refused for that.
+
+There's no quota on gaps between a server's reports, on sign-offs or on removed services, and a sign-off uses up no retirement.
+
+## Known limits
+### Security and the log
+- Nothing is encrypted, and anyone who can connect may send CHECK or SERVERS.
+- There's one key, so any server can report for any service.
+- Replies aren't signed, so a forged `OK` can stop a retry.
+- A report that's overheard can be replayed, and is treated as if its server had sent it again. So replaying one that was refused as `future` can undo RETIRE, if it begins at or after the retirement.
+- An order can get `OK` and never be logged, if the log is closed or full, or if whatever reads it falls behind.
+
+### What `ALLOW` can miss
+- Only a repeat with the same TO as its server's last report is compared. If two processes share a name, and one's reports stay within seconds that the other has already passed, its failures are acknowledged and ignored.
+- Of two versions of an earlier report, the first to arrive is counted, even if only one has `bye`. The other is acknowledged and ignored, so the order in which they arrive decides the counts, and whether the server signed off.
+- A deploy needs no recent report while no second is due. So servers that died during maintenance pass until a minute after it ends, and so does a lone server for a minute after EXPECT.
+- A report that was excused stays so after CANCEL, even if its seconds were still ahead.
+- A removed service's reports are refused, and aren't losses. If its name is added again, that time is neither counted nor missing, until its servers send those reports again.
+- When memory is short, reports get `ERR down`, which isn't a loss. CHECK only shows that once the silence is due.
+- Only EXPECT reveals a new server with a wrong key, malformed reports or a clock that's over a month behind. So send EXPECT for each server that you start.
+- Without EXPECT, a server with a fast clock doesn't show at once if no report vouches for the clock, as when it's the only server. It shows once it's refused while one does, or once its FROM has passed.
+- An old process's sign-off undoes an earlier EXPECT for a replacement of the same name. So give the replacement a new name, or send EXPECT after that sign-off.
+
+### What can deny a healthy service
+- A short job with a slow clock can't sign off after EXPECT, since its TO is no later than the EXPECT. It stays on duty, and is missing until it's retired.
+- If a `too_long` report's TO is still ahead, each time that it's sent or replayed starts the 600 seconds of `lost_reports` again.
+
+### While the collector's date is behind
+- Orders go by the clock, right or wrong. So MAINTENANCE and REMOVE excuse the past, and EXPECT leaves it missing.
+- A refused report still leaves silence from the wrong date if a report vouches for that date. That happens when a machine starts with the time at which it stopped, or if a server that shares the date has a report counted.
+- A late report can lift or prevent `clock_behind` while the clock is still wrong, since the rule goes by the report that arrived last. A clock that lags without going back can escape it too.
+- If the clock steps back by under a minute, changes keep to the old time until it catches up, while CHECK goes by the new one. So for that long, CHECK can miss a loss, a retirement or a removal.
+
+### After the collector's date was ahead
+- Whenever the clock is set back, counts that are then in the future stay in the month and in every burn window. So successes that were accepted under a date ahead dilute every burn window until that date has passed.
+- A report that was accepted under that date stays the one that repeats are compared with. Until then, a second process with its server's name causes no `conflict`, though an `overlap` still shows. Give the server a new name.
+- An order goes by that date too. So an EXPECT wins over its server's sign-offs until then, and the server needs RETIRE or a new name.
+- A loss under a wrong date replaces the one before it for its reason, and may then be dated too far ahead to show. The earlier loss's line and the rest of its denial are gone.
+- A date that's ahead for over 24 hours can erase the month, if a report has ever been accepted with a date as far ahead. Two wrong dates count as one, unless the collector ran for a minute under the right date between them.
+- The collector can't tell a wrong date from a long shutdown. So after either, old data may stay for up to three days longer, and hold its places. Those are days of running, and nothing expires in a run of under an hour.
+
+### Time and memory
+- CHECK reads all the gaps between a server's reports. 300,000 of them take about 20 MB, and 0.2 seconds.
+- A month of sign-offs at one every two seconds, which is 1.3 million, takes about 60 MB, and up to half a second for CHECK or SERVERS.
+- Each connection that leaves SERVERS of 10,000 servers unread holds about 0.7 MB.
+- REMOVE takes 0.1 seconds for 10,000 servers, or 4 seconds if each has been retired 999 times, and other changes wait meanwhile.
+- A name can be reused any number of times. But if the same server comes back each time, then tens of thousands of removals in a month slow them down. At 43,000, each takes half a second, and a start takes longer too.
 
 ## Upgrading
-Data from before `too_long` was a loss still opens, and nothing expires for the first 50 hours. A removal from before that upgrade only holds for the servers that it retired. The earlier build can't open it afterward.
+Data from every earlier build still opens. But an earlier build can't open data once a newer one has saved something that it doesn't know, so copy the data folder first if you may want to go back. Upgrade the collector before the servers, since an old one may refuse `bye` as `malformed`.
 
-Data from before REMOVE still opens. The earlier build can't open it once a service has been removed.
-
-Data from before sign-offs still opens, but an EXPECT or a refusal from before that upgrade doesn't win over a sign-off. Upgrade the collector before the servers, since the earlier build refuses `bye` as `malformed`. That build can't open the data afterward.
-
-Data from before `lost_reports` and `clock_behind` still opens. A server's repeats are compared once it has sent a report that ends later than its others, and a service's clock is judged from its next counted report on. The earlier build can't open the data after that upgrade.
-
-## Limits
-A name has 1 to 100 letters, digits, dots, dashes or underscores. A report covers at most five minutes, ends at most 30 seconds ahead of the collector's clock, and has counts of at most 100,000,000. There may be 1,000 services, each with 10,000 servers and 1,000 maintenance windows. A server may be retired 999 times. A REMOVE that ends its duty, even one that a late report shows, counts as one of those, but is never refused for that. Servers that are off duty and old windows count toward these until they expire. Gaps between a server's reports have no quota, and CHECK reads them all: 300,000 take about 20 MB, and 0.2 seconds. Sign-offs have none either, and use up no retirements. A month of them at one every two seconds, which is 1.3 million, takes about 60 MB, and up to half a second for CHECK or SERVERS.
-
-Removed services have no quota. REMOVE takes 0.1 seconds for 10,000 servers, or 4 seconds if each has been retired 999 times, and other changes wait meanwhile. A name can be reused any number of times, but if the same server comes back each time, then tens of thousands of removals in a month slow them down: at 43,000, each takes half a second, and a start takes longer too.
+What an earlier build didn't record is only known from the upgrade on. Depending on its age, that means:
+- Nothing expires for the first 50 hours.
+- An earlier removal only holds for the servers that it retired.
+- An earlier EXPECT or refusal doesn't win over a sign-off.
+- A server's repeats are compared once it has sent a report that ends later than its others.
+- A service's clock is judged from its next counted report on.
 
 ## What's proved, and what's only tested
-The proofs take the word of Stet's libraries for the store, HMAC and the checking of tokens. They're about calls that don't panic, and "past" and "month" go by the collector's clock. If that steps back by under a minute, changes keep to the old time until it catches up, while CHECK goes by the new one. So for that long, CHECK can miss a loss, a retirement or a removal.
+The proofs take the word of Stet's libraries for the store, HMAC and the checking of tokens. They're about calls that don't panic, and "past" and "month" go by the collector's clock.
 
 **The answer to CHECK.** These are proved from what's stored:
 - The counts for the month, for excused requests and for each burn window are the sums of the service's stored minutes from that window's start on.
@@ -234,7 +277,7 @@ What's said of new reports, repeats and time on duty relies on each server's sto
 
 **Strangers:**
 - A datagram changes nothing, and gets no reply, unless it has the right signature. The report that's recorded or lost is the one that was signed.
-- A TCP connection changes nothing until it has sent an admin's token, and it logs a line before each change. That the line has the admin's name and the whole order is only tested. Lines can be lost if whatever reads the log falls behind.
+- A TCP connection changes nothing until it has sent an admin's token, and it logs a line before each change. That the line has the admin's name and the whole order is only tested.
 - Expiry, with its readings of the clock, is the only other way to change the state. After the start, the key is only read to check a signature.
 - Only a datagram can run the code that adds counts, adds a loss or signs a server off. Only a TCP connection can run the code for an admin's orders, and only expiry the code that clears a loss. That no other code has the same effect is proved only as far as "Every change" says. So it's only tested that neither a report nor expiry changes an objective, removes a service or edits maintenance to come.
 - Only tested: that the key and the tokens come from their settings, that an admin is let in, and that neither a stranger's replies nor the log reveal a secret. How long a reply takes isn't tested.
