@@ -226,39 +226,53 @@ What an earlier build didn't record is only known from the upgrade on. Depending
 - A service's clock is judged from its next counted report on.
 
 ## What's proved, and what's only tested
-The proofs take the word of Stet's libraries for the store, HMAC and the checking of tokens. They're about calls that don't panic, and "past" and "month" go by the collector's clock.
+**What's proved** holds for every input, and `stet prove` checks it.
+- The budget, the burn rates, the coverage and the costliest episodes are worked out exactly from what's stored, and CHECK says `ALLOW` exactly when none of its reasons to deny applies.
+- A report counts once, and only gets `OK` after the store has said that it's saved. Silence adds nothing to the budget, and shows as missing.
+- No change lowers a count within its month, or puts a second that has passed into maintenance.
+- A datagram changes nothing without the right signature, and nor does a connection without an admin's token.
 
-**The answer to CHECK.** These are proved from what's stored:
+**What's only tested** has been tried on examples, on generated inputs and against a plain model, and `stet test --scripts` runs those tests.
+- Parsing, most of the replies' wording, the answer to SERVERS and most quotas are only tested, and so is that each command does what it asks.
+- That what was saved survives a crash or a disk fault is only tested, and so are races.
+- That a wrong date of up to a day erases nothing is proved in parts, but only tested as a whole. That old data does get removed is only tested.
+
+The next two sections give each in full, under the same subjects.
+
+### What's proved, in full
+The proofs take the word of Stet's libraries for the store, HMAC and the checking of tokens. They're about calls that don't panic, and "past" and "month" go by the collector's clock. A report or an order is taken as it was parsed.
+
+What's said of new reports, repeats and time on duty relies on each server's stored spans and absences being in order and apart, and on its stored last report ending where they do. That's proved of an empty store and of every change, but isn't checked of the data that's found at a start.
+
+**The answer to CHECK,** from what's stored:
 - The counts for the month, for excused requests and for each burn window are the sums of the service's stored minutes from that window's start on.
 - The remaining budget is exact: that many more of the requests could have failed with the promise kept, and one more couldn't. With no successes, there's no budget.
-- Burn rates are exact, and an alarm is raised exactly when its windows reach its threshold. That each alarm has the windows and the threshold given above is only tested.
+- Burn rates are exact, and an alarm is raised exactly when its windows reach its threshold.
 - In both windows of coverage, `expected` counts each second, for each server, that's due, on duty and not in maintenance. `missing` counts those with no report. A server with even one missing second gets a `missing` line.
 - The episodes are the month's five with the most failures, or all if there are fewer, in order and with their exact counts.
-- Each kept loss that's dated from the month's start to 30 seconds ahead gets a `lost` line. That no other does, and their order, are only tested.
+- Each kept loss that's dated from the month's start to 30 seconds ahead gets a `lost` line.
 - The reply begins with `ALLOW` exactly when one more failure can be afforded, neither the fast nor the medium alarm is raised, a server is on duty, both coverages meet the minimum, and neither `lost_reports` nor `clock_behind` applies. Those two go by that service's own losses and reports. Otherwise it begins with `DENY`.
-- The requests, excused, budget, coverage and missing lines have those numbers under the right labels. The text of the other lines, the reasons after `DENY`, and joining the lines and sending them are only tested. So is that the answer is for the service that was named, at the present time.
+- The requests, excused, budget, coverage and missing lines have those numbers under the right labels.
 
-**A report,** once it has been parsed:
+**A report:**
 - It's accepted exactly when its service has an objective, its times are within the limits, and it's either a repeat that's no conflict, or wholly new and from a server that there's room for. With that objective and those times, it's refused as `conflict` exactly when it's a repeat that has the TO of its server's stored last report, and differs from it.
 - A new one is added in full to the minute of its last second, and to no other. It's excused only if all of it was already in maintenance. A report on any second that has been heard adds no counts.
-- A new one becomes its server's last report exactly when none ends later. Either way, its service's clock is judged by its end.
-- One that's refused for any reason but `future`, `too_old` or `unknown_service` is a loss, unless it's all in maintenance or is a repeat that's no conflict. No other report is. It's dated and kept as described above, and changes nothing else, except what's known of the servers if it's `too_long`. If it ended less than 600 seconds ago, `lost_reports` then applies. That a loss is on disk before its refusal is sent is only tested.
-- The datagram only gets an `OK` once the store has said that the report is saved. That an accepted report does get its `OK`, and then survives crashes and disk faults, is only tested.
-- A new one puts its server on duty at its first second. That the server then stays on duty is only tested.
-- If the stored end of its service's latest report is from ten minutes ago to 30 seconds ahead, one that's refused as `future` or `too_long` puts its server on duty at once, unless it began before the month, a retirement or a removal, or the server is signed off at any later time. If that end isn't so recent, no refusal adds duty from before the report's FROM. That the server is then expected from there, and that the right end is stored, are only tested.
-- An accepted one from before a server's last retirement doesn't bring it back. That a refused one doesn't, and that a retirement is remembered for long enough, are only tested. If the server has come back already, a late report can make the time that it was retired count as missing.
+- A new one becomes its server's last report exactly when none ends later. Either way, `clock_behind` then goes by its end.
+- One that's refused for any reason but `future`, `too_old` or `unknown_service` is a loss, unless it's all in maintenance or is a repeat that's no conflict. No other report is. It's dated and kept as described above, and changes nothing else, except what's known of the servers if it's `too_long`. If it ended less than 600 seconds ago, `lost_reports` then applies.
+- The datagram only gets an `OK` once the store has said that the report is saved.
+- A new one puts its server on duty at its first second.
+- If the stored end of its service's latest report is from ten minutes ago to 30 seconds ahead, one that's refused as `future` or `too_long` puts its server on duty at once, unless it began before the month, a retirement or a removal, or the server is signed off at any later time. If that end isn't so recent, no refusal adds duty from before the report's FROM.
+- An accepted one from before a server's last retirement doesn't bring it back. If the server has come back already, a late report can make the time that it was retired count as missing.
 
-**A sign-off,** once it has been parsed:
-- A new one takes its server off duty from its TO until the next second that it has reported on, unless there's a stored sighting of the server from that TO or later. EXPECT stores one. That the right refusals do, that nothing else does, and that it's kept for long enough are only tested.
+**A sign-off:**
+- A new one takes its server off duty from its TO until the next second that it has reported on, unless there's a stored sighting of the server from that TO or later. EXPECT stores one.
 - No report takes away any other time on duty. So a plain report, a repeat, a refused sign-off and one that loses to a newer sighting take away none.
 - A report that begins before its TO doesn't put the server back on duty for any of that time, whether it's accepted or refused.
-- Only tested: that reports and sign-offs give the same counts and coverage in any order and across crashes, that sign-offs use up no retirements, and how long the server keeps its place.
 
-**A removal,** once it has been parsed:
+**A removal:**
 - It's accepted exactly when its service has an objective, and it takes that objective away.
 - It ends the service's maintenance and its servers' duty at that second. Earlier duty and maintenance stay as they were, and so does every count, report and loss.
-- It changes nothing that's stored of another service. That the other's answers to CHECK and SERVERS are then the same is only tested.
-- Only tested: that it survives a crash once it gets `OK`, that it frees a place among the 1,000, and that all of the service's data expires in the end.
+- It changes nothing that's stored of another service.
 - It's remembered until it expires. Until then, no report that begins before it, whether accepted or refused, adds any time on duty from the removal on.
 
 **Every change,** including expiry and any that's added later:
@@ -271,15 +285,57 @@ The proofs take the word of Stet's libraries for the store, HMAC and the checkin
 - `clock_behind` goes by a time that only the service's own new reports change.
 - That time and the losses are only cleared once they're 31 days old and their service has been removed.
 
-Counts, losses and removals only expire once they're 31 days older than the clock, the latest report and the trusted date. Each reading of the clock keeps the trusted date no later than the true one, unless the clock has been ahead for over 24 hours. Only tested: that the collector takes those readings and measures the time between them, that its other data waits for the same dates, that the latest report's date is kept rightly, and that the trusted date catches up.
-
-What's said of new reports, repeats and time on duty relies on each server's stored spans and absences being in order and apart, and on its stored last report ending where they do. That's proved of an empty store and of every change, but isn't checked of the data that's found at a start.
+**Expiry:**
+- Counts, losses and removals only expire once they're 31 days older than the clock, the latest report and the trusted date.
+- Each reading of the clock keeps the trusted date no later than the true one, unless the clock has been ahead for over 24 hours.
 
 **Strangers:**
 - A datagram changes nothing, and gets no reply, unless it has the right signature. The report that's recorded or lost is the one that was signed.
-- A TCP connection changes nothing until it has sent an admin's token, and it logs a line before each change. That the line has the admin's name and the whole order is only tested.
+- A TCP connection changes nothing until it has sent an admin's token, and it sends a line to the log before each change.
 - Expiry, with its readings of the clock, is the only other way to change the state. After the start, the key is only read to check a signature.
-- Only a datagram can run the code that adds counts, adds a loss or signs a server off. Only a TCP connection can run the code for an admin's orders, and only expiry the code that clears a loss. That no other code has the same effect is proved only as far as "Every change" says. So it's only tested that neither a report nor expiry changes an objective, removes a service or edits maintenance to come.
-- Only tested: that the key and the tokens come from their settings, that an admin is let in, and that neither a stranger's replies nor the log reveal a secret. How long a reply takes isn't tested.
+- Only a datagram can run the code that adds counts, adds a loss or signs a server off. Only a TCP connection can run the code for an admin's orders, and only expiry the code that clears a loss. That no other code has the same effect is proved only as far as "Every change" says.
 
-**The rest is only tested.** That includes parsing, the answer to SERVERS, which reason a refusal gives if it isn't `conflict`, the quotas on services, maintenance and retirements, that each command does what it asks, and that old data does get removed. src/model.tests compares every reply, with the whole answers to CHECK and SERVERS, against a plain model, over months and across expiry and removals. test/run.py runs the built program on a whole month, on a month of sign-offs and on 10,000 servers, and removes services of those sizes.
+### What's only tested, in full
+Anything that isn't listed above is at most tested. That includes parsing, the answer to SERVERS, the quotas on services, maintenance and retirements, and that each command does what it asks. These are the gaps that lie closest to what's proved.
+
+**The answer to CHECK:**
+- Each alarm has the windows and the threshold given above.
+- No other loss gets a `lost` line, and those lines are in order.
+- The other lines and the reasons after `DENY` have the right text, and the lines are joined and sent.
+- The answer is for the service that was named, at the present time.
+
+**A report:**
+- A refusal gives the right reason, where that isn't `conflict`.
+- An accepted one does get its `OK`, and then survives crashes and disk faults. A loss is on disk before its refusal is sent.
+- A server stays on duty after a new report's first second.
+- The right end is stored for a service's latest report. If it isn't recent, a server that's refused as `future` or `too_long` is expected from the report's FROM.
+- A refused one from before a server's last retirement doesn't bring it back, and a retirement is remembered for long enough.
+
+**A sign-off:**
+- The right refusals store a sighting, nothing but those and EXPECT does, and it's kept for long enough.
+- Reports and sign-offs give the same counts and coverage in any order and across crashes.
+- A sign-off uses up no retirement, and its server keeps its place for the right time.
+
+**A removal:**
+- Another service's answers to CHECK and SERVERS stay the same.
+- It survives a crash once it gets `OK`, and frees a place among the 1,000. All of the service's data expires in the end.
+
+**Every change:**
+- Neither a report nor expiry changes an objective, removes a service or edits maintenance to come.
+
+**Expiry:**
+- The collector takes its readings of the clock, and measures the time between them. The trusted date catches up, and the latest report's date is kept rightly.
+- Data other than counts, losses and removals waits for the same dates, and old data does get removed.
+
+**Strangers:**
+- The key and the tokens come from their settings, and an admin is let in.
+- An order's line in the log has the admin's name and the whole order.
+- Neither a stranger's replies nor the log reveal a secret. How long a reply takes isn't tested.
+
+## Finding your way in the code
+Start at src/main.stet. Reports come in through src/intake.stet, commands through src/talk.stet, and src/expiry.stet runs in the background. All three change the stored data in src/state.stet, which has a part in src/state/ for each kind of change. src/assessment.stet answers CHECK. NOTES.md has the rules that must always hold, and the finer rules that this page leaves out.
+
+A module's tests are beside it, and three other kinds try the whole program:
+- src/main.tests and src/scenes/ run the real program on a simulated network, disk and clock, with crashes and races.
+- src/model.tests compares every reply, with the whole answers to CHECK and SERVERS, against a plain model, over months and across expiry and removals.
+- test/run.py runs the built program on a whole month, on a month of sign-offs and on 10,000 servers, and removes services of those sizes.
