@@ -184,7 +184,6 @@ pub fn Roster.apply_removal(edit self, service: Name, now: Second) {
 
   keys = @duties.keys_in(:under(service))
   for i, (_, server) in keys {
-    invariant @only_applies_removal(old self, service)
     invariant every name: Name, at: Int {
       @is_on_duty(service, name, at)
         == ((old self).is_on_duty(service, name, at)
