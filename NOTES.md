@@ -31,7 +31,7 @@
 - A loss that's dated over 30 seconds ahead of the clock neither shows nor denies, and the next loss for its reason replaces it.
 
 ### Time on duty
-- If a server was off duty when a late report began, even by a sign-off, it counts as on duty from there until it next came on duty, or else until it was last retired, but not past a removal. Any silence in that time is missing.
+- If a server was off duty when an accepted late report began, even by a sign-off, it counts as on duty from there until it next came on duty, or else until it was last retired, but not past a removal. Any silence in that time is missing.
 - A report that's refused as `future` or `too_long` doesn't make its server expected if it began before the month, before a removal, or before the retirement or sign-off that ended the server's duty. Otherwise, if there's no room for the server, it's refused as `full` instead.
 - If a counted sign-off's TO is still ahead, then EXPECT, or a refusal as `future` or `too_long` of a report that begins at or after that TO, keeps the server on duty with no break. A refusal doesn't if the report begins before a removal.
 - A refused report that began before the month only wins over a sign-off if its server already held a place. That takes a clock that's set back.

@@ -233,7 +233,7 @@ What an earlier build didn't record is only known from the upgrade on. Depending
 - A datagram changes nothing without the right signature, and nor does a connection without an admin's token.
 
 **What's only tested** has been tried on examples, on generated inputs and against a plain model, and `stet test --scripts` runs those tests.
-- Parsing, most of the replies' wording, the answer to SERVERS and most quotas are only tested, and so is that each command does what it asks.
+- Parsing, most of the replies' wording, the alarms' windows and thresholds, the answer to SERVERS and most quotas are only tested, and so is that each command does what it asks.
 - That what was saved survives a crash or a disk fault is only tested, and so are races.
 - That a wrong date of up to a day erases nothing is proved in parts, but only tested as a whole. That old data does get removed is only tested.
 
